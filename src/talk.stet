@@ -1,0 +1,59 @@
+// Handles one connection. A command gets its reply only once it's on disk, and a client is only
+// shown what's on disk.
+import error
+import net
+import server/listener
+import server/rules
+import ./contest { database }
+import ./protocol { Request }
+import ./terms { Refusal }
+
+const max_line_size = 4_096
+
+pub const options: listener.Options = listener.Options {
+  request_read_timeout: 30s,
+  shutdown_timeout: 4s,
+  files_per_connection: 0,
+}
+
+pub fn handle_connection(edit connection: listener.Connection) {
+  loop {
+    connection.mark_idle()
+    line = connection.read_line(max_line_size)
+    reply = respond(protocol.parse(line)) catch e {
+      match e {
+        Refusal(reason) if reason.ends_connection() => return connection.send("ERR {reason.name}\n")
+        Refusal(reason) => "ERR {reason.name}\n"
+        error.Error(failure) => {
+          Log.line("can't save a command: {failure}")
+          if failure.had_no_effect() { "ERR not_saved\n" } else { "ERR maybe_saved\n" }
+        }
+      }
+    }
+
+    connection.send(reply)
+  }
+}
+
+fn respond(request: Request) -> Text {
+  match request {
+    :publish(command) => {
+      database.change(rules.no_caller(), (contest, _) => contest.apply(command))
+      "OK\n"
+    }
+    :standings => {
+      roster = database.state().roster
+      var reply = "OK {roster.size()}\n"
+      for team in 0..roster.size() { reply.add("{roster.name_of(team)}\n") }
+      reply
+    }
+  }
+}
+
+pub fn send_goodbye(socket: net.Conn, reason: listener.EndReason) {
+  match reason {
+    :full => _ = Net.write(socket, "ERR server_full\n")
+    :too_long => _ = Net.write(socket, "ERR line_too_long\n")
+    :draining | :idle | :stopped(_) | :closed | :aborted => {}
+  }
+}

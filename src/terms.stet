@@ -1,0 +1,22 @@
+// The values that the protocol speaks of, and their limits.
+
+pub const max_teams = 1_000
+
+const name_characters =
+  ascii_set_where(c => c is 'a'..='z' | 'A'..='Z' | '0'..='9' | '-' | '_' | '.')
+
+// A name can't hold a space, a colon or a line break, so it can't pass for another part of a line.
+pub type Name = Text where 1 <= it.size <= 40 and it.bytes.all(c => name_characters.has(c))
+
+// Teams are numbered in the order that they were added. Clients only see their names.
+pub type TeamId = Int where 0 <= it < max_teams
+
+// Why a request was refused. The client gets "ERR" and the case's name.
+pub type Refusal =
+  | unknown_command  // The line doesn't begin with a command.
+  | bad_arguments    // An argument is missing, malformed or out of range.
+  | too_many_teams
+
+// A client that sends something other than a command may be speaking another protocol, so its later
+// lines mustn't be run.
+pub fn Refusal.ends_connection(self) -> Bool { self is :unknown_command }
