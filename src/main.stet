@@ -1,12 +1,14 @@
 // contest-feed --listen HOST:PORT [--data DIR]
 //
-// A broker for one programming contest. README.md describes its protocol.
+// A broker for one programming contest. README.md describes its protocol. JUDGE_TOKENS and
+// TEAM_TOKENS hold `name:token` pairs, with commas between them.
 import cli
 import net
 import system
 import tasks
 import server/listener
 import server/saved_state
+import ./access { Tokens }
 import ./contest { database }
 import ./talk
 
@@ -15,13 +17,13 @@ data Options is cli.Cli {
   data: cli.File?,      // the folder that holds the contest (data by default)
 }
 
-fn serve(address: net.Address) {
+fn serve(address: net.Address, tokens: Tokens) {
   has_listened = listener.serve(
     address.host,
     address.port,
     talk.options,
     port => Console.line("listening on {address.line_with_port(port)}"),
-    connection => talk.handle_connection(edit connection),
+    connection => talk.handle_connection(edit connection, tokens),
     talk.send_goodbye,
   )
   if not has_listened { tasks.quit(1) }
@@ -30,8 +32,9 @@ fn serve(address: net.Address) {
 fn main() {
   system.private_file_modes()  // The saved contest holds the hidden verdicts.
   options = cli.read<Options>("contest-feed")
+  tokens = access.tokens_from_env()
   folder: Path = options.data?.path() else "data"
   with saved_state.Store = database.open_in(folder, saved_state.Options {}) {
-    database.upkeep().run(() => serve(options.listen))
+    database.upkeep().run(() => serve(options.listen, tokens))
   }
 }

@@ -1,10 +1,21 @@
 // These tests run the real main on a simulated network, disk and clock.
-import server/scenarios { power_loss, start, write_bytes }
+import server/scenarios { checkpoint, power_loss, send_sigterm, start, write_bytes }
 
 with scenarios
 
+fn token_of(name: Str) -> Text { "{name}-0123456789abcdef" }
+
 fn with_server(scenario: fn()) {
-  scenarios.run(main, settings: ["--listen", "127.0.0.1:8090"], scenario)
+  scenarios.run(
+    main,
+    settings: [
+      "--listen",
+      "127.0.0.1:8090",
+      "JUDGE_TOKENS=jo:{token_of("jo")}",
+      "TEAM_TOKENS=ann:{token_of("ann")},bo:{token_of("bo")}",
+    ],
+    scenario,
+  )
 }
 
 // Sends a line on the named connection, which stays open, and returns the lines that come back.
@@ -12,8 +23,13 @@ fn send(connection: Str, line: Str) -> Text {
   write_bytes(connection, "{line}\n", 10s).bytes().utf8_lossy().trim_end()
 }
 
+fn log_in_as_judge(connection: Str) {
+  expect send(connection, "LOGIN judge {token_of("jo")}") == "OK"
+}
+
 test "teams are added once, and survive a power failure" {
   with_server(() => {
+    log_in_as_judge("judge")
     for name in ["ann", "bo", "ann"] { expect send("judge", "TEAM {name}") == "OK" }
     expect send("judge", "TEAM a:b") == "ERR bad_arguments"
 
@@ -29,5 +45,35 @@ test "a line that isn't a command closes the connection, and the lines after it 
     expect reply.bytes() == "ERR unknown_command\n"
     expect reply.is_closed()
     expect send("rambler", "x".repeat(5_000)) == "ERR line_too_long"
+  })
+}
+
+test "only a judge can publish" {
+  with_server(() => {
+    expect send("fan", "TEAM fans") == "ERR judges_only"
+    expect send("ann", "LOGIN team {token_of("ann")}") == "ERR no_such_team"
+    log_in_as_judge("judge")
+    expect send("judge", "TEAM ann") == "OK"
+
+    expect send("ann", "LOGIN team {token_of("ann")}") == "OK"
+    expect send("ann", "TEAM friends") == "ERR judges_only"
+    expect send("ann", "LOGIN judge {token_of("ann")}") == "ERR already_logged_in"
+  })
+}
+
+test "a wrong token, or a team's token for a judge, closes the connection" {
+  with_server(() => {
+    reply = write_bytes("cheat", "LOGIN judge {each("guess", token_of("ann"))}\nTEAM x\n", 1s)
+    expect reply.bytes() == "ERR bad_token\n"
+    expect reply.is_closed()
+  })
+}
+
+test "the server won't start if a team has a judge's token, or an impossible name" {
+  with_server(() => {
+    send_sigterm()
+    since = checkpoint()
+    start([each("TEAM_TOKENS=ann:{token_of("jo")}", "TEAM_TOKENS=a/b:{token_of("ann")}")])
+    expect since.exit_codes() == [2]
   })
 }

@@ -4,6 +4,7 @@ import error
 import net
 import server/listener
 import server/rules
+import ./access { Tokens, Viewer }
 import ./contest { database }
 import ./protocol { Request }
 import ./terms { Refusal }
@@ -16,11 +17,14 @@ pub const options: listener.Options = listener.Options {
   files_per_connection: 0,
 }
 
-pub fn handle_connection(edit connection: listener.Connection) {
+type Session { viewer: Viewer = :spectator }
+
+pub fn handle_connection(edit connection: listener.Connection, tokens: Tokens) {
+  var session = Session {}
   loop {
     connection.mark_idle()
     line = connection.read_line(max_line_size)
-    reply = respond(protocol.parse(line)) catch e {
+    reply = session.respond(protocol.parse(line), connection.socket, tokens) catch e {
       match e {
         Refusal(reason) if reason.ends_connection() => return connection.send("ERR {reason.name}\n")
         Refusal(reason) => "ERR {reason.name}\n"
@@ -35,9 +39,15 @@ pub fn handle_connection(edit connection: listener.Connection) {
   }
 }
 
-fn respond(request: Request) -> Text {
+fn Session.respond(edit self, request: Request, socket: net.Conn, tokens: Tokens) -> Text {
   match request {
+    :log_in(role, token) => {
+      if @viewer is not :spectator { fail Refusal.already_logged_in }
+      @viewer = tokens.log_in(socket, role, token, database.state().roster)
+      "OK\n"
+    }
     :publish(command) => {
+      if @viewer is not :judge { fail Refusal.judges_only }
       database.change(rules.no_caller(), (contest, _) => contest.apply(command))
       "OK\n"
     }

@@ -15,8 +15,15 @@ pub type TeamId = Int where 0 <= it < max_teams
 pub type Refusal =
   | unknown_command  // The line doesn't begin with a command.
   | bad_arguments    // An argument is missing, malformed or out of range.
+  | bad_token
+  | too_many_tries  // This address has sent too many wrong tokens lately.
+  | already_logged_in
+  | judges_only
+  | no_such_team
   | too_many_teams
 
-// A client that sends something other than a command may be speaking another protocol, so its later
-// lines mustn't be run.
-pub fn Refusal.ends_connection(self) -> Bool { self is :unknown_command }
+// After these, the client may be speaking another protocol or guessing tokens, so its later lines
+// mustn't be run.
+pub fn Refusal.ends_connection(self) -> Bool {
+  self is :unknown_command | :bad_token | :too_many_tries
+}
