@@ -1,6 +1,9 @@
 // The values that the protocol speaks of, and their limits.
 
 pub const max_teams = 1_000
+pub const max_problems = 26
+pub const max_minutes = 31 * 24 * 60
+pub const max_submissions_per_team = 1_000
 
 const name_characters =
   ascii_set_where(c => c is 'a'..='z' | 'A'..='Z' | '0'..='9' | '-' | '_' | '.')
@@ -10,6 +13,24 @@ pub type Name = Text where 1 <= it.size <= 40 and it.bytes.all(c => name_charact
 
 // Teams are numbered in the order that they were added. Clients only see their names.
 pub type TeamId = Int where 0 <= it < max_teams
+
+// Problems are numbered from 0. Clients call them A, B and so on.
+pub type Problem = Int where 0 <= it < max_problems
+
+// Whole minutes since the contest began.
+pub type Minute = Int where 0 <= it < max_minutes
+
+// Judges choose these. Of two submissions in the same minute, the one with the lower id came first.
+pub type SubmissionId = Int where it >= 0
+
+pub table Verdict | code: Str | is_penalized: Bool {
+  accepted        | "AC"      | false
+  wrong_answer    | "WA"      | true
+  time_limit      | "TLE"     | true
+  memory_limit    | "MLE"     | true
+  runtime_error   | "RTE"     | true
+  compile_error   | "CE"      | false
+}
 
 // Why a request was refused. The client gets "ERR" and the case's name.
 pub type Refusal =
