@@ -1,0 +1,35 @@
+// Ranks the teams. Each function takes every team's score, in the order of their ids.
+import ./scoring { Score }
+
+pub fn beats(score: Score, other: Score) -> Bool {
+  score.solved > other.solved or (score.solved == other.solved and score.penalty < other.penalty)
+}
+
+// Better scores have smaller keys.
+fn sort_key(score: Score) -> (Int, Int) { (-score.solved, score.penalty) }
+
+// A team's rank is one more than the number of teams that beat it, so equal scores share a rank.
+pub fn ranks(scores: [Score]) -> List<Int> {
+  claim result.size == scores.size
+  claim every team, score in scores {
+    result[team] == 1 + scores.count(other => beats(other, score))
+  }
+
+  best_first = scores.sorted_by(score => sort_key(score))
+  scores.map(score => 1 + count_better(best_first, score))
+}
+
+fn count_better(best_first: [Score], score: Score) -> Size {
+  proved require every later in 0..best_first.size {
+    every earlier in 0..later { not beats(best_first[later], best_first[earlier]) }
+  }
+
+  claim result == best_first.count(other => beats(other, score))
+
+  best_first.partition_point(other => beats(other, score))
+}
+
+// The teams as the standings list them, from the top. Those that share a rank are in id order.
+pub fn listing_order(scores: [Score]) -> List<Int> {
+  List.filled_by(scores.size, team => team).sorted_by(team => sort_key(scores[team]))
+}

@@ -1,0 +1,17 @@
+fn scores_of(pairs: [(Size, Int)]) -> List<Score> {
+  pairs.map(((solved, penalty)) => Score { solved, penalty })
+}
+
+test "more problems beat less time, and less time breaks a tie" {
+  scores = scores_of([(1, 5), (2, 900), (0, 0), (2, 899)])
+  expect ranks(scores) == [3, 2, 4, 1]
+  expect listing_order(scores) == [3, 1, 0, 2]
+}
+
+test "equal scores share a rank, and the next rank is skipped" {
+  scores = scores_of([(0, 0), (1, 30), (0, 0), (1, 30), (1, 31)])
+  expect ranks(scores) == [4, 1, 4, 1, 3]
+  expect listing_order(scores) == [1, 3, 4, 0, 2]
+}
+
+expect ranks([]).is_empty()
