@@ -1,10 +1,23 @@
 // The saved contest, and what judges can do to it. Nothing here waits or knows about connections.
 import server/saved_state
 import server/store
+import ./board { Board }
 import ./roster { Roster }
-import ./terms { Name }
+import ./scoring { Submission }
+import ./terms {
+  Minute, Name, Problem, Refusal, SubmissionId, TeamId, Verdict, max_minutes, max_problems,
+}
 
-pub type Contest { pub readonly roster: Roster = Roster() }
+pub type Length = Int where 1 <= it <= max_minutes
+pub type ProblemCount = Int where 1 <= it <= max_problems
+pub data Format { minutes: Length, problems: ProblemCount }
+
+pub type Contest {
+  format: Format? = none,
+  pub readonly roster: Roster = Roster(),
+  owners: store.Table<SubmissionId, TeamId> = store.Table(),
+  pub readonly board: Board = Board(),
+}
 
 pub Contest is store.Tables
 
@@ -18,16 +31,57 @@ pub fn Contest.new() -> Contest { Contest {} }
 
 // What a judge can publish. Repeating a command changes nothing, so a judge who got no reply can
 // safely send it again.
-pub type Command = add_team(Name)
+pub type Command =
+  | start(Format)
+  | add_team(Name)
+  | submit(team: Name, id: SubmissionId, problem: Problem, minute: Minute)
+  | judge(SubmissionId, Verdict)
+  | rejudge(SubmissionId, Verdict)
 
 // If this fails, discard the contest, as the store does, since it may be partly changed.
 pub fn Contest.apply(edit self, command: Command) {
   match command {
+    :start(format) => @start(format)
     :add_team(name) => @add_team(name)
+    :submit(team, id, problem, minute) => @submit(team, Submission { id, problem, minute })
+    :judge(id, verdict) => @judge(id, verdict, is_rejudgment: false)
+    :rejudge(id, verdict) => @judge(id, verdict, is_rejudgment: true)
   }
+}
+
+fn Contest.start(edit self, format: Format) {
+  if @format is some(earlier) and earlier != format { fail Refusal.already_started }
+  @format = format
 }
 
 fn Contest.add_team(edit self, name: Name) {
   if @roster.find(name) is not none { return }
-  _ = @roster.add(name)
+  team = @roster.add(name)
+  @board.add_team(team)
+}
+
+fn Contest.submit(edit self, name: Name, submission: Submission) {
+  format = @format else fail Refusal.not_started
+  team = @roster.find(name) else fail Refusal.no_such_team
+  if submission.problem >= format.problems { fail Refusal.no_such_problem }
+  if submission.minute >= format.minutes { fail Refusal.after_the_end }
+
+  if @owners.get(submission.id) is some(owner) {
+    earlier = @board.sheet(owner).submission(submission.id)
+    if owner == team and Submission { ..earlier, verdict: none } == submission { return }
+    fail Refusal.id_taken
+  }
+
+  @owners.insert(submission.id, team)
+  @board.add_submission(team, submission)
+}
+
+fn Contest.judge(edit self, id: SubmissionId, verdict: Verdict, is_rejudgment: Bool) {
+  team = @owners.get(id) else fail Refusal.no_such_submission
+  earlier = @board.sheet(team).submission(id).verdict
+  if earlier == verdict { return }
+  if earlier is none and is_rejudgment { fail Refusal.not_judged }
+  if earlier is not none and not is_rejudgment { fail Refusal.already_judged }
+
+  @board.set_verdict(team, id, verdict)
 }

@@ -35,7 +35,7 @@ test "teams are added once, and survive a power failure" {
 
     power_loss()
     start([])
-    expect send("fan", "STANDINGS") == "OK 2\nann\nbo"
+    expect send("fan", "STANDINGS") == "OK 2\n1 ann 0 0\n1 bo 0 0"
   })
 }
 

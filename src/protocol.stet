@@ -1,7 +1,7 @@
 // Parses the lines that clients send. README.md describes them.
 import ./access { Role }
-import ./contest { Command }
-import ./terms { Name, Refusal }
+import ./contest { Command, Format, Length, ProblemCount }
+import ./terms { Minute, Name, Problem, Refusal, SubmissionId, Verdict }
 
 pub type Request = log_in(role: Role, token: Text) | publish(Command) | standings
 
@@ -19,11 +19,47 @@ fn parse_arguments(verb: Str, arguments: [Str]) -> Request? {
       [role, token] = arguments else return none
       :log_in(try Role.from_name(role), token)
     }
+    "CONTEST" => {
+      [minutes, problems] = arguments else return none
+      :publish(:start(Format {
+        minutes: try Length.of(try number(minutes)),
+        problems: try ProblemCount.of(try number(problems)),
+      }))
+    }
     "TEAM" => {
       [name] = arguments else return none
       :publish(:add_team(try Name.of(name)))
+    }
+    "SUBMIT" => {
+      [id, team, problem, minute] = arguments else return none
+      :publish(
+        :submit(
+          try Name.of(team),
+          try number(id),
+          try parse_problem(problem),
+          try Minute.of(try number(minute)),
+        )
+      )
+    }
+    "VERDICT" => {
+      [id, code] = arguments else return none
+      :publish(:judge(try number(id), try parse_verdict(code)))
+    }
+    "REJUDGE" => {
+      [id, code] = arguments else return none
+      :publish(:rejudge(try number(id), try parse_verdict(code)))
     }
     "STANDINGS" => if arguments.is_empty() { :standings } else { none }
     else => fail Refusal.unknown_command
   }
 }
+
+type Natural = Int where it >= 0
+
+fn number(word: Str) -> Natural? { Natural.of(try word.parse_digits(10)) }
+
+fn parse_problem(word: Str) -> Problem? {
+  if word.size == 1 { Problem.of(Int(word[0]) - 'A') } else { none }
+}
+
+fn parse_verdict(code: Str) -> Verdict? { Verdict.all.first_where(verdict => verdict.code == code) }

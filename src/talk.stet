@@ -7,6 +7,7 @@ import server/rules
 import ./access { Tokens, Viewer }
 import ./contest { database }
 import ./protocol { Request }
+import ./standings
 import ./terms { Refusal }
 
 const max_line_size = 4_096
@@ -52,10 +53,8 @@ fn Session.respond(edit self, request: Request, socket: net.Conn, tokens: Tokens
       "OK\n"
     }
     :standings => {
-      roster = database.state().roster
-      var reply = "OK {roster.size()}\n"
-      for team in 0..roster.size() { reply.add("{roster.name_of(team)}\n") }
-      reply
+      contest = database.state()
+      "OK {contest.roster.size()}\n{standings.lines(contest.board.all_sheets(), contest.roster)}"
     }
   }
 }

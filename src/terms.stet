@@ -17,6 +17,8 @@ pub type TeamId = Int where 0 <= it < max_teams
 // Problems are numbered from 0. Clients call them A, B and so on.
 pub type Problem = Int where 0 <= it < max_problems
 
+pub fn problem_letter(problem: Problem) -> Char { Char(u8(problem) + 'A') }
+
 // Whole minutes since the contest began.
 pub type Minute = Int where 0 <= it < max_minutes
 
@@ -41,7 +43,16 @@ pub type Refusal =
   | already_logged_in
   | judges_only
   | no_such_team
+  | no_such_problem
+  | no_such_submission
+  | not_started      // No judge has sent CONTEST yet.
+  | already_started  // An earlier CONTEST said something else.
+  | after_the_end    // The submission's minute is past the contest's last.
+  | id_taken         // A different submission has this id.
+  | already_judged   // Only REJUDGE can change a verdict.
+  | not_judged       // There's no verdict to change.
   | too_many_teams
+  | too_many_submissions
 
 // After these, the client may be speaking another protocol or guessing tokens, so its later lines
 // mustn't be run.

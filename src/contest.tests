@@ -1,0 +1,50 @@
+import ./playing { contest_of, play, standings_of }
+
+test "verdicts and rejudgments move the standings" {
+  var contest = contest_of(["ann", "bo", "cy"])
+  play(edit contest, "SUBMIT 1 bo A 10; SUBMIT 2 bo A 15; SUBMIT 3 cy C 30; SUBMIT 4 cy B 31")
+  play(edit contest, "VERDICT 2 AC; VERDICT 1 WA; VERDICT 3 AC")
+  expect standings_of(contest) == "1 cy 1 30 B:-/0/1 C:30/0/0; 2 bo 1 35 A:15/1/0; 3 ann 0 0"
+
+  play(edit contest, "REJUDGE 1 AC; REJUDGE 3 TLE")
+  expect standings_of(contest) == "1 bo 1 10 A:10/0/0; 2 ann 0 0; 2 cy 0 0 B:-/0/1 C:-/1/0"
+}
+
+test "a command that's sent again changes nothing" {
+  var contest = contest_of(["ann"])
+  play(edit contest, "SUBMIT 1 ann A 10; VERDICT 1 WA")
+  play(edit contest, "CONTEST 300 3; TEAM ann; SUBMIT 1 ann A 10; VERDICT 1 WA; REJUDGE 1 WA")
+  expect standings_of(contest) == "1 ann 0 0 A:-/1/0"
+}
+
+test "a command that doesn't fit the contest is refused" {
+  var contest = contest_of(["ann", "bo"])
+  play(edit contest, "SUBMIT 1 ann A 10; VERDICT 1 WA; SUBMIT 2 ann A 11")
+  (line, reason) = each(
+    ("CONTEST 300 4", Refusal.already_started),
+    ("SUBMIT 3 cy A 10", Refusal.no_such_team),
+    ("SUBMIT 3 ann D 10", Refusal.no_such_problem),
+    ("SUBMIT 3 ann A 300", Refusal.after_the_end),
+    ("SUBMIT 1 bo A 10", Refusal.id_taken),
+    ("SUBMIT 1 ann B 10", Refusal.id_taken),
+    ("SUBMIT 1 ann A 11", Refusal.id_taken),
+    ("VERDICT 3 AC", Refusal.no_such_submission),
+    ("VERDICT 1 AC", Refusal.already_judged),
+    ("REJUDGE 2 AC", Refusal.not_judged),
+  )
+  expect play(edit contest, line) fails e and e == reason
+}
+
+test "there are no submissions before the contest is described" {
+  var contest = Contest()
+  expect play(edit contest, "TEAM ann; SUBMIT 1 ann A 0") fails :not_started
+}
+
+test "there's room for 1,000 teams, and 1,000 submissions from each" {
+  var contest = contest_of(List.filled_by(1_000, i => "t{i}"))
+  expect play(edit contest, "TEAM extra") fails :too_many_teams
+
+  for id in 0..1_000 { play(edit contest, "SUBMIT {id} t0 A 0") }
+  play(edit contest, "SUBMIT 1000 t1 A 0")
+  expect play(edit contest, "SUBMIT 1001 t0 A 0") fails :too_many_submissions
+}

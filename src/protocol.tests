@@ -1,0 +1,28 @@
+test "the largest arguments are accepted" {
+  expect parse("CONTEST 44640 26") succeeds
+  expect parse("SUBMIT 9223372036854775807 {"n".repeat(40)} Z 44639") succeeds
+}
+
+test "an argument that's missing, malformed or out of range is refused" {
+  line = each(
+    "CONTEST 0 3",
+    "CONTEST 44641 3",
+    "CONTEST 300 0",
+    "CONTEST 300 27",
+    "TEAM {"n".repeat(41)}",
+    "TEAM two words",
+    "SUBMIT -1 ann A 0",
+    "SUBMIT 9223372036854775808 ann A 0",
+    "SUBMIT 1 ann a 0",
+    "SUBMIT 1 ann AB 0",
+    "SUBMIT 1 ann A -1",
+    "SUBMIT 1 ann A",
+    "VERDICT 1 OK",
+    "LOGIN fan token",
+    "STANDINGS judges",
+  )
+  expect parse(line) fails :bad_arguments
+}
+
+expect parse("") fails :unknown_command
+expect parse([0xff]) fails :unknown_command
