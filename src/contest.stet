@@ -4,13 +4,7 @@ import server/store
 import ./board { Board }
 import ./roster { Roster }
 import ./scoring { Submission }
-import ./terms {
-  Minute, Name, Problem, Refusal, SubmissionId, TeamId, Verdict, max_minutes, max_problems,
-}
-
-pub type Length = Int where 1 <= it <= max_minutes
-pub type ProblemCount = Int where 1 <= it <= max_problems
-pub data Format { minutes: Length, problems: ProblemCount }
+import ./terms { Format, Minute, Name, Problem, Refusal, SubmissionId, TeamId, Verdict }
 
 pub type Contest {
   format: Format? = none,
@@ -24,7 +18,11 @@ pub Contest is store.Tables
 pub const database = saved_state.Database<Contest>.new()
 
 pub Contest is saved_state.Stored {
-  fn rules(_before: Contest, _after: Contest, edit _tx: saved_state.Tx) {}
+  // This runs after every change, and nothing is saved if a rule is broken.
+  fn rules(before: Contest, after: Contest, edit tx: saved_state.Tx) {
+    feeds_only_grew = after.board.feed.only_grew_since(before.board.feed)
+    tx.guard_rule("a notice is never changed or removed", feeds_only_grew)
+  }
 }
 
 pub fn Contest.new() -> Contest { Contest {} }
@@ -50,8 +48,10 @@ pub fn Contest.apply(edit self, command: Command) {
 }
 
 fn Contest.start(edit self, format: Format) {
-  if @format is some(earlier) and earlier != format { fail Refusal.already_started }
+  if @format == format { return }
+  if @format is not none { fail Refusal.already_started }
   @format = format
+  @board.announce(:started(format))
 }
 
 fn Contest.add_team(edit self, name: Name) {

@@ -1,5 +1,5 @@
 // These tests run the real main on a simulated network, disk and clock.
-import server/scenarios { checkpoint, power_loss, send_sigterm, start, write_bytes }
+import server/scenarios { checkpoint, kill, power_loss, send_sigterm, start, wait, write_bytes }
 
 with scenarios
 
@@ -23,8 +23,22 @@ fn send(connection: Str, line: Str) -> Text {
   write_bytes(connection, "{line}\n", 10s).bytes().utf8_lossy().trim_end()
 }
 
+fn receive(connection: Str) -> Text {
+  write_bytes(connection, "", 1s).bytes().utf8_lossy().trim_end()
+}
+
 fn log_in_as_judge(connection: Str) {
   expect send(connection, "LOGIN judge {token_of("jo")}") == "OK"
+}
+
+// Sends commands, with semicolons between them, on the connection named "judge".
+fn publish(script: Str) {
+  for line in script.split(';') { expect send("judge", line) == "OK" }
+}
+
+fn start_contest() {
+  log_in_as_judge("judge")
+  publish("CONTEST 300 3; TEAM ann; TEAM bo")
 }
 
 test "teams are added once, and survive a power failure" {
@@ -35,7 +49,7 @@ test "teams are added once, and survive a power failure" {
 
     power_loss()
     start([])
-    expect send("fan", "STANDINGS") == "OK 2\n1 ann 0 0\n1 bo 0 0"
+    expect send("fan", "STANDINGS") == "OK 2 2\n1 ann 0 0\n1 bo 0 0"
   })
 }
 
@@ -75,5 +89,39 @@ test "the server won't start if a team has a judge's token, or an impossible nam
     since = checkpoint()
     start([each("TEAM_TOKENS=ann:{token_of("jo")}", "TEAM_TOKENS=a/b:{token_of("ann")}")])
     expect since.exit_codes() == [2]
+  })
+}
+
+test "a subscriber hears notices as they happen, however long it's silent, until it unfollows" {
+  with_server(() => {
+    start_contest()
+    expect send("fan", "FOLLOW now team:ann") == "OK 3"
+    wait(2h)
+    publish("SUBMIT 1 bo A 120; SUBMIT 2 ann A 121")
+    expect receive("fan") == "public 5 SUBMISSION 2 ann A 121"
+
+    expect send("fan", "UNFOLLOW") == "OK"
+    publish("VERDICT 2 WA")
+    expect receive("fan") == ""
+  })
+}
+
+test "a subscriber carries on from where it was, after a crash" {
+  with_server(() => {
+    start_contest()
+    publish("SUBMIT 1 bo A 20; VERDICT 1 WA")
+    kill()
+    start([])
+    expect send("fan", "FOLLOW 4 all") == "OK 4\npublic 5 VERDICT 1 bo A 20 WA"
+  })
+}
+
+test "a shutdown doesn't wait for subscribers" {
+  with_server(() => {
+    expect send("fan", "FOLLOW now all") == "OK 0"
+    since = checkpoint()
+    send_sigterm()
+    expect since.exit_codes() == [0]
+    expect checkpoint().at - since.at < 1_000
   })
 }

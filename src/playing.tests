@@ -1,6 +1,8 @@
 // Helpers for tests that play a contest with no server. Semicolons stand for line breaks.
+import ./access { Viewer }
 import ./contest { Contest }
 import ./protocol
+import ./reader { Reader }
 import ./standings
 
 pub fn play(edit contest: Contest, script: Str) {
@@ -20,4 +22,18 @@ pub fn contest_of(teams: [Text]) -> Contest {
 
 pub fn standings_of(contest: Contest) -> Text {
   standings.lines(contest.board.all_sheets(), contest.roster).lines().join("; ")
+}
+
+pub fn follower(viewer: Viewer, contest: Contest, line: Str) -> Reader {
+  :follow(after, topics) = protocol.parse(line) else panic("{line} isn't a FOLLOW")
+  var reader = Reader(viewer)
+  _ = reader.follow(contest, after, topics)
+  reader
+}
+
+// Returns the lines that the reader hasn't been sent yet.
+pub fn hear(edit reader: Reader, contest: Contest) -> Text {
+  var lines = ""
+  while reader.is_behind(contest) { lines.add(reader.read_on(contest)) }
+  lines.trim_end()
 }

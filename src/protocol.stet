@@ -1,9 +1,16 @@
 // Parses the lines that clients send. README.md describes them.
 import ./access { Role }
-import ./contest { Command, Format, Length, ProblemCount }
-import ./terms { Minute, Name, Problem, Refusal, SubmissionId, Verdict }
+import ./contest { Command }
+import ./terms { Format, Length, Minute, Name, Problem, ProblemCount, Refusal, Verdict }
 
-pub type Request = log_in(role: Role, token: Text) | publish(Command) | standings
+pub type Topic = everything | team(Name) | problem(Problem)
+
+pub type Request =
+  | log_in(role: Role, token: Text)
+  | publish(Command)
+  | standings
+  | follow(after: Size?, topics: List<Topic>)
+  | unfollow
 
 pub fn parse(line: [u8]) -> Request {
   text = line.utf8() else fail Refusal.unknown_command
@@ -50,6 +57,14 @@ fn parse_arguments(verb: Str, arguments: [Str]) -> Request? {
       :publish(:rejudge(try number(id), try parse_verdict(code)))
     }
     "STANDINGS" => if arguments.is_empty() { :standings } else { none }
+    "FOLLOW" => {
+      [start, _, ..] = arguments else return none
+      after: Size? = if start == "now" { none } else { try Size.of(try number(start)) }
+      var topics = List<Topic>()
+      for word in arguments[1..] { topics.push(try parse_topic(word)) }
+      :follow(after, topics)
+    }
+    "UNFOLLOW" => if arguments.is_empty() { :unfollow } else { none }
     else => fail Refusal.unknown_command
   }
 }
@@ -63,3 +78,12 @@ fn parse_problem(word: Str) -> Problem? {
 }
 
 fn parse_verdict(code: Str) -> Verdict? { Verdict.all.first_where(verdict => verdict.code == code) }
+
+fn parse_topic(word: Str) -> Topic? {
+  match word.cut(':') {
+    ("all", none) => :everything
+    ("team", some(name)) => :team(try Name.of(name))
+    ("problem", some(letter)) => :problem(try parse_problem(letter))
+    else => none
+  }
+}

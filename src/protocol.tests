@@ -20,6 +20,9 @@ test "an argument that's missing, malformed or out of range is refused" {
     "VERDICT 1 OK",
     "LOGIN fan token",
     "STANDINGS judges",
+    "FOLLOW now",
+    "FOLLOW soon all",
+    "FOLLOW 0 all team:",
   )
   expect parse(line) fails :bad_arguments
 }

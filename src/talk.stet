@@ -2,30 +2,30 @@
 // shown what's on disk.
 import error
 import net
+import tasks
 import server/listener
 import server/rules
-import ./access { Tokens, Viewer }
+import ./access { Tokens }
 import ./contest { database }
 import ./protocol { Request }
-import ./standings
+import ./reader { Reader }
 import ./terms { Refusal }
 
 const max_line_size = 4_096
 
 pub const options: listener.Options = listener.Options {
+  read_timeout: 30s,
   request_read_timeout: 30s,
   shutdown_timeout: 4s,
   files_per_connection: 0,
 }
 
-type Session { viewer: Viewer = :spectator }
-
 pub fn handle_connection(edit connection: listener.Connection, tokens: Tokens) {
-  var session = Session {}
+  var reader = Reader(:spectator)
   loop {
-    connection.mark_idle()
-    line = connection.read_line(max_line_size)
-    reply = session.respond(protocol.parse(line), connection.socket, tokens) catch e {
+    send_notices(edit connection, edit reader)
+    line = read_line_or_news(edit connection, reader) else continue
+    reply = respond(protocol.parse(line), edit reader, connection.socket, tokens) catch e {
       match e {
         Refusal(reason) if reason.ends_connection() => return connection.send("ERR {reason.name}\n")
         Refusal(reason) => "ERR {reason.name}\n"
@@ -40,21 +40,45 @@ pub fn handle_connection(edit connection: listener.Connection, tokens: Tokens) {
   }
 }
 
-fn Session.respond(edit self, request: Request, socket: net.Conn, tokens: Tokens) -> Text {
+fn send_notices(edit connection: listener.Connection, edit reader: Reader) {
+  connection.mark_idle()
+  while reader.is_behind(database.state()) {
+    lines = reader.read_on(database.state())
+    connection.send(lines)
+    connection.mark_idle()
+    if not tasks.yield_now() { fail listener.EndReason.draining }
+  }
+}
+
+// Returns none if there may be new notices to send.
+fn read_line_or_news(edit connection: listener.Connection, reader: Reader) -> List<u8>? {
+  news = database.watch(contest => reader.is_behind(contest)) catch e {
+    Log.line("can't watch for notices: {e}")
+    fail listener.EndReason.aborted
+  }
+
+  may_be_silent = reader.is_listening() or reader.viewer is :judge
+  connection.idle_timeout = if may_be_silent { forever } else { options.idle_timeout }
+  connection.read_line_or(max_line_size, news.key, () => news.is_due())
+}
+
+fn respond(request: Request, edit reader: Reader, socket: net.Conn, tokens: Tokens) -> Text {
   match request {
     :log_in(role, token) => {
-      if @viewer is not :spectator { fail Refusal.already_logged_in }
-      @viewer = tokens.log_in(socket, role, token, database.state().roster)
+      if reader.viewer is not :spectator { fail Refusal.already_logged_in }
+      reader = Reader(tokens.log_in(socket, role, token, database.state().roster))
       "OK\n"
     }
     :publish(command) => {
-      if @viewer is not :judge { fail Refusal.judges_only }
+      if reader.viewer is not :judge { fail Refusal.judges_only }
       database.change(rules.no_caller(), (contest, _) => contest.apply(command))
       "OK\n"
     }
-    :standings => {
-      contest = database.state()
-      "OK {contest.roster.size()}\n{standings.lines(contest.board.all_sheets(), contest.roster)}"
+    :standings => reader.standings(database.state())
+    :follow(after, topics) => reader.follow(database.state(), after, topics)
+    :unfollow => {
+      reader.unfollow()
+      "OK\n"
     }
   }
 }

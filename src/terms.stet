@@ -22,6 +22,10 @@ pub fn problem_letter(problem: Problem) -> Char { Char(u8(problem) + 'A') }
 // Whole minutes since the contest began.
 pub type Minute = Int where 0 <= it < max_minutes
 
+pub type Length = Int where 1 <= it <= max_minutes
+pub type ProblemCount = Int where 1 <= it <= max_problems
+pub data Format { minutes: Length, problems: ProblemCount }
+
 // Judges choose these. Of two submissions in the same minute, the one with the lower id came first.
 pub type SubmissionId = Int where it >= 0
 
@@ -45,6 +49,7 @@ pub type Refusal =
   | no_such_team
   | no_such_problem
   | no_such_submission
+  | no_such_notice
   | not_started      // No judge has sent CONTEST yet.
   | already_started  // An earlier CONTEST said something else.
   | after_the_end    // The submission's minute is past the contest's last.

@@ -1,0 +1,69 @@
+// All that one client is shown of the contest comes from its Reader.
+import ./access { Viewer }
+import ./contest { Contest }
+import ./notices { Topics }
+import ./protocol { Topic }
+import ./standings
+import ./terms { Refusal }
+
+// A long backlog is read in batches, so that it doesn't hold up other clients.
+const max_batch_notices = 256
+const max_batch_bytes = 16 << 10
+
+// `position` is the number of the last notice that was sent or passed over.
+data Subscription { topics: Topics, position: Size }
+
+pub type Reader { pub readonly viewer: Viewer, subscription: Subscription? = none }
+
+pub fn Reader.new(viewer: Viewer) -> Reader { Reader { viewer } }
+
+// The first line has the feed's position, so that a client can follow on from these standings.
+pub fn Reader.standings(self, contest: Contest) -> Text {
+  board = contest.board
+  rows = standings.lines(board.all_sheets(), contest.roster)
+  "OK {contest.roster.size()} {board.feed.size()}\n{rows}"
+}
+
+// Replaces the subscription with one that begins after the given notice, or else after the latest.
+pub fn Reader.follow(edit self, contest: Contest, after: Size?, wanted: [Topic]) -> Text {
+  latest = contest.board.feed.size()
+  position = after else latest
+  if position > latest { fail Refusal.no_such_notice }
+
+  var topics = Topics {}
+  for topic in wanted {
+    match topic {
+      :everything => topics.everything = true
+      :team(name) => topics.teams.add(contest.roster.find(name) else fail Refusal.no_such_team)
+      :problem(problem) => topics.problems.add(problem)
+    }
+  }
+
+  @subscription = Subscription { topics, position }
+  "OK {position}\n"
+}
+
+pub fn Reader.unfollow(edit self) { @subscription = none }
+
+pub fn Reader.is_listening(self) -> Bool { @subscription is not none }
+
+pub fn Reader.is_behind(self, contest: Contest) -> Bool {
+  @subscription is some(subscription)
+    and contest.board.feed.get(subscription.position + 1) is not none
+}
+
+// Returns the lines for the next batch of notices, which may be none of them.
+pub fn Reader.read_on(edit self, contest: Contest) -> Text {
+  edit subscription = @subscription else return ""
+  var lines = ""
+  for _ in 0..max_batch_notices {
+    notice = contest.board.feed.get(subscription.position + 1) else break
+    subscription.position += 1
+    if subscription.topics.select(notice) is some(followed) {
+      lines.add("public {subscription.position} {followed.line(contest.roster)}\n")
+      if lines.size >= max_batch_bytes { break }
+    }
+  }
+
+  lines
+}

@@ -1,0 +1,45 @@
+import ./playing { contest_of, follower, hear, play }
+
+fn small_contest() -> Contest {
+  var contest = contest_of(["ann", "bo"])
+  play(edit contest, "SUBMIT 1 ann A 10; SUBMIT 2 bo B 11; VERDICT 1 WA; REJUDGE 1 CE")
+  contest
+}
+
+fn replay(line: Str) -> Text {
+  contest = small_contest()
+  var reader = follower(:spectator, contest, line)
+  hear(edit reader, contest)
+}
+
+test "a follower of everything hears each notice, in order" {
+  expect replay("FOLLOW 0 all") == """
+    public 1 CONTEST 300 3
+    public 2 TEAM ann
+    public 3 TEAM bo
+    public 4 SUBMISSION 1 ann A 10
+    public 5 SUBMISSION 2 bo B 11
+    public 6 VERDICT 1 ann A 10 WA
+    public 7 REJUDGED 1 ann A 10 WA>CE
+    """
+}
+
+test "a follower of teams or problems hears only about those, and each notice once" {
+  expect replay("FOLLOW 1 team:bo") == "public 3 TEAM bo\npublic 5 SUBMISSION 2 bo B 11"
+  expect replay("FOLLOW 0 problem:B") == "public 1 CONTEST 300 3\npublic 5 SUBMISSION 2 bo B 11"
+  expect replay("FOLLOW 6 problem:A team:ann") == "public 7 REJUDGED 1 ann A 10 WA>CE"
+  expect replay("FOLLOW now all") == ""
+}
+
+test "a subscription has to name a notice and teams that exist" {
+  expect replay("FOLLOW 8 all") fails :no_such_notice
+  expect replay("FOLLOW 0 team:cy") fails :no_such_team
+}
+
+test "a backlog of many batches arrives whole" {
+  var contest = contest_of(["n".repeat(40)])
+  var reader = follower(:spectator, contest, "FOLLOW now all")
+  for id in 0..600 { play(edit contest, "SUBMIT {id} {"n".repeat(40)} A 5") }
+  expected = List.filled_by(600, id => "public {id + 3} SUBMISSION {id} {"n".repeat(40)} A 5")
+  expect hear(edit reader, contest) == expected.join("\n")
+}
