@@ -1,14 +1,28 @@
 // A scoreboard, which has a sheet for each team, and a feed of notices about how it has changed.
 import server/store
 import ./feeds { Feed }
-import ./notices { Notice }
-import ./scoring { Submission }
+import ./notices { Notice, Solver }
+import ./ranking
+import ./scoring { Score, Submission }
 import ./sheet { Sheet }
-import ./terms { SubmissionId, TeamId, Verdict }
+import ./terms { Minute, Problem, SubmissionId, TeamId, Verdict }
+
+// The contenders to be first to solve a problem are its accepted and its pending submissions.
+data SheetIndexes { contenders: store.Index<(Problem, Minute, SubmissionId)> }
+
+SheetIndexes is store.Indexes<TeamId, Frozen<Sheet>> {
+  fn add_keys(edit self, _team: TeamId, sheet: Frozen<Sheet>) {
+    for each in sheet.submissions {
+      if each.verdict is none | some(:accepted) {
+        @contenders.add((each.problem, each.minute, each.id))
+      }
+    }
+  }
+}
 
 // The rows are Frozen so that listing them doesn't copy their submissions.
 pub type Board {
-  sheets: store.Table<TeamId, Frozen<Sheet>> = store.Table(),
+  sheets: store.Table<TeamId, Frozen<Sheet>, store.InMemory, SheetIndexes> = store.Table(),
   pub readonly feed: Feed = Feed(),
 }
 
@@ -23,6 +37,17 @@ pub fn Board.sheet(self, team: TeamId) -> Frozen<Sheet> {
 // A sheet's position in this list is its team's id.
 pub fn Board.all_sheets(self) -> List<Frozen<Sheet>> { @sheets.all().values() }
 
+pub fn Board.scores(self) -> List<Score> { @all_sheets().map(sheet => sheet.score) }
+
+// Nobody is first while an earlier submission is pending, since that may yet be accepted.
+fn Board.first_solver(self, problem: Problem) -> Solver? {
+  var contenders = @sheets.all_by(it => it.contenders).under(problem)
+  earliest = try contenders.next()
+  (_, _, submission) = earliest.walk_key()
+  if earliest.value().submission(submission).verdict is none { return none }
+  Solver { team: earliest.key(), submission }
+}
+
 pub fn Board.announce(edit self, take notice: Notice) { @feed.add(notice) }
 
 pub fn Board.add_team(edit self, team: TeamId) {
@@ -31,14 +56,38 @@ pub fn Board.add_team(edit self, team: TeamId) {
 }
 
 pub fn Board.add_submission(edit self, team: TeamId, submission: Submission) {
-  @sheets.put(team, Frozen.of(@sheet(team).with_submission(submission)))
+  sheet = @sheet(team).with_submission(submission)
   @announce(:submitted(team, submission))
+  @replace_sheet(team, sheet, submission.problem)
 }
 
 pub fn Board.set_verdict(edit self, team: TeamId, id: SubmissionId, verdict: Verdict) {
-  before = @sheet(team)
-  after = Frozen.of(before.with_verdict(id, verdict))
-  @sheets.put(team, after)
-  @announce(:judged(team, before.submission(id), verdict))
-  if after.score != before.score { @announce(:scored(team, after.score)) }
+  submission = @sheet(team).submission(id)
+  @announce(:judged(team, submission, verdict))
+  @replace_sheet(team, @sheet(team).with_verdict(id, verdict), submission.problem)
+}
+
+// Saves a sheet that has changed on one problem, and announces what follows from that.
+fn Board.replace_sheet(edit self, team: TeamId, take sheet: Sheet, problem: Problem) {
+  (old_score, new_score) = (@sheet(team).score, sheet.score)
+  old_first = @first_solver(problem)
+  @sheets.put(team, Frozen.of(sheet))
+
+  if new_score != old_score {
+    @announce(:scored(team, new_score))
+    @announce_moves(team, old_score)
+  }
+
+  new_first = @first_solver(problem)
+  if new_first != old_first {
+    @announce(:first_solver_changed(problem, old_first, new_first))
+  }
+}
+
+fn Board.announce_moves(edit self, team: TeamId, old_score: Score) {
+  after = @scores()
+  var before = copy after
+  before[team] = old_score
+  moves = ranking.moves(before, after)
+  if not moves.is_empty() { @announce(:moved(moves)) }
 }

@@ -1,7 +1,10 @@
 // What subscribers are told, and the line that tells it.
+import ./ranking { Move }
 import ./roster { Roster }
 import ./scoring { Score, Submission }
-import ./terms { Format, Problem, TeamId, Verdict, problem_letter }
+import ./terms { Format, Problem, SubmissionId, TeamId, Verdict, problem_letter }
+
+pub data Solver { team: TeamId, submission: SubmissionId }
 
 pub type Notice =
   | started(Format)
@@ -9,10 +12,13 @@ pub type Notice =
   | submitted(TeamId, Submission)
   | judged(team: TeamId, before: Submission, verdict: Verdict)
   | scored(TeamId, Score)
+  | moved(List<Move>)
+  | first_solver_changed(problem: Problem, from: Solver?, to: Solver?)
 
 // What a subscriber follows.
 pub data Topics {
   everything: Bool = false,
+  ranks: Bool = false,
   teams: Set<TeamId> = Set(),
   problems: Set<Problem> = Set(),
 }
@@ -28,6 +34,12 @@ pub fn Topics.select(self, take notice: Notice) -> Notice? {
     :started(_) => true
     :team_added(team) | :scored(team, _) => @teams.has(team)
     :submitted(team, submission) | :judged(team, submission, _) => @covers(team, submission.problem)
+    :first_solver_changed(problem, from, to) => @problems.has(problem)
+      or [from, to].any(solver => solver is some(each) and @teams.has(each.team))
+    :moved(moves) => {
+      followed = moves.filter(move => @ranks or @teams.has(move.team))
+      return if followed.is_empty() { none } else { :moved(followed) }
+    }
   }
 
   if is_followed { notice } else { none }
@@ -43,6 +55,15 @@ pub fn Notice.line(self, roster: Roster) -> Text {
       some(earlier) => "REJUDGED {describe(before, team, roster)} {earlier.code}>{verdict.code}"
     }
     :scored(team, score) => "SCORE {roster.name_of(team)} {score.solved} {score.penalty}"
+    :moved(moves) => {
+      words = moves.map(move => "{roster.name_of(move.team)}:{move.from}>{move.to}")
+      "RANKS {words.join(" ")}"
+    }
+    :first_solver_changed(problem, _, to) => match to {
+      some(solver) =>
+        "FIRST {problem_letter(problem)} {roster.name_of(solver.team)} {solver.submission}"
+      none => "FIRST {problem_letter(problem)}"
+    }
   }
 }
 

@@ -3,7 +3,7 @@ import ./access { Role }
 import ./contest { Command }
 import ./terms { Format, Length, Minute, Name, Problem, ProblemCount, Refusal, Verdict }
 
-pub type Topic = everything | team(Name) | problem(Problem)
+pub type Topic = everything | ranks | team(Name) | problem(Problem)
 
 pub type Request =
   | log_in(role: Role, token: Text)
@@ -82,6 +82,7 @@ fn parse_verdict(code: Str) -> Verdict? { Verdict.all.first_where(verdict => ver
 fn parse_topic(word: Str) -> Topic? {
   match word.cut(':') {
     ("all", none) => :everything
+    ("ranks", none) => :ranks
     ("team", some(name)) => :team(try Name.of(name))
     ("problem", some(letter)) => :problem(try parse_problem(letter))
     else => none

@@ -1,5 +1,6 @@
 // Ranks the teams. Each function takes every team's score, in the order of their ids.
 import ./scoring { Score }
+import ./terms { Rank, TeamId }
 
 pub fn beats(score: Score, other: Score) -> Bool {
   score.solved > other.solved or (score.solved == other.solved and score.penalty < other.penalty)
@@ -32,4 +33,16 @@ fn count_better(best_first: [Score], score: Score) -> Size {
 // The teams as the standings list them, from the top. Those that share a rank are in id order.
 pub fn listing_order(scores: [Score]) -> List<Int> {
   List.filled_by(scores.size, team => team).sorted_by(team => sort_key(scores[team]))
+}
+
+pub data Move { team: TeamId, from: Rank, to: Rank }
+
+// The teams whose rank has changed, from the top.
+pub fn moves(before: [Score], after: [Score]) -> List<Move> {
+  require before.size == after.size
+
+  (old_ranks, new_ranks) = (ranks(before), ranks(after))
+  listing_order(after)
+    .filter(team => old_ranks[team] != new_ranks[team])
+    .map(team => Move { team, from: old_ranks[team], to: new_ranks[team] })
 }

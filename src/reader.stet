@@ -34,6 +34,7 @@ pub fn Reader.follow(edit self, contest: Contest, after: Size?, wanted: [Topic])
   for topic in wanted {
     match topic {
       :everything => topics.everything = true
+      :ranks => topics.ranks = true
       :team(name) => topics.teams.add(contest.roster.find(name) else fail Refusal.no_such_team)
       :problem(problem) => topics.problems.add(problem)
     }

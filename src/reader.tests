@@ -43,3 +43,34 @@ test "a backlog of many batches arrives whole" {
   expected = List.filled_by(600, id => "public {id + 3} SUBMISSION {id} {"n".repeat(40)} A 5")
   expect hear(edit reader, contest) == expected.join("\n")
 }
+
+// Follows from now on, plays the script, and returns the notices without their feed and number.
+fn news(edit contest: Contest, topics: Str, script: Str) -> Text {
+  var reader = follower(:spectator, contest, "FOLLOW now {topics}")
+  play(edit contest, script)
+  hear(edit reader, contest).lines().map(line => line.words().list()[2..].join(" ")).join("; ")
+}
+
+test "rank notices name every team that moved, or just those that are followed" {
+  var contest = contest_of(["ann", "bo", "cy"])
+  play(edit contest, "SUBMIT 1 cy A 10; SUBMIT 2 bo A 20; SUBMIT 3 bo B 30; SUBMIT 4 bo C 40")
+  expect news(edit contest, "ranks", "VERDICT 1 AC") == "RANKS ann:1>2 bo:1>2"
+  expect news(edit contest, "team:ann", "VERDICT 2 AC") == "RANKS ann:2>3"
+  expect news(edit contest, "ranks", "VERDICT 3 AC") == "RANKS bo:2>1 cy:1>2"
+  expect news(edit contest, "ranks", "VERDICT 4 AC") == ""
+}
+
+test "a first solve is announced once no earlier submission could beat it" {
+  var contest = contest_of(["ann", "bo"])
+  play(edit contest, "SUBMIT 1 ann A 10; SUBMIT 2 bo A 10")
+  expect news(edit contest, "problem:A", "VERDICT 2 AC") == "VERDICT 2 bo A 10 AC"
+  expect news(edit contest, "team:bo", "VERDICT 1 WA") == "FIRST A bo 2"
+}
+
+test "a rejudgment can take a first solve away" {
+  var contest = contest_of(["ann", "bo"])
+  play(edit contest, "SUBMIT 1 ann A 10; SUBMIT 2 bo A 20; VERDICT 1 WA; VERDICT 2 AC")
+  expect news(edit contest, "team:bo", "REJUDGE 1 AC") == "RANKS bo:1>2; FIRST A ann 1"
+  expect news(edit contest, "problem:A", "REJUDGE 2 WA; REJUDGE 1 WA")
+    == "REJUDGED 2 bo A 20 AC>WA; REJUDGED 1 ann A 10 AC>WA; FIRST A"
+}

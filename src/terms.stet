@@ -14,6 +14,8 @@ pub type Name = Text where 1 <= it.size <= 40 and it.bytes.all(c => name_charact
 // Teams are numbered in the order that they were added. Clients only see their names.
 pub type TeamId = Int where 0 <= it < max_teams
 
+pub type Rank = Int where 1 <= it <= max_teams
+
 // Problems are numbered from 0. Clients call them A, B and so on.
 pub type Problem = Int where 0 <= it < max_problems
 
