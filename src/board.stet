@@ -1,4 +1,6 @@
-// A scoreboard, which has a sheet for each team, and a feed of notices about how it has changed.
+// One audience's scoreboard, which has a sheet for each team, and a feed of notices about how it
+// has changed. A board derives its notices from its own sheets, so it can't leak what it wasn't
+// told.
 import server/store
 import ./feeds { Feed }
 import ./notices { Notice, Solver }
@@ -46,6 +48,15 @@ fn Board.first_solver(self, problem: Problem) -> Solver? {
   (_, _, submission) = earliest.walk_key()
   if earliest.value().submission(submission).verdict is none { return none }
   Solver { team: earliest.key(), submission }
+}
+
+// Is true if the only new thing on any sheet is a pending submission.
+pub fn Board.has_same_verdicts_as(self, before: Board) -> Bool {
+  @sheets.all_changes(before.sheets, (_, was, now) => judged_on(was) == judged_on(now))
+}
+
+fn judged_on(sheet: Frozen<Sheet>?) -> List<Submission> {
+  (sheet else return []).submissions.filter(each => each.verdict is not none)
 }
 
 pub fn Board.announce(edit self, take notice: Notice) { @feed.add(notice) }

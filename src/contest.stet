@@ -2,15 +2,22 @@
 import server/saved_state
 import server/store
 import ./board { Board }
+import ./notices { Notice }
 import ./roster { Roster }
 import ./scoring { Submission }
-import ./terms { Format, Minute, Name, Problem, Refusal, SubmissionId, TeamId, Verdict }
+import ./terms { Format, Minute, Name, Phase, Problem, Refusal, SubmissionId, TeamId, Verdict }
 
+const frozen_minutes = 60
+
+// Both boards have every submission. The only difference is that the public one isn't told a hidden
+// verdict, so it still has that submission as pending, or with its verdict from before the freeze.
 pub type Contest {
   format: Format? = none,
+  pub readonly phase: Phase = :open,
   pub readonly roster: Roster = Roster(),
   owners: store.Table<SubmissionId, TeamId> = store.Table(),
-  pub readonly board: Board = Board(),
+  pub readonly judges: Board = Board(),
+  pub readonly public: Board = Board(),
 }
 
 pub Contest is store.Tables
@@ -20,8 +27,12 @@ pub const database = saved_state.Database<Contest>.new()
 pub Contest is saved_state.Stored {
   // This runs after every change, and nothing is saved if a rule is broken.
   fn rules(before: Contest, after: Contest, edit tx: saved_state.Tx) {
-    feeds_only_grew = after.board.feed.only_grew_since(before.board.feed)
+    feeds_only_grew = after.judges.feed.only_grew_since(before.judges.feed)
+      and after.public.feed.only_grew_since(before.public.feed)
     tx.guard_rule("a notice is never changed or removed", feeds_only_grew)
+
+    stayed_frozen = after.phase is not :frozen or after.public.has_same_verdicts_as(before.public)
+    tx.guard_rule("no verdict reaches the public board during the freeze", stayed_frozen)
   }
 }
 
@@ -35,6 +46,7 @@ pub type Command =
   | submit(team: Name, id: SubmissionId, problem: Problem, minute: Minute)
   | judge(SubmissionId, Verdict)
   | rejudge(SubmissionId, Verdict)
+  | freeze
 
 // If this fails, discard the contest, as the store does, since it may be partly changed.
 pub fn Contest.apply(edit self, command: Command) {
@@ -44,20 +56,32 @@ pub fn Contest.apply(edit self, command: Command) {
     :submit(team, id, problem, minute) => @submit(team, Submission { id, problem, minute })
     :judge(id, verdict) => @judge(id, verdict, is_rejudgment: false)
     :rejudge(id, verdict) => @judge(id, verdict, is_rejudgment: true)
+    :freeze => @freeze()
   }
+}
+
+fn Contest.announce(edit self, notice: Notice) {
+  @judges.announce(notice)
+  @public.announce(notice)
+}
+
+fn Contest.enter(edit self, phase: Phase) {
+  @phase = phase
+  @announce(:entered(phase))
 }
 
 fn Contest.start(edit self, format: Format) {
   if @format == format { return }
   if @format is not none { fail Refusal.already_started }
   @format = format
-  @board.announce(:started(format))
+  @announce(:started(format))
 }
 
 fn Contest.add_team(edit self, name: Name) {
   if @roster.find(name) is not none { return }
   team = @roster.add(name)
-  @board.add_team(team)
+  @judges.add_team(team)
+  @public.add_team(team)
 }
 
 fn Contest.submit(edit self, name: Name, submission: Submission) {
@@ -67,21 +91,29 @@ fn Contest.submit(edit self, name: Name, submission: Submission) {
   if submission.minute >= format.minutes { fail Refusal.after_the_end }
 
   if @owners.get(submission.id) is some(owner) {
-    earlier = @board.sheet(owner).submission(submission.id)
+    earlier = @public.sheet(owner).submission(submission.id)
     if owner == team and Submission { ..earlier, verdict: none } == submission { return }
     fail Refusal.id_taken
   }
 
+  if submission.minute >= format.minutes - frozen_minutes { @freeze() }
   @owners.insert(submission.id, team)
-  @board.add_submission(team, submission)
+  @public.add_submission(team, submission)
+  @judges.add_submission(team, submission)
 }
 
 fn Contest.judge(edit self, id: SubmissionId, verdict: Verdict, is_rejudgment: Bool) {
   team = @owners.get(id) else fail Refusal.no_such_submission
-  earlier = @board.sheet(team).submission(id).verdict
+  earlier = @judges.sheet(team).submission(id).verdict
   if earlier == verdict { return }
   if earlier is none and is_rejudgment { fail Refusal.not_judged }
   if earlier is not none and not is_rejudgment { fail Refusal.already_judged }
 
-  @board.set_verdict(team, id, verdict)
+  @judges.set_verdict(team, id, verdict)
+  if not @phase.hides_verdicts { @public.set_verdict(team, id, verdict) }
+}
+
+fn Contest.freeze(edit self) {
+  if @format is none { fail Refusal.not_started }
+  if @phase is :open { @enter(:frozen) }
 }

@@ -1,4 +1,5 @@
-import ./playing { contest_of, play, standings_of }
+import ./access { Viewer }
+import ./playing { contest_of, news, play, standings_of }
 
 test "verdicts and rejudgments move the standings" {
   var contest = contest_of(["ann", "bo", "cy"])
@@ -35,8 +36,9 @@ test "a command that doesn't fit the contest is refused" {
   expect play(edit contest, line) fails e and e == reason
 }
 
-test "there are no submissions before the contest is described" {
+test "there are no submissions, and no freeze, before the contest is described" {
   var contest = Contest()
+  expect play(edit contest, "FREEZE") fails :not_started
   expect play(edit contest, "TEAM ann; SUBMIT 1 ann A 0") fails :not_started
 }
 
@@ -47,4 +49,35 @@ test "there's room for 1,000 teams, and 1,000 submissions from each" {
   for id in 0..1_000 { play(edit contest, "SUBMIT {id} t0 A 0") }
   play(edit contest, "SUBMIT 1000 t1 A 0")
   expect play(edit contest, "SUBMIT 1001 t0 A 0") fails :too_many_submissions
+}
+
+// ## The freeze
+
+test "the first submission from the last hour begins the freeze" {
+  var contest = contest_of(["ann"])
+  expect news(edit contest, "all", "SUBMIT 1 ann A 239; VERDICT 1 WA")
+    == "SUBMISSION 1 ann A 239; VERDICT 1 ann A 239 WA"
+  expect news(edit contest, "all", "SUBMIT 2 ann A 240; VERDICT 2 AC; FREEZE")
+    == "PHASE frozen; SUBMISSION 2 ann A 240"
+  expect standings_of(contest, :judge) == "1 ann 1 260 A:240/1/0"
+  expect standings_of(contest, each(Viewer.spectator, :team(0))) == "1 ann 0 0 A:-/1/1"
+}
+
+test "a contest of an hour or less is frozen from its first submission" {
+  var contest = Contest()
+  play(edit contest, "CONTEST {each(1, 60)} 1; TEAM ann; SUBMIT 1 ann A 0")
+  expect contest.phase is :frozen
+}
+
+test "the freeze hides late verdicts and rejudgments of early submissions too" {
+  var contest = contest_of(["ann", "bo"])
+  play(edit contest, "SUBMIT 1 ann A 10; VERDICT 1 AC; SUBMIT 2 bo B 239; FREEZE")
+  expect news(edit contest, "all", "REJUDGE 1 WA; VERDICT 2 AC") == ""
+  expect standings_of(contest, :spectator) == "1 ann 1 10 A:10/0/0; 2 bo 0 0 B:-/0/1"
+}
+
+test "a try after a hidden solution shows as pending, like any other" {
+  var contest = contest_of(["ann"])
+  play(edit contest, "SUBMIT 1 ann A 250; VERDICT 1 {each("AC", "WA", "CE")}; SUBMIT 2 ann A 260")
+  expect standings_of(contest, :spectator) == "1 ann 0 0 A:-/0/2"
 }

@@ -49,7 +49,7 @@ test "teams are added once, and survive a power failure" {
 
     power_loss()
     start([])
-    expect send("fan", "STANDINGS") == "OK 2 2\n1 ann 0 0\n1 bo 0 0"
+    expect send("fan", "STANDINGS") == "OK 2 open 2\n1 ann 0 0\n1 bo 0 0"
   })
 }
 
@@ -123,5 +123,23 @@ test "a shutdown doesn't wait for subscribers" {
     send_sigterm()
     expect since.exit_codes() == [0]
     expect checkpoint().at - since.at < 1_000
+  })
+}
+
+test "during the freeze, a judge hears of a first solve and a spectator doesn't" {
+  with_server(() => {
+    start_contest()
+    publish("SUBMIT 1 bo A 250")
+    log_in_as_judge("screen")
+    for client in ["screen", "fan"] { expect send(client, "FOLLOW now all") == "OK 5" }
+    publish("VERDICT 1 AC")
+    expect receive("fan") == ""
+    expect receive("screen") == """
+      judges 6 VERDICT 1 bo A 250 AC
+      judges 7 SCORE bo 1 250
+      judges 8 RANKS ann:1>2
+      judges 9 FIRST A bo 1
+      """
+    expect send("fan", "STANDINGS") == "OK 2 frozen 5\n1 ann 0 0\n1 bo 0 0 A:-/0/1"
   })
 }

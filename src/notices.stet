@@ -2,12 +2,13 @@
 import ./ranking { Move }
 import ./roster { Roster }
 import ./scoring { Score, Submission }
-import ./terms { Format, Problem, SubmissionId, TeamId, Verdict, problem_letter }
+import ./terms { Format, Phase, Problem, SubmissionId, TeamId, Verdict, problem_letter }
 
 pub data Solver { team: TeamId, submission: SubmissionId }
 
 pub type Notice =
   | started(Format)
+  | entered(Phase)
   | team_added(TeamId)
   | submitted(TeamId, Submission)
   | judged(team: TeamId, before: Submission, verdict: Verdict)
@@ -31,7 +32,7 @@ fn Topics.covers(self, team: TeamId, problem: Problem) -> Bool {
 pub fn Topics.select(self, take notice: Notice) -> Notice? {
   if @everything { return notice }
   is_followed = match notice {
-    :started(_) => true
+    :started(_) | :entered(_) => true
     :team_added(team) | :scored(team, _) => @teams.has(team)
     :submitted(team, submission) | :judged(team, submission, _) => @covers(team, submission.problem)
     :first_solver_changed(problem, from, to) => @problems.has(problem)
@@ -48,6 +49,7 @@ pub fn Topics.select(self, take notice: Notice) -> Notice? {
 pub fn Notice.line(self, roster: Roster) -> Text {
   match self {
     :started(format) => "CONTEST {format.minutes} {format.problems}"
+    :entered(phase) => "PHASE {phase.name}"
     :team_added(team) => "TEAM {roster.name_of(team)}"
     :submitted(team, submission) => "SUBMISSION {describe(submission, team, roster)}"
     :judged(team, before, verdict) => match before.verdict {

@@ -3,7 +3,6 @@ import ./access { Viewer }
 import ./contest { Contest }
 import ./protocol
 import ./reader { Reader }
-import ./standings
 
 pub fn play(edit contest: Contest, script: Str) {
   for line in script.split(';') {
@@ -20,8 +19,9 @@ pub fn contest_of(teams: [Text]) -> Contest {
   contest
 }
 
-pub fn standings_of(contest: Contest) -> Text {
-  standings.lines(contest.board.all_sheets(), contest.roster).lines().join("; ")
+// Leaves out the reply's first line.
+pub fn standings_of(contest: Contest, viewer: Viewer = :judge) -> Text {
+  Reader(viewer).standings(contest).lines()[1..].join("; ")
 }
 
 pub fn follower(viewer: Viewer, contest: Contest, line: Str) -> Reader {
@@ -36,4 +36,11 @@ pub fn hear(edit reader: Reader, contest: Contest) -> Text {
   var lines = ""
   while reader.is_behind(contest) { lines.add(reader.read_on(contest)) }
   lines.trim_end()
+}
+
+// Plays the script, and returns what a spectator hears of it, without each line's feed and number.
+pub fn news(edit contest: Contest, topics: Str, script: Str) -> Text {
+  var reader = follower(:spectator, contest, "FOLLOW now {topics}")
+  play(edit contest, script)
+  hear(edit reader, contest).lines().map(line => line.words().list()[2..].join(" ")).join("; ")
 }

@@ -56,6 +56,7 @@ fn parse_arguments(verb: Str, arguments: [Str]) -> Request? {
       [id, code] = arguments else return none
       :publish(:rejudge(try number(id), try parse_verdict(code)))
     }
+    "FREEZE" => if arguments.is_empty() { :publish(:freeze) } else { none }
     "STANDINGS" => if arguments.is_empty() { :standings } else { none }
     "FOLLOW" => {
       [start, _, ..] = arguments else return none

@@ -1,5 +1,6 @@
 // All that one client is shown of the contest comes from its Reader.
 import ./access { Viewer }
+import ./board { Board }
 import ./contest { Contest }
 import ./notices { Topics }
 import ./protocol { Topic }
@@ -17,16 +18,21 @@ pub type Reader { pub readonly viewer: Viewer, subscription: Subscription? = non
 
 pub fn Reader.new(viewer: Viewer) -> Reader { Reader { viewer } }
 
+// A team gets the public board, since its true rank would give away other teams' hidden verdicts.
+fn board_for(viewer: Viewer, contest: Contest) -> read Board {
+  if viewer is :judge { contest.judges } else { contest.public }
+}
+
 // The first line has the feed's position, so that a client can follow on from these standings.
 pub fn Reader.standings(self, contest: Contest) -> Text {
-  board = contest.board
+  board = board_for(@viewer, contest)
   rows = standings.lines(board.all_sheets(), contest.roster)
-  "OK {contest.roster.size()} {board.feed.size()}\n{rows}"
+  "OK {contest.roster.size()} {contest.phase.name} {board.feed.size()}\n{rows}"
 }
 
 // Replaces the subscription with one that begins after the given notice, or else after the latest.
 pub fn Reader.follow(edit self, contest: Contest, after: Size?, wanted: [Topic]) -> Text {
-  latest = contest.board.feed.size()
+  latest = board_for(@viewer, contest).feed.size()
   position = after else latest
   if position > latest { fail Refusal.no_such_notice }
 
@@ -50,18 +56,19 @@ pub fn Reader.is_listening(self) -> Bool { @subscription is not none }
 
 pub fn Reader.is_behind(self, contest: Contest) -> Bool {
   @subscription is some(subscription)
-    and contest.board.feed.get(subscription.position + 1) is not none
+    and board_for(@viewer, contest).feed.get(subscription.position + 1) is not none
 }
 
 // Returns the lines for the next batch of notices, which may be none of them.
 pub fn Reader.read_on(edit self, contest: Contest) -> Text {
   edit subscription = @subscription else return ""
+  feed_name = if @viewer is :judge { "judges" } else { "public" }
   var lines = ""
   for _ in 0..max_batch_notices {
-    notice = contest.board.feed.get(subscription.position + 1) else break
+    notice = board_for(@viewer, contest).feed.get(subscription.position + 1) else break
     subscription.position += 1
     if subscription.topics.select(notice) is some(followed) {
-      lines.add("public {subscription.position} {followed.line(contest.roster)}\n")
+      lines.add("{feed_name} {subscription.position} {followed.line(contest.roster)}\n")
       if lines.size >= max_batch_bytes { break }
     }
   }

@@ -1,4 +1,4 @@
-import ./playing { contest_of, follower, hear, play }
+import ./playing { contest_of, follower, hear, news, play }
 
 fn small_contest() -> Contest {
   var contest = contest_of(["ann", "bo"])
@@ -42,13 +42,6 @@ test "a backlog of many batches arrives whole" {
   for id in 0..600 { play(edit contest, "SUBMIT {id} {"n".repeat(40)} A 5") }
   expected = List.filled_by(600, id => "public {id + 3} SUBMISSION {id} {"n".repeat(40)} A 5")
   expect hear(edit reader, contest) == expected.join("\n")
-}
-
-// Follows from now on, plays the script, and returns the notices without their feed and number.
-fn news(edit contest: Contest, topics: Str, script: Str) -> Text {
-  var reader = follower(:spectator, contest, "FOLLOW now {topics}")
-  play(edit contest, script)
-  hear(edit reader, contest).lines().map(line => line.words().list()[2..].join(" ")).join("; ")
 }
 
 test "rank notices name every team that moved, or just those that are followed" {

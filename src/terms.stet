@@ -28,6 +28,11 @@ pub type Length = Int where 1 <= it <= max_minutes
 pub type ProblemCount = Int where 1 <= it <= max_problems
 pub data Format { minutes: Length, problems: ProblemCount }
 
+pub table Phase | hides_verdicts: Bool {
+  open          | false
+  frozen        | true
+}
+
 // Judges choose these. Of two submissions in the same minute, the one with the lower id came first.
 pub type SubmissionId = Int where it >= 0
 
