@@ -2,6 +2,7 @@
 import server/saved_state
 import server/store
 import ./board { Board }
+import ./feeds { TeamFeeds }
 import ./notices { Notice }
 import ./roster { Roster }
 import ./scoring { Submission }
@@ -18,6 +19,7 @@ pub type Contest {
   owners: store.Table<SubmissionId, TeamId> = store.Table(),
   pub readonly judges: Board = Board(),
   pub readonly public: Board = Board(),
+  pub readonly team_feeds: TeamFeeds = TeamFeeds(),
 }
 
 pub Contest is store.Tables
@@ -29,6 +31,7 @@ pub Contest is saved_state.Stored {
   fn rules(before: Contest, after: Contest, edit tx: saved_state.Tx) {
     feeds_only_grew = after.judges.feed.only_grew_since(before.judges.feed)
       and after.public.feed.only_grew_since(before.public.feed)
+      and after.team_feeds.only_grew_since(before.team_feeds)
     tx.guard_rule("a notice is never changed or removed", feeds_only_grew)
 
     stayed_frozen = after.phase is not :frozen or after.public.has_same_verdicts_as(before.public)
@@ -104,13 +107,19 @@ fn Contest.submit(edit self, name: Name, submission: Submission) {
 
 fn Contest.judge(edit self, id: SubmissionId, verdict: Verdict, is_rejudgment: Bool) {
   team = @owners.get(id) else fail Refusal.no_such_submission
-  earlier = @judges.sheet(team).submission(id).verdict
-  if earlier == verdict { return }
-  if earlier is none and is_rejudgment { fail Refusal.not_judged }
-  if earlier is not none and not is_rejudgment { fail Refusal.already_judged }
+  before = @judges.sheet(team)
+  submission = before.submission(id)
+  if submission.verdict == verdict { return }
+  if submission.verdict is none and is_rejudgment { fail Refusal.not_judged }
+  if submission.verdict is not none and not is_rejudgment { fail Refusal.already_judged }
 
   @judges.set_verdict(team, id, verdict)
   if not @phase.hides_verdicts { @public.set_verdict(team, id, verdict) }
+
+  // A team's own feed has no ranks or first solves, since those depend on other teams' verdicts.
+  @team_feeds.add(team, :judged(team, submission, verdict))
+  score = @judges.sheet(team).score
+  if score != before.score { @team_feeds.add(team, :scored(team, score)) }
 }
 
 fn Contest.freeze(edit self) {

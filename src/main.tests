@@ -143,3 +143,31 @@ test "during the freeze, a judge hears of a first solve and a spectator doesn't"
     expect send("fan", "STANDINGS") == "OK 2 frozen 5\n1 ann 0 0\n1 bo 0 0 A:-/0/1"
   })
 }
+
+test "a team hears its own hidden verdicts, and no other team's" {
+  with_server(() => {
+    start_contest()
+    expect send("ann", "LOGIN team {token_of("ann")}") == "OK"
+    expect send("bo", "LOGIN team {token_of("bo")}") == "OK"
+    expect send("ann", "UNFOLLOW") == "OK"
+    wait(4h)
+    publish("SUBMIT 1 ann A 250; SUBMIT 2 bo A 251")
+    expect send("bo", "FOLLOW now all team:ann") == "OK 6"
+
+    publish("VERDICT 1 AC; VERDICT 2 WA")
+    expect receive("ann") == "team 1 VERDICT 1 ann A 250 AC\nteam 2 SCORE ann 1 250"
+    expect receive("bo") == "team 1 VERDICT 2 bo A 251 WA"
+  })
+}
+
+test "a team that was offline hears the verdicts that it missed" {
+  with_server(() => {
+    start_contest()
+    publish("SUBMIT 1 ann A 250; VERDICT 1 WA; REJUDGE 1 TLE")
+    login = "LOGIN team {token_of("ann")}"
+    rejudgment = "team 2 REJUDGED 1 ann A 250 WA>TLE"
+    expect send("laptop", login) == "OK\nteam 1 VERDICT 1 ann A 250 WA\n{rejudgment}"
+    expect send("phone", "{login} 3") == "ERR no_such_notice"
+    expect send("phone", "{login} 1") == "OK\n{rejudgment}"
+  })
+}

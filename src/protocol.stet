@@ -3,13 +3,15 @@ import ./access { Role }
 import ./contest { Command }
 import ./terms { Format, Length, Minute, Name, Problem, ProblemCount, Refusal, Verdict }
 
+pub type Natural = Int where it >= 0
+
 pub type Topic = everything | ranks | team(Name) | problem(Problem)
 
 pub type Request =
-  | log_in(role: Role, token: Text)
+  | log_in(role: Role, token: Text, after: Natural)
   | publish(Command)
   | standings
-  | follow(after: Size?, topics: List<Topic>)
+  | follow(after: Natural?, topics: List<Topic>)
   | unfollow
 
 pub fn parse(line: [u8]) -> Request {
@@ -22,9 +24,10 @@ pub fn parse(line: [u8]) -> Request {
 // Returns none if the arguments don't suit the verb.
 fn parse_arguments(verb: Str, arguments: [Str]) -> Request? {
   match verb {
-    "LOGIN" => {
-      [role, token] = arguments else return none
-      :log_in(try Role.from_name(role), token)
+    "LOGIN" => match arguments {
+      [role, token] => :log_in(try Role.from_name(role), token, 0)
+      ["team", token, after] => :log_in(:team, token, try number(after))
+      else => none
     }
     "CONTEST" => {
       [minutes, problems] = arguments else return none
@@ -60,7 +63,7 @@ fn parse_arguments(verb: Str, arguments: [Str]) -> Request? {
     "STANDINGS" => if arguments.is_empty() { :standings } else { none }
     "FOLLOW" => {
       [start, _, ..] = arguments else return none
-      after: Size? = if start == "now" { none } else { try Size.of(try number(start)) }
+      after: Natural? = if start == "now" { none } else { try number(start) }
       var topics = List<Topic>()
       for word in arguments[1..] { topics.push(try parse_topic(word)) }
       :follow(after, topics)
@@ -69,8 +72,6 @@ fn parse_arguments(verb: Str, arguments: [Str]) -> Request? {
     else => fail Refusal.unknown_command
   }
 }
-
-type Natural = Int where it >= 0
 
 fn number(word: Str) -> Natural? { Natural.of(try word.parse_digits(10)) }
 

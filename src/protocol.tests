@@ -19,6 +19,7 @@ test "an argument that's missing, malformed or out of range is refused" {
     "SUBMIT 1 ann A",
     "VERDICT 1 OK",
     "LOGIN fan token",
+    "LOGIN judge token 3",
     "STANDINGS judges",
     "FOLLOW now",
     "FOLLOW soon all",

@@ -3,9 +3,9 @@ import ./access { Viewer }
 import ./board { Board }
 import ./contest { Contest }
 import ./notices { Topics }
-import ./protocol { Topic }
+import ./protocol { Natural, Topic }
 import ./standings
-import ./terms { Refusal }
+import ./terms { Refusal, TeamId }
 
 // A long backlog is read in batches, so that it doesn't hold up other clients.
 const max_batch_notices = 256
@@ -14,9 +14,19 @@ const max_batch_bytes = 16 << 10
 // `position` is the number of the last notice that was sent or passed over.
 data Subscription { topics: Topics, position: Size }
 
-pub type Reader { pub readonly viewer: Viewer, subscription: Subscription? = none }
+pub type Reader {
+  pub readonly viewer: Viewer,
+  subscription: Subscription? = none,
+  own_position: Size = 0,  // how far a team has read in its own feed, which it can't unfollow
+}
 
 pub fn Reader.new(viewer: Viewer) -> Reader { Reader { viewer } }
+
+pub fn Reader.logged_in(contest: Contest, viewer: Viewer, own_position: Natural) -> Reader {
+  latest = if viewer is :team(team) { contest.team_feeds.size(team) } else { 0 }
+  if own_position > latest { fail Refusal.no_such_notice }
+  Reader { viewer, own_position }
+}
 
 // A team gets the public board, since its true rank would give away other teams' hidden verdicts.
 fn board_for(viewer: Viewer, contest: Contest) -> read Board {
@@ -31,7 +41,7 @@ pub fn Reader.standings(self, contest: Contest) -> Text {
 }
 
 // Replaces the subscription with one that begins after the given notice, or else after the latest.
-pub fn Reader.follow(edit self, contest: Contest, after: Size?, wanted: [Topic]) -> Text {
+pub fn Reader.follow(edit self, contest: Contest, after: Natural?, wanted: [Topic]) -> Text {
   latest = board_for(@viewer, contest).feed.size()
   position = after else latest
   if position > latest { fail Refusal.no_such_notice }
@@ -52,15 +62,35 @@ pub fn Reader.follow(edit self, contest: Contest, after: Size?, wanted: [Topic])
 
 pub fn Reader.unfollow(edit self) { @subscription = none }
 
-pub fn Reader.is_listening(self) -> Bool { @subscription is not none }
+pub fn Reader.is_following(self) -> Bool { @subscription is not none }
 
 pub fn Reader.is_behind(self, contest: Contest) -> Bool {
-  @subscription is some(subscription)
-    and board_for(@viewer, contest).feed.get(subscription.position + 1) is not none
+  if @viewer is :team(team) and contest.team_feeds.get(team, @own_position + 1) is not none {
+    return true
+  }
+
+  subscription = @subscription else return false
+  board_for(@viewer, contest).feed.get(subscription.position + 1) is not none
 }
 
 // Returns the lines for the next batch of notices, which may be none of them.
 pub fn Reader.read_on(edit self, contest: Contest) -> Text {
+  own_lines = if @viewer is :team(team) { @read_own_feed(contest, team) } else { "" }
+  own_lines + @read_subscription(contest)
+}
+
+fn Reader.read_own_feed(edit self, contest: Contest, team: TeamId) -> Text {
+  var lines = ""
+  for _ in 0..max_batch_notices {
+    notice = contest.team_feeds.get(team, @own_position + 1) else break
+    @own_position += 1
+    lines.add("team {@own_position} {notice.line(contest.roster)}\n")
+  }
+
+  lines
+}
+
+fn Reader.read_subscription(edit self, contest: Contest) -> Text {
   edit subscription = @subscription else return ""
   feed_name = if @viewer is :judge { "judges" } else { "public" }
   var lines = ""

@@ -57,16 +57,17 @@ fn read_line_or_news(edit connection: listener.Connection, reader: Reader) -> Li
     fail listener.EndReason.aborted
   }
 
-  may_be_silent = reader.is_listening() or reader.viewer is :judge
+  may_be_silent = reader.is_following() or reader.viewer is not :spectator
   connection.idle_timeout = if may_be_silent { forever } else { options.idle_timeout }
   connection.read_line_or(max_line_size, news.key, () => news.is_due())
 }
 
 fn respond(request: Request, edit reader: Reader, socket: net.Conn, tokens: Tokens) -> Text {
   match request {
-    :log_in(role, token) => {
+    :log_in(role, token, after) => {
       if reader.viewer is not :spectator { fail Refusal.already_logged_in }
-      reader = Reader(tokens.log_in(socket, role, token, database.state().roster))
+      contest = database.state()
+      reader = Reader.logged_in(contest, tokens.log_in(socket, role, token, contest.roster), after)
       "OK\n"
     }
     :publish(command) => {
