@@ -2,6 +2,7 @@
 import server/saved_state
 import server/store
 import ./board { Board }
+import ./ceremony
 import ./feeds { TeamFeeds }
 import ./notices { Notice }
 import ./roster { Roster }
@@ -15,6 +16,7 @@ const frozen_minutes = 60
 pub type Contest {
   format: Format? = none,
   pub readonly phase: Phase = :open,
+  steps_revealed: Size = 0,
   pub readonly roster: Roster = Roster(),
   owners: store.Table<SubmissionId, TeamId> = store.Table(),
   pub readonly judges: Board = Board(),
@@ -41,6 +43,9 @@ pub Contest is saved_state.Stored {
 
 pub fn Contest.new() -> Contest { Contest {} }
 
+// Reveals are numbered from 1, so that one that's sent twice can't release two results.
+pub type Step = Int where it >= 1
+
 // What a judge can publish. Repeating a command changes nothing, so a judge who got no reply can
 // safely send it again.
 pub type Command =
@@ -50,6 +55,8 @@ pub type Command =
   | judge(SubmissionId, Verdict)
   | rejudge(SubmissionId, Verdict)
   | freeze
+  | end
+  | reveal_step(Step)
 
 // If this fails, discard the contest, as the store does, since it may be partly changed.
 pub fn Contest.apply(edit self, command: Command) {
@@ -60,6 +67,8 @@ pub fn Contest.apply(edit self, command: Command) {
     :judge(id, verdict) => @judge(id, verdict, is_rejudgment: false)
     :rejudge(id, verdict) => @judge(id, verdict, is_rejudgment: true)
     :freeze => @freeze()
+    :end => @end()
+    :reveal_step(step) => @reveal_step(step)
   }
 }
 
@@ -82,6 +91,7 @@ fn Contest.start(edit self, format: Format) {
 
 fn Contest.add_team(edit self, name: Name) {
   if @roster.find(name) is not none { return }
+  if @phase.has_ended { fail Refusal.after_the_end }
   team = @roster.add(name)
   @judges.add_team(team)
   @public.add_team(team)
@@ -99,6 +109,7 @@ fn Contest.submit(edit self, name: Name, submission: Submission) {
     fail Refusal.id_taken
   }
 
+  if @phase.has_ended { fail Refusal.after_the_end }
   if submission.minute >= format.minutes - frozen_minutes { @freeze() }
   @owners.insert(submission.id, team)
   @public.add_submission(team, submission)
@@ -125,4 +136,38 @@ fn Contest.judge(edit self, id: SubmissionId, verdict: Verdict, is_rejudgment: B
 fn Contest.freeze(edit self) {
   if @format is none { fail Refusal.not_started }
   if @phase is :open { @enter(:frozen) }
+}
+
+fn Contest.end(edit self) {
+  if @format is none { fail Refusal.not_started }
+  if not @phase.has_ended { @enter(:ceremony) }
+}
+
+fn Contest.reveal_step(edit self, step: Step) {
+  if step <= @steps_revealed { return }
+  match @phase {
+    :open | :frozen => fail Refusal.not_ended
+    :final => fail Refusal.all_revealed
+    :ceremony => {}
+  }
+
+  if step != @steps_revealed + 1 { fail Refusal.out_of_order }
+
+  // Otherwise the ceremony could pass over a team whose result isn't in yet.
+  if @judges.all_sheets().any(sheet => sheet.has_pending()) { fail Refusal.still_judging }
+
+  @steps_revealed = step
+  if @next_to_reveal() is some(team) { @reveal_result_of(team) }
+  if @next_to_reveal() is none { @enter(:final) }
+}
+
+fn Contest.next_to_reveal(self) -> TeamId? {
+  TeamId(try ceremony.next_team(@public.all_sheets(), @judges.all_sheets()))
+}
+
+fn Contest.reveal_result_of(edit self, team: TeamId) {
+  submission = ceremony.next_result(@public.sheet(team), @judges.sheet(team))
+  verdict = submission.verdict else panic("a verdict is never withdrawn")
+  @announce(:revealing(@steps_revealed, team, submission.problem))
+  @public.set_verdict(team, submission.id, verdict)
 }

@@ -15,6 +15,7 @@ pub type Notice =
   | scored(TeamId, Score)
   | moved(List<Move>)
   | first_solver_changed(problem: Problem, from: Solver?, to: Solver?)
+  | revealing(step: Int, team: TeamId, problem: Problem)
 
 // What a subscriber follows.
 pub data Topics {
@@ -35,6 +36,7 @@ pub fn Topics.select(self, take notice: Notice) -> Notice? {
     :started(_) | :entered(_) => true
     :team_added(team) | :scored(team, _) => @teams.has(team)
     :submitted(team, submission) | :judged(team, submission, _) => @covers(team, submission.problem)
+    :revealing(_, team, problem) => @ranks or @covers(team, problem)
     :first_solver_changed(problem, from, to) => @problems.has(problem)
       or [from, to].any(solver => solver is some(each) and @teams.has(each.team))
     :moved(moves) => {
@@ -61,6 +63,8 @@ pub fn Notice.line(self, roster: Roster) -> Text {
       words = moves.map(move => "{roster.name_of(move.team)}:{move.from}>{move.to}")
       "RANKS {words.join(" ")}"
     }
+    :revealing(step, team, problem) =>
+      "REVEAL {step} {roster.name_of(team)} {problem_letter(problem)}"
     :first_solver_changed(problem, _, to) => match to {
       some(solver) =>
         "FIRST {problem_letter(problem)} {roster.name_of(solver.team)} {solver.submission}"

@@ -1,6 +1,6 @@
 // Parses the lines that clients send. README.md describes them.
 import ./access { Role }
-import ./contest { Command }
+import ./contest { Command, Step }
 import ./terms { Format, Length, Minute, Name, Problem, ProblemCount, Refusal, Verdict }
 
 pub type Natural = Int where it >= 0
@@ -60,6 +60,11 @@ fn parse_arguments(verb: Str, arguments: [Str]) -> Request? {
       :publish(:rejudge(try number(id), try parse_verdict(code)))
     }
     "FREEZE" => if arguments.is_empty() { :publish(:freeze) } else { none }
+    "END" => if arguments.is_empty() { :publish(:end) } else { none }
+    "REVEAL" => {
+      [step] = arguments else return none
+      :publish(:reveal_step(try Step.of(try number(step))))
+    }
     "STANDINGS" => if arguments.is_empty() { :standings } else { none }
     "FOLLOW" => {
       [start, _, ..] = arguments else return none

@@ -18,6 +18,7 @@ test "an argument that's missing, malformed or out of range is refused" {
     "SUBMIT 1 ann A -1",
     "SUBMIT 1 ann A",
     "VERDICT 1 OK",
+    "REVEAL 0",
     "LOGIN fan token",
     "LOGIN judge token 3",
     "STANDINGS judges",

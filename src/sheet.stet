@@ -21,6 +21,8 @@ fn Sheet.position_of(self, id: SubmissionId) -> Size {
 
 pub fn Sheet.submission(self, id: SubmissionId) -> Submission { @submissions[@position_of(id)] }
 
+pub fn Sheet.has_pending(self) -> Bool { @submissions.any(each => each.verdict is none) }
+
 pub fn Sheet.with_submission(self, submission: Submission) -> Sheet {
   if @submissions.size >= max_submissions_per_team { fail Refusal.too_many_submissions }
   Sheet(@submissions + [submission])

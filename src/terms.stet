@@ -28,9 +28,11 @@ pub type Length = Int where 1 <= it <= max_minutes
 pub type ProblemCount = Int where 1 <= it <= max_problems
 pub data Format { minutes: Length, problems: ProblemCount }
 
-pub table Phase | hides_verdicts: Bool {
-  open          | false
-  frozen        | true
+pub table Phase | hides_verdicts: Bool | has_ended: Bool {
+  open          | false                | false
+  frozen        | true                 | false
+  ceremony      | true                 | true
+  final         | false                | true
 }
 
 // Judges choose these. Of two submissions in the same minute, the one with the lower id came first.
@@ -59,10 +61,14 @@ pub type Refusal =
   | no_such_notice
   | not_started      // No judge has sent CONTEST yet.
   | already_started  // An earlier CONTEST said something else.
-  | after_the_end    // The submission's minute is past the contest's last.
+  | after_the_end    // A judge has sent END, or the submission's minute is past the last.
   | id_taken         // A different submission has this id.
   | already_judged   // Only REJUDGE can change a verdict.
   | not_judged       // There's no verdict to change.
+  | not_ended        // No judge has sent END yet.
+  | still_judging    // Some submission has no verdict.
+  | out_of_order     // An earlier reveal hasn't been made.
+  | all_revealed
   | too_many_teams
   | too_many_submissions
 

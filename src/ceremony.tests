@@ -1,0 +1,75 @@
+import ./playing { contest_of, news, play, standings_of }
+
+test "a team that jumps ahead waits until it's the lowest again" {
+  var contest = contest_of(["ann", "bo", "cy"])
+  play(edit contest, "SUBMIT 1 ann A 10; VERDICT 1 AC; SUBMIT 2 cy A 200; VERDICT 2 AC")
+  play(edit contest, "SUBMIT 3 bo C 240; SUBMIT 4 bo A 250; SUBMIT 5 bo B 260; SUBMIT 6 ann B 299")
+  play(edit contest, "VERDICT 3 WA; VERDICT 4 AC; VERDICT 5 AC; VERDICT 6 AC; END")
+
+  expect news(edit contest, "all", "REVEAL 1")
+    == "REVEAL 1 bo A; VERDICT 4 bo A 250 AC; SCORE bo 1 250"
+  expect news(edit contest, "ranks", "REVEAL 2") == "REVEAL 2 bo B; RANKS bo:3>1 ann:1>2 cy:2>3"
+  expect news(edit contest, "ranks", "REVEAL 3") == "REVEAL 3 ann B; RANKS ann:2>1 bo:1>2"
+  expect news(edit contest, "ranks", "REVEAL 4") == "REVEAL 4 bo C; PHASE final"
+  expect standings_of(contest, :spectator) == standings_of(contest, :judge)
+}
+
+test "of teams that share a rank, the one that's listed last goes first" {
+  var contest = contest_of(["ann", "bo"])
+  play(edit contest, "SUBMIT 1 bo A 250; SUBMIT 2 ann A 251; VERDICT 1 WA; VERDICT 2 WA; END")
+  expect news(edit contest, "ranks", "REVEAL 1; REVEAL 2")
+    == "REVEAL 1 bo A; REVEAL 2 ann A; PHASE final"
+}
+
+test "a revealed solution isn't called first, or passed over, while an earlier try is hidden" {
+  var contest = contest_of(["ann", "bo"])
+  (verdict, first) = each(("AC", "FIRST A ann 1"), ("WA", "FIRST A bo 2"))
+  play(
+    edit contest,
+    "SUBMIT 1 ann A 250; SUBMIT 2 bo A 260; VERDICT 1 {verdict}; VERDICT 2 AC; END",
+  )
+  expect news(edit contest, "problem:A", "REVEAL 1") == "REVEAL 1 bo A; VERDICT 2 bo A 260 AC"
+  expect news(edit contest, "problem:A", "REVEAL 2")
+    == "REVEAL 2 ann A; VERDICT 1 ann A 250 {verdict}; {first}; PHASE final"
+}
+
+test "only the latest verdict is revealed, and a rejudgment that was undone isn't revealed at all" {
+  var contest = contest_of(["ann"])
+  play(edit contest, "SUBMIT 1 ann A 10; VERDICT 1 WA; SUBMIT 2 ann B 250; VERDICT 2 AC")
+  play(edit contest, "REJUDGE 1 AC; REJUDGE 1 WA; REJUDGE 2 TLE; END")
+  expect news(edit contest, "all", "REVEAL 1")
+    == "REVEAL 1 ann B; VERDICT 2 ann B 250 TLE; PHASE final"
+}
+
+test "a rejudgment during the ceremony waits its turn, and one after it is public at once" {
+  var contest = contest_of(["ann", "bo"])
+  play(edit contest, "SUBMIT 1 ann A 250; SUBMIT 2 bo A 260; VERDICT 1 WA; VERDICT 2 WA; END")
+  expect news(edit contest, "team:bo", "REVEAL 1; REJUDGE 2 CE")
+    == "REVEAL 1 bo A; VERDICT 2 bo A 260 WA"
+  expect news(edit contest, "team:bo", "REVEAL 2") == "REVEAL 2 bo A; REJUDGED 2 bo A 260 WA>CE"
+  play(edit contest, "REVEAL 3; FREEZE; END")
+  expect news(edit contest, "team:bo", "REJUDGE 2 TLE") == "REJUDGED 2 bo A 260 CE>TLE"
+}
+
+test "a reveal that's sent again releases nothing more" {
+  var contest = contest_of(["ann"])
+  play(edit contest, "SUBMIT 1 ann A 250; SUBMIT 2 ann A 260; VERDICT 1 WA; VERDICT 2 WA; END")
+  expect news(edit contest, "ranks", "REVEAL 1; REVEAL 1") == "REVEAL 1 ann A"
+  expect play(edit contest, "REVEAL 3") fails :out_of_order
+  expect news(edit contest, "ranks", "REVEAL 2; REVEAL 2") == "REVEAL 2 ann A; PHASE final"
+  expect play(edit contest, "REVEAL 3") fails :all_revealed
+}
+
+test "nothing is revealed until the contest has ended and everything is judged" {
+  var contest = contest_of(["ann"])
+  play(edit contest, "SUBMIT 1 ann A 250; SUBMIT 2 ann A 260; VERDICT 1 WA")
+  expect play(edit contest, "REVEAL 1") fails :not_ended
+  play(edit contest, "END; TEAM ann; SUBMIT 2 ann A 260")
+  expect play(edit contest, "REVEAL 1") fails :still_judging
+  expect play(edit contest, each("SUBMIT 3 ann A 270", "TEAM bo")) fails :after_the_end
+}
+
+test "if nothing is hidden, one reveal ends the ceremony" {
+  var contest = contest_of([])
+  expect news(edit contest, "all", "END; REVEAL 1; REVEAL 1") == "PHASE ceremony; PHASE final"
+}
