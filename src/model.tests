@@ -1,0 +1,241 @@
+// Plays random contests, and compares them with a slow model that's written from the rules and
+// shares no code with the server.
+import random
+import ./access { Viewer }
+import ./contest { Contest }
+import ./playing { contest_of, follower, hear, play, standings_of }
+import ./reader { Reader }
+
+const teams: List<Text> = ["ann", "bo", "cy", "di"]
+const problems: List<Text> = ["A", "B", "C"]
+const codes: List<Text> = ["AC", "AC", "AC", "WA", "TLE", "CE"]
+
+// An empty verdict means that the run is pending.
+data Run { id: Int, team: Text, problem: Text, minute: Int, verdict: Text = "", shown: Text = "" }
+
+// ## The model
+
+fn in_time_order(runs: [Run]) -> List<Run> { runs.sorted_by(run => (run.minute, run.id)) }
+
+fn as_shown(runs: [Run]) -> List<Run> { runs.map(run => Run { ..run, verdict: run.shown }) }
+
+data Row { team: Text, solved: Int = 0, penalty: Int = 0, cells: Text = "", rank: Int = 0 }
+
+fn row_of(runs: [Run], team: Text) -> Row {
+  var row = Row { team }
+  for problem in problems {
+    var wrong = 0, pending = 0, solved_at = "-"
+    for run in in_time_order(runs).filter(run => run.team == team and run.problem == problem) {
+      match run.verdict {
+        "" => pending += 1
+        "CE" => {}
+        "AC" => {
+          row.solved += 1
+          row.penalty += run.minute + 20 * wrong
+          solved_at = "{run.minute}"
+          break
+        }
+        else => wrong += 1
+      }
+    }
+
+    cell = "{solved_at}/{wrong}/{pending}"
+    if cell != "-/0/0" { row.cells.add(" {problem}:{cell}") }
+  }
+
+  row
+}
+
+fn table_of(runs: [Run]) -> List<Row> {
+  var rows = teams.map(team => row_of(runs, team)).sorted_by(row => (-row.solved, row.penalty))
+  for at in 0..rows.size {
+    is_tied =
+      at > 0 and (rows[at].solved, rows[at].penalty) == (rows[at - 1].solved, rows[at - 1].penalty)
+    rows[at].rank = if is_tied { rows[at - 1].rank } else { at + 1 }
+  }
+
+  rows
+}
+
+fn first_solver(runs: [Run], problem: Text) -> Text {
+  for run in in_time_order(runs).filter(run => run.problem == problem) {
+    if run.verdict == "" { break }
+    if run.verdict == "AC" { return "{run.team} {run.id}" }
+  }
+
+  ""
+}
+
+// ## What a subscriber can work out from its notices
+
+// Maps a subject, such as "RANK ann", to the last thing that was said of it.
+fn picture_from(lines: Str) -> Map<Text, Text> {
+  var picture = Map<Text, Text>()
+  for line in lines.lines() {
+    words = line.words().list()[2..]
+    match words {
+      ["VERDICT", id, _, _, _, code] => picture["VERDICT {id}"] = code
+      ["REJUDGED", id, _, _, _, change] => {
+        (from, to) = change.cut('>')
+        expect picture.get("VERDICT {id}") == from
+        picture["VERDICT {id}"] = to else ""
+      }
+      ["SCORE", team, solved, penalty] => picture["SCORE {team}"] = "{solved} {penalty}"
+      ["FIRST", problem, ..] => picture["FIRST {problem}"] = words[2..].join(" ")
+      ["RANKS", ..] => for move in words[1..] {
+        [team, from, to] = move.split_in(ascii_set(":>")).list() else panic("bad move: {move}")
+        expect (picture.get("RANK {team}") else "1") == from
+        picture["RANK {team}"] = to
+      }
+      else => {}
+    }
+  }
+
+  picture
+}
+
+fn expect_board(contest: Contest, viewer: Viewer, runs: [Run]) {
+  rows = table_of(runs)
+  expect standings_of(contest, viewer)
+    == rows.map(row => "{row.rank} {row.team} {row.solved} {row.penalty}{row.cells}").join("; ")
+
+  var reader = follower(viewer, contest, "FOLLOW 0 all")
+  picture = picture_from(hear(edit reader, contest))
+  for run in runs {
+    expect (picture.get("VERDICT {run.id}") else "") == run.verdict
+  }
+
+  for problem in problems {
+    expect (picture.get("FIRST {problem}") else "") == first_solver(runs, problem)
+  }
+
+  for row in rows {
+    expect (picture.get("SCORE {row.team}") else "0 0") == "{row.solved} {row.penalty}"
+    expect (picture.get("RANK {row.team}") else "1") == "{row.rank}"
+  }
+}
+
+fn expect_every_view(contest: Contest, runs: [Run]) {
+  expect_board(contest, :judge, runs)
+  expect_board(contest, :spectator, as_shown(runs))
+  for id, team in teams {
+    var reader = Reader(:team(id))
+    picture = picture_from(hear(edit reader, contest))
+    for run in runs {
+      expect (picture.get("VERDICT {run.id}") else "")
+        == if run.team == team { run.verdict } else { "" }
+    }
+
+    row = row_of(runs, team)
+    expect (picture.get("SCORE {team}") else "0 0") == "{row.solved} {row.penalty}"
+  }
+}
+
+// ## Random contests
+
+fn pick(edit rng: random.Rng, choices: [Text]) -> Text { choices[rng.below(choices.size)] }
+
+// Minutes and ids are often out of order, and minutes often tie. The last hour begins at turn 20.
+fn random_run(edit rng: random.Rng, turn: Int) -> Run {
+  Run {
+    id: 100 * rng.below(3) + turn,
+    team: pick(edit rng, teams),
+    problem: pick(edit rng, problems),
+    minute: if turn < 20 { 20 * rng.below(4) } else { 220 + 20 * rng.below(4) },
+  }
+}
+
+fn submit(edit contest: Contest, run: Run) {
+  play(edit contest, "SUBMIT {run.id} {run.team} {run.problem} {run.minute}")
+}
+
+fn judge(edit contest: Contest, edit run: Run, code: Text, is_hidden: Bool) {
+  play(edit contest, "{if run.verdict == "" { "VERDICT" } else { "REJUDGE" }} {run.id} {code}")
+  run.verdict = code
+  if not is_hidden { run.shown = code }
+}
+
+test "every view agrees with the model, from the first submission to the last reveal" (seed: u64) {
+  set_time_limit(120s)
+  var rng = random.new(seed), contest = contest_of(teams), runs = List<Run>()
+  for turn in 0..40 {
+    if runs.is_empty() or rng.below(5) < 2 {
+      runs.push(random_run(edit rng, turn))
+      submit(edit contest, runs[runs.size - 1])
+    } else {
+      is_frozen = runs.any(run => run.minute >= 240)
+      at = rng.below(runs.size)
+      judge(edit contest, edit runs[at], pick(edit rng, codes), is_frozen)
+    }
+
+    if turn % 4 == 3 { expect_every_view(contest, runs) }
+  }
+
+  play(edit contest, "END")
+  for edit run in runs {
+    if run.verdict == "" {
+      judge(edit contest, edit run, pick(edit rng, codes), is_hidden: true)
+    }
+  }
+
+  var step = 0
+  loop {
+    step += 1
+    play(edit contest, "REVEAL {step}")
+    hidden = runs.filter(run => run.shown != run.verdict)
+    if table_of(as_shown(runs)).last_where(row => hidden.any(run => run.team == row.team))
+        is some(lowest) {
+      own = in_time_order(hidden).filter(run => run.team == lowest.team)
+      next = own.sorted_by(run => run.problem)[0]
+      for edit run in runs {
+        if run.id == next.id { run.shown = run.verdict }
+      }
+    }
+
+    expect_every_view(contest, runs)
+    expect (contest.phase is :final) == (hidden.size <= 1)
+    if hidden.size <= 1 { break }
+    if rng.below(8) == 0 {
+      at = rng.below(runs.size)
+      if runs[at].shown == runs[at].verdict {
+        judge(edit contest, edit runs[at], pick(edit rng, codes), is_hidden: true)
+      }
+    }
+  }
+
+  expect standings_of(contest, :spectator) == standings_of(contest, :judge)
+}
+
+// Returns all that the viewer is sent up to the first reveal. The seed decides everything that ann
+// may know. The secret decides the other teams' hidden verdicts, and how many there are.
+fn transcript(viewer: Viewer, seed: u64, secret: u64) -> Text {
+  var rng = random.new(seed), secret_rng = random.new(secret)
+  var contest = contest_of(teams), runs = List<Run>(), text = ""
+  var reader = follower(viewer, contest, "FOLLOW 0 all")
+  for turn in 0..30 {
+    runs.push(random_run(edit rng, turn))
+    submit(edit contest, runs[turn])
+    is_frozen = runs.any(run => run.minute >= 240)
+    for edit run in runs {
+      edit source = if is_frozen and run.team != "ann" { secret_rng } else { rng }
+      if source.below(8) == 0 {
+        judge(edit contest, edit run, pick(edit source, codes), is_frozen)
+      }
+    }
+
+    if turn == 29 { play(edit contest, "END") }
+    text.add(hear(edit reader, contest) + reader.standings(contest))
+  }
+
+  text
+}
+
+test "neither a spectator nor a team can tell two frozen contests apart" (seed: u64) {
+  set_time_limit(120s)
+  for viewer in [Viewer.spectator, :team(0)] {
+    expect transcript(viewer, seed, secret: 1) == transcript(viewer, seed, secret: 2)
+  }
+}
+
+// This shows that the secret makes a difference, without which the test above would say nothing.
+expect transcript(:judge, 0, secret: 1) != transcript(:judge, 0, secret: 2)
