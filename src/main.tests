@@ -1,5 +1,8 @@
 // These tests run the real main on a simulated network, disk and clock.
-import server/scenarios { checkpoint, kill, power_loss, send_sigterm, start, wait, write_bytes }
+import server/scenarios {
+  checkpoint, kill, power_loss, send_sigterm, set_disk_fault, start, wait, write_bytes,
+  write_bytes_until,
+}
 
 with scenarios
 
@@ -169,5 +172,118 @@ test "a team that was offline hears the verdicts that it missed" {
     expect send("laptop", login) == "OK\nteam 1 VERDICT 1 ann A 250 WA\n{rejudgment}"
     expect send("phone", "{login} 3") == "ERR no_such_notice"
     expect send("phone", "{login} 1") == "OK\n{rejudgment}"
+  })
+}
+
+// ## Races and failures
+
+// Sends each line from a different judge, all at once, and returns the replies.
+fn race(lines: [Text]) -> List<Text> {
+  for i in 0..lines.size { log_in_as_judge("judge-{i}") }
+  simulate(only: [], () => tasks.map_index(lines.size, i => send("judge-{i}", lines[i])))
+}
+
+fn standings_rows(connection: Str) -> Text { send(connection, "STANDINGS").cut('\n').1 else "" }
+
+test "when two judges disagree at once, one verdict stands, and the team hears that one" {
+  with_server(() => {
+    start_contest()
+    publish("SUBMIT 1 ann A 10")
+    expect send("ann", "LOGIN team {token_of("ann")}") == "OK"
+    replies = race(["VERDICT 1 WA", "VERDICT 1 TLE"])
+    expect replies.sorted() == ["ERR already_judged", "OK"]
+    expect receive("ann")
+      == "team 1 VERDICT 1 ann A 10 {if replies[0] == "OK" { "WA" } else { "TLE" }}"
+  })
+}
+
+test "a verdict that races the freeze comes before it, or is hidden" {
+  with_server(() => {
+    start_contest()
+    publish("SUBMIT 1 ann A 239")
+    expect send("fan", "FOLLOW now all") == "OK 4"
+    expect race(["VERDICT 1 WA", "FREEZE"]) == ["OK", "OK"]
+    expect receive("fan") is "public 5 PHASE frozen"
+      | "public 5 VERDICT 1 ann A 239 WA\npublic 6 PHASE frozen"
+  })
+}
+
+fn reach_the_ceremony() {
+  start_contest()
+  publish("SUBMIT 1 ann A 250; SUBMIT 2 bo A 260; VERDICT 1 AC; VERDICT 2 WA; END")
+}
+
+test "when three judges ask for the same reveal, one result is released" {
+  with_server(() => {
+    reach_the_ceremony()
+    expect send("fan", "FOLLOW now all") == "OK 7"
+    expect race(["REVEAL 1", "REVEAL 1", "REVEAL 1"]) == ["OK", "OK", "OK"]
+    expect receive("fan") == "public 8 REVEAL 1 bo A\npublic 9 VERDICT 2 bo A 260 WA"
+  })
+}
+
+// This runs many times, with a crash, a power loss or a disk fault at each write in turn.
+test "whatever fails, a hidden verdict stays hidden, and its team hears it once if it was saved" {
+  with_server(() => {
+    start_contest()
+    publish("SUBMIT 1 ann A 250")
+    expect send("ann", "LOGIN team {token_of("ann")}") == "OK"
+    (reply, heard) = simulate(() => (send("judge", "VERDICT 1 WA"), receive("ann")))
+
+    notice = "team 1 VERDICT 1 ann A 250 WA"
+    replay = send("ann-again", "LOGIN team {token_of("ann")}")
+    expect replay == "OK\n{notice}" or (replay == "OK" and reply != "OK" and heard == "")
+    if reply == "ERR not_saved" { expect replay == "OK" }
+
+    log_in_as_judge("judge-again")
+    expect send("judge-again", "VERDICT 1 WA") == "OK"
+    expect send("ann-later", "LOGIN team {token_of("ann")}") == "OK\n{notice}"
+    expect send("fan", "FOLLOW 5 all") == "OK 5"
+  })
+}
+
+test "whatever fails during a reveal, the ceremony can be finished" {
+  with_server(() => {
+    reach_the_ceremony()
+    _ = simulate(() => send("judge", "REVEAL 1"))
+
+    log_in_as_judge("host")
+    expect send("host", "REVEAL 1") == "OK"
+    expect standings_rows("fan") == "1 ann 0 0 A:-/0/1\n1 bo 0 0 A:-/1/0"
+    expect send("host", "REVEAL 2") == "OK"
+    expect standings_rows("fan") == "1 ann 1 250 A:250/0/0\n2 bo 0 0 A:-/1/0"
+    expect standings_rows("fan") == standings_rows("host")
+  })
+}
+
+test "a command that can't be saved isn't announced" {
+  with_server(() => {
+    start_contest()
+    expect send("fan", "FOLLOW now all") == "OK 3"
+    set_disk_fault(:full)
+    expect send("judge", "SUBMIT 1 ann A 10") == "ERR not_saved"
+    expect receive("fan") == ""
+
+    set_disk_fault(:ok)
+    publish("SUBMIT 1 ann A 11")
+    expect receive("fan") == "public 4 SUBMISSION 1 ann A 11"
+  })
+}
+
+test "a subscriber that stops reading holds nobody up, and misses nothing" {
+  set_time_limit(120s)
+  with_server(() => {
+    start_contest()
+    name = "n".repeat(40)
+    publish("TEAM {name}")
+    expect send("slow", "FOLLOW now all") == "OK 4"
+
+    // These notices take more than the 64 KB that the simulated socket holds.
+    lines = List.filled_by(1_000, id => "SUBMIT {id} {name} A 10\n")
+    replies = write_bytes_until("judge", lines.join(""), 30s, reply => reply.bytes().size >= 3_000)
+    expect replies.bytes() == "OK\n".repeat(1_000)
+
+    expected = List.filled_by(1_000, id => "public {id + 5} SUBMISSION {id} {name} A 10")
+    expect receive("slow") == expected.join("\n")
   })
 }
