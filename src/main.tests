@@ -74,7 +74,7 @@ test "only a judge can publish" {
 
     expect send("ann", "LOGIN team {token_of("ann")}") == "OK"
     expect send("ann", "TEAM friends") == "ERR judges_only"
-    expect send("ann", "LOGIN judge {token_of("ann")}") == "ERR already_logged_in"
+    expect send("ann", "LOGIN judge {token_of("ann")}") == "ERR too_late_to_log_in"
   })
 }
 
@@ -170,7 +170,7 @@ test "a team that was offline hears the verdicts that it missed" {
     login = "LOGIN team {token_of("ann")}"
     rejudgment = "team 2 REJUDGED 1 ann A 250 WA>TLE"
     expect send("laptop", login) == "OK\nteam 1 VERDICT 1 ann A 250 WA\n{rejudgment}"
-    expect send("phone", "{login} 3") == "ERR no_such_notice"
+    expect send("tablet", "{login} 3") == "ERR no_such_notice"
     expect send("phone", "{login} 1") == "OK\n{rejudgment}"
   })
 }

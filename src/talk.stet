@@ -5,6 +5,7 @@ import net
 import tasks
 import server/listener
 import server/rules
+import server/slots
 import ./access { Tokens }
 import ./contest { database }
 import ./protocol { Request }
@@ -20,24 +21,62 @@ pub const options: listener.Options = listener.Options {
   files_per_connection: 0,
 }
 
+// Spectators can't take every connection, or a crowd could keep the teams and judges out.
+fn max_spectators() -> Int { options.effective_max_connections() * 3 / 4 }
+
+// The first line decides who the client is, for as long as it's connected.
 pub fn handle_connection(edit connection: listener.Connection, tokens: Tokens) {
-  var reader = Reader(:spectator)
+  connection.mark_idle()
+  first_line = connection.read_line(max_line_size)
+  logged_in = log_in(first_line, connection.socket, tokens) catch reason {
+    return connection.send("ERR {reason.name}\n")
+  }
+
+  if logged_in is some(reader) {
+    connection.send("OK\n")
+    return converse(edit connection, reader)
+  }
+
+  slots.run_when_free("spectators", () => max_spectators(), 0s, () => {
+    var spectator = Reader(:spectator)
+    if answer(edit connection, edit spectator, first_line) { converse(edit connection, spectator) }
+  }) else fail listener.EndReason.full
+}
+
+// Returns none if the line is some other request.
+fn log_in(line: [u8], socket: net.Conn, tokens: Tokens) -> Reader? {
+  :log_in(role, token, after) = protocol.parse(line) else return none
+  contest = database.state()
+  Reader.logged_in(contest, tokens.log_in(socket, role, token, contest.roster), after)
+}
+
+fn converse(edit connection: listener.Connection, take reader: Reader) {
   loop {
     send_notices(edit connection, edit reader)
     line = read_line_or_news(edit connection, reader) else continue
-    reply = respond(protocol.parse(line), edit reader, connection.socket, tokens) catch e {
-      match e {
-        Refusal(reason) if reason.ends_connection() => return connection.send("ERR {reason.name}\n")
-        Refusal(reason) => "ERR {reason.name}\n"
-        error.Error(failure) => {
-          Log.line("can't save a command: {failure}")
-          if failure.had_no_effect() { "ERR not_saved\n" } else { "ERR maybe_saved\n" }
-        }
+    if not answer(edit connection, edit reader, line) { return }
+  }
+}
+
+// Returns false if the connection should close.
+fn answer(edit connection: listener.Connection, edit reader: Reader, line: [u8]) -> Bool {
+  reply = respond(protocol.parse(line), edit reader) catch e {
+    match e {
+      // The client may be speaking another protocol, so its later lines mustn't be run.
+      Refusal(:unknown_command) => {
+        connection.send("ERR unknown_command\n")
+        return false
+      }
+      Refusal(reason) => "ERR {reason.name}\n"
+      error.Error(failure) => {
+        Log.line("can't save a command: {failure}")
+        if failure.had_no_effect() { "ERR not_saved\n" } else { "ERR maybe_saved\n" }
       }
     }
-
-    connection.send(reply)
   }
+
+  connection.send(reply)
+  true
 }
 
 fn send_notices(edit connection: listener.Connection, edit reader: Reader) {
@@ -62,14 +101,9 @@ fn read_line_or_news(edit connection: listener.Connection, reader: Reader) -> Li
   connection.read_line_or(max_line_size, news.key, () => news.is_due())
 }
 
-fn respond(request: Request, edit reader: Reader, socket: net.Conn, tokens: Tokens) -> Text {
+fn respond(request: Request, edit reader: Reader) -> Text {
   match request {
-    :log_in(role, token, after) => {
-      if reader.viewer is not :spectator { fail Refusal.already_logged_in }
-      contest = database.state()
-      reader = Reader.logged_in(contest, tokens.log_in(socket, role, token, contest.roster), after)
-      "OK\n"
-    }
+    :log_in(_, _, _) => fail Refusal.too_late_to_log_in
     :publish(command) => {
       if reader.viewer is not :judge { fail Refusal.judges_only }
       database.change(rules.no_caller(), (contest, _) => contest.apply(command))

@@ -52,8 +52,8 @@ pub type Refusal =
   | unknown_command  // The line doesn't begin with a command.
   | bad_arguments    // An argument is missing, malformed or out of range.
   | bad_token
-  | too_many_tries  // This address has sent too many wrong tokens lately.
-  | already_logged_in
+  | too_many_tries      // This address has sent too many wrong tokens lately.
+  | too_late_to_log_in  // LOGIN has to be the first line.
   | judges_only
   | no_such_team
   | no_such_problem
@@ -71,9 +71,3 @@ pub type Refusal =
   | all_revealed
   | too_many_teams
   | too_many_submissions
-
-// After these, the client may be speaking another protocol or guessing tokens, so its later lines
-// mustn't be run.
-pub fn Refusal.ends_connection(self) -> Bool {
-  self is :unknown_command | :bad_token | :too_many_tries
-}
