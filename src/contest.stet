@@ -43,6 +43,11 @@ pub Contest is saved_state.Stored {
 
 pub fn Contest.new() -> Contest { Contest {} }
 
+// The contests are the same in all but the judges' board and the teams' private feeds.
+pub spec fn Contest.looks_like(self, other: Contest) -> Bool {
+  identical(self, Contest { ..other, judges: @judges, team_feeds: @team_feeds })
+}
+
 // Reveals are numbered from 1, so that one that's sent twice can't release two results.
 pub type Step = Int where it >= 1
 
@@ -110,6 +115,7 @@ fn Contest.submit(edit self, name: Name, submission: Submission) {
   }
 
   if @phase.has_ended { fail Refusal.after_the_end }
+  if @public.sheet(team).is_full() { fail Refusal.too_many_submissions }
   if submission.minute >= format.minutes - frozen_minutes { @freeze() }
   @owners.insert(submission.id, team)
   @public.add_submission(team, submission)

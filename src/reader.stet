@@ -2,8 +2,10 @@
 import ./access { Viewer }
 import ./board { Board }
 import ./contest { Contest }
+import ./feeds { Feed }
 import ./notices { Topics }
 import ./protocol { Natural, Topic }
+import ./roster { Roster }
 import ./standings
 import ./terms { Refusal, TeamId }
 
@@ -46,18 +48,22 @@ pub fn Reader.follow(edit self, contest: Contest, after: Natural?, wanted: [Topi
   position = after else latest
   if position > latest { fail Refusal.no_such_notice }
 
+  @subscription = Subscription { topics: look_up(wanted, contest.roster), position }
+  "OK {position}\n"
+}
+
+fn look_up(wanted: [Topic], roster: Roster) -> Topics {
   var topics = Topics {}
   for topic in wanted {
     match topic {
       :everything => topics.everything = true
       :ranks => topics.ranks = true
-      :team(name) => topics.teams.add(contest.roster.find(name) else fail Refusal.no_such_team)
+      :team(name) => topics.teams.add(roster.find(name) else fail Refusal.no_such_team)
       :problem(problem) => topics.problems.add(problem)
     }
   }
 
-  @subscription = Subscription { topics, position }
-  "OK {position}\n"
+  topics
 }
 
 pub fn Reader.unfollow(edit self) { @subscription = none }
@@ -76,7 +82,9 @@ pub fn Reader.is_behind(self, contest: Contest) -> Bool {
 // Returns the lines for the next batch of notices, which may be none of them.
 pub fn Reader.read_on(edit self, contest: Contest) -> Text {
   own_lines = if @viewer is :team(team) { @read_own_feed(contest, team) } else { "" }
-  own_lines + @read_subscription(contest)
+  edit subscription = @subscription else return own_lines
+  feed_name = if @viewer is :judge { "judges" } else { "public" }
+  own_lines + subscription.read_on(board_for(@viewer, contest).feed, feed_name, contest.roster)
 }
 
 fn Reader.read_own_feed(edit self, contest: Contest, team: TeamId) -> Text {
@@ -90,15 +98,13 @@ fn Reader.read_own_feed(edit self, contest: Contest, team: TeamId) -> Text {
   lines
 }
 
-fn Reader.read_subscription(edit self, contest: Contest) -> Text {
-  edit subscription = @subscription else return ""
-  feed_name = if @viewer is :judge { "judges" } else { "public" }
+fn Subscription.read_on(edit self, feed: Feed, feed_name: Str, roster: Roster) -> Text {
   var lines = ""
   for _ in 0..max_batch_notices {
-    notice = board_for(@viewer, contest).feed.get(subscription.position + 1) else break
-    subscription.position += 1
-    if subscription.topics.select(notice) is some(followed) {
-      lines.add("{feed_name} {subscription.position} {followed.line(contest.roster)}\n")
+    notice = feed.get(@position + 1) else break
+    @position += 1
+    if @topics.select(notice) is some(followed) {
+      lines.add("{feed_name} {@position} {followed.line(roster)}\n")
       if lines.size >= max_batch_bytes { break }
     }
   }

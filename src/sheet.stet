@@ -1,7 +1,7 @@
 // One team's submissions and score, as one audience knows them.
 import server/store
 import ./scoring { Score, Submission, Submissions }
-import ./terms { Refusal, SubmissionId, Verdict, max_submissions_per_team }
+import ./terms { SubmissionId, Verdict, max_submissions_per_team }
 
 // The submissions are in the order that they were published.
 pub type Sheet { pub readonly submissions: Submissions, pub readonly score: Score }
@@ -23,8 +23,11 @@ pub fn Sheet.submission(self, id: SubmissionId) -> Submission { @submissions[@po
 
 pub fn Sheet.has_pending(self) -> Bool { @submissions.any(each => each.verdict is none) }
 
+pub fn Sheet.is_full(self) -> Bool { @submissions.size == max_submissions_per_team }
+
 pub fn Sheet.with_submission(self, submission: Submission) -> Sheet {
-  if @submissions.size >= max_submissions_per_team { fail Refusal.too_many_submissions }
+  require not @is_full()
+
   Sheet(@submissions + [submission])
 }
 
