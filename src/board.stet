@@ -7,7 +7,7 @@ import ./notices { Notice, Solver }
 import ./ranking
 import ./scoring { Score, Submission }
 import ./sheet { Sheet }
-import ./terms { Minute, Problem, SubmissionId, TeamId, Verdict }
+import ./terms { Minute, Problem, SubmissionId, TeamId, Verdict, max_teams }
 
 // The contenders to be first to solve a problem are its accepted and its pending submissions.
 data SheetIndexes { contenders: store.Index<(Problem, Minute, SubmissionId)> }
@@ -36,8 +36,17 @@ pub fn Board.sheet(self, team: TeamId) -> Frozen<Sheet> {
   @sheets.get(team) else panic("every team has a sheet")
 }
 
+pub spec fn Board.sheet_if_any(self, team: Int) -> Frozen<Sheet>? {
+  if 0 <= team < max_teams { @sheets.row(team) } else { none }
+}
+
 // A sheet's position in this list is its team's id.
-pub fn Board.all_sheets(self) -> List<Frozen<Sheet>> { @sheets.all().values() }
+pub fn Board.all_sheets(self) -> List<Frozen<Sheet>> {
+  claim result.size == @sheets.size()
+  claim every team in 0..result.size { @sheet_if_any(team) == result[team] }
+
+  List.filled_by(@sheets.size(), team => @sheet(team))
+}
 
 pub fn Board.scores(self) -> List<Score> { @all_sheets().map(sheet => sheet.score) }
 

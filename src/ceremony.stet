@@ -7,6 +7,12 @@ import ./sheet { Sheet }
 // Returns the team that's listed lowest in the public standings, of those with a hidden result.
 pub fn next_team(public: [Frozen<Sheet>], judges: [Frozen<Sheet>]) -> Size? {
   require public.size == judges.size
+  claim (result is none) == (public == judges)
+  claim if result is some(chosen) {
+    chosen < public.size and public[chosen] != judges[chosen] and every team in 0..public.size {
+      if public[team] != judges[team] { not beats(public[chosen].score, public[team].score) }
+    }
+  }
 
   var lowest: Size? = none
   for team, shown in public {

@@ -10,6 +10,7 @@ import server/listener
 import server/saved_state
 import ./access { Tokens }
 import ./contest { database }
+import ./fairness
 import ./secrecy
 import ./talk
 

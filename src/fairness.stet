@@ -1,0 +1,69 @@
+// The proofs about the ceremony, and about what a team is told. Nothing here runs.
+import ./contest { Command, Contest }
+import ./ranking { beats }
+import ./standings
+import ./terms { SubmissionId, TeamId, Verdict }
+
+// Whichever command ends the ceremony, the two standings are then the same, byte for byte.
+pub fn final_standings_agree(edit contest: Contest, command: Command) -> Bool fails nothing {
+  claim result
+
+  if contest.phase is :final { return true }
+  contest.apply(command) catch _ { return true }
+  contest.phase is not :final
+    or standings.lines(contest.public.all_sheets(), contest.roster)
+      == standings.lines(contest.judges.all_sheets(), contest.roster)
+}
+
+// If a reveal changes a team's public sheet, every other team's is left alone, and no team that was
+// ranked lower had anything hidden.
+pub fn reveals_go_bottom_up(
+  edit contest: Contest,
+  command: Command,
+  team: TeamId,
+  other: TeamId,
+) -> Bool fails nothing {
+  claim result
+
+  if command is not :reveal_step(_) { return true }
+  if team == other or other >= contest.public.all_sheets().size { return true }
+  before = copy contest
+  contest.apply(command) catch _ { return true }
+  if contest.public.sheet(team) == before.public.sheet(team) { return true }
+
+  was_lower = beats(before.public.sheet(team).score, before.public.sheet(other).score)
+  had_hidden = before.public.sheet(other) != before.judges.sheet(other)
+  contest.public.sheet(other) == before.public.sheet(other) and not (was_lower and had_hidden)
+}
+
+// In every phase, a verdict that changes a team's sheet is the next notice in that team's feed.
+pub fn teams_are_told(edit contest: Contest, command: Command, team: TeamId) -> Bool fails nothing {
+  claim result
+
+  (:judge(id, verdict) | :rejudge(id, verdict)) = command else return true
+  before = copy contest
+  contest.apply(command) catch _ { return true }
+  if contest.judges.sheet(team) == before.judges.sheet(team) { return true }
+
+  notice = contest.team_feeds.get(team, before.team_feeds.size(team) + 1)
+  notice is some(:judged(told, submission, heard))
+    and told == team
+    and submission.id == id
+    and heard == verdict
+}
+
+// A verdict on one team's submission puts nothing in another team's feed.
+pub fn only_the_owner_is_told(
+  edit contest: Contest,
+  command: Command,
+  team: TeamId,
+  number: Int,
+) -> Bool fails nothing {
+  claim result
+
+  before = copy contest
+  contest.apply(command) catch _ { return true }
+  notice = contest.team_feeds.get(team, number)
+  if notice == before.team_feeds.get(team, number) { return true }
+  notice is some(:judged(about, _, _) | :scored(about, _)) and about == team
+}
