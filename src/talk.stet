@@ -14,11 +14,15 @@ import ./terms { Refusal }
 
 const max_line_size = 4_096
 
+// A row of the standings takes up to 530 bytes, and is copied once as the reply is built.
+const standings_memory_per_team = 2 * 530
+
 pub const options: listener.Options = listener.Options {
   read_timeout: 30s,
   request_read_timeout: 30s,
   shutdown_timeout: 4s,
   files_per_connection: 0,
+  memory_per_connection: 128 << 10,  // a batch of notices, and the output that's waiting
 }
 
 // Spectators can't take every connection, or a crowd could keep the teams and judges out.
@@ -60,7 +64,7 @@ fn converse(edit connection: listener.Connection, take reader: Reader) {
 
 // Returns false if the connection should close.
 fn answer(edit connection: listener.Connection, edit reader: Reader, line: [u8]) -> Bool {
-  reply = respond(protocol.parse(line), edit reader) catch e {
+  reply = respond(edit connection, edit reader, protocol.parse(line)) catch e {
     match e {
       // The client may be speaking another protocol, so its later lines mustn't be run.
       Refusal(:unknown_command) => {
@@ -68,6 +72,7 @@ fn answer(edit connection: listener.Connection, edit reader: Reader, line: [u8])
         return false
       }
       Refusal(reason) => "ERR {reason.name}\n"
+      listener.EndReason(reason) => fail reason
       error.Error(failure) => {
         Log.line("can't save a command: {failure}")
         if failure.had_no_effect() { "ERR not_saved\n" } else { "ERR maybe_saved\n" }
@@ -101,7 +106,7 @@ fn read_line_or_news(edit connection: listener.Connection, reader: Reader) -> Li
   connection.read_line_or(max_line_size, news.key, () => news.is_due())
 }
 
-fn respond(request: Request, edit reader: Reader) -> Text {
+fn respond(edit connection: listener.Connection, edit reader: Reader, request: Request) -> Text {
   match request {
     :log_in(_, _, _) => fail Refusal.too_late_to_log_in
     :publish(command) => {
@@ -109,7 +114,11 @@ fn respond(request: Request, edit reader: Reader) -> Text {
       database.change(rules.no_caller(), (contest, _) => contest.apply(command))
       "OK\n"
     }
-    :standings => reader.standings(database.state())
+    :standings => {
+      team_count = database.state().roster.size()
+      connection.reserve_memory(team_count * standings_memory_per_team)
+      reader.standings(database.state())
+    }
     :follow(after, topics) => reader.follow(database.state(), after, topics)
     :unfollow => {
       reader.unfollow()
