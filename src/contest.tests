@@ -36,9 +36,9 @@ test "a command that doesn't fit the contest is refused" {
   expect play(edit contest, line) fails e and e == reason
 }
 
-test "there are no submissions, and no freeze, before the contest is described" {
+test "there are no submissions, and no freeze or end, before the contest is described" {
   var contest = Contest()
-  expect play(edit contest, "FREEZE") fails :not_started
+  expect play(edit contest, each("FREEZE", "END")) fails :not_started
   expect play(edit contest, "TEAM ann; SUBMIT 1 ann A 0") fails :not_started
 }
 

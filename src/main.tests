@@ -109,6 +109,16 @@ test "a subscriber hears notices as they happen, however long it's silent, until
   })
 }
 
+test "a silent spectator who follows nothing is dropped, and a silent judge isn't" {
+  with_server(() => {
+    log_in_as_judge("judge")
+    expect send("fan", "STANDINGS") == "OK 0 open 0"
+    wait(61s)
+    expect write_bytes("fan", "", 1s).is_closed()
+    publish("TEAM ann")
+  })
+}
+
 test "a subscriber carries on from where it was, after a crash" {
   with_server(() => {
     start_contest()
