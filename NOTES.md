@@ -14,3 +14,19 @@
 5. After the last reveal, the public standings equal the judges' standings exactly.
 6. Only a judge can publish, or see the judges' view.
 7. What a judge was told is saved, and what a subscriber has heard, is never lost or changed, even by a crash.
+
+## Other rules
+- Submissions may be published in any order. They count by minute, and within a minute the lower id came first.
+- A submission's id is a whole number from 0 up. Its minute is from 0 up to one less than the contest's length.
+- A team's name has 1 to 40 letters, digits, dots, hyphens or underscores, and case matters. A team has to be added before it can log in or be followed.
+- Teams that share a rank are listed in the order that they were added, and the one that's listed last is revealed first.
+- A cell leaves out the tries after its solution, and isn't shown if it has only compile errors.
+- Nobody is called first to solve a problem while an earlier submission to it is pending or hidden. So an earlier submission that's published late withdraws a first solve until it's judged, or revealed.
+- A contest of an hour or less is frozen from its first submission. A freeze and `END` can't be undone, and no team or submission can be added after `END`.
+- A reveal is refused while any submission has no verdict.
+- A team's results are revealed problem by problem, earliest first. Only the latest verdict is revealed, and a hidden rejudgment that was undone never is.
+- A rejudgment during the ceremony is hidden until its turn. One after the ceremony is public at once.
+- If nothing is hidden, it still takes one `REVEAL` to make the standings final.
+- A rejudgment to the same verdict isn't announced. If two judges rejudge a submission, the later command wins, even if it's a repeat.
+- The connection closes after a refused `LOGIN`, a malformed first line, or any line that's too long or doesn't begin with a command.
+- Spectators can hold three quarters of the connections, and the next gets `ERR server_full`. A spectator who follows nothing is dropped after a minute of silence, and so is any client that reads nothing of what it's sent for a minute.
