@@ -30,6 +30,23 @@ pub fn tokens_from_env() -> Tokens {
 }
 
 pub fn Tokens.log_in(self, socket: net.Conn, role: Role, token: Str, roster: Roster) -> Viewer {
+  // It takes a judge's token to become a judge, and a team's own token to become that team.
+  claim if succeeds and result is :judge {
+    any auth_throttle.verify_token_text(_, given, known) returned outcome {
+      given == token and identical(known, @judges) and outcome is :valid(_)
+    }
+  }
+
+  claim if succeeds and result is :team(team) {
+    any auth_throttle.verify_token_text(_, given, known) returned outcome {
+      given == token
+        and identical(known, @teams)
+        and outcome is :valid(name)
+        and Name.of(name) is some(owner)
+        and roster.find(owner) == team
+    }
+  }
+
   match role {
     :judge => {
       _ = owner_of(token, @judges, socket)

@@ -14,6 +14,9 @@ import ./fairness
 import ./secrecy
 import ./talk
 
+// The contest is only changed by a connection, whose claims say who may do that.
+claim never uses saved_state.Database.change except [talk.handle_connection]
+
 data Options is cli.Cli {
   listen: net.Address,  // where clients connect
   data: cli.File?,      // the folder that holds the contest (data by default)

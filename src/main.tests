@@ -78,6 +78,38 @@ test "only a judge can publish" {
   })
 }
 
+test "each command is refused to spectators and teams, just when a judge's would be accepted" {
+  with_server(() => {
+    log_in_as_judge("judge")
+    publish("TEAM ann")
+    expect send("ann", "LOGIN team {token_of("ann")}") == "OK"
+    expect send("fan", "UNFOLLOW") == "OK"
+
+    script = "CONTEST 300 3;TEAM bo;SUBMIT 1 bo A 10;FREEZE;VERDICT 1 WA;REJUDGE 1 AC;END;REVEAL 1"
+    for line in script.split(';') {
+      before = send("judge", "STANDINGS")
+      for client in ["ann", "fan", "newcomer with {line}"] {
+        expect send(client, line) == "ERR judges_only"
+      }
+
+      expect send("judge", "STANDINGS") == before
+      publish(line)
+      expect send("judge", "STANDINGS") != before
+    }
+  })
+}
+
+test "a spectator can't log in later, even with a good token, and a judge's token isn't a team's" {
+  with_server(() => {
+    start_contest()
+    publish("SUBMIT 1 ann A 250; VERDICT 1 AC")
+    public = send("fan", "STANDINGS")
+    expect send("fan", "LOGIN judge {token_of("jo")}") == "ERR too_late_to_log_in"
+    expect send("fan", "STANDINGS") == public
+    expect send("jo", "LOGIN team {token_of("jo")}") == "ERR bad_token"
+  })
+}
+
 test "a wrong token, or a team's token for a judge, closes the connection" {
   with_server(() => {
     reply = write_bytes("cheat", "LOGIN judge {each("guess", token_of("ann"))}\nTEAM x\n", 1s)
@@ -86,11 +118,16 @@ test "a wrong token, or a team's token for a judge, closes the connection" {
   })
 }
 
-test "the server won't start if a team has a judge's token, or an impossible name" {
+test "the server won't start if a team has a judge's or another team's token, or a bad name" {
   with_server(() => {
     send_sigterm()
     since = checkpoint()
-    start([each("TEAM_TOKENS=ann:{token_of("jo")}", "TEAM_TOKENS=a/b:{token_of("ann")}")])
+    tokens = each(
+      "ann:{token_of("jo")}",
+      "ann:{token_of("ann")},bo:{token_of("ann")}",
+      "a/b:{token_of("ann")}",
+    )
+    start(["TEAM_TOKENS={tokens}"])
     expect since.exit_codes() == [2]
   })
 }

@@ -5,6 +5,7 @@ import net
 import tasks
 import server/listener
 import server/rules
+import server/saved_state
 import server/slots
 import ./access { Tokens }
 import ./contest { database }
@@ -30,6 +31,14 @@ fn max_spectators() -> Int { options.effective_max_connections() * 3 / 4 }
 
 // The first line decides who the client is, for as long as it's connected.
 pub fn handle_connection(edit connection: listener.Connection, tokens: Tokens) {
+  // Nothing is published on a connection that hasn't logged in as a judge.
+  claim before saved_state.Database.change(_, _, _) { Tokens.log_in returned :judge }
+
+  // A client is only ever shown the view that it logged in for, or a spectator's.
+  claim before Reader.standings(reader, _) { has_logged_in_for(reader) }
+  claim before Reader.follow(reader, _, _, _) { has_logged_in_for(reader) }
+  claim before Reader.read_on(reader, _) { has_logged_in_for(reader) }
+
   connection.mark_idle()
   first_line = connection.read_line(max_line_size)
   logged_in = log_in(first_line, connection.socket, tokens) catch reason {
@@ -45,6 +54,11 @@ pub fn handle_connection(edit connection: listener.Connection, tokens: Tokens) {
     var spectator = Reader(:spectator)
     if answer(edit connection, edit spectator, first_line) { converse(edit connection, spectator) }
   }) else fail listener.EndReason.full
+}
+
+spec fn has_logged_in_for(reader: Reader) -> Bool {
+  reader.viewer is :spectator
+    or any Tokens.log_in(_, _, _, _, _) returned viewer { viewer == reader.viewer }
 }
 
 // Returns none if the line is some other request.
