@@ -1,4 +1,6 @@
 // The saved contest, and what judges can do to it. Nothing here waits or knows about connections.
+part invariants
+
 import server/saved_state
 import server/store
 import ./board { Board }
@@ -38,6 +40,10 @@ pub Contest is saved_state.Stored {
 
     stayed_frozen = after.phase is not :frozen or after.public.has_same_verdicts_as(before.public)
     tx.guard_rule("no verdict reaches the public board during the freeze", stayed_frozen)
+
+    if not tx.skips_proof {
+      proved require if before.is_valid() { after.is_valid() }
+    }
   }
 }
 

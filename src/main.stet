@@ -11,6 +11,7 @@ import server/saved_state
 import ./access { Tokens }
 import ./contest { database }
 import ./fairness
+import ./freeze
 import ./secrecy
 import ./talk
 

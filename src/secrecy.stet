@@ -20,7 +20,7 @@ pub fn hidden_verdict_leaves_no_trace(edit contest: Contest, command: Command) -
     fails nothing {
   claim result
 
-  if not contest.phase.hides_verdicts { return proof_only(true) }
+  if contest.phase is not :frozen | :ceremony { return proof_only(true) }
   if command is not :judge(_, _) | :rejudge(_, _) { return proof_only(true) }
   before = copy contest
   _ = outcome(() => contest.apply(command))

@@ -1,0 +1,37 @@
+// What's true of every contest that the server saves. Nothing here runs. `Contest.rules` has the
+// proof that each change keeps it true.
+part of contest
+
+pub spec fn Contest.is_valid(self) -> Bool { @hides_last_hour() }
+
+pub proof fn new_contest_is_valid() { claim Contest().is_valid() }
+
+pub spec fn Contest.owner_of(self, id: SubmissionId) -> TeamId? { @owners.row(id) }
+
+// Until the contest has a length, any minute may turn out to be in its last hour.
+pub spec fn Contest.is_in_last_hour(self, minute: Int) -> Bool {
+  @format is not some(format) or minute + 60 >= format.minutes
+}
+
+// A contest that has a submission from the last hour isn't open. Until END, the public board has no
+// verdict on one, and the public feed has never told of one.
+spec fn Contest.hides_last_hour(self) -> Bool {
+  if @phase is :ceremony | :final { return true }
+  on_board = every team: TeamId {
+    if @public.sheet_if_any(team) is some(sheet) {
+      every each in sheet.submissions {
+        if @is_in_last_hour(each.minute) {
+          @format is not none and @phase is :frozen and each.verdict is none
+        }
+      }
+    }
+  }
+
+  in_feed = every number: Int {
+    if @public.feed.get(number) is some(:judged(_, submission, _)) {
+      not @is_in_last_hour(submission.minute)
+    }
+  }
+
+  on_board and in_feed
+}
