@@ -40,6 +40,11 @@ pub spec fn Board.sheet_if_any(self, team: Int) -> Frozen<Sheet>? {
   if 0 <= team < max_teams { @sheets.row(team) } else { none }
 }
 
+pub spec fn Board.has_sheets_for(self, team_count: Int) -> Bool {
+  @sheets.size() == team_count
+    and every team: TeamId { (@sheets.row(team) is not none) == (team < team_count) }
+}
+
 // A sheet's position in this list is its team's id.
 pub fn Board.all_sheets(self) -> List<Frozen<Sheet>> {
   claim result.size == @sheets.size()

@@ -1,6 +1,7 @@
 // The proofs about the ceremony, and about what a team is told. Nothing here runs.
 import ./contest { Command, Contest }
 import ./ranking { beats }
+import ./reader { Reader }
 import ./standings
 import ./terms { SubmissionId, TeamId, Verdict }
 
@@ -13,6 +14,21 @@ pub fn final_standings_agree(edit contest: Contest, command: Command) -> Bool fa
   contest.phase is not :final
     or standings.lines(contest.public.all_sheets(), contest.roster)
       == standings.lines(contest.judges.all_sheets(), contest.roster)
+}
+
+// From then on, whatever is rejudged, every client that asks is sent the judges' rows.
+pub fn final_standings_stay_equal(contest: Contest, reader: Reader) -> Bool fails nothing {
+  proved require contest.is_valid(), contest.phase is :final
+  claim result
+
+  latest = if reader.viewer is :judge {
+    contest.judges.feed.size()
+  } else {
+    contest.public.feed.size()
+  }
+
+  rows = standings.lines(contest.judges.all_sheets(), contest.roster)
+  reader.standings(contest) == "OK {contest.roster.size()} final {latest}\n{rows}"
 }
 
 // If a reveal changes a team's public sheet, every other team's is left alone, and no team that was

@@ -2,7 +2,9 @@
 // proof that each change keeps it true.
 part of contest
 
-pub spec fn Contest.is_valid(self) -> Bool { @hides_last_hour() }
+pub spec fn Contest.is_valid(self) -> Bool {
+  @has_a_sheet_per_team() and @hides_last_hour() and @hides_nothing_outside_freeze()
+}
 
 pub proof fn new_contest_is_valid() { claim Contest().is_valid() }
 
@@ -11,6 +13,10 @@ pub spec fn Contest.owner_of(self, id: SubmissionId) -> TeamId? { @owners.row(id
 // Until the contest has a length, any minute may turn out to be in its last hour.
 pub spec fn Contest.is_in_last_hour(self, minute: Int) -> Bool {
   @format is not some(format) or minute + 60 >= format.minutes
+}
+
+spec fn Contest.has_a_sheet_per_team(self) -> Bool {
+  @judges.has_sheets_for(@roster.size()) and @public.has_sheets_for(@roster.size())
 }
 
 // A contest that has a submission from the last hour isn't open. Until END, the public board has no
@@ -34,4 +40,10 @@ spec fn Contest.hides_last_hour(self) -> Bool {
   }
 
   on_board and in_feed
+}
+
+// The boards have the same sheets before the freeze, and for good once the ceremony is over.
+spec fn Contest.hides_nothing_outside_freeze(self) -> Bool {
+  @phase is :frozen | :ceremony
+    or every team: TeamId { @public.sheet_if_any(team) == @judges.sheet_if_any(team) }
 }

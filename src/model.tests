@@ -155,7 +155,7 @@ fn judge(edit contest: Contest, edit run: Run, code: Text, is_hidden: Bool) {
   if not is_hidden { run.shown = code }
 }
 
-test "every view agrees with the model, from the first submission to the last reveal" (seed: u64) {
+test "every view agrees with the model, from the first submission to the late appeals" (seed: u64) {
   set_time_limit(120s)
   var rng = random.new(seed), contest = contest_of(teams), runs = List<Run>()
   for turn in 0..40 {
@@ -204,6 +204,13 @@ test "every view agrees with the model, from the first submission to the last re
   }
 
   expect standings_of(contest, :spectator) == standings_of(contest, :judge)
+
+  for _ in 0..3 {
+    at = rng.below(runs.size)
+    judge(edit contest, edit runs[at], pick(edit rng, codes), is_hidden: false)
+  }
+
+  expect_every_view(contest, runs)
 }
 
 // Returns all that the viewer is sent up to the first reveal. The seed decides everything that ann
