@@ -3,6 +3,14 @@ import ./scoring { Score }
 import ./terms { Rank, TeamId }
 
 pub fn beats(score: Score, other: Score) -> Bool {
+  // Problems solved come first, and then penalty time.
+  claim result
+    == if score.solved != other.solved {
+      score.solved > other.solved
+    } else {
+      score.penalty < other.penalty
+    }
+
   score.solved > other.solved or (score.solved == other.solved and score.penalty < other.penalty)
 }
 
@@ -30,8 +38,20 @@ fn count_better(best_first: [Score], score: Score) -> Size {
   best_first.partition_point(other => beats(other, score))
 }
 
-// The teams as the standings list them, from the top. Those that share a rank are in id order.
+// Teams that share a rank are listed in the order that they were added.
+pub spec fn is_listed_above(team: Int, score: Score, other: Int, other_score: Score) -> Bool {
+  beats(score, other_score) or (score == other_score and team < other)
+}
+
+// The teams as the standings list them, from the top.
 pub fn listing_order(scores: [Score]) -> List<Int> {
+  claim is_permutation(result, range_list(0, scores.size))
+  claim every lower in 0..result.size {
+    every upper in 0..lower {
+      is_listed_above(result[upper], scores[result[upper]], result[lower], scores[result[lower]])
+    }
+  }
+
   List.filled_by(scores.size, team => team).sorted_by(team => sort_key(scores[team]))
 }
 

@@ -18,6 +18,18 @@ fn Submission.solves(self, problem: Problem) -> Bool {
 
 fn Submission.is_wrong(self) -> Bool { @verdict is some(verdict) and verdict.is_penalized }
 
+// The claims below share these tests with the code, so this says what each of them means.
+pub proof fn tries_follow_the_rules(one: Submission, other: Submission, problem: Problem) {
+  claim one.solves(problem) == (one.problem == problem and one.verdict is some(:accepted))
+
+  // Submissions count by minute, and within a minute the lower id came first.
+  claim one.is_before(other)
+    == if one.minute != other.minute { one.minute < other.minute } else { one.id < other.id }
+
+  // Any verdict is a wrong try, unless it's a solution or a compile error.
+  claim one.is_wrong() == (one.verdict is not none | some(:accepted | :compile_error))
+}
+
 // How a team stands on one problem. The counts leave out whatever came after its solution.
 pub data Cell { solution: Submission?, wrong_tries: Size, pending_tries: Size }
 
