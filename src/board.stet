@@ -87,6 +87,24 @@ pub fn Board.add_submission(edit self, team: TeamId, submission: Submission) {
 }
 
 pub fn Board.set_verdict(edit self, team: TeamId, id: SubmissionId, verdict: Verdict) {
+  // It changes that one verdict, and announces it.
+  claim every other: Int {
+    other == team or @sheet_if_any(other) == (old self).sheet_if_any(other)
+  }
+
+  claim (old self).sheet_if_any(team) is some(was)
+    and was.submissions.find_where(each => each.id == id) is some(at)
+    and @sheet_if_any(team)?.submissions
+      == was.submissions.with_item_at(at, Submission { ..was.submissions[at], verdict })
+    and @feed.get((old @feed).size() + 1) == Notice.judged(team, was.submissions[at], verdict)
+
+  // Its other notices aren't verdicts.
+  claim every number: Int {
+    number == (old @feed).size() + 1
+      or @feed.get(number) == (old @feed).get(number)
+      or ((old @feed).get(number) is none and @feed.get(number) is not some(:judged(_, _, _)))
+  }
+
   submission = @sheet(team).submission(id)
   @announce(:judged(team, submission, verdict))
   @replace_sheet(team, @sheet(team).with_verdict(id, verdict), submission.problem)

@@ -1,6 +1,6 @@
 // Chooses the result to reveal next. A result is hidden as long as the public's sheet and the
 // judges' differ on it, so there's no list of hidden results that could fall out of step.
-import ./ranking { beats }
+import ./ranking { beats, is_listed_above }
 import ./scoring { Submission }
 import ./sheet { Sheet }
 
@@ -10,7 +10,9 @@ pub fn next_team(public: [Frozen<Sheet>], judges: [Frozen<Sheet>]) -> Size? {
   claim (result is none) == (public == judges)
   claim if result is some(chosen) {
     chosen < public.size and public[chosen] != judges[chosen] and every team in 0..public.size {
-      if public[team] != judges[team] { not beats(public[chosen].score, public[team].score) }
+      if team != chosen and public[team] != judges[team] {
+        is_listed_above(team, public[team].score, chosen, public[chosen].score)
+      }
     }
   }
 
@@ -27,9 +29,20 @@ pub fn next_team(public: [Frozen<Sheet>], judges: [Frozen<Sheet>]) -> Size? {
 // problem, and earliest first.
 pub fn next_result(public: Sheet, judges: Sheet) -> Submission {
   require public.submissions.size == judges.submissions.size
+  claim any at, each in judges.submissions { each == result and each != public.submissions[at] }
+  claim every at, each in judges.submissions {
+    if each != public.submissions[at] {
+      each.problem > result.problem
+        or (each.problem == result.problem and not each.is_before(result))
+    }
+  }
 
   var hidden = List<Submission>()
   for position, submission in judges.submissions {
+    invariant every at in 0..position {
+      if judges.submissions[at] != public.submissions[at] { hidden.has(judges.submissions[at]) }
+    }
+
     if submission != public.submissions[position] { hidden.push(submission) }
   }
 

@@ -18,7 +18,7 @@ const frozen_minutes = 60
 pub type Contest {
   format: Format? = none,
   pub readonly phase: Phase = :open,
-  steps_revealed: Size = 0,
+  pub readonly steps_revealed: Size = 0,
   pub readonly roster: Roster = Roster(),
   owners: store.Table<SubmissionId, TeamId> = store.Table(),
   pub readonly judges: Board = Board(),
@@ -41,7 +41,14 @@ pub Contest is saved_state.Stored {
     stayed_frozen = after.phase is not :frozen or after.public.has_same_verdicts_as(before.public)
     tx.guard_rule("no verdict reaches the public board during the freeze", stayed_frozen)
 
+    // These never run. The first lines are steps toward the last, which is too much to prove at
+    // once.
     if not tx.skips_proof {
+      proved require if before.is_valid() { after.has_a_sheet_per_team() }
+      proved require if before.is_valid() { after.has_same_submissions() }
+      proved require if before.is_valid() { after.knows_owners() }
+      proved require if before.is_valid() { after.hides_last_hour() }
+      proved require if before.is_valid() { after.hides_nothing_outside_freeze() }
       proved require if before.is_valid() { after.is_valid() }
     }
   }

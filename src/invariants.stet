@@ -3,7 +3,11 @@
 part of contest
 
 pub spec fn Contest.is_valid(self) -> Bool {
-  @has_a_sheet_per_team() and @hides_last_hour() and @hides_nothing_outside_freeze()
+  @has_a_sheet_per_team()
+    and @has_same_submissions()
+    and @knows_owners()
+    and @hides_last_hour()
+    and @hides_nothing_outside_freeze()
 }
 
 pub proof fn new_contest_is_valid() { claim Contest().is_valid() }
@@ -17,6 +21,29 @@ pub spec fn Contest.is_in_last_hour(self, minute: Int) -> Bool {
 
 spec fn Contest.has_a_sheet_per_team(self) -> Bool {
   @judges.has_sheets_for(@roster.size()) and @public.has_sheets_for(@roster.size())
+}
+
+// The boards differ only in their verdicts.
+spec fn Contest.has_same_submissions(self) -> Bool {
+  every team: TeamId {
+    if @public.sheet_if_any(team) is some(public) and @judges.sheet_if_any(team) is some(judges) {
+      public.submissions.size == judges.submissions.size and every at, shown in public.submissions {
+        judges.submissions[at] == Submission { ..shown, verdict: judges.submissions[at].verdict }
+      }
+    }
+  }
+}
+
+// Each submission is filed under its team, and no two have the same id.
+spec fn Contest.knows_owners(self) -> Bool {
+  every team: TeamId {
+    if @judges.sheet_if_any(team) is some(sheet) {
+      every at, each in sheet.submissions {
+        @owner_of(each.id) == team
+          and every earlier in 0..at { sheet.submissions[earlier].id != each.id }
+      }
+    }
+  }
 }
 
 // A contest that has a submission from the last hour isn't open. Until END, the public board has no

@@ -12,6 +12,7 @@ import ./access { Tokens }
 import ./contest { database }
 import ./fairness
 import ./freeze
+import ./reveals
 import ./secrecy
 import ./talk
 

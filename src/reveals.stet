@@ -1,0 +1,134 @@
+// The proofs of what each reveal releases. Nothing here runs.
+import ./board { Board }
+import ./ceremony
+import ./contest { Contest, Step }
+import ./notices { Notice }
+import ./ranking { is_listed_above }
+import ./scoring { Submission }
+import ./terms { TeamId }
+
+// A result is named by its team, and by its position on that team's sheet.
+spec fn result_on(board: Board, team: TeamId, at: Int) -> Submission? {
+  (try board.sheet_if_any(team)).submissions.get(at)
+}
+
+spec fn is_hidden(contest: Contest, team: TeamId, at: Int) -> Bool {
+  result_on(contest.public, team, at) != result_on(contest.judges, team, at)
+}
+
+spec fn hides_any(contest: Contest, team: TeamId) -> Bool {
+  contest.public.sheet_if_any(team) != contest.judges.sheet_if_any(team)
+}
+
+spec fn hides_nothing(contest: Contest) -> Bool {
+  every team: TeamId { not hides_any(contest, team) }
+}
+
+// Of the teams that have a hidden result, this one is listed lowest in the public standings.
+spec fn is_lowest(contest: Contest, team: TeamId) -> Bool {
+  hides_any(contest, team)
+    and contest.public.sheet_if_any(team) is some(sheet)
+    and every other: TeamId {
+      if other != team
+          and hides_any(contest, other)
+          and contest.public.sheet_if_any(other) is some(other_sheet) {
+        is_listed_above(other, other_sheet.score, team, sheet.score)
+      }
+    }
+}
+
+// A team's results go problem by problem, and earliest first.
+spec fn is_teams_next(contest: Contest, team: TeamId, at: Int) -> Bool {
+  is_hidden(contest, team, at)
+    and result_on(contest.judges, team, at) is some(next)
+    and every later: Int {
+      if later != at
+          and is_hidden(contest, team, later)
+          and result_on(contest.judges, team, later) is some(other) {
+        next.problem < other.problem or (next.problem == other.problem and next.is_before(other))
+      }
+    }
+}
+
+// Finds the result that those rules say is next.
+fn next_due(contest: Contest) -> (TeamId, Size)? {
+  proved require contest.is_valid()
+  claim (result is none) == hides_nothing(contest)
+  claim if result is some((team, at)) {
+    is_lowest(contest, team) and is_teams_next(contest, team, at)
+  }
+
+  team = TeamId(try ceremony.next_team(contest.public.all_sheets(), contest.judges.all_sheets()))
+  sheet = contest.judges.sheet(team)
+  (team, try sheet.submissions.find(ceremony.next_result(contest.public.sheet(team), sheet)))
+}
+
+// A new reveal puts that result on the public board, and leaves every other as it was.
+pub fn reveal_releases_one_result(
+  edit contest: Contest,
+  step: Step,
+  team: TeamId,
+  at: Size,
+) -> ProofOnly<Bool> fails nothing {
+  proved require contest.is_valid(), step > contest.steps_revealed
+  claim result
+
+  due = next_due(contest)
+  before = copy contest
+  contest.apply(:reveal_step(step)) catch _ { return proof_only(true) }
+  prove if due is some((lowest, next)) and before.public.sheet_if_any(lowest) is some(sheet) {
+    sheet.submissions.find_where(each => each.id == sheet.submissions[next].id) == next
+  }
+
+  spec source = if due == (team, at) { before.judges } else { before.public }
+  proof_only(
+    result_on(contest.public, team, at) == result_on(source, team, at)
+      and result_on(contest.judges, team, at) == result_on(before.judges, team, at)
+  )
+}
+
+// The public feed announces the reveal, then tells that result's verdict, and tells no other.
+pub fn reveal_announces_one_result(
+  edit contest: Contest,
+  step: Step,
+  number: Int,
+) -> ProofOnly<Bool> fails nothing {
+  proved require contest.is_valid(), step > contest.steps_revealed
+  claim result
+
+  (team, at) = next_due(contest) else return proof_only(true)
+  before = copy contest
+  contest.apply(:reveal_step(step)) catch _ { return proof_only(true) }
+  spec feed = contest.public.feed
+  spec first = before.public.feed.size() + 1
+  spec is_new_verdict = feed.get(number) is some(:judged(_, _, _))
+    and feed.get(number) != before.public.feed.get(number)
+  proof_only(
+    result_on(before.public, team, at) is some(shown)
+      and result_on(before.judges, team, at)?.verdict is some(verdict)
+      and feed.get(first) == Notice.revealing(step, team, shown.problem)
+      and feed.get(first + 1) == Notice.judged(team, shown, verdict)
+      and (number == first + 1 or not is_new_verdict)
+  )
+}
+
+// The ceremony ends with the last hidden result, no sooner and no later.
+pub fn last_reveal_ends_ceremony(edit contest: Contest, step: Step) -> ProofOnly<Bool>
+    fails nothing {
+  proved require contest.is_valid(), step > contest.steps_revealed
+  claim result
+
+  contest.apply(:reveal_step(step)) catch _ { return proof_only(true) }
+  proof_only((contest.phase is :final) == hides_nothing(contest))
+}
+
+// A reveal that's sent again releases nothing more.
+pub fn repeated_reveal_changes_nothing(edit contest: Contest, step: Step) -> ProofOnly<Bool>
+    fails nothing {
+  claim result
+
+  contest.apply(:reveal_step(step)) catch _ { return proof_only(true) }
+  once = copy contest
+  contest.apply(:reveal_step(step)) catch _ { return proof_only(false) }
+  proof_only(identical(contest, once))
+}
