@@ -50,6 +50,7 @@ pub Contest is saved_state.Stored {
       proved require if before.is_valid() { after.hides_last_hour() }
       proved require if before.is_valid() { after.hides_nothing_outside_freeze() }
       proved require if before.is_valid() { after.is_valid() }
+      proved require if before.has_no_gaps_in_feeds() { after.has_no_gaps_in_feeds() }
     }
   }
 }

@@ -16,7 +16,20 @@ pub fn Feed.size(self) -> Size { @notices.size() }
 
 pub fn Feed.get(self, number: Int) -> Notice? { @notices.get(number) }
 
-pub fn Feed.add(edit self, take notice: Notice) { @notices.insert(@size() + 1, notice) }
+pub fn Feed.add(edit self, take notice: Notice) {
+  claim if (old self).has_no_gaps() { @has_no_gaps() }
+  claim @size() == (old self).size() + 1 and @get(@size()) == notice
+  claim every other: Int { other == @size() or @get(other) == (old self).get(other) }
+
+  @notices.insert(@size() + 1, notice)
+}
+
+pub spec fn Feed.has_no_gaps(self) -> Bool {
+  opaque
+  every number: Int {
+    (@notices.row(number) is not none) == (1 <= number <= @notices.count_in(:all))
+  }
+}
 
 pub fn Feed.only_grew_since(self, before: Feed) -> Bool {
   @notices.all_old_rows(before.notices, _ => false)
@@ -29,12 +42,29 @@ pub TeamFeeds is store.Tables
 
 pub fn TeamFeeds.new() -> TeamFeeds { TeamFeeds {} }
 
-pub fn TeamFeeds.size(self, team: TeamId) -> Int { @notices.count_under(team) }
+pub fn TeamFeeds.size(self, team: TeamId) -> Int {
+  claim result == @count(team)
+
+  @notices.count_under(team)
+}
+
+pub spec fn TeamFeeds.count(self, team: TeamId) -> Int { @notices.count_in(:under(team)) }
 
 pub fn TeamFeeds.get(self, team: TeamId, number: Int) -> Notice? { @notices.get((team, number)) }
 
 pub fn TeamFeeds.add(edit self, team: TeamId, take notice: Notice) {
+  claim if (old self).has_no_gaps() { @has_no_gaps() }
+
   @notices.insert((team, @size(team) + 1), notice)
+}
+
+pub spec fn TeamFeeds.has_no_gaps(self) -> Bool {
+  opaque
+  every team: TeamId {
+    every number: Int {
+      (@notices.row((team, number)) is not none) == (1 <= number <= @count(team))
+    }
+  }
 }
 
 pub fn TeamFeeds.only_grew_since(self, before: TeamFeeds) -> Bool {

@@ -10,7 +10,9 @@ pub spec fn Contest.is_valid(self) -> Bool {
     and @hides_nothing_outside_freeze()
 }
 
-pub proof fn new_contest_is_valid() { claim Contest().is_valid() }
+pub proof fn new_contest_is_valid() {
+  claim Contest().is_valid() and Contest().has_no_gaps_in_feeds()
+}
 
 pub spec fn Contest.owner_of(self, id: SubmissionId) -> TeamId? { @owners.row(id) }
 
@@ -73,4 +75,9 @@ spec fn Contest.hides_last_hour(self) -> Bool {
 spec fn Contest.hides_nothing_outside_freeze(self) -> Bool {
   @phase is :frozen | :ceremony
     or every team: TeamId { @public.sheet_if_any(team) == @judges.sheet_if_any(team) }
+}
+
+// A reader stops at the first number that has no notice, so it would never get past a gap.
+pub spec fn Contest.has_no_gaps_in_feeds(self) -> Bool {
+  @judges.feed.has_no_gaps() and @public.feed.has_no_gaps() and @team_feeds.has_no_gaps()
 }

@@ -222,6 +222,26 @@ test "a team that was offline hears the verdicts that it missed" {
   })
 }
 
+test "a team's backlog of many batches arrives whole, from wherever it left off" {
+  set_time_limit(120s)
+  with_server(() => {
+    start_contest()
+    publish("SUBMIT 1 ann A 250; VERDICT 1 WA")
+    lines = "REJUDGE 1 TLE\nREJUDGE 1 WA\n".repeat(300)
+    replies = write_bytes_until("judge", lines, 30s, reply => reply.bytes().size >= 1_800)
+    expect replies.bytes() == "OK\n".repeat(600)
+
+    notices = List.filled_by(
+      600,
+      i => "team {i + 2} REJUDGED 1 ann A 250 {if i % 2 == 0 { "WA>TLE" } else { "TLE>WA" }}",
+    )
+    for after in [1, 345, 601] {
+      reply = send("ann after {after}", "LOGIN team {token_of("ann")} {after}")
+      expect reply == "OK\n{notices[after - 1..].join("\n")}".trim_end()
+    }
+  })
+}
+
 // ## Races and failures
 
 // Sends each line from a different judge, all at once, and returns the replies.
@@ -241,6 +261,23 @@ test "when two judges disagree at once, one verdict stands, and the team hears t
     expect replies.sorted() == ["ERR already_judged", "OK"]
     expect receive("ann")
       == "team 1 VERDICT 1 ann A 10 {if replies[0] == "OK" { "WA" } else { "TLE" }}"
+  })
+}
+
+test "a team that logs in as two verdicts are published hears each one once" {
+  with_server(() => {
+    start_contest()
+    publish("SUBMIT 1 ann A 250; SUBMIT 2 ann B 251")
+    for judge in ["first", "second"] { log_in_as_judge(judge) }
+    requests: List<(Text, Text)> = [
+      ("first", "VERDICT 1 WA"),
+      ("ann", "LOGIN team {token_of("ann")}"),
+      ("second", "VERDICT 2 CE"),
+    ]
+    replies = simulate(only: [], () => tasks.map(requests, ((client, line)) => send(client, line)))
+    expect replies[0] == "OK" and replies[2] == "OK"
+    expect "{replies[1]}\n{receive("ann")}".trim_end() is "OK\nteam 1 VERDICT 1 ann A 250 WA\nteam 2 VERDICT 2 ann B 251 CE"
+      | "OK\nteam 1 VERDICT 2 ann B 251 CE\nteam 2 VERDICT 1 ann A 250 WA"
   })
 }
 

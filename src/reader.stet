@@ -1,9 +1,11 @@
 // All that one client is shown of the contest comes from its Reader.
+part delivery
+
 import ./access { Viewer }
 import ./board { Board }
 import ./contest { Contest }
-import ./feeds { Feed }
-import ./notices { Topics }
+import ./feeds { Feed, TeamFeeds }
+import ./notices { Notice, Topics }
 import ./protocol { Natural, Topic }
 import ./roster { Roster }
 import ./standings
@@ -25,6 +27,12 @@ pub type Reader {
 pub fn Reader.new(viewer: Viewer) -> Reader { Reader { viewer } }
 
 pub fn Reader.logged_in(contest: Contest, viewer: Viewer, own_position: Natural) -> Reader {
+  // A team may carry on from any notice that it has been given, or from the start.
+  claim if viewer is :team(team) { succeeds == (own_position <= contest.team_feeds.count(team)) }
+  claim if succeeds {
+    result.viewer == viewer and result.own_position == own_position and result.subscription is none
+  }
+
   latest = if viewer is :team(team) { contest.team_feeds.size(team) } else { 0 }
   if own_position > latest { fail Refusal.no_such_notice }
   Reader { viewer, own_position }
@@ -44,6 +52,10 @@ pub fn Reader.standings(self, contest: Contest) -> Text {
 
 // Replaces the subscription with one that begins after the given notice, or else after the latest.
 pub fn Reader.follow(edit self, contest: Contest, after: Natural?, wanted: [Topic]) -> Text {
+  // A team keeps its place in its own feed.
+  claim identical(self, Reader { ..old self, subscription: @subscription })
+  claim if succeeds and after is some(number) { @subscription?.position == Size.of(number) }
+
   latest = board_for(@viewer, contest).feed.size()
   position = after else latest
   if position > latest { fail Refusal.no_such_notice }
@@ -66,7 +78,11 @@ fn look_up(wanted: [Topic], roster: Roster) -> Topics {
   topics
 }
 
-pub fn Reader.unfollow(edit self) { @subscription = none }
+pub fn Reader.unfollow(edit self) {
+  claim identical(self, Reader { ..old self, subscription: none })
+
+  @subscription = none
+}
 
 pub fn Reader.is_following(self) -> Bool { @subscription is not none }
 
@@ -88,8 +104,17 @@ pub fn Reader.read_on(edit self, contest: Contest) -> Text {
 }
 
 fn Reader.read_own_feed(edit self, contest: Contest, team: TeamId) -> Text {
+  claim identical(self, Reader { ..old self, own_position: @own_position })
+  claim result.bytes
+    == own_lines(contest.team_feeds, team, contest.roster, old @own_position, @own_position)
+  claim (@own_position > old @own_position)
+    == (contest.team_feeds.get(team, old @own_position + 1) is not none)
+
   var lines = ""
   for _ in 0..max_batch_notices {
+    invariant lines.bytes
+      == own_lines(contest.team_feeds, team, contest.roster, old @own_position, @own_position)
+
     notice = contest.team_feeds.get(team, @own_position + 1) else break
     @own_position += 1
     lines.add("team {@own_position} {notice.line(contest.roster)}\n")
@@ -99,8 +124,15 @@ fn Reader.read_own_feed(edit self, contest: Contest, team: TeamId) -> Text {
 }
 
 fn Subscription.read_on(edit self, feed: Feed, feed_name: Str, roster: Roster) -> Text {
+  claim identical(@topics, old @topics)
+  claim result.bytes == followed_lines(feed, feed_name, @topics, roster, old @position, @position)
+  claim (@position > old @position) == (feed.get(old @position + 1) is not none)
+
   var lines = ""
   for _ in 0..max_batch_notices {
+    invariant lines.bytes
+      == followed_lines(feed, feed_name, @topics, roster, old @position, @position)
+
     notice = feed.get(@position + 1) else break
     @position += 1
     if @topics.select(notice) is some(followed) {

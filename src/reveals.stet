@@ -58,6 +58,12 @@ fn next_due(contest: Contest) -> (TeamId, Size)? {
     is_lowest(contest, team) and is_teams_next(contest, team, at)
   }
 
+  // Its id leads back to it.
+  claim if result is some((team, at)) {
+    contest.public.sheet_if_any(team) is some(sheet)
+      and sheet.submissions.find_where(each => each.id == sheet.submissions[at].id) == at
+  }
+
   team = TeamId(try ceremony.next_team(contest.public.all_sheets(), contest.judges.all_sheets()))
   sheet = contest.judges.sheet(team)
   (team, try sheet.submissions.find(ceremony.next_result(contest.public.sheet(team), sheet)))
@@ -76,10 +82,6 @@ pub fn reveal_releases_one_result(
   due = next_due(contest)
   before = copy contest
   contest.apply(:reveal_step(step)) catch _ { return proof_only(true) }
-  prove if due is some((lowest, next)) and before.public.sheet_if_any(lowest) is some(sheet) {
-    sheet.submissions.find_where(each => each.id == sheet.submissions[next].id) == next
-  }
-
   spec source = if due == (team, at) { before.judges } else { before.public }
   proof_only(
     result_on(contest.public, team, at) == result_on(source, team, at)
@@ -101,6 +103,8 @@ pub fn reveal_announces_one_result(
   contest.apply(:reveal_step(step)) catch _ { return proof_only(true) }
   spec feed = contest.public.feed
   spec first = before.public.feed.size() + 1
+  prove feed.get(first) is some(:revealing(_, _, _))
+  prove feed.get(first + 1) is some(:judged(_, _, _))
   spec is_new_verdict = feed.get(number) is some(:judged(_, _, _))
     and feed.get(number) != before.public.feed.get(number)
   proof_only(

@@ -69,6 +69,9 @@ fn log_in(line: [u8], socket: net.Conn, tokens: Tokens) -> Reader? {
 }
 
 fn converse(edit connection: listener.Connection, take reader: Reader) {
+  // A batch that was read anywhere else might never be sent.
+  claim never uses Reader.read_on except [send_notices]
+
   loop {
     send_notices(edit connection, edit reader)
     line = read_line_or_news(edit connection, reader) else continue
@@ -99,6 +102,18 @@ fn answer(edit connection: listener.Connection, edit reader: Reader, line: [u8])
 }
 
 fn send_notices(edit connection: listener.Connection, edit reader: Reader) {
+  // Each batch is sent once, before the next is read, and this goes on until none is left.
+  claim before listener.Connection.send(_, bytes) {
+    last Reader.read_on returned lines
+      and bytes == lines.bytes
+      and listener.Connection.send.calls.size + 1 == Reader.read_on.calls.size
+  }
+
+  claim if succeeds {
+    listener.Connection.send.calls.size == Reader.read_on.calls.size
+      and last Reader.is_behind returned false
+  }
+
   connection.mark_idle()
   while reader.is_behind(database.state()) {
     lines = reader.read_on(database.state())
