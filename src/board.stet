@@ -45,6 +45,12 @@ pub spec fn Board.has_sheets_for(self, team_count: Int) -> Bool {
     and every team: TeamId { (@sheets.row(team) is not none) == (team < team_count) }
 }
 
+spec fn Board.has_other_sheets_of(self, before: Board, team: TeamId) -> Bool {
+  every other: Int {
+    other == team or @sheet_if_any(other) == before.sheet_if_any(other)
+  }
+}
+
 // A sheet's position in this list is its team's id.
 pub fn Board.all_sheets(self) -> List<Frozen<Sheet>> {
   claim result.size == @sheets.size()
@@ -76,34 +82,32 @@ fn judged_on(sheet: Frozen<Sheet>?) -> List<Submission> {
 pub fn Board.announce(edit self, take notice: Notice) { @feed.add(notice) }
 
 pub fn Board.add_team(edit self, team: TeamId) {
+  claim @has_other_sheets_of(old self, team) and @feed.extends(old @feed, verdict_at: none)
+  claim @sheet_if_any(team) is some(sheet) and sheet.submissions.is_empty()
+
   @sheets.insert(team, Frozen.of(Sheet()))
   @announce(:team_added(team))
 }
 
 pub fn Board.add_submission(edit self, team: TeamId, submission: Submission) {
+  claim @has_other_sheets_of(old self, team) and @feed.extends(old @feed, verdict_at: none)
+  claim (old self).sheet_if_any(team) is some(was)
+    and @sheet_if_any(team)?.submissions == was.submissions + [submission]
+
   sheet = @sheet(team).with_submission(submission)
   @announce(:submitted(team, submission))
   @replace_sheet(team, sheet, submission.problem)
 }
 
 pub fn Board.set_verdict(edit self, team: TeamId, id: SubmissionId, verdict: Verdict) {
-  // It changes that one verdict, and announces it.
-  claim every other: Int {
-    other == team or @sheet_if_any(other) == (old self).sheet_if_any(other)
-  }
-
+  // It changes that one verdict, and announces it and no other.
+  claim @has_other_sheets_of(old self, team)
+    and @feed.extends(old @feed, verdict_at: (old @feed).size() + 1)
   claim (old self).sheet_if_any(team) is some(was)
     and was.submissions.find_where(each => each.id == id) is some(at)
     and @sheet_if_any(team)?.submissions
       == was.submissions.with_item_at(at, Submission { ..was.submissions[at], verdict })
     and @feed.get((old @feed).size() + 1) == Notice.judged(team, was.submissions[at], verdict)
-
-  // Its other notices aren't verdicts.
-  claim every number: Int {
-    number == (old @feed).size() + 1
-      or @feed.get(number) == (old @feed).get(number)
-      or ((old @feed).get(number) is none and @feed.get(number) is not some(:judged(_, _, _)))
-  }
 
   submission = @sheet(team).submission(id)
   @announce(:judged(team, submission, verdict))
@@ -112,6 +116,10 @@ pub fn Board.set_verdict(edit self, team: TeamId, id: SubmissionId, verdict: Ver
 
 // Saves a sheet that has changed on one problem, and announces what follows from that.
 fn Board.replace_sheet(edit self, team: TeamId, take sheet: Sheet, problem: Problem) {
+  claim @has_other_sheets_of(old self, team) and @feed.extends(old @feed, verdict_at: none)
+  claim @sheet_if_any(team)?.submissions == (old sheet).submissions
+    and @sheets.size() == (old @sheets).size()
+
   (old_score, new_score) = (@sheet(team).score, sheet.score)
   old_first = @first_solver(problem)
   @sheets.put(team, Frozen.of(sheet))

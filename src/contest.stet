@@ -79,6 +79,9 @@ pub type Command =
 
 // If this fails, discard the contest, as the store does, since it may be partly changed.
 pub fn Contest.apply(edit self, command: Command) {
+  // Only a verdict or a rejudgment goes into a team's own feed.
+  claim command is :judge(_, _) | :rejudge(_, _) or identical(@team_feeds, old @team_feeds)
+
   match command {
     :start(format) => @start(format)
     :add_team(name) => @add_team(name)

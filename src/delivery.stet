@@ -23,7 +23,14 @@ spec fn own_lines(
   (try own_lines(feeds, team, roster, after, last - 1)) + "team {last} {text}\n".bytes
 }
 
-// The same for the notices that a subscriber follows.
+// A batch of a team's own notices is full, or stops at the first number that has no notice.
+spec fn ends_batch(feeds: TeamFeeds, team: TeamId, after: Int, last: Int) -> Bool {
+  after <= last <= after + max_batch_notices
+    and every number in after + 1..=last { feeds.get(team, number) is not none }
+    and (last == after + max_batch_notices or feeds.get(team, last + 1) is none)
+}
+
+// As `own_lines`, for the notices that a subscriber follows.
 spec fn followed_lines(
   feed: Feed,
   feed_name: Str,
@@ -88,4 +95,19 @@ pub fn readers_catch_up(edit reader: Reader, contest: Contest) -> ProofOnly<Bool
       and (reader.subscription?.position != before.subscription?.position)
         == has_followed_left(before, contest)
   )
+}
+
+// A team's batch depends on no other team's feed.
+pub proof fn own_lines_agree(
+  one: TeamFeeds,
+  other: TeamFeeds,
+  team: TeamId,
+  roster: Roster,
+  after: Size,
+  last: Size,
+) {
+  require one.agree_on(team, other)
+  claim own_lines(one, team, roster, after, last) == own_lines(other, team, roster, after, last)
+
+  if last > after { own_lines_agree(one, other, team, roster, after, last - 1) }
 }

@@ -31,6 +31,16 @@ pub spec fn Feed.has_no_gaps(self) -> Bool {
   }
 }
 
+// Notices have only been added, without leaving a gap, and none but the one numbered `verdict_at`
+// tells a verdict.
+pub spec fn Feed.extends(self, before: Feed, verdict_at: Int?) -> Bool {
+  (@has_no_gaps() or not before.has_no_gaps()) and every number: Int {
+    @get(number) == before.get(number)
+      or (before.get(number) is none
+        and (number == verdict_at or @get(number) is not some(:judged(_, _, _))))
+  }
+}
+
 pub fn Feed.only_grew_since(self, before: Feed) -> Bool {
   @notices.all_old_rows(before.notices, _ => false)
 }
@@ -54,6 +64,12 @@ pub fn TeamFeeds.get(self, team: TeamId, number: Int) -> Notice? { @notices.get(
 
 pub fn TeamFeeds.add(edit self, team: TeamId, take notice: Notice) {
   claim if (old self).has_no_gaps() { @has_no_gaps() }
+  claim @count(team) == (old self).count(team) + 1 and @get(team, @count(team)) == notice
+  claim every number: Int {
+    number == @count(team) or @get(team, number) == (old self).get(team, number)
+  }
+
+  claim every other: TeamId { other == team or @agree_on(other, old self) }
 
   @notices.insert((team, @size(team) + 1), notice)
 }
@@ -65,6 +81,11 @@ pub spec fn TeamFeeds.has_no_gaps(self) -> Bool {
       (@notices.row((team, number)) is not none) == (1 <= number <= @count(team))
     }
   }
+}
+
+pub spec fn TeamFeeds.agree_on(self, team: TeamId, other: TeamFeeds) -> Bool {
+  @count(team) == other.count(team)
+    and every number: Int { @get(team, number) == other.get(team, number) }
 }
 
 pub fn TeamFeeds.only_grew_since(self, before: TeamFeeds) -> Bool {

@@ -15,6 +15,7 @@ import ./freeze
 import ./reveals
 import ./secrecy
 import ./talk
+import ./team_secrecy
 
 // The contest is only changed by a connection, whose claims say who may do that.
 claim never uses saved_state.Database.change except [talk.handle_connection]

@@ -210,6 +210,55 @@ test "a team hears its own hidden verdicts, and no other team's" {
   })
 }
 
+// Returns every byte that ann and two spectators are sent, while the judges publish a secret about
+// bo. Between them, they send each kind of request that isn't a judge's.
+fn seen_by_outsiders(secret: Str) -> List<Text> {
+  var seen = List<Text>()
+  with_server(() => {
+    start_contest()
+    publish("SUBMIT 1 bo B 10; VERDICT 1 AC; SUBMIT 2 bo A 250; SUBMIT 3 ann A 251")
+    login = "LOGIN team {token_of("ann")}"
+    seen.push(send("ann", login))
+    for client in ["ann", "fan"] { seen.push(send(client, "FOLLOW 0 all")) }
+
+    // A hidden verdict mustn't put off the moment when an idle client is dropped.
+    seen.push(send("idler", "STANDINGS"))
+    wait(40s)
+    publish(secret)
+    wait(25s)
+    expect write_bytes("idler", "", 1s).is_closed()
+
+    publish("VERDICT 3 AC; SUBMIT 4 bo A 252; END")
+    for client in ["ann", "fan"] {
+      seen.push(receive(client))
+      for line in [
+        "STANDINGS",
+        "FOLLOW now ranks",
+        "FOLLOW 0 team:bo problem:A",
+        "FOLLOW 15 all",
+        "VERDICT 2 WA",
+        "REVEAL 1",
+        "UNFOLLOW",
+      ] {
+        seen.push(send(client, line))
+      }
+    }
+
+    for after in 0..6 { seen.push(send("ann after {after}", "{login} {after}")) }
+  })
+
+  seen
+}
+
+test "no reply or notice, not even the reply to LOGIN, tells of another team's hidden verdicts" {
+  set_time_limit(120s)
+  secret = each("VERDICT 2 AC", "VERDICT 2 WA; REJUDGE 2 AC; REJUDGE 1 TLE; REJUDGE 2 CE")
+  seen = seen_by_outsiders(secret)
+  expect seen == seen_by_outsiders("FREEZE")
+  expect seen.last_items(4)
+    == ["OK", "ERR no_such_notice", "ERR no_such_notice", "ERR no_such_notice"]
+}
+
 test "a team that was offline hears the verdicts that it missed" {
   with_server(() => {
     start_contest()

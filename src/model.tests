@@ -232,9 +232,19 @@ fn transcript(viewer: Viewer, seed: u64, secret: u64) -> Text {
 
     if turn == 29 { play(edit contest, "END") }
     text.add(hear(edit reader, contest) + reader.standings(contest))
+    text.add("{last_accepted_login(contest, viewer)} {reader.follow(contest, none, [:everything])}")
   }
 
   text
+}
+
+// A refusal tells a client where a feed ends.
+fn last_accepted_login(contest: Contest, viewer: Viewer) -> Int {
+  var after = 0
+  loop {
+    _ = Reader.logged_in(contest, viewer, after + 1) catch _ { return after }
+    after += 1
+  }
 }
 
 test "neither a spectator nor a team can tell two frozen contests apart" (seed: u64) {

@@ -21,7 +21,9 @@ data Subscription { topics: Topics, position: Size }
 pub type Reader {
   pub readonly viewer: Viewer,
   subscription: Subscription? = none,
-  own_position: Size = 0,  // how far a team has read in its own feed, which it can't unfollow
+
+  // How far a team has read in its own feed, which it can't unfollow.
+  pub readonly own_position: Size = 0,
 }
 
 pub fn Reader.new(viewer: Viewer) -> Reader { Reader { viewer } }
@@ -97,6 +99,8 @@ pub fn Reader.is_behind(self, contest: Contest) -> Bool {
 
 // Returns the lines for the next batch of notices, which may be none of them.
 pub fn Reader.read_on(edit self, contest: Contest) -> Text {
+  claim @viewer == old @viewer
+
   own_lines = if @viewer is :team(team) { @read_own_feed(contest, team) } else { "" }
   edit subscription = @subscription else return own_lines
   feed_name = if @viewer is :judge { "judges" } else { "public" }
@@ -107,8 +111,7 @@ fn Reader.read_own_feed(edit self, contest: Contest, team: TeamId) -> Text {
   claim identical(self, Reader { ..old self, own_position: @own_position })
   claim result.bytes
     == own_lines(contest.team_feeds, team, contest.roster, old @own_position, @own_position)
-  claim (@own_position > old @own_position)
-    == (contest.team_feeds.get(team, old @own_position + 1) is not none)
+  claim ends_batch(contest.team_feeds, team, old @own_position, @own_position)
 
   var lines = ""
   for _ in 0..max_batch_notices {

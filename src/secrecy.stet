@@ -7,9 +7,9 @@ import ./protocol { Natural, Topic }
 import ./reader { Reader }
 import ./terms { Refusal }
 
-type Outcome<T> = done(T) | refused(Refusal)
+pub type Outcome<T> = done(T) | refused(Refusal)
 
-fn outcome<T>(attempt: fn() -> T fails Refusal) -> Outcome<T> {
+pub fn outcome<T>(attempt: fn() -> T fails Refusal) -> Outcome<T> {
   :done(attempt() catch reason { return :refused(reason) })
 }
 
@@ -44,27 +44,28 @@ pub fn commands_ignore_hidden_verdicts(
 
 // ## What a spectator is sent
 
-pub fn same_standings(one: Contest, other: Contest, spectator: Reader) -> Bool fails nothing {
-  proved require one.looks_like(other), spectator.viewer is :spectator
+// These two hold for a team as well.
+pub fn same_standings(one: Contest, other: Contest, reader: Reader) -> Bool fails nothing {
+  proved require one.looks_like(other), reader.viewer is not :judge
   claim result
 
-  spectator.standings(one) == spectator.standings(other)
+  reader.standings(one) == reader.standings(other)
 }
 
 pub fn same_subscription(
   one: Contest,
   other: Contest,
-  take spectator: Reader,
+  take reader: Reader,
   after: Natural?,
   topics: [Topic],
 ) -> ProofOnly<Bool> fails nothing {
-  proved require one.looks_like(other), spectator.viewer is :spectator
+  proved require one.looks_like(other), reader.viewer is not :judge
   claim result
 
-  var twin = copy spectator
-  reply = outcome(() => spectator.follow(one, after, topics))
+  var twin = copy reader
+  reply = outcome(() => reader.follow(one, after, topics))
   twin_reply = outcome(() => twin.follow(other, after, topics))
-  proof_only(reply == twin_reply and identical(spectator, twin))
+  proof_only(reply == twin_reply and identical(reader, twin))
 }
 
 pub fn same_notices(one: Contest, other: Contest, take spectator: Reader) -> ProofOnly<Bool>
