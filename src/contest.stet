@@ -16,7 +16,7 @@ const frozen_minutes = 60
 // Both boards have every submission. The only difference is that the public one isn't told a hidden
 // verdict, so it still has that submission as pending, or with its verdict from before the freeze.
 pub type Contest {
-  format: Format? = none,
+  pub readonly format: Format? = none,
   pub readonly phase: Phase = :open,
   pub readonly steps_revealed: Size = 0,
   pub readonly roster: Roster = Roster(),

@@ -8,6 +8,7 @@ import system
 import tasks
 import server/listener
 import server/saved_state
+import ./acceptance
 import ./access { Tokens }
 import ./contest { database }
 import ./fairness

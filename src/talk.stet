@@ -138,6 +138,13 @@ fn read_line_or_news(edit connection: listener.Connection, reader: Reader) -> Li
 }
 
 fn respond(edit connection: listener.Connection, edit reader: Reader, request: Request) -> Text {
+  // A judge's command is always tried, and only gets OK once the store has saved it.
+  claim if request is :publish(_) and old reader.viewer is :judge {
+    saved_state.Database.change called
+  }
+
+  claim if request is :publish(_) and succeeds { saved_state.Database.change returned _ }
+
   match request {
     :log_in(_, _, _) => fail Refusal.too_late_to_log_in
     :publish(command) => {
