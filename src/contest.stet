@@ -33,14 +33,6 @@ pub const database = saved_state.Database<Contest>.new()
 pub Contest is saved_state.Stored {
   // This runs after every change, and nothing is saved if a rule is broken.
   fn rules(before: Contest, after: Contest, edit tx: saved_state.Tx) {
-    feeds_only_grew = after.judges.feed.only_grew_since(before.judges.feed)
-      and after.public.feed.only_grew_since(before.public.feed)
-      and after.team_feeds.only_grew_since(before.team_feeds)
-    tx.guard_rule("a notice is never changed or removed", feeds_only_grew)
-
-    stayed_frozen = after.phase is not :frozen or after.public.has_same_verdicts_as(before.public)
-    tx.guard_rule("no verdict reaches the public board during the freeze", stayed_frozen)
-
     // These never run. The first lines are steps toward the last, which is too much to prove at
     // once.
     if not tx.skips_proof {
@@ -52,6 +44,17 @@ pub Contest is saved_state.Stored {
       proved require if before.is_valid() { after.is_valid() }
       proved require if before.has_no_gaps_in_feeds() { after.has_no_gaps_in_feeds() }
     }
+
+    feeds_only_grew = after.judges.feed.only_grew_since(before.judges.feed)
+      and after.public.feed.only_grew_since(before.public.feed)
+      and after.team_feeds.only_grew_since(before.team_feeds)
+    kept_notices = tx.keeps_rule("a notice is never changed or removed", feeds_only_grew)
+    proved require kept_notices
+
+    stayed_frozen = after.phase is not :frozen or after.public.has_same_verdicts_as(before.public)
+    kept_frozen =
+      tx.keeps_rule("no verdict reaches the public board during the freeze", stayed_frozen)
+    proved require kept_frozen
   }
 }
 

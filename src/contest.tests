@@ -81,3 +81,28 @@ test "a try after a hidden solution shows as pending, like any other" {
   play(edit contest, "SUBMIT 1 ann A 250; VERDICT 1 {each("AC", "WA", "CE")}; SUBMIT 2 ann A 260")
   expect standings_of(contest, :spectator) == "1 ann 0 0 A:-/0/2"
 }
+
+// ## The store's rules
+
+// Makes a change to a frozen contest that no command would, and returns the rule that refuses it.
+fn rule_broken_by(change: fn(edit Contest)) -> Text? {
+  var before = contest_of(["ann"])
+  play(edit before, "SUBMIT 1 ann A 250; VERDICT 1 WA")
+  var after = copy before, tx = saved_state.fake_tx("", Moment.epoch())
+  change(edit after)
+  saved_state.run_rules(before, after, edit tx)
+  "{try tx.broken_rule}"
+}
+
+test "the store refuses a change that loses the notices of any feed" {
+  rule = "a notice is never changed or removed"
+  expect rule_broken_by((edit contest) => contest.judges = Board()) == rule
+  expect rule_broken_by((edit contest) => contest.public = Board()) == rule
+  expect rule_broken_by((edit contest) => contest.team_feeds = TeamFeeds()) == rule
+}
+
+test "the store refuses a verdict on the frozen board, but not on the judges'" {
+  expect rule_broken_by((edit contest) => contest.public.set_verdict(0, 1, :accepted))
+    == "no verdict reaches the public board during the freeze"
+  expect rule_broken_by((edit contest) => contest.judges.set_verdict(0, 1, :accepted)) is none
+}

@@ -1,8 +1,13 @@
 // These tests run the real main on a simulated network, disk and clock.
 import server/scenarios {
-  checkpoint, kill, power_loss, send_sigterm, set_disk_fault, start, wait, write_bytes,
+  checkpoint, close, kill, power_loss, send_sigterm, set_disk_fault, start, wait, write_bytes,
   write_bytes_until,
 }
+import random
+import ./access { Viewer }
+import ./contest { Contest }
+import ./playing { contest_of, follower, hear, play }
+import ./reader { Reader }
 
 with scenarios
 
@@ -387,6 +392,97 @@ test "whatever fails during a reveal, the ceremony can be finished" {
     expect standings_rows("fan") == "1 ann 1 250 A:250/0/0\n2 bo 0 0 A:-/1/0"
     expect standings_rows("fan") == standings_rows("host")
   })
+}
+
+// Most commands come in about this order, so that many contests get to their last reveal.
+const likely_verbs = """
+  SUBMIT SUBMIT VERDICT SUBMIT REJUDGE SUBMIT VERDICT FREEZE
+  VERDICT REJUDGE END VERDICT REVEAL VERDICT REVEAL REJUDGE
+  """
+
+fn random_command(edit rng: random.Rng, turn: Int, next_reveal: Int) -> Text {
+  verbs = likely_verbs.words().list()
+  verb = verbs[if rng.below(12) == 0 { rng.below(verbs.size) } else { turn / 4 + rng.below(5) }]
+  id = rng.below(4)
+  match verb {
+    "SUBMIT" =>
+      "SUBMIT {id} {["ann", "bo"][id % 2]} {["A", "B"][rng.below(2)]} {20 * rng.below(turn + 1)}"
+    "VERDICT" | "REJUDGE" => "{verb} {id} {["AC", "AC", "WA", "CE"][rng.below(4)]}"
+    "REVEAL" => "REVEAL {next_reveal + [0, 0, 0, 1][rng.below(4)]}"
+    else => verb
+  }
+}
+
+// A client that reconnects after each crash, and carries on from the last notice that it heard.
+data Listener { name: Text, viewer: Viewer, heard: List<Text> = [] }
+
+fn Listener.connect(edit self) {
+  if @viewer is :judge { log_in_as_judge(@name) }
+  verb = if @viewer is :team(_) {
+    "LOGIN team {token_of(@name)} {@heard.size}"
+  } else {
+    "FOLLOW {@heard.size} all"
+  }
+
+  lines = send(@name, verb).lines()
+  expect lines[0].starts_with("OK")
+  for line in lines[1..] { @heard.push(line) }
+}
+
+fn Listener.listen(edit self) {
+  for line in receive(@name).lines() { @heard.push(line) }
+}
+
+fn whole_feed(viewer: Viewer, contest: Contest) -> Text {
+  var reader = if viewer is :team(_) {
+    Reader(viewer)
+  } else {
+    follower(viewer, contest, "FOLLOW 0 all")
+  }
+
+  hear(edit reader, contest)
+}
+
+test "after any commands and crashes, everyone has heard what they would have without one" (
+  seed: u64,
+) {
+  set_time_limit(120s)
+  with_server(() => {
+    start_contest()
+    var rng = random.new(seed), uncrashed = contest_of(["ann", "bo"])
+    var listeners = [
+      Listener { name: "fan", viewer: :spectator },
+      Listener { name: "ann", viewer: :team(0) },
+      Listener { name: "screen", viewer: :judge },
+    ]
+    for edit each in listeners { each.connect() }
+
+    for turn in 0..48 {
+      line = random_command(edit rng, turn, uncrashed.steps_revealed + 1)
+      expect send("judge", line) == reply_from(edit uncrashed, line)
+      if rng.below(4) == 0 { listeners[rng.below(3)].listen() }
+      if rng.below(12) == 0 {
+        if rng.below(2) == 0 { kill() } else { power_loss() }
+        start([])
+        for client in ["judge", "fan", "ann", "screen"] { close(client) }
+        log_in_as_judge("judge")
+        for edit each in listeners { each.connect() }
+      }
+    }
+
+    for edit each in listeners {
+      each.listen()
+      expect each.heard.join("\n") == whole_feed(each.viewer, uncrashed)
+      expect send(each.name, "STANDINGS") == Reader(each.viewer).standings(uncrashed).trim_end()
+    }
+  })
+}
+
+fn reply_from(edit contest: Contest, line: Str) -> Text {
+  var draft = copy contest
+  play(edit draft, line) catch reason { return "ERR {reason.name}" }
+  contest = draft
+  "OK"
 }
 
 test "a command that can't be saved isn't announced" {
