@@ -11,6 +11,16 @@ test "verdicts and rejudgments move the standings" {
   expect standings_of(contest) == "1 bo 1 10 A:10/0/0; 2 ann 0 0; 2 cy 0 0 B:-/0/1 C:-/1/0"
 }
 
+test "the last problem and every verdict's code reach the standings" {
+  var contest = Contest()
+  play(edit contest, "CONTEST 300 26; TEAM ann")
+  for id, code in ["WA", "TLE", "MLE", "RTE", "CE", "AC"] {
+    play(edit contest, "SUBMIT {id} ann Z 10; VERDICT {id} {code}")
+  }
+
+  expect standings_of(contest) == "1 ann 1 90 Z:10/4/0"
+}
+
 test "a command that's sent again changes nothing" {
   var contest = contest_of(["ann"])
   play(edit contest, "SUBMIT 1 ann A 10; VERDICT 1 WA")

@@ -123,6 +123,17 @@ test "a wrong token, or a team's token for a judge, closes the connection" {
   })
 }
 
+test "with no team tokens, nobody can log in as a team" {
+  scenarios.run(
+    main,
+    settings: ["--listen", "127.0.0.1:8090", "JUDGE_TOKENS=ann:{token_of("jo")}"],
+    () => {
+      start_contest()
+      expect send("ann", "LOGIN team {token_of("jo")}") == "ERR bad_token"
+    },
+  )
+}
+
 test "the server won't start if a team has a judge's or another team's token, or a bad name" {
   with_server(() => {
     send_sigterm()
@@ -496,6 +507,16 @@ test "a command that can't be saved isn't announced" {
     set_disk_fault(:ok)
     publish("SUBMIT 1 ann A 11")
     expect receive("fan") == "public 4 SUBMISSION 1 ann A 11"
+  })
+}
+
+test "a command that may have reached the disk isn't called unsaved" {
+  with_server(() => {
+    start_contest()
+    expect send("fan", "FOLLOW now all") == "OK 3"
+    set_disk_fault(:error)
+    expect send("judge", "SUBMIT 1 ann A 10") == "ERR maybe_saved"
+    expect receive("fan") == ""
   })
 }
 

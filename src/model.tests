@@ -131,6 +131,49 @@ fn expect_every_view(contest: Contest, runs: [Run]) {
   }
 }
 
+// Returns the lines of the whole feed that the README says go to a topic's followers.
+fn lines_about(topic: Str, feed: Str) -> Text {
+  var lines = List<Text>(), first_teams = Map<Text, Text>()
+  for line in feed.lines() {
+    words = line.words().list()
+    audience: List<Text> = match words[2..] {
+      ["CONTEST" | "PHASE", ..] => [topic]
+      ["TEAM" | "SCORE", team, ..] => ["team:{team}"]
+      ["SUBMISSION" | "VERDICT" | "REJUDGED", _, team, problem, ..] => [
+        "team:{team}",
+        "problem:{problem}",
+      ]
+      ["REVEAL", _, team, problem] => ["team:{team}", "problem:{problem}", "ranks"]
+      ["FIRST", problem, ..] => {
+        gainer = words.get(4) else ""
+        loser = first_teams.put(problem, gainer) else ""
+        ["team:{gainer}", "team:{loser}", "problem:{problem}"]
+      }
+      ["RANKS", ..] => {
+        for move in words[3..].filter(move => "team:{move}".starts_with("{topic}:")) {
+          lines.push("{words[..3].join(" ")} {move}")
+        }
+
+        ["ranks"]
+      }
+      else => panic("unknown notice: {line}")
+    }
+
+    if audience.has(topic) { lines.push(line) }
+  }
+
+  lines.join("\n")
+}
+
+fn expect_topics(contest: Contest, viewer: Viewer) {
+  var everything = follower(viewer, contest, "FOLLOW 0 all")
+  feed = hear(edit everything, contest)
+  for topic in ["team:ann", "team:di", "problem:B", "ranks"] {
+    var reader = follower(viewer, contest, "FOLLOW 0 {topic}")
+    expect hear(edit reader, contest) == lines_about(topic, feed)
+  }
+}
+
 // ## Random contests
 
 fn pick(edit rng: random.Rng, choices: [Text]) -> Text { choices[rng.below(choices.size)] }
@@ -211,6 +254,7 @@ test "every view agrees with the model, from the first submission to the late ap
   }
 
   expect_every_view(contest, runs)
+  for viewer in [Viewer.spectator, :judge] { expect_topics(contest, viewer) }
 }
 
 // Returns all that the viewer is sent up to the first reveal. The seed decides everything that ann

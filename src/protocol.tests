@@ -18,7 +18,12 @@ test "an argument that's missing, malformed or out of range is refused" {
     "SUBMIT 1 ann A -1",
     "SUBMIT 1 ann A",
     "VERDICT 1 OK",
+    "VERDICT 1",
+    "REJUDGE 1 AC now",
+    "FREEZE 240",
+    "END soon",
     "REVEAL 0",
+    "REVEAL 1 2",
     "LOGIN fan token",
     "LOGIN judge token 3",
     "STANDINGS judges",

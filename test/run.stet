@@ -3,6 +3,7 @@
 //
 // It starts in an empty folder, with the program's path in PROGRAM and a free port in PORT.
 import exec
+import file_details
 import net
 import random
 import settings
@@ -152,11 +153,18 @@ fn crowd_the_server(port: net.Port) {
   panic("a spectator's place was never freed")
 }
 
+// The saved contest holds the hidden verdicts, so no other user of the machine may read it.
+fn check_data_is_private() {
+  folder = file_details.metadata("data", follow: true) else panic("there's no data folder")
+  check((folder.mode & 0o077) == 0, "others can open the data folder")
+}
+
 fn main() {
   port = settings.port("PORT") else panic("PORT isn't set")
   server = start_server(port, max_files: 1_000)
   play_a_large_contest(port)
   stop_server(server)
+  check_data_is_private()
 
   small_server = start_server(port, max_files: 200)
   crowd_the_server(port)
