@@ -115,6 +115,7 @@ fn Reader.read_own_feed(edit self, contest: Contest, team: TeamId) -> Text {
 
   var lines = ""
   for _ in 0..max_batch_notices {
+    // The lines so far are those of the notices that the position has passed.
     invariant lines.bytes
       == own_lines(contest.team_feeds, team, contest.roster, old @own_position, @own_position)
 

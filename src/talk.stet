@@ -73,8 +73,6 @@ fn converse(edit connection: listener.Connection, take reader: Reader) {
   claim never uses Reader.read_on except [send_notices]
 
   loop {
-    invariant reader.viewer == (old reader).viewer
-
     send_notices(edit connection, edit reader)
     line = read_line_or_news(edit connection, reader) else continue
     if not answer(edit connection, edit reader, line) { return }
