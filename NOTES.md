@@ -29,4 +29,4 @@
 - If nothing is hidden, it still takes one `REVEAL` to make the standings final.
 - A rejudgment to the same verdict isn't announced. If two judges rejudge a submission, the later command wins, even if it's a repeat.
 - The connection closes after a refused `LOGIN`, a malformed first line, or any line that's too long or doesn't begin with a command.
-- Spectators can hold three quarters of the connections, and the next gets `ERR server_full`. A spectator who follows nothing is dropped after a minute of silence, and so is any client that reads nothing of what it's sent for a minute.
+- Spectators can hold three quarters of the connections, and the next gets `ERR server_full`. A team's connections count among those, apart from two, so that one team can't shut out the others. A spectator who follows nothing is dropped after a minute of silence, and so is any client that reads nothing of what it's sent for a minute.

@@ -275,6 +275,19 @@ test "no reply or notice, not even the reply to LOGIN, tells of another team's h
     == ["OK", "ERR no_such_notice", "ERR no_such_notice", "ERR no_such_notice"]
 }
 
+test "a team hears a verdict on each of its connections" {
+  with_server(() => {
+    start_contest()
+    for i in 0..4 {
+      expect send("ann-{i}", "LOGIN team {token_of("ann")}") == "OK"
+    }
+
+    wait(5m)
+    publish("SUBMIT 1 ann A 250; VERDICT 1 WA")
+    for i in 0..4 { expect receive("ann-{i}") == "team 1 VERDICT 1 ann A 250 WA" }
+  })
+}
+
 test "a team that was offline hears the verdicts that it missed" {
   with_server(() => {
     start_contest()

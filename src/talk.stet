@@ -29,6 +29,9 @@ pub const options: listener.Options = listener.Options {
 // Spectators can't take every connection, or a crowd could keep the teams and judges out.
 fn max_spectators() -> Int { options.effective_max_connections() * 3 / 4 }
 
+// Nor can one team, since all but this many of its connections count as spectators'.
+const team_places = slots.Limit { name: "team", max_per_key: 2 }
+
 // The first line decides who the client is, for as long as it's connected.
 pub fn handle_connection(edit connection: listener.Connection, tokens: Tokens) {
   // Nothing is published on a connection that hasn't logged in as a judge.
@@ -46,14 +49,25 @@ pub fn handle_connection(edit connection: listener.Connection, tokens: Tokens) {
   }
 
   if logged_in is some(reader) {
-    connection.send("OK\n")
-    return converse(edit connection, reader)
+    :team(team) = reader.viewer else return welcome(edit connection, reader)
+    return slots.try_run(team_places, "{team}", () => welcome(edit connection, reader))
+      else in_spectators_place(() => welcome(edit connection, reader))
   }
 
-  slots.run_when_free("spectators", () => max_spectators(), 0s, () => {
+  in_spectators_place(() => {
     var spectator = Reader(:spectator)
     if answer(edit connection, edit spectator, first_line) { converse(edit connection, spectator) }
-  }) else fail listener.EndReason.full
+  })
+}
+
+fn in_spectators_place(serve: fn() fails listener.EndReason) {
+  slots.run_when_free("spectators", () => max_spectators(), 0s, serve)
+    else fail listener.EndReason.full
+}
+
+fn welcome(edit connection: listener.Connection, reader: Reader) {
+  connection.send("OK\n")
+  converse(edit connection, reader)
 }
 
 spec fn has_logged_in_for(reader: Reader) -> Bool {

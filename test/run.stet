@@ -1,5 +1,5 @@
 // Runs the built server on real sockets: a contest with all the teams and problems that it allows,
-// and then a crowd that takes every connection.
+// and then a crowd of spectators, or one team, that takes every connection that it can.
 //
 // It starts in an empty folder, with the program's path in PROGRAM and a free port in PORT.
 import exec
@@ -12,12 +12,17 @@ import ../src/terms { max_problems, max_teams, problem_letter }
 
 const judge_token: Literal = "judge-0123456789abcdef"
 const team_token: Literal = "team-0123456789abcdef"
+const rival_token: Literal = "rival-0123456789abcdef"
 const submissions = 10_000
 const hidden_submissions = 2_000
 
-// Apart from ann, who logs in, the teams have names of the greatest length.
+// Apart from ann and bo, who log in, the teams have names of the greatest length.
 fn team_name(team: Int) -> Text {
-  if team == 0 { "ann" } else { "{team}".pad_start(40, 't') }
+  match team {
+    0 => "ann"
+    1 => "bo"
+    else => "{team}".pad_start(40, 't')
+  }
 }
 
 fn check(holds: Bool, complaint: Str) {
@@ -31,7 +36,7 @@ fn start_server(port: net.Port, max_files: Int) -> exec.Child {
     error: :inherit,
     settings: [
       exec.EnvVar { name: "JUDGE_TOKENS", value: "jo:{judge_token}" },
-      exec.EnvVar { name: "TEAM_TOKENS", value: "ann:{team_token}" },
+      exec.EnvVar { name: "TEAM_TOKENS", value: "ann:{team_token},bo:{rival_token}" },
     ],
     limits: [exec.ResourceLimit { resource: :files, soft: max_files, hard: max_files }],
   }
@@ -127,12 +132,12 @@ fn play_a_large_contest(port: net.Port) {
   check(verdicts == submissions, "the public feed has {verdicts} verdicts")
 }
 
-// The server has too few files for this many spectators.
-fn crowd_the_server(port: net.Port) {
+// The server has too few files for this many clients, which each begin with the given line.
+fn crowd_the_server(port: net.Port, first_line: Str) {
   var crowd = List<Client>()
   for _ in 0..300 {
     var fan = Client(port)
-    if fan.ask("FOLLOW now all") == "ERR server_full" { break }
+    if fan.ask(first_line) == "ERR server_full" { break }
     crowd.push(fan)
   }
 
@@ -166,7 +171,9 @@ fn main() {
   stop_server(server)
   check_data_is_private()
 
-  small_server = start_server(port, max_files: 200)
-  crowd_the_server(port)
-  stop_server(small_server)
+  for first_line in ["FOLLOW now all", "LOGIN team {rival_token}"] {
+    small_server = start_server(port, max_files: 200)
+    crowd_the_server(port, first_line)
+    stop_server(small_server)
+  }
 }
