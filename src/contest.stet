@@ -33,7 +33,7 @@ pub const database = saved_state.Database<Contest>.new()
 pub Contest is saved_state.Stored {
   // This runs after every change, and nothing is saved if a rule is broken.
   fn rules(before: Contest, after: Contest, edit tx: saved_state.Tx) {
-    // These never run. The first lines are steps toward the last, which is too much to prove at
+    // These never run. The first five are steps toward the sixth, which is too much to prove at
     // once.
     if not tx.skips_proof {
       proved require if before.is_valid() { after.has_a_sheet_per_team() }

@@ -8,7 +8,7 @@ import server/rules
 import server/saved_state
 import server/slots
 import ./access { Tokens }
-import ./contest { database }
+import ./contest { Contest, database }
 import ./protocol { Request }
 import ./reader { Reader }
 import ./terms { Refusal }
@@ -86,6 +86,9 @@ fn converse(edit connection: listener.Connection, take reader: Reader) {
   // A batch that was read anywhere else might never be sent.
   claim never uses Reader.read_on except [send_notices]
 
+  // Every wait comes after the notices so far have been sent.
+  claim before read_line_or_news(_, _) { send_notices.calls.size > read_line_or_news.calls.size }
+
   loop {
     send_notices(edit connection, edit reader)
     line = read_line_or_news(edit connection, reader) else continue
@@ -95,6 +98,11 @@ fn converse(edit connection: listener.Connection, take reader: Reader) {
 
 // Returns false if the connection should close.
 fn answer(edit connection: listener.Connection, edit reader: Reader, line: [u8]) -> Bool {
+  // The client is sent what `respond` returned, or else an error.
+  claim before listener.Connection.send(_, bytes) {
+    bytes.starts_with("ERR ") or (last respond returned reply and bytes == reply.bytes)
+  }
+
   reply = respond(edit connection, edit reader, protocol.parse(line)) catch e {
     match e {
       // The client may be speaking another protocol, so its later lines mustn't be run.
@@ -156,6 +164,19 @@ fn respond(edit connection: listener.Connection, edit reader: Reader, request: R
   }
 
   claim if request is :publish(_) and succeeds { saved_state.Database.change returned _ }
+
+  claim if request is :publish(command) and succeeds {
+    any Contest.apply(_, applied) returned _ { applied == command }
+  }
+
+  // The reader's replies are passed on as they are.
+  claim if request is :standings and succeeds {
+    last Reader.standings returned reply and reply == result
+  }
+
+  claim if request is :follow(_, _) and succeeds {
+    last Reader.follow returned reply and reply == result
+  }
 
   match request {
     :log_in(_, _, _) => fail Refusal.too_late_to_log_in
