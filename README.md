@@ -88,18 +88,44 @@ A contest can have 1,000 teams, 1,000 submissions from each, 26 problems and 31 
 
 ## How we know that it's right
 
-**Proved,** of the functions that apply commands and write replies:
-- While results are hidden, a verdict or a rejudgment changes only the judges' board and the teams' own feeds. Until a reveal, no other command lets those affect anything else. A spectator's standings, replies to `FOLLOW` and notices, with their numbers, don't depend on them (src/secrecy.stet).
-- In every phase, a verdict that changes a team's results is added to that team's own feed. No verdict or score of another team's ever is (src/fairness.stet).
-- A reveal changes the public results of at most one team, and no team with a worse public score had anything hidden.
-- When the ceremony ends, the public standings have exactly the same rows as the judges'.
-- A team's score counts the problems for which it has an accepted submission. Each costs the minute of the earliest one, and 20 for each wrong try before it. A rank is one more than the number of teams with a better score.
+`stet prove --list-claims` lists the claims. The proofs trust Stet's libraries, including its store, and say nothing of a call that panics. Many start from the facts in src/invariants.stet, which are proved of a new contest and of every change to it. Nothing checks those facts when saved data is read.
 
-**Checked on every change,** which isn't saved if it breaks one of these: a notice is never changed or removed, and no verdict reaches the public board between the freeze and `END`.
+The numbers are those of the rules in NOTES.md.
 
-**Only tested:**
-- Against a plain model, on random contests: when the freeze begins, which tries count as wrong and which came first, the text of the standings, rank and first-to-solve notices, that a reveal releases exactly one result, and that the ceremony ends. Also that a team is shown nothing of other teams' hidden verdicts.
-- On a simulated network and disk: logins, that only judges publish, the delivery of notices, judges who race, crashes and a full disk.
-- On the built server: a contest of 1,000 teams and 10,000 submissions, and a crowd of spectators that fills it.
+**1. The freeze gives nothing away.**
+- *Proved:* `FREEZE`, or a new submission from the last hour, freezes an open contest. Only `END` leaves the freeze, only a reveal ends the ceremony, and no phase comes back (src/freeze.stet). Until `END`, no verdict on a last-hour submission is on the public board or in its feed (src/invariants.stet).
+- *Proved:* During the freeze and the ceremony, a verdict or a rejudgment changes only the judges' board and its own team's feed. No command but a reveal lets it affect anything else. A spectator's standings, replies to `FOLLOW` and notices, with their numbers, don't depend on it (src/secrecy.stet). Nor do another team's, or whether that team may `LOGIN` from a given notice (src/team_secrecy.stet).
+- *Proved, and also checked on every change:* no verdict on the public board changes while the contest is frozen.
+- *Only tested:* that a connection's errors, and its choice of when to close, add nothing to those. A test compares all that a team and two spectators are sent, in contests with different secrets.
+
+**2. A team hears its own verdicts.**
+- *Proved:* In every phase, a new verdict or rejudgment is the next notice in its team's feed, and no other team's verdict or score is ever put there (src/acceptance.stet, src/fairness.stet).
+- *Proved:* A reader gives a line for each notice of that feed, once and in order, from the number that it starts at, and is behind until it has given them all. The same goes for the notices that a subscriber follows (src/delivery.stet). Before it waits, a connection sends each batch of lines once, until none is left (src/talk.stet).
+- *Only tested:* that a waiting connection wakes for a new notice, that `LOGIN` passes its number to the reader, the text of each notice, and which notices a topic covers.
+
+**3. Teams are ranked by problems solved, and then by penalty time.**
+- *Proved:* A team's score counts the problems for which it has an accepted submission. Each costs the minute of the earliest one, and 20 for each earlier try that was rejected for anything but a compile error. A rank is one more than the number of teams with a better score. The listing has every team once, best first, and ties in the order that they were added (src/scoring.stet, src/ranking.stet).
+- *Only tested,* against a plain model on random contests: the text of the standings, and the score, rank and first-to-solve notices.
+
+**4. Each reveal releases one result, from the bottom up.**
+- *Proved:* If anything is hidden, a new reveal puts exactly one result on the public board, and tells that verdict and no other in the public feed. It's from the team that's listed lowest of those that have any, even in a tie, and is the first of that team's by problem and then by time. The standings become final just when a reveal leaves nothing hidden (src/reveals.stet).
+
+**5. The final standings are the judges'.**
+- *Proved:* From the last reveal on, whatever is rejudged, everyone's standings have exactly the judges' rows (src/fairness.stet).
+
+**6. Only a judge can publish, or see the judges' view.**
+- *Proved:* A connection changes the contest only after it has logged in as a judge. Its reader is a spectator's, or that of the judge or team that it logged in as. A client becomes a judge only if the library finds its token among the judges', and a team only if the token is that team's (src/talk.stet, src/access.stet).
+- *Only tested:* reading the tokens at startup, and that a good token is let in.
+
+**7. Nothing that's saved or heard is lost.**
+- *Proved, and also checked on every change:* a notice is never changed or removed.
+- *Proved:* A command gets `OK` only after it has been applied, and the store has said that it's saved (src/talk.stet).
+- *Only tested,* on a simulated network and disk: crashes, power failures, disk faults, judges who race, and that clients hear only what's saved.
+
+**Valid commands are accepted.**
+- *Proved:* The contest doesn't refuse a valid command of any kind, and one that it has just accepted changes nothing if it's repeated at once. A new submission is pending on both boards. A new verdict reaches the judges' board, and outside the freeze and the ceremony the public feed tells it too (src/acceptance.stet).
+- *Only tested:* parsing, the reasons for refusals, repeats that come later, and that no command panics.
+
+**Tested on the built server:** a contest of 1,000 teams and 10,000 submissions, that its data folder is private, and that teams and judges get in when spectators, or one team, take every connection that they can.
 
 **Not covered:** how long the server takes to reply, which a busy judge can affect. And once the reveals begin, their order shows which teams have nothing left to reveal.
