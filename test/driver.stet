@@ -1,0 +1,80 @@
+// Starts the built server, and talks to it on real sockets.
+import exec
+import net
+import ../src/terms { max_teams }
+
+const judge_token: Literal = "judge-0123456789abcdef"
+pub const team_token: Literal = "team-0123456789abcdef"
+pub const rival_token: Literal = "rival-0123456789abcdef"
+
+// Apart from ann and bo, who log in, the teams have names of the greatest length.
+pub fn team_name(team: Int) -> Text {
+  match team {
+    0 => "ann"
+    1 => "bo"
+    else => "{team}".pad_start(40, 't')
+  }
+}
+
+pub fn check(holds: Bool, complaint: Str) {
+  if not holds { panic("{complaint}") }
+}
+
+pub fn start_server(port: net.Port, max_files: Int) -> exec.Child {
+  program = Env.get("PROGRAM") else panic("PROGRAM isn't set")
+  options = exec.Start {
+    output: :pipe,
+    error: :inherit,
+    settings: [
+      exec.EnvVar { name: "JUDGE_TOKENS", value: "jo:{judge_token}" },
+      exec.EnvVar { name: "TEAM_TOKENS", value: "ann:{team_token},bo:{rival_token}" },
+    ],
+    limits: [exec.ResourceLimit { resource: :files, soft: max_files, hard: max_files }],
+  }
+
+  command = exec.any_program(program, ["--listen", "127.0.0.1:{port}"])
+  :started(server) = exec.start(command, options) else panic("the server didn't start")
+  check(Exec.stream(server, :output)?.next() is not none, "the server didn't listen")
+  server
+}
+
+pub fn stop_server(server: exec.Child) {
+  check(exec.stop(server, :term, 10s) is :exited(0), "the server didn't stop cleanly")
+}
+
+pub unique type Client { socket: net.Conn, unread: List<u8> = [] }
+
+pub fn Client.new(port: net.Port) -> Client { Client { socket: net.connect("127.0.0.1", port) } }
+
+pub fn Client.read_line(edit self) -> Text {
+  loop {
+    if @unread.find('\n') is some(end) {
+      line = @unread[..end].utf8_lossy()
+      @unread.remove_range(0, end + 1)
+      return line
+    }
+
+    @unread.extend(@socket.next() else panic("the server closed the connection"))
+  }
+}
+
+pub fn Client.ask(edit self, line: Str) -> Text {
+  @socket.add("{line}\n".bytes)
+  @read_line()
+}
+
+pub fn Client.expect_ok(edit self, line: Str) {
+  reply = @ask(line)
+  check(reply.starts_with("OK"), "{line} got {reply}")
+}
+
+pub fn Client.standings(edit self) -> List<Text> {
+  @expect_ok("STANDINGS")
+  List.filled_by(max_teams, _ => @read_line())
+}
+
+pub fn new_judge(port: net.Port) -> Client {
+  var judge = Client(port)
+  judge.expect_ok("LOGIN judge {judge_token}")
+  judge
+}
