@@ -1,5 +1,7 @@
 // Crowds that try to keep the teams and judges out. Each test restarts the server on the contest
 // that run.stet has played.
+import error
+import exec
 import net
 import tasks
 import ./driver { Client, check, new_judge, rival_token, start_server, stop_server, team_token }
@@ -30,7 +32,41 @@ fn crowd_the_server(port: net.Port, first_line: Str) {
   panic("a spectator's place was never freed")
 }
 
+// Sends the request over and over without waiting for replies, and discards them, until canceled.
+fn repeat_request(client: Client, request: Str) {
+  burst = "{request}\n".repeat(4_096 / request.size)
+  _ = tasks.race(
+    () => {
+      while Net.write(client.socket, burst.bytes) is :sent and tasks.sleep(10ms) is :woke {}
+    },
+    () => {
+      var replies = List<u8>()
+      while Net.read(client.socket, edit replies, 1 << 20) is :ok(_) { replies.clear() }
+    },
+  )
+}
+
+fn flood_the_server(port: net.Port, request: Str) {
+  server = start_server(port, max_files: 1_000)
+  crowd = List.filled_by(400, _ => Client(port))
+  tasks.cancel_when(
+    () => {
+      _ = tasks.sleep(1s)
+      check_prompt("a judge's login, in a flood of {request}", () => _ = new_judge(port))
+    },
+    () => _ = tasks.map(crowd, fan => repeat_request(fan, request)),
+  )
+
+  _ = exec.stop(server, :kill, 10s)
+}
+
+// The work takes a fraction of a second, unless it has to wait for the crowd.
+fn check_prompt(what: Str, work: fn() fails error.Error) {
+  tasks.limit_waits(5s, work) catch e { panic("{what}: {e}") }
+}
+
 pub fn try_crowds(port: net.Port) {
+  flood_the_server(port, "FOLLOW 0 problem:Z")
   for first_line in ["FOLLOW now all", "LOGIN team {rival_token}"] {
     small_server = start_server(port, max_files: 200)
     crowd_the_server(port, first_line)

@@ -42,7 +42,7 @@ pub fn stop_server(server: exec.Child) {
   check(exec.stop(server, :term, 10s) is :exited(0), "the server didn't stop cleanly")
 }
 
-pub unique type Client { socket: net.Conn, unread: List<u8> = [] }
+pub unique type Client { pub socket: net.Conn, unread: List<u8> = [] }
 
 pub fn Client.new(port: net.Port) -> Client { Client { socket: net.connect("127.0.0.1", port) } }
 
