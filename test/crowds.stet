@@ -32,6 +32,17 @@ fn crowd_the_server(port: net.Port, first_line: Str) {
   panic("a spectator's place was never freed")
 }
 
+// One of each kind of request that leaves the connection open, from the dearest to the cheapest.
+const requests: List<Text> = [
+  "STANDINGS",
+  "FOLLOW 0 all",
+  "FOLLOW 0 problem:Z",
+  "FOLLOW now{" team:ann".repeat(400)}",
+  "UNFOLLOW",
+  "END",
+  "FOLLOW nonsense",
+]
+
 // Sends the request over and over without waiting for replies, and discards them, until canceled.
 fn repeat_request(client: Client, request: Str) {
   burst = "{request}\n".repeat(4_096 / request.size)
@@ -46,18 +57,38 @@ fn repeat_request(client: Client, request: Str) {
   )
 }
 
-fn flood_the_server(port: net.Port, request: Str) {
+// 400 clients begin with one line, and then keep sending another.
+fn flood_the_server(port: net.Port, first_line: Str, request: Str) {
   server = start_server(port, max_files: 1_000)
-  crowd = List.filled_by(400, _ => Client(port))
+  var crowd = List.filled_by(400, _ => Client(port))
+  for edit each in crowd { each.expect_ok(first_line) }
   tasks.cancel_when(
     () => {
-      _ = tasks.sleep(1s)
-      check_prompt("a judge's login, in a flood of {request}", () => _ = new_judge(port))
+      _ = tasks.sleep(500ms)
+      check_prompt("judging, in a flood of {request}", () => judge_and_hear(port))
     },
-    () => _ = tasks.map(crowd, fan => repeat_request(fan, request)),
+    () => _ = tasks.map(crowd, each => repeat_request(each, request)),
   )
 
   _ = exec.stop(server, :kill, 10s)
+}
+
+// A judge and a team log in, and the team hears each of the judge's rejudgments.
+fn judge_and_hear(port: net.Port) {
+  var judge = new_judge(port), team = Client(port)
+  _ = judge.standings()
+  team.expect_ok("LOGIN team {team_token}")
+
+  // This is answered once the team has been sent its earlier verdicts.
+  var line = team.ask("UNFOLLOW")
+  while line != "OK" { line = team.read_line() }
+
+  for _ in 0..10 {
+    for code in ["MLE", "RTE"] {
+      judge.expect_ok("REJUDGE 0 {code}")
+      while not team.read_line().ends_with(">{code}") {}
+    }
+  }
 }
 
 // The work takes a fraction of a second, unless it has to wait for the crowd.
@@ -66,8 +97,8 @@ fn check_prompt(what: Str, work: fn() fails error.Error) {
 }
 
 pub fn try_crowds(port: net.Port) {
-  flood_the_server(port, "FOLLOW 0 problem:Z")
   for first_line in ["FOLLOW now all", "LOGIN team {rival_token}"] {
+    for request in requests { flood_the_server(port, first_line, request) }
     small_server = start_server(port, max_files: 200)
     crowd_the_server(port, first_line)
     stop_server(small_server)
