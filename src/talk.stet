@@ -7,7 +7,7 @@ import server/listener
 import server/rules
 import server/saved_state
 import server/slots
-import ./access { Tokens }
+import ./access { Tokens, Viewer }
 import ./contest { Contest, database }
 import ./protocol { Request }
 import ./reader { Reader }
@@ -22,6 +22,8 @@ pub const options: listener.Options = listener.Options {
   read_timeout: 30s,
   request_read_timeout: 30s,
   shutdown_timeout: 4s,
+  // The listener's queue would put a judge behind every busy spectator. See `wait_for_turn`.
+  queues_new_callers: false,
   files_per_connection: 0,
   memory_per_connection: 128 << 10,  // a batch of notices, and the output that's waiting
 }
@@ -103,6 +105,7 @@ fn answer(edit connection: listener.Connection, edit reader: Reader, line: [u8])
     bytes.starts_with("ERR ") or (last respond returned reply and bytes == reply.bytes)
   }
 
+  wait_for_turn(edit connection, reader.viewer, :other)
   reply = respond(edit connection, edit reader, protocol.parse(line)) catch e {
     match e {
       // The client may be speaking another protocol, so its later lines mustn't be run.
@@ -141,7 +144,7 @@ fn send_notices(edit connection: listener.Connection, edit reader: Reader) {
     lines = reader.read_on(database.state())
     connection.send(lines)
     connection.mark_idle()
-    if not tasks.yield_now() { fail listener.EndReason.draining }
+    if reader.is_behind(database.state()) { wait_for_turn(edit connection, reader.viewer, :other) }
   }
 }
 
@@ -186,6 +189,7 @@ fn respond(edit connection: listener.Connection, edit reader: Reader, request: R
       "OK\n"
     }
     :standings => {
+      wait_for_turn(edit connection, reader.viewer, :standings)
       team_count = database.state().roster.size()
       connection.reserve_memory(team_count * standings_memory_per_team)
       reader.standings(database.state())
@@ -196,6 +200,29 @@ fn respond(edit connection: listener.Connection, edit reader: Reader, request: R
       "OK\n"
     }
   }
+}
+
+// The standings take far longer than a batch of notices or any other reply, so they have their own
+// queues.
+type Work = standings | other
+
+// Spectators wait in one queue and teams in another. A queue lets one client through, and then
+// gives every other task a chance to run. So however many are asking, a judge, a login or a new
+// notice only waits for a few of them.
+fn wait_for_turn(edit connection: listener.Connection, viewer: Viewer, work: Work) {
+  has_turn = match viewer {
+    :judge => tasks.yield_now()
+    :team(_) => wait_in("teams' {work}", edit connection)
+    :spectator => wait_in("spectators' {work}", edit connection)
+  }
+
+  if not has_turn { fail listener.EndReason.draining }
+}
+
+// Returns false if the task is canceled.
+fn wait_in(queue: Str, edit connection: listener.Connection) -> Bool {
+  connection.flush()
+  slots.run_when_free(queue, () => 1, forever, () => tasks.sleep(0s)) is some(:woke)
 }
 
 pub fn send_goodbye(socket: net.Conn, reason: listener.EndReason) {
