@@ -91,12 +91,36 @@ fn judge_and_hear(port: net.Port) {
   }
 }
 
+// Sends these bytes, and then keeps its connection busy for as long as it can, again and again.
+fn loiter(port: net.Port, opening: Str) {
+  while tasks.sleep(100ms) is :woke {
+    socket = net.connect("127.0.0.1", port) catch _ { continue }
+    var sent = Net.write(socket, opening.bytes)
+    while sent is :sent and tasks.sleep(2ms) is :woke { sent = Net.write(socket, "x") }
+  }
+}
+
+// The server has too few files for this many clients, and none of them is ever let in.
+fn loiter_at_the_door(port: net.Port, opening: Str) {
+  server = start_server(port, max_files: 200)
+  tasks.cancel_when(
+    () => {
+      _ = tasks.sleep(500ms)
+      check_prompt("judging, among clients that sent {opening}", () => judge_and_hear(port))
+    },
+    () => _ = tasks.map_index(300, _ => loiter(port, opening)),
+  )
+
+  _ = exec.stop(server, :kill, 10s)
+}
+
 // The work takes a fraction of a second, unless it has to wait for the crowd.
 fn check_prompt(what: Str, work: fn() fails error.Error) {
   tasks.limit_waits(5s, work) catch e { panic("{what}: {e}") }
 }
 
 pub fn try_crowds(port: net.Port) {
+  loiter_at_the_door(port, "LOGIN judge guess\n")
   for first_line in ["FOLLOW now all", "LOGIN team {rival_token}"] {
     for request in requests { flood_the_server(port, first_line, request) }
     small_server = start_server(port, max_files: 200)
