@@ -91,6 +91,17 @@ fn judge_and_hear(port: net.Port) {
   }
 }
 
+// One of each way to connect and be turned away. The first never finishes its line.
+const bad_openings: List<Text> = [
+  "",
+  "LOGIN judge guess\n",
+  "LOGIN team {rival_token} 999999\n",
+  "FOLLOW nonsense\n",
+  "FOLLOW now all\nnonsense\n",
+  "GET / HTTP/1.1\r\n",
+  "x".repeat(5_000),
+]
+
 // Sends these bytes, and then keeps its connection busy for as long as it can, again and again.
 fn loiter(port: net.Port, opening: Str) {
   while tasks.sleep(100ms) is :woke {
@@ -100,13 +111,16 @@ fn loiter(port: net.Port, opening: Str) {
   }
 }
 
-// The server has too few files for this many clients, and none of them is ever let in.
+// The server has too few files for this many clients, and it has no reason to keep any of them.
 fn loiter_at_the_door(port: net.Port, opening: Str) {
   server = start_server(port, max_files: 200)
   tasks.cancel_when(
     () => {
       _ = tasks.sleep(500ms)
-      check_prompt("judging, among clients that sent {opening}", () => judge_and_hear(port))
+      check_prompt(
+        "judging, among clients that sent {opening.first_bytes(20)}",
+        () => judge_and_hear(port),
+      )
     },
     () => _ = tasks.map_index(300, _ => loiter(port, opening)),
   )
@@ -120,7 +134,7 @@ fn check_prompt(what: Str, work: fn() fails error.Error) {
 }
 
 pub fn try_crowds(port: net.Port) {
-  loiter_at_the_door(port, "LOGIN judge guess\n")
+  for opening in bad_openings { loiter_at_the_door(port, opening) }
   for first_line in ["FOLLOW now all", "LOGIN team {rival_token}"] {
     for request in requests { flood_the_server(port, first_line, request) }
     small_server = start_server(port, max_files: 200)
