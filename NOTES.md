@@ -28,6 +28,6 @@
 - A rejudgment during the ceremony is hidden until its turn. One after the ceremony is public at once.
 - If nothing is hidden, it still takes one `REVEAL` to make the standings final.
 - A rejudgment to the same verdict isn't announced. If two judges rejudge a submission, the later command wins, even if it's a repeat.
-- The connection closes after a refused `LOGIN`, a malformed first line, or any line that's too long or doesn't begin with a command.
+- The connection closes after a refused `LOGIN`, a malformed first line, or any line that's too long or doesn't begin with a command. It closes within moments, so a client that keeps sending may see a reset.
 - Spectators can hold three quarters of the connections, and the next gets `ERR server_full`. A team's connections count among those, apart from two, so that one team can't shut out the others. A spectator who follows nothing is dropped after a minute of silence, and so is any client that reads nothing of what it's sent for a minute.
 - Spectators' requests and backlogs take turns, and so do teams'. So a crowd of either delays its own kind, but not a login, a judge or a new notice. A connection hears no notices while its request waits.

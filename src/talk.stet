@@ -22,6 +22,8 @@ pub const options: listener.Options = listener.Options {
   read_timeout: 30s,
   request_read_timeout: 30s,
   shutdown_timeout: 4s,
+  // A client that has been turned away holds a connection for as long as this lets it keep sending.
+  close_wait: 5ms,
   // The listener's queue would put a judge behind every busy spectator. See `wait_for_turn`.
   queues_new_callers: false,
   files_per_connection: 0,
