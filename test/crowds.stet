@@ -4,18 +4,25 @@ import error
 import exec
 import net
 import tasks
-import ./driver { Client, check, new_judge, rival_token, start_server, stop_server, team_token }
+import ./driver {
+  Client, check, new_judge, rival_token, start_server, stop_server, team_token, token_of,
+}
 
-// The server has too few files for this many clients, which each begin with the given line.
-fn crowd_the_server(port: net.Port, first_line: Str) {
+// Connects with this line until the server is full, and returns the clients that it let in.
+fn take_every_place(port: net.Port, first_line: Str) -> List<Client> {
   var crowd = List<Client>()
   for _ in 0..300 {
-    var fan = Client(port)
-    if fan.ask(first_line) == "ERR server_full" { break }
-    crowd.push(fan)
+    var client = Client(port)
+    if client.ask(first_line) == "ERR server_full" { return crowd }
+    crowd.push(client)
   }
 
-  check(crowd.size < 300, "the server never filled up")
+  panic("the server never filled up")
+}
+
+// Each of the crowd begins with the given line.
+fn crowd_the_server(port: net.Port, first_line: Str) {
+  var crowd = take_every_place(port, first_line)
   var team = Client(port)
   team.expect_ok("LOGIN team {team_token}")
   check(team.read_line().starts_with("team 1 VERDICT"), "the team didn't hear its verdict")
@@ -30,6 +37,20 @@ fn crowd_the_server(port: net.Port, first_line: Str) {
   }
 
   panic("a spectator's place was never freed")
+}
+
+// The spectators come first, then each team, and a judge last.
+fn arrive_in_the_worst_order(port: net.Port, teams: Size) {
+  server = start_server(port, max_files: 200, teams: teams)
+  var crowd = take_every_place(port, "FOLLOW now all")
+  for team in 0..teams {
+    var client = Client(port)
+    client.expect_ok("LOGIN team {token_of(team)}")
+    crowd.push(client)
+  }
+
+  new_judge(port).expect_ok("END")
+  stop_server(server)
 }
 
 // One of each kind of request that leaves the connection open, from the dearest to the cheapest.
@@ -134,6 +155,7 @@ fn check_prompt(what: Str, work: fn() fails error.Error) {
 }
 
 pub fn try_crowds(port: net.Port) {
+  arrive_in_the_worst_order(port, teams: 40)
   for opening in bad_openings { loiter_at_the_door(port, opening) }
   for first_line in ["FOLLOW now all", "LOGIN team {rival_token}"] {
     for request in requests { flood_the_server(port, first_line, request) }

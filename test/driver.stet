@@ -16,18 +16,28 @@ pub fn team_name(team: Int) -> Text {
   }
 }
 
+pub fn token_of(team: Int) -> Text {
+  match team {
+    0 => team_token
+    1 => rival_token
+    else => "{team}-0123456789abcdef"
+  }
+}
+
 pub fn check(holds: Bool, complaint: Str) {
   if not holds { panic("{complaint}") }
 }
 
-pub fn start_server(port: net.Port, max_files: Int) -> exec.Child {
+// `teams` is how many have a token.
+pub fn start_server(port: net.Port, max_files: Int, teams: Size = 2) -> exec.Child {
+  team_tokens = List.filled_by(teams, team => "{team_name(team)}:{token_of(team)}")
   program = Env.get("PROGRAM") else panic("PROGRAM isn't set")
   options = exec.Start {
     output: :pipe,
     error: :inherit,
     settings: [
       exec.EnvVar { name: "JUDGE_TOKENS", value: "jo:{judge_token}" },
-      exec.EnvVar { name: "TEAM_TOKENS", value: "ann:{team_token},bo:{rival_token}" },
+      exec.any_env("TEAM_TOKENS", team_tokens.join(",")),
     ],
     limits: [exec.ResourceLimit { resource: :files, soft: max_files, hard: max_files }],
   }
