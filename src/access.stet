@@ -29,6 +29,9 @@ pub fn tokens_from_env() -> Tokens {
   Tokens { judges, teams }
 }
 
+// A team may have several tokens.
+pub fn Tokens.team_count(self) -> Size { Set.of(@teams.names()).size }
+
 pub fn Tokens.log_in(self, socket: net.Conn, role: Role, token: Str, roster: Roster) -> Viewer {
   // It takes a judge's token to become a judge, and a team's own token to become that team.
   claim if succeeds and result is :judge {

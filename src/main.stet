@@ -6,6 +6,7 @@ import cli
 import net
 import system
 import tasks
+import server/config
 import server/listener
 import server/saved_state
 import ./acceptance
@@ -13,6 +14,7 @@ import ./access { Tokens }
 import ./contest { database }
 import ./fairness
 import ./freeze
+import ./places { Places, share }
 import ./reveals
 import ./secrecy
 import ./talk
@@ -26,13 +28,21 @@ data Options is cli.Cli {
   data: cli.File?,      // the folder that holds the contest (data by default)
 }
 
-fn serve(address: net.Address, tokens: Tokens) {
+fn share_connections(teams: Size) -> Places {
+  connections = Size(talk.options.effective_max_connections())
+  share(connections, teams) else fail config.exit_error(
+    2,
+    "{connections} connections are too few for {teams} teams: allow more open files or memory",
+  )
+}
+
+fn serve(address: net.Address, tokens: Tokens, places: Places) {
   has_listened = listener.serve(
     address.host,
     address.port,
     talk.options,
     port => Console.line("listening on {address.line_with_port(port)}"),
-    connection => talk.handle_connection(edit connection, tokens),
+    connection => talk.handle_connection(edit connection, tokens, places),
     talk.send_goodbye,
   )
   if not has_listened { tasks.quit(1) }
@@ -42,8 +52,9 @@ fn main() {
   system.private_file_modes()  // The saved contest holds the hidden verdicts.
   options = cli.read<Options>("contest-feed")
   tokens = access.tokens_from_env()
+  places = share_connections(tokens.team_count())
   folder: Path = options.data?.path() else "data"
   with saved_state.Store = database.open_in(folder, saved_state.Options {}) {
-    database.upkeep().run(() => serve(options.listen, tokens))
+    database.upkeep().run(() => serve(options.listen, tokens, places))
   }
 }

@@ -9,6 +9,7 @@ import server/saved_state
 import server/slots
 import ./access { Tokens, Viewer }
 import ./contest { Contest, database }
+import ./places { Places }
 import ./protocol { Request }
 import ./reader { Reader }
 import ./terms { Refusal }
@@ -30,14 +31,8 @@ pub const options: listener.Options = listener.Options {
   memory_per_connection: 128 << 10,  // a batch of notices, and the output that's waiting
 }
 
-// Spectators can't take every connection, or a crowd could keep the teams and judges out.
-fn max_spectators() -> Int { options.effective_max_connections() * 3 / 4 }
-
-// Nor can one team, since all but this many of its connections count as spectators'.
-const team_places = slots.Limit { name: "team", max_per_key: 2 }
-
 // The first line decides who the client is, for as long as it's connected.
-pub fn handle_connection(edit connection: listener.Connection, tokens: Tokens) {
+pub fn handle_connection(edit connection: listener.Connection, tokens: Tokens, places: Places) {
   // Nothing is published on a connection that hasn't logged in as a judge.
   claim before saved_state.Database.change(_, _, _) { Tokens.log_in returned :judge }
 
@@ -54,18 +49,19 @@ pub fn handle_connection(edit connection: listener.Connection, tokens: Tokens) {
 
   if logged_in is some(reader) {
     :team(team) = reader.viewer else return welcome(edit connection, reader)
+    team_places = slots.Limit { name: "team", max_per_key: places.per_team }
     return slots.try_run(team_places, "{team}", () => welcome(edit connection, reader))
-      else in_spectators_place(() => welcome(edit connection, reader))
+      else in_spectators_place(places, () => welcome(edit connection, reader))
   }
 
-  in_spectators_place(() => {
+  in_spectators_place(places, () => {
     var spectator = Reader(:spectator)
     if answer(edit connection, edit spectator, first_line) { converse(edit connection, spectator) }
   })
 }
 
-fn in_spectators_place(serve: fn() fails listener.EndReason) {
-  slots.run_when_free("spectators", () => max_spectators(), 0s, serve)
+fn in_spectators_place(places: Places, serve: fn() fails listener.EndReason) {
+  slots.run_when_free("spectators", () => places.spectators, 0s, serve)
     else fail listener.EndReason.full
 }
 

@@ -39,17 +39,18 @@ fn crowd_the_server(port: net.Port, first_line: Str) {
   panic("a spectator's place was never freed")
 }
 
-// The spectators come first, then each team, and a judge last.
+// The spectators take every place that they can, then each team does, and the judges come last.
 fn arrive_in_the_worst_order(port: net.Port, teams: Size) {
   server = start_server(port, max_files: 200, teams: teams)
   var crowd = take_every_place(port, "FOLLOW now all")
   for team in 0..teams {
-    var client = Client(port)
-    client.expect_ok("LOGIN team {token_of(team)}")
-    crowd.push(client)
+    members = take_every_place(port, "LOGIN team {token_of(team)}")
+    check(not members.is_empty(), "team {team} of {teams} was shut out")
+    crowd.append(members)
   }
 
-  new_judge(port).expect_ok("END")
+  var judges = List.filled_by(4, _ => new_judge(port))
+  for edit judge in judges { judge.expect_ok("END") }
   stop_server(server)
 }
 
@@ -155,7 +156,7 @@ fn check_prompt(what: Str, work: fn() fails error.Error) {
 }
 
 pub fn try_crowds(port: net.Port) {
-  arrive_in_the_worst_order(port, teams: 40)
+  for teams in [2, 20, 40, 100] { arrive_in_the_worst_order(port, teams) }
   for opening in bad_openings { loiter_at_the_door(port, opening) }
   for first_line in ["FOLLOW now all", "LOGIN team {rival_token}"] {
     for request in requests { flood_the_server(port, first_line, request) }
