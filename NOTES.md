@@ -29,5 +29,6 @@
 - If nothing is hidden, it still takes one `REVEAL` to make the standings final.
 - A rejudgment to the same verdict isn't announced. If two judges rejudge a submission, the later command wins, even if it's a repeat.
 - The connection closes after a refused `LOGIN`, a malformed first line, or any line that's too long or doesn't begin with a command. It closes within moments, so a client that keeps sending may see a reset.
-- Spectators can hold three quarters of the connections, and the next gets `ERR server_full`. A team's connections count among those, apart from two, so that one team can't shut out the others. A spectator who follows nothing is dropped after a minute of silence, and so is any client that reads nothing of what it's sent for a minute.
+- The limits on open files and memory decide how many connections fit. A sixteenth of them are kept for the judges. Two are kept for each team that has a token, or one if two each would take over half of what's left. Spectators share the rest, up to three quarters of the whole, and a team's further connections count as theirs. The next gets `ERR server_full`. The server won't start if that leaves none for spectators.
+- A spectator who follows nothing is dropped after a minute of silence, and so is any client that reads nothing of what it's sent for a minute.
 - Spectators' requests and backlogs take turns, and so do teams'. So a crowd of either delays its own kind, but not a login, a judge or a new notice. A connection hears no notices while its request waits.

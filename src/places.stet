@@ -22,5 +22,12 @@ pub fn share(connections: Size, teams: Size) -> Places? {
     result == Places { spectators: connections * 3 / 4, per_team: 2 }
   }
 
-  Places { spectators: connections * 3 / 4, per_team: 2 }
+  room = connections - connections.ceil_div(16)
+
+  // A second place is for a team that reconnects before its old connection is seen to be dead. It
+  // isn't worth having if the teams would then take over half of the room.
+  per_team = if 4 * teams <= room { 2 } else { 1 }
+  spectators = min(connections * 3 / 4, room - teams * per_team)
+  if spectators < 1 { return none }
+  Places { spectators, per_team }
 }

@@ -5,7 +5,7 @@ import exec
 import net
 import tasks
 import ./driver {
-  Client, check, new_judge, rival_token, start_server, stop_server, team_token, token_of,
+  Client, check, launch, new_judge, rival_token, start_server, stop_server, team_token, token_of,
 }
 
 // Connects with this line until the server is full, and returns the clients that it let in.
@@ -52,6 +52,12 @@ fn arrive_in_the_worst_order(port: net.Port, teams: Size) {
   var judges = List.filled_by(4, _ => new_judge(port))
   for edit judge in judges { judge.expect_ok("END") }
   stop_server(server)
+}
+
+fn start_with_too_many_teams(port: net.Port) {
+  server = launch(port, max_files: 200, teams: 200)
+  check(Exec.stream(server, :output)?.next() is none, "the server listened, with too little room")
+  check(exec.stop(server, :term, 10s) is :exited(2), "the server didn't blame its settings")
 }
 
 // One of each kind of request that leaves the connection open, from the dearest to the cheapest.
@@ -157,6 +163,7 @@ fn check_prompt(what: Str, work: fn() fails error.Error) {
 
 pub fn try_crowds(port: net.Port) {
   for teams in [2, 20, 40, 100] { arrive_in_the_worst_order(port, teams) }
+  start_with_too_many_teams(port)
   for opening in bad_openings { loiter_at_the_door(port, opening) }
   for first_line in ["FOLLOW now all", "LOGIN team {rival_token}"] {
     for request in requests { flood_the_server(port, first_line, request) }

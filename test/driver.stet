@@ -29,7 +29,7 @@ pub fn check(holds: Bool, complaint: Str) {
 }
 
 // `teams` is how many have a token.
-pub fn start_server(port: net.Port, max_files: Int, teams: Size = 2) -> exec.Child {
+pub fn launch(port: net.Port, max_files: Int, teams: Size) -> exec.Child {
   team_tokens = List.filled_by(teams, team => "{team_name(team)}:{token_of(team)}")
   program = Env.get("PROGRAM") else panic("PROGRAM isn't set")
   options = exec.Start {
@@ -44,6 +44,11 @@ pub fn start_server(port: net.Port, max_files: Int, teams: Size = 2) -> exec.Chi
 
   command = exec.any_program(program, ["--listen", "127.0.0.1:{port}"])
   :started(server) = exec.start(command, options) else panic("the server didn't start")
+  server
+}
+
+pub fn start_server(port: net.Port, max_files: Int, teams: Size = 2) -> exec.Child {
+  server = launch(port, max_files, teams)
   check(Exec.stream(server, :output)?.next() is not none, "the server didn't listen")
   server
 }
