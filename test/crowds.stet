@@ -3,6 +3,7 @@
 import error
 import exec
 import net
+import sockets { Sockets }
 import tasks
 import ./driver {
   Client, check, launch, new_judge, rival_token, start_server, stop_server, team_token, token_of,
@@ -133,7 +134,11 @@ const bad_openings: List<Text> = [
 // Sends these bytes, and then keeps its connection busy for as long as it can, again and again.
 fn loiter(port: net.Port, opening: Str) {
   while tasks.sleep(100ms) is :woke {
-    socket = net.connect("127.0.0.1", port) catch _ { continue }
+    // The crowd has an address of its own. Otherwise a judge whose LOGIN hasn't arrived yet would
+    // look just like one of them, and might be evicted.
+    :ok(socket) = Sockets.open(:ipv4) else panic("can't open a socket")
+    check(Sockets.bind(socket, "127.0.0.2", 0) is :done, "can't use a second loopback address")
+    if Sockets.connect(socket, "127.0.0.1", port) is not :connected { continue }
     var sent = Net.write(socket, opening.bytes)
     while sent is :sent and tasks.sleep(2ms) is :woke { sent = Net.write(socket, "x") }
   }
