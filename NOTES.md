@@ -21,7 +21,7 @@
 - A team's name has 1 to 40 letters, digits, dots, hyphens or underscores, and case matters. A team has to be added before it can log in or be followed.
 - Teams that share a rank are listed in the order that they were added, and the one that's listed last is revealed first.
 - A cell leaves out the tries after its solution, and isn't shown if it has only compile errors.
-- Nobody is called first to solve a problem while an earlier submission to it is pending or hidden. So an earlier submission that's published late withdraws a first solve until it's judged, or revealed.
+- Nobody is called first to solve a problem while an earlier submission to it shows as pending on that board. So an earlier submission that's published late withdraws a first solve until it's judged, or revealed. A hidden rejudgment holds nothing back, so its reveal may take a first solve away.
 - A contest of an hour or less is frozen from its first submission. A freeze and `END` can't be undone, and no team or submission can be added after `END`.
 - A reveal is refused while any submission has no verdict.
 - A team's results are revealed problem by problem, earliest first. Only the latest verdict is revealed, and a hidden rejudgment that was undone never is.

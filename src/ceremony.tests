@@ -33,6 +33,16 @@ test "a revealed solution isn't called first, or passed over, while an earlier t
     == "REVEAL 2 ann A; VERDICT 1 ann A 250 {verdict}; {first}; PHASE final"
 }
 
+test "a hidden rejudgment doesn't hold back a first solve, which would give it away" {
+  var contest = contest_of(["ann", "bo"])
+  play(edit contest, "SUBMIT 1 ann A 10; VERDICT 1 WA; SUBMIT 2 bo A 250; VERDICT 2 AC")
+  play(edit contest, "REJUDGE 1 AC; END")
+  expect news(edit contest, "problem:A", "REVEAL 1")
+    == "REVEAL 1 bo A; VERDICT 2 bo A 250 AC; FIRST A bo 2"
+  expect news(edit contest, "problem:A", "REVEAL 2")
+    == "REVEAL 2 ann A; REJUDGED 1 ann A 10 WA>AC; FIRST A ann 1; PHASE final"
+}
+
 test "only the latest verdict is revealed, and a rejudgment that was undone isn't revealed at all" {
   var contest = contest_of(["ann"])
   play(edit contest, "SUBMIT 1 ann A 10; VERDICT 1 WA; SUBMIT 2 ann B 250; VERDICT 2 AC")
