@@ -1,8 +1,12 @@
 # Notes
 
 ## Open questions
+- **Must the timing of replies be secret too?** It isn't. A hidden solution takes the server longer than a wrong answer, since it moves the judges' ranks, and a spectator who keeps sending requests can time that. On the server's own machine, with 1,000 teams, one guessed 84% of the hidden verdicts. With 100 teams it was 54%, or little better than a coin. The cure is to serve the public from a second process, which is sent only the public feed.
+- **Should a repeated `REJUDGE` be able to undo a later one?** Here it does, so a judge who resends after a lost reply can overrule a colleague without knowing. The alternative is for `REJUDGE` to name the verdict that it replaces, which changes the protocol.
+- **May one client take every spectator's place?** Here one on a private network can, and can keep them. A limit for each address would also turn away a hall of spectators behind one router or tunnel.
+- **Should a team that's added late be announced with its rank?** Here it isn't, so a follower of `ranks` first hears of it when it moves.
 - **Is a verdict on an early submission hidden, if it's published during the freeze?** The spec says that the scoreboard freezes, so here it is, whether it's a late verdict or a rejudgment. The ICPC shows those at once. Hiding them can't spoil the ending, but a team with nothing pending may still have a result to reveal.
-- **Who keeps the time?** The spec gives the broker no clock, so here the judges do. The freeze begins with the first submission from the last hour, or when a judge says so, whichever comes first.
+- **Who keeps the time?** The spec gives the broker no clock, so here the judges do. The freeze begins with the first submission from the last hour, or when a judge says so, whichever comes first. So a submission with a mistyped minute can freeze the contest early, for good.
 - **Is a "result" one submission's verdict, or a team's whole problem?** Here it's one verdict.
 - **How are ties broken?** The spec ranks only by problems solved and penalty time, so teams that are equal in both share a rank.
 
@@ -27,8 +31,9 @@
 - A team's results are revealed problem by problem, earliest first. Only the latest verdict is revealed, and a hidden rejudgment that was undone never is.
 - A rejudgment during the ceremony is hidden until its turn. One after the ceremony is public at once.
 - If nothing is hidden, it still takes one `REVEAL` to make the standings final.
-- A rejudgment to the same verdict isn't announced. If two judges rejudge a submission, the later command wins, even if it's a repeat.
+- A rejudgment to the same verdict isn't announced. If two judges rejudge a submission, the later command wins.
 - The connection closes after a refused `LOGIN`, a malformed first line, or any line that's too long or doesn't begin with a command. It closes within moments, so a client that keeps sending may see a reset.
 - The limits on open files and memory decide how many connections fit. A sixteenth of them are kept for the judges. Two are kept for each team that has a token, or one if two each would take over half of what's left. Spectators share the rest, up to three quarters of the whole, and a team's further connections count as theirs. The next gets `ERR server_full`. The server won't start if that leaves none for spectators.
+- When the server is full, a newcomer may evict a client that hasn't sent its first line yet.
 - A spectator who follows nothing is dropped after a minute of silence, and so is any client that reads nothing of what it's sent for a minute.
 - Spectators' requests and backlogs take turns, and so do teams'. So a crowd of either delays its own kind, but not a login, a judge or a new notice. A connection hears no notices while its request waits.

@@ -8,7 +8,7 @@ A broker for one programming contest, which speaks lines of text over TCP. Judge
     export JUDGE_TOKENS=jo:change-this-judge-token TEAM_TOKENS=ann:change-this-team-token
     tmp/main --listen 127.0.0.1:9000 --data data
 
-Both variables hold `name:token` pairs, with commas between them. Make real tokens at random. There's no TLS, so use a network that you trust, or a tunnel. Each contest needs its own data folder.
+Both variables hold `name:token` pairs, with commas between them. Make real tokens at random, with no spaces, which `LOGIN` can't carry. There's no TLS, so use a network that you trust, or a tunnel. Each contest needs its own data folder. The server won't start unless it has a connection for every team. For 1,000 teams and as many spectators, allow it 4,096 open files and 1 GB of memory.
 
 Now play a short contest as a judge, from another terminal, in bash:
 
@@ -67,7 +67,7 @@ A row is `rank team solved penalty`, and then a cell for each problem that the t
 | `END` | Closes the contest to submissions, and begins the ceremony. |
 | `REVEAL n` | Releases the nth hidden result, counting from 1. The last one makes the standings final. |
 
-`OK` means that a command is on disk. Repeating one changes nothing, so after `ERR not_saved`, `ERR maybe_saved` or no reply, send it again.
+`OK` means that a command is on disk. After `ERR not_saved`, `ERR maybe_saved` or no reply, send it again. A repeat changes nothing, unless its submission has been rejudged in between. Then a repeated `VERDICT` is refused, and a repeated `REJUDGE` undoes that rejudgment.
 
 A notice can arrive between any two replies. It begins with its feed, which is `public`, `judges` or `team`, and its number in that feed. To carry on after a lost connection, pass the last number to `FOLLOW`, or for a team's own feed to `LOGIN`.
 
@@ -90,13 +90,16 @@ A contest can have 1,000 teams, 1,000 submissions from each, 26 problems and 31 
 
 `stet prove --list-claims` lists the claims. The proofs trust Stet's libraries, including its store, and say nothing of a call that panics. Many start from the facts in src/invariants.stet, which are proved of a new contest and of every change to it. Nothing checks those facts when saved data is read.
 
+Two things that most of the rules rest on are only tested: that each team's name leads to that team and no other, and that a connection reads from the latest saved contest.
+
 The numbers are those of the rules in NOTES.md.
 
-**1. The freeze gives nothing away.**
+**1. Nothing that's sent during the freeze gives a hidden verdict away.**
 - *Proved:* `FREEZE`, or a new submission from the last hour, freezes an open contest. Only `END` leaves the freeze, only a reveal ends the ceremony, and no phase comes back (src/freeze.stet). Until `END`, no verdict on a last-hour submission is on the public board or in its feed (src/invariants.stet).
 - *Proved:* During the freeze and the ceremony, a verdict or a rejudgment changes only the judges' board and its own team's feed. No command but a reveal lets it affect anything else. A spectator's standings, replies to `FOLLOW` and notices, with their numbers, don't depend on it (src/secrecy.stet). Nor do another team's, or whether that team may `LOGIN` from a given notice (src/team_secrecy.stet).
 - *Proved, and also checked on every change:* no verdict on the public board changes while the contest is frozen.
 - *Only tested:* that a connection's errors, and its choice of when to close, add nothing to those. A test compares all that a team and two spectators are sent, in contests with different secrets.
+- *Not kept:* when a reply arrives does depend on hidden verdicts. NOTES.md has the question for the owner.
 
 **2. A team hears its own verdicts.**
 - *Proved:* In every phase, a new verdict or rejudgment is the next notice in its team's feed, and no other team's verdict or score is ever put there (src/acceptance.stet, src/fairness.stet).
@@ -108,7 +111,7 @@ The numbers are those of the rules in NOTES.md.
 - *Only tested,* against a plain model on random contests: the text of the standings, and the score, rank and first-to-solve notices.
 
 **4. Each reveal releases one result, from the bottom up.**
-- *Proved:* If anything is hidden, a new reveal puts exactly one result on the public board, and tells that verdict and no other in the public feed. It's from the team that's listed lowest of those that have any, even in a tie, and is the first of that team's by problem and then by time. The standings become final just when a reveal leaves nothing hidden (src/reveals.stet).
+- *Proved:* If anything is hidden and everything is judged, the next reveal puts exactly one result on the public board, and tells that verdict and no other in the public feed. It's from the team that's listed lowest of those that have any, even in a tie, and is the first of that team's by problem and then by time. The standings become final just when a reveal leaves nothing hidden (src/reveals.stet).
 
 **5. The final standings are the judges'.**
 - *Proved:* From the last reveal on, whatever is rejudged, everyone's standings have exactly the judges' rows (src/fairness.stet).
@@ -126,6 +129,10 @@ The numbers are those of the rules in NOTES.md.
 - *Proved:* The contest doesn't refuse a valid command of any kind, and one that it has just accepted changes nothing if it's repeated at once. A new submission is pending on both boards. A new verdict reaches the judges' board, and outside the freeze and the ceremony the public feed tells it too (src/acceptance.stet).
 - *Only tested:* parsing, the reasons for refusals, repeats that come later, and that no command panics.
 
-**Tested on the built server:** a contest of 1,000 teams and 10,000 submissions, that its data folder is private, and that teams and judges get in when spectators, or one team, take every connection that they can.
+**No crowd shuts out the teams or the judges.**
+- *Proved:* The shares of the connections add up: each team with a token has a place, spectators have some, and a sixteenth is left for the judges (src/places.stet).
+- *Only tested,* on the built server: that it keeps to those shares. And that a judge and a team get in and are served promptly while spectators or another team flood it with requests, or while clients that were turned away hang on.
 
-**Not covered:** how long the server takes to reply, which a busy judge can affect. And once the reveals begin, their order shows which teams have nothing left to reveal.
+**Also tested on the built server:** a contest of 1,000 teams and 10,000 submissions, and that its data folder is private.
+
+**Not covered:** once the reveals begin, their order shows which teams have nothing left to reveal.
