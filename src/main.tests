@@ -320,6 +320,23 @@ test "a team's backlog of many batches arrives whole, from wherever it left off"
   })
 }
 
+// ## Rejudgments
+
+test "a rejudgment that's sent again doesn't overrule a colleague's" {
+  with_server(() => {
+    start_contest()
+    publish("SUBMIT 1 ann A 20; VERDICT 1 WA; REJUDGE 1 AC")
+    log_in_as_judge("colleague")
+    code = each("TLE", "WA")
+    if send("colleague", "REJUDGE 1 {code}") != "OK" {
+      expect send("colleague", "REJUDGE 1 {code} 2") == "OK"
+    }
+
+    expect send("judge", "REJUDGE 1 AC") == "ERR already_rejudged 2 {code}"
+    expect standings_rows("fan") == "1 ann 0 0 A:-/1/0\n1 bo 0 0"
+  })
+}
+
 // ## Races and failures
 
 // Sends each line from a different judge, all at once, and returns the replies.
