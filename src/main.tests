@@ -526,6 +526,22 @@ fn reply_from(edit contest: Contest, line: Str) -> Text {
   "OK"
 }
 
+test "after any commands, sending an accepted one again changes nothing" (seed: u64) {
+  set_time_limit(120s)
+  var rng = random.new(seed), contest = contest_of(["ann", "bo"]), accepted = List<Text>()
+  for turn in 0..48 {
+    line = random_command(edit rng, turn, contest.steps_revealed + 1)
+    if reply_from(edit contest, line) == "OK" { accepted.push_unique(line) }
+
+    // The judges' feed tells of every change.
+    for earlier in accepted {
+      notices = contest.judges.feed.size()
+      _ = reply_from(edit contest, earlier)
+      expect contest.judges.feed.size() == notices
+    }
+  }
+}
+
 test "a command that can't be saved isn't announced" {
   with_server(() => {
     start_contest()

@@ -1,0 +1,62 @@
+// The proof that a command is safe to send again, however late. Nothing here runs.
+//
+// A command that has been accepted is spent. No other command makes it less so, and one that's
+// spent changes nothing.
+import ./contest { Command, Contest }
+
+// A refused command isn't saved, so `meanwhile` only has to cover those that are accepted.
+pub fn late_repeat_changes_nothing(
+  edit contest: Contest,
+  command: Command,
+  meanwhile: [Command],
+) -> ProofOnly<Bool> fails nothing {
+  proved require contest.is_valid()
+  claim result
+
+  spend(edit contest, command) catch _ { return proof_only(true) }
+  for other in meanwhile {
+    invariant is_spent(contest, command)
+
+    apply_other(edit contest, other, command) catch _ { return proof_only(true) }
+  }
+
+  before = copy contest
+  repeat(edit contest, command) catch _ { return proof_only(true) }
+  proof_only(identical(contest, before))
+}
+
+spec fn is_spent(contest: Contest, command: Command) -> Bool {
+  match command {
+    :start(_) => contest.format is not none
+    :add_team(name) => contest.roster.find(name) is not none
+    :submit(_, id, _, _) => contest.owner_of(id) is not none
+    :judge(id, _) => contest.owner_of(id) is some(team)
+      and contest.judges.sheet_if_any(team) is some(sheet)
+      and every each in sheet.submissions { each.id != id or each.verdict is not none }
+    :rejudge(id, verdict) => contest.owner_of(id) is some(team)
+      and contest.judges.sheet_if_any(team) is some(sheet)
+      and every each in sheet.submissions { each.id != id or each.verdict == verdict }
+    :freeze => contest.phase is not :open
+    :end => contest.phase is :ceremony | :final
+    :reveal_step(step) => step <= contest.steps_revealed
+  }
+}
+
+fn spend(edit contest: Contest, command: Command) {
+  proved require contest.is_valid()
+  claim if succeeds { is_spent(contest, command) }
+
+  contest.apply(command)
+}
+
+fn apply_other(edit contest: Contest, other: Command, spent: Command) {
+  claim if succeeds and is_spent(old contest, spent) { is_spent(contest, spent) }
+
+  contest.apply(other)
+}
+
+fn repeat(edit contest: Contest, command: Command) {
+  claim if succeeds and is_spent(old contest, command) { identical(contest, old contest) }
+
+  contest.apply(command)
+}
