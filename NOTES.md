@@ -2,7 +2,6 @@
 
 ## Open questions
 - **Must the timing of replies be secret too?** It isn't. A hidden solution takes the server longer than a wrong answer, since it moves the judges' ranks, and a spectator who keeps sending requests can time that. On the server's own machine, with 1,000 teams, one guessed 84% of the hidden verdicts. With 100 teams it was 54%, or little better than a coin. The cure is to serve the public from a second process, which is sent only the public feed.
-- **Should a repeated `REJUDGE` be able to undo a later one?** Here it does, so a judge who resends after a lost reply can overrule a colleague without knowing. The alternative is for `REJUDGE` to name the verdict that it replaces, which changes the protocol.
 - **May one client take every spectator's place?** Here one on a private network can, and can keep them. A limit for each address would also turn away a hall of spectators behind one router or tunnel.
 - **Should a team that's added late be announced with its rank?** Here it isn't, so a follower of `ranks` first hears of it when it moves.
 - **Is a verdict on an early submission hidden, if it's published during the freeze?** The spec says that the scoreboard freezes, so here it is, whether it's a late verdict or a rejudgment. The ICPC shows those at once. Hiding them can't spoil the ending, but a team with nothing pending may still have a result to reveal.
@@ -18,9 +17,11 @@
 5. After the last reveal, the public standings equal the judges' standings exactly.
 6. Only a judge can publish, or see the judges' view.
 7. What a judge was told is saved, and what a subscriber has heard, is never lost or changed, even by a crash.
+8. A command that got `OK`, or whose `OK` was lost, changes nothing when it's sent again, whatever has happened in between.
 
 ## Other rules
 - Submissions may be published in any order. They count by minute, and within a minute the lower id came first.
+- A number in a request has to fit in a signed 64-bit integer, or it gets `ERR bad_arguments`.
 - A submission's id is a whole number from 0 up. Its minute is from 0 up to one less than the contest's length.
 - A team's name has 1 to 40 letters, digits, dots, hyphens or underscores, and case matters. A team has to be added before it can log in or be followed.
 - Teams that share a rank are listed in the order that they were added, and the one that's listed last is revealed first.
@@ -31,7 +32,7 @@
 - A team's results are revealed problem by problem, earliest first. Only the latest verdict is revealed, and a hidden rejudgment that was undone never is.
 - A rejudgment during the ceremony is hidden until its turn. One after the ceremony is public at once.
 - If nothing is hidden, it still takes one `REVEAL` to make the standings final.
-- A rejudgment to the same verdict isn't announced. If two judges rejudge a submission, the later command wins.
+- If two judges send different rejudgments with the same number, the first to change the verdict wins.
 - The connection closes after a refused `LOGIN`, a malformed first line, or any line that's too long or doesn't begin with a command. It closes within moments, so a client that keeps sending may see a reset.
 - The limits on open files and memory decide how many connections fit. A sixteenth of them are kept for the judges. Two are kept for each team that has a token, or one if two each would take over half of what's left. Spectators share the rest, up to three quarters of the whole, and a team's further connections count as theirs. The next gets `ERR server_full`. The server won't start if that leaves none for spectators.
 - When the server is full, a newcomer may evict a client that hasn't sent its first line yet.

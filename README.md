@@ -62,12 +62,21 @@ A row is `rank team solved penalty`, and then a cell for each problem that the t
 | `TEAM name` | Adds a team. |
 | `SUBMIT id team problem minute` | Publishes a submission. The first one from the last hour begins the freeze. |
 | `VERDICT id code` | Judges it `AC`, `WA`, `TLE`, `MLE`, `RTE` or `CE`. |
-| `REJUDGE id code` | Changes its verdict. |
+| `REJUDGE id code [n]` | Changes its verdict, as that submission's nth rejudgment. n counts from 1, and is 1 if it's left out. |
 | `FREEZE` | Begins the freeze now. Send it on the hour, in case nobody submits. |
 | `END` | Closes the contest to submissions, and begins the ceremony. |
 | `REVEAL n` | Releases the nth hidden result, counting from 1. The last one makes the standings final. |
 
-`OK` means that a command is on disk. After `ERR not_saved`, `ERR maybe_saved` or no reply, send it again. A repeat changes nothing, unless its submission has been rejudged in between. Then a repeated `VERDICT` is refused, and a repeated `REJUDGE` undoes that rejudgment.
+`OK` means that a command is on disk. After `ERR not_saved`, `ERR maybe_saved` or no reply, send it again. If it was saved the first time, the repeat changes nothing, whatever has happened in between. A repeated `VERDICT` or `REJUDGE` is refused if the submission now has another verdict.
+
+A submission's count is how many rejudgments have changed its verdict, hidden or not. Once it has been judged, `REJUDGE` gets the first of these answers that applies, in every phase:
+
+| If | Answer |
+|-|-|
+| n is more than the count plus one | `ERR out_of_order` |
+| the submission already has that code | `OK`. Nothing changes, not even the count. |
+| n is the count or less | `ERR already_rejudged count code`, with the judges' present verdict. To overrule that, send the count plus one. |
+| otherwise | `OK`. The verdict changes, and the count becomes n. |
 
 A notice can arrive between any two replies. It begins with its feed, which is `public`, `judges` or `team`, and its number in that feed. To carry on after a lost connection, pass the last number to `FOLLOW`, or for a team's own feed to `LOGIN`.
 
@@ -125,9 +134,13 @@ The numbers are those of the rules in NOTES.md.
 - *Proved:* A command gets `OK` only after it has been applied, and the store has said that it's saved (src/talk.stet).
 - *Only tested,* on a simulated network and disk: crashes, power failures, disk faults, judges who race, and that clients hear only what's saved.
 
+**8. A command that's sent again changes nothing.**
+- *Proved:* Once a command of any kind has been accepted, it changes nothing if it's sent again, after any number of others (src/repeats.stet). A submission's count goes up by one when its verdict is replaced, and at no other time (src/acceptance.stet).
+- *Only tested:* that the count starts at 0, that it's right after a restart and in data that was saved before `REJUDGE` had a number, and which of its four answers a `REJUDGE` gets.
+
 **Valid commands are accepted.**
 - *Proved:* The contest doesn't refuse a valid command of any kind, and one that it has just accepted changes nothing if it's repeated at once. A new submission is pending on both boards. A new verdict reaches the judges' board, and outside the freeze and the ceremony the public feed tells it too (src/acceptance.stet).
-- *Only tested:* parsing, the reasons for refusals, repeats that come later, and that no command panics.
+- *Only tested:* parsing, the reasons for refusals, that a later repeat gets `OK`, and that no command panics.
 
 **No crowd shuts out the teams or the judges.**
 - *Proved:* The shares of the connections add up: each team with a token has a place, spectators have some, and a sixteenth is left for the judges (src/places.stet).

@@ -56,9 +56,9 @@ pub fn new_submission_is_accepted(
   )
 }
 
-// In any phase, a pending submission can be judged, and any other can be rejudged. The judges'
-// board then has the new verdict, and it's the next notice in its team's feed. Outside the freeze
-// and the ceremony, the public feed tells it too.
+// In any phase, a pending submission can be judged, and any other can be rejudged with the next
+// number. The judges' board then has the new verdict, and it's the next notice in its team's feed.
+// Outside the freeze and the ceremony, the public feed tells it too.
 pub fn new_verdict_is_accepted(
   edit contest: Contest,
   team: TeamId,
@@ -76,7 +76,7 @@ pub fn new_verdict_is_accepted(
   command: Command = if was.verdict is none {
     :judge(was.id, verdict)
   } else {
-    :rejudge(was.id, verdict)
+    :rejudge(was.id, verdict, before.team_feeds.rejudgment_count(team, was.id) + 1)
   }
 
   if not accepts(edit contest, command) { return proof_only(false) }
@@ -85,6 +85,8 @@ pub fn new_verdict_is_accepted(
   notice = Notice.judged(team, was, verdict)
   prove contest.judges.feed.get(before.judges.feed.size() + 1) == notice
   prove contest.team_feeds.get(team, next_own) == notice
+  prove submissions_on(contest.judges, team)
+    == submissions_on(before.judges, team).with_item_at(at, Submission { ..was, verdict })
   proof_only(
     submissions_on(contest.judges, team)
         == submissions_on(before.judges, team).with_item_at(at, Submission { ..was, verdict })
@@ -92,6 +94,26 @@ pub fn new_verdict_is_accepted(
       and contest.team_feeds.get(team, next_own) == notice
       and (before.phase is :frozen | :ceremony
         or contest.public.feed.get(before.public.feed.size() + 1) == notice)
+  )
+}
+
+// A submission's count goes up by one when its verdict is replaced, and at no other time.
+pub fn rejudgments_are_counted(
+  edit contest: Contest,
+  command: Command,
+  team: TeamId,
+  at: Size,
+) -> ProofOnly<Bool> fails nothing {
+  proved require contest.is_valid(), at < submissions_on(contest.judges, team).size
+  claim result
+
+  was = copy contest.judges.sheet(team).submissions[at]
+  count = contest.team_feeds.rejudgment_count(team, was.id)
+  if not accepts(edit contest, command) { return proof_only(true) }
+  now = contest.judges.sheet(team).submissions[at]
+  is_replaced = was.verdict is not none and now.verdict != was.verdict
+  proof_only(
+    contest.team_feeds.rejudgments_of(team, was.id) == if is_replaced { count + 1 } else { count }
   )
 }
 

@@ -46,7 +46,7 @@ test "a hidden rejudgment doesn't hold back a first solve, which would give it a
 test "only the latest verdict is revealed, and a rejudgment that was undone isn't revealed at all" {
   var contest = contest_of(["ann"])
   play(edit contest, "SUBMIT 1 ann A 10; VERDICT 1 WA; SUBMIT 2 ann B 250; VERDICT 2 AC")
-  play(edit contest, "REJUDGE 1 AC; REJUDGE 1 WA; REJUDGE 2 TLE; END")
+  play(edit contest, "REJUDGE 1 AC; REJUDGE 1 WA 2; REJUDGE 2 TLE; END")
   expect news(edit contest, "all", "REVEAL 1")
     == "REVEAL 1 ann B; VERDICT 2 ann B 250 TLE; PHASE final"
 }
@@ -58,7 +58,7 @@ test "a rejudgment during the ceremony waits its turn, and one after it is publi
     == "REVEAL 1 bo A; VERDICT 2 bo A 260 WA"
   expect news(edit contest, "team:bo", "REVEAL 2") == "REVEAL 2 bo A; REJUDGED 2 bo A 260 WA>CE"
   play(edit contest, "REVEAL 3; FREEZE; END")
-  expect news(edit contest, "team:bo", "REJUDGE 2 TLE") == "REJUDGED 2 bo A 260 CE>TLE"
+  expect news(edit contest, "team:bo", "REJUDGE 2 TLE 2") == "REJUDGED 2 bo A 260 CE>TLE"
 }
 
 test "a reveal that's sent again releases nothing more" {

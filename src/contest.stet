@@ -65,17 +65,18 @@ pub spec fn Contest.looks_like(self, other: Contest) -> Bool {
   identical(self, Contest { ..other, judges: @judges, team_feeds: @team_feeds })
 }
 
-// Reveals are numbered from 1, so that one that's sent twice can't release two results.
+// Reveals are numbered from 1, and so are each submission's rejudgments, so that one that's sent
+// twice can't take effect twice.
 pub type Step = Int where it >= 1
 
-// What a judge can publish. Repeating a command changes nothing, so a judge who got no reply can
-// safely send it again.
+// What a judge can publish. Repeating a command changes nothing, however late, so a judge who got
+// no reply can safely send it again.
 pub type Command =
   | start(Format)
   | add_team(Name)
   | submit(team: Name, id: SubmissionId, problem: Problem, minute: Minute)
   | judge(SubmissionId, Verdict)
-  | rejudge(SubmissionId, Verdict)
+  | rejudge(SubmissionId, Verdict, Step)
   | freeze
   | end
   | reveal_step(Step)
@@ -83,14 +84,14 @@ pub type Command =
 // If this fails, discard the contest, as the store does, since it may be partly changed.
 pub fn Contest.apply(edit self, command: Command) {
   // Only a verdict or a rejudgment goes into a team's own feed.
-  claim command is :judge(_, _) | :rejudge(_, _) or identical(@team_feeds, old @team_feeds)
+  claim command is :judge(_, _) | :rejudge(_, _, _) or identical(@team_feeds, old @team_feeds)
 
   match command {
     :start(format) => @start(format)
     :add_team(name) => @add_team(name)
     :submit(team, id, problem, minute) => @submit(team, Submission { id, problem, minute })
-    :judge(id, verdict) => @judge(id, verdict, is_rejudgment: false)
-    :rejudge(id, verdict) => @judge(id, verdict, is_rejudgment: true)
+    :judge(id, verdict) => @judge(id, verdict)
+    :rejudge(id, verdict, step) => @rejudge(id, verdict, step)
     :freeze => @freeze()
     :end => @end()
     :reveal_step(step) => @reveal_step(step)
@@ -142,14 +143,27 @@ fn Contest.submit(edit self, name: Name, submission: Submission) {
   @judges.add_submission(team, submission)
 }
 
-fn Contest.judge(edit self, id: SubmissionId, verdict: Verdict, is_rejudgment: Bool) {
+fn Contest.judge(edit self, id: SubmissionId, verdict: Verdict) {
   team = @owners.get(id) else fail Refusal.no_such_submission
+  present = @judges.sheet(team).submission(id).verdict
+  if present == verdict { return }
+  if present is not none { fail Refusal.already_judged }
+  @set_verdict(team, id, verdict)
+}
+
+fn Contest.rejudge(edit self, id: SubmissionId, verdict: Verdict, step: Step) {
+  team = @owners.get(id) else fail Refusal.no_such_submission
+  present = @judges.sheet(team).submission(id).verdict else fail Refusal.not_judged
+  count = @team_feeds.rejudgment_count(team, id)
+  if step > count + 1 { fail Refusal.out_of_order }
+  if present == verdict { return }
+  if step <= count { fail Refusal.already_rejudged(count, present) }
+  @set_verdict(team, id, verdict)
+}
+
+fn Contest.set_verdict(edit self, team: TeamId, id: SubmissionId, verdict: Verdict) {
   before = @judges.sheet(team)
   submission = before.submission(id)
-  if submission.verdict == verdict { return }
-  if submission.verdict is none and is_rejudgment { fail Refusal.not_judged }
-  if submission.verdict is not none and not is_rejudgment { fail Refusal.already_judged }
-
   @judges.set_verdict(team, id, verdict)
   if not @phase.hides_verdicts { @public.set_verdict(team, id, verdict) }
 

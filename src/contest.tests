@@ -41,7 +41,9 @@ test "a command that doesn't fit the contest is refused" {
     ("SUBMIT 1 ann A 11", Refusal.id_taken),
     ("VERDICT 3 AC", Refusal.no_such_submission),
     ("VERDICT 1 AC", Refusal.already_judged),
+    ("REJUDGE 3 AC 2", Refusal.no_such_submission),
     ("REJUDGE 2 AC", Refusal.not_judged),
+    ("REJUDGE 1 AC 9223372036854775807", Refusal.out_of_order),
   )
   expect play(edit contest, line) fails e and e == reason
 }

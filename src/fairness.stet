@@ -56,7 +56,7 @@ pub fn reveals_go_bottom_up(
 pub fn teams_are_told(edit contest: Contest, command: Command, team: TeamId) -> Bool fails nothing {
   claim result
 
-  (:judge(id, verdict) | :rejudge(id, verdict)) = command else return true
+  (:judge(id, verdict) | :rejudge(id, verdict, _)) = command else return true
   before = copy contest
   contest.apply(command) catch _ { return true }
   if contest.judges.sheet(team) == before.judges.sheet(team) { return true }

@@ -2,7 +2,7 @@
 // misses nothing, and costs no memory.
 import server/store
 import ./notices { Notice }
-import ./terms { TeamId }
+import ./terms { SubmissionId, TeamId }
 
 // Each feed numbers its own notices from 1. With a shared counter, the gaps in one feed would tell
 // how much had happened in another.
@@ -45,8 +45,18 @@ pub fn Feed.only_grew_since(self, before: Feed) -> Bool {
   @notices.all_old_rows(before.notices, _ => false)
 }
 
+data TeamNoticeIndexes { rejudgments: store.Index<(TeamId, SubmissionId)> }
+
+TeamNoticeIndexes is store.Indexes<(TeamId, Int), Notice> {
+  fn add_keys(edit self, key: (TeamId, Int), notice: Notice) {
+    if notice.rejudged_id() is some(id) { @rejudgments.add((key.0, id)) }
+  }
+}
+
 // A private feed for each team.
-pub type TeamFeeds { notices: store.Table<(TeamId, Int), Notice> = store.Table() }
+pub type TeamFeeds {
+  notices: store.Table<(TeamId, Int), Notice, store.InMemory, TeamNoticeIndexes> = store.Table(),
+}
 
 pub TeamFeeds is store.Tables
 
@@ -62,11 +72,32 @@ pub spec fn TeamFeeds.count(self, team: TeamId) -> Int { @notices.count_in(:unde
 
 pub fn TeamFeeds.get(self, team: TeamId, number: Int) -> Notice? { @notices.get((team, number)) }
 
+// A team is told of every change to its verdicts, hidden or not, so its feed has the whole count.
+pub fn TeamFeeds.rejudgment_count(self, team: TeamId, id: SubmissionId) -> Int {
+  claim result == @rejudgments_of(team, id)
+
+  count = @notices.count_by(it => it.rejudgments, (team, id))
+  if count >= 1 << 50 {
+    panic("no memory holds so many rows that an index stops counting them")
+  }
+
+  count
+}
+
+pub spec fn TeamFeeds.rejudgments_of(self, team: TeamId, id: SubmissionId) -> Int {
+  @notices.rows_with(it => it.rejudgments, (team, id)).size()
+}
+
 pub fn TeamFeeds.add(edit self, team: TeamId, take notice: Notice) {
   claim if (old self).has_no_gaps() { @has_no_gaps() }
   claim @count(team) == (old self).count(team) + 1 and @get(team, @count(team)) == notice
   claim every number: Int {
     number == @count(team) or @get(team, number) == (old self).get(team, number)
+  }
+
+  claim every id: SubmissionId {
+    @rejudgments_of(team, id)
+      == (old self).rejudgments_of(team, id) + if notice.rejudged_id() == id { 1 } else { 0 }
   }
 
   claim every other: TeamId { other == team or @agree_on(other, old self) }
@@ -86,6 +117,7 @@ pub spec fn TeamFeeds.has_no_gaps(self) -> Bool {
 pub spec fn TeamFeeds.agree_on(self, team: TeamId, other: TeamFeeds) -> Bool {
   @count(team) == other.count(team)
     and every number: Int { @get(team, number) == other.get(team, number) }
+    and every id: SubmissionId { @rejudgments_of(team, id) == other.rejudgments_of(team, id) }
 }
 
 pub fn TeamFeeds.only_grew_since(self, before: TeamFeeds) -> Bool {

@@ -6,7 +6,7 @@ import server/scenarios {
 import random
 import ./access { Viewer }
 import ./contest { Contest }
-import ./playing { contest_of, follower, hear, play }
+import ./playing { contest_of, follower, hear, reply_from }
 import ./reader { Reader }
 
 with scenarios
@@ -253,6 +253,7 @@ fn seen_by_outsiders(secret: Str) -> List<Text> {
         "FOLLOW 0 team:bo problem:A",
         "FOLLOW 15 all",
         "VERDICT 2 WA",
+        "REJUDGE 2 WA",
         "REVEAL 1",
         "UNFOLLOW",
       ] {
@@ -268,7 +269,7 @@ fn seen_by_outsiders(secret: Str) -> List<Text> {
 
 test "no reply or notice, not even the reply to LOGIN, tells of another team's hidden verdicts" {
   set_time_limit(120s)
-  secret = each("VERDICT 2 AC", "VERDICT 2 WA; REJUDGE 2 AC; REJUDGE 1 TLE; REJUDGE 2 CE")
+  secret = each("VERDICT 2 AC", "VERDICT 2 WA; REJUDGE 2 AC; REJUDGE 1 TLE; REJUDGE 2 CE 2")
   seen = seen_by_outsiders(secret)
   expect seen == seen_by_outsiders("FREEZE")
   expect seen.last_items(4)
@@ -305,7 +306,7 @@ test "a team's backlog of many batches arrives whole, from wherever it left off"
   with_server(() => {
     start_contest()
     publish("SUBMIT 1 ann A 250; VERDICT 1 WA")
-    lines = "REJUDGE 1 TLE\nREJUDGE 1 WA\n".repeat(300)
+    lines = List.filled_by(600, i => "REJUDGE 1 {["TLE", "WA"][i % 2]} {i + 1}\n").join("")
     replies = write_bytes_until("judge", lines, 30s, reply => reply.bytes().size >= 1_800)
     expect replies.bytes() == "OK\n".repeat(600)
 
@@ -328,9 +329,8 @@ test "a rejudgment that's sent again doesn't overrule a colleague's" {
     publish("SUBMIT 1 ann A 20; VERDICT 1 WA; REJUDGE 1 AC")
     log_in_as_judge("colleague")
     code = each("TLE", "WA")
-    if send("colleague", "REJUDGE 1 {code}") != "OK" {
-      expect send("colleague", "REJUDGE 1 {code} 2") == "OK"
-    }
+    expect send("colleague", "REJUDGE 1 {code}") == "ERR already_rejudged 1 AC"
+    expect send("colleague", "REJUDGE 1 {code} 2") == "OK"
 
     expect send("judge", "REJUDGE 1 AC") == "ERR already_rejudged 2 {code}"
     expect standings_rows("fan") == "1 ann 0 0 A:-/1/0\n1 bo 0 0"
@@ -441,6 +441,8 @@ const likely_verbs = """
   VERDICT REJUDGE END VERDICT REVEAL VERDICT REVEAL REJUDGE
   """
 
+fn random_code(edit rng: random.Rng) -> Text { ["AC", "AC", "WA", "CE"][rng.below(4)] }
+
 fn random_command(edit rng: random.Rng, turn: Int, next_reveal: Int) -> Text {
   verbs = likely_verbs.words().list()
   verb = verbs[if rng.below(12) == 0 { rng.below(verbs.size) } else { turn / 4 + rng.below(5) }]
@@ -448,7 +450,8 @@ fn random_command(edit rng: random.Rng, turn: Int, next_reveal: Int) -> Text {
   match verb {
     "SUBMIT" =>
       "SUBMIT {id} {["ann", "bo"][id % 2]} {["A", "B"][rng.below(2)]} {20 * rng.below(turn + 1)}"
-    "VERDICT" | "REJUDGE" => "{verb} {id} {["AC", "AC", "WA", "CE"][rng.below(4)]}"
+    "VERDICT" => "VERDICT {id} {random_code(edit rng)}"
+    "REJUDGE" => "REJUDGE {id} {random_code(edit rng)} {[1, 1, 2, 2, 3][rng.below(5)]}"
     "REVEAL" => "REVEAL {next_reveal + [0, 0, 0, 1][rng.below(4)]}"
     else => verb
   }
@@ -517,13 +520,6 @@ test "after any commands and crashes, everyone has heard what they would have wi
       expect send(each.name, "STANDINGS") == Reader(each.viewer).standings(uncrashed).trim_end()
     }
   })
-}
-
-fn reply_from(edit contest: Contest, line: Str) -> Text {
-  var draft = copy contest
-  play(edit draft, line) catch reason { return "ERR {reason.name}" }
-  contest = draft
-  "OK"
 }
 
 test "after any commands, sending an accepted one again changes nothing" (seed: u64) {

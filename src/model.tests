@@ -3,7 +3,7 @@
 import random
 import ./access { Viewer }
 import ./contest { Contest }
-import ./playing { contest_of, follower, hear, play, standings_of }
+import ./playing { contest_of, follower, hear, play, reply_from, standings_of }
 import ./reader { Reader }
 
 const teams: List<Text> = ["ann", "bo", "cy", "di"]
@@ -11,7 +11,15 @@ const problems: List<Text> = ["A", "B", "C"]
 const codes: List<Text> = ["AC", "AC", "AC", "WA", "TLE", "CE"]
 
 // An empty verdict means that the run is pending.
-data Run { id: Int, team: Text, problem: Text, minute: Int, verdict: Text = "", shown: Text = "" }
+data Run {
+  id: Int,
+  team: Text,
+  problem: Text,
+  minute: Int,
+  verdict: Text = "",
+  shown: Text = "",
+  rejudgments: Int = 0,
+}
 
 // ## The model
 
@@ -64,6 +72,12 @@ fn first_solver(runs: [Run], problem: Text) -> Text {
   }
 
   ""
+}
+
+fn reply_to_rejudgment(run: Run, code: Text, n: Int) -> Text {
+  if n > run.rejudgments + 1 { return "ERR out_of_order" }
+  if code == run.verdict or n > run.rejudgments { return "OK" }
+  "ERR already_rejudged {run.rejudgments} {run.verdict}"
 }
 
 // ## What a subscriber can work out from its notices
@@ -193,7 +207,19 @@ fn submit(edit contest: Contest, run: Run) {
 }
 
 fn judge(edit contest: Contest, edit run: Run, code: Text, is_hidden: Bool) {
-  play(edit contest, "{if run.verdict == "" { "VERDICT" } else { "REJUDGE" }} {run.id} {code}")
+  if run.verdict == "" {
+    play(edit contest, "VERDICT {run.id} {code}")
+  } else {
+    // This tries every number that has been used, the next one, and two beyond it.
+    for n in 1..=run.rejudgments + 3 {
+      reply = reply_to_rejudgment(run, code, n)
+      expect reply_from(edit contest, "REJUDGE {run.id} {code} {n}") == reply
+      if reply == "OK" and code != run.verdict {
+        run = Run { ..run, verdict: code, rejudgments: n }
+      }
+    }
+  }
+
   run.verdict = code
   if not is_hidden { run.shown = code }
 }

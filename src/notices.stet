@@ -17,6 +17,11 @@ pub type Notice =
   | first_solver_changed(problem: Problem, from: Solver?, to: Solver?)
   | revealing(step: Int, team: TeamId, problem: Problem)
 
+// Returns none unless the notice tells of a rejudgment.
+pub fn Notice.rejudged_id(self) -> SubmissionId? {
+  if self is :judged(_, before, _) and before.verdict is not none { before.id } else { none }
+}
+
 // What a subscriber follows.
 pub data Topics {
   everything: Bool = false,

@@ -11,6 +11,14 @@ pub fn play(edit contest: Contest, script: Str) {
   }
 }
 
+// Returns what the server would reply. A refused command is discarded, as it is by the store.
+pub fn reply_from(edit contest: Contest, line: Str) -> Text {
+  var draft = copy contest
+  play(edit draft, line) catch reason { return "ERR {reason.words()}" }
+  contest = draft
+  "OK"
+}
+
 // A five-hour contest with problems A to C.
 pub fn contest_of(teams: [Text]) -> Contest {
   var contest = Contest()

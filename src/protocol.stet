@@ -56,8 +56,13 @@ fn parse_arguments(verb: Str, arguments: [Str]) -> Request? {
       :publish(:judge(try number(id), try parse_verdict(code)))
     }
     "REJUDGE" => {
-      [id, code] = arguments else return none
-      :publish(:rejudge(try number(id), try parse_verdict(code)))
+      (id, code, step) = match arguments {
+        [id, code] => (id, code, "1")
+        [id, code, step] => (id, code, step)
+        else => return none
+      }
+
+      :publish(:rejudge(try number(id), try parse_verdict(code), try Step.of(try number(step))))
     }
     "FREEZE" => if arguments.is_empty() { :publish(:freeze) } else { none }
     "END" => if arguments.is_empty() { :publish(:end) } else { none }

@@ -1,6 +1,7 @@
 test "the largest arguments are accepted" {
   expect parse("CONTEST 44640 26") succeeds
   expect parse("SUBMIT 9223372036854775807 {"n".repeat(40)} Z 44639") succeeds
+  expect parse("REJUDGE 9223372036854775807 AC 9223372036854775807") succeeds
 }
 
 test "an argument that's missing, malformed or out of range is refused" {
@@ -19,7 +20,10 @@ test "an argument that's missing, malformed or out of range is refused" {
     "SUBMIT 1 ann A",
     "VERDICT 1 OK",
     "VERDICT 1",
+    "REJUDGE 1",
     "REJUDGE 1 AC now",
+    "REJUDGE 1 AC -1",
+    "REJUDGE 1 AC 1 1",
     "FREEZE 240",
     "END soon",
     "REVEAL 0",

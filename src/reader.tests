@@ -64,6 +64,6 @@ test "a rejudgment can take a first solve away" {
   var contest = contest_of(["ann", "bo"])
   play(edit contest, "SUBMIT 1 ann A 10; SUBMIT 2 bo A 20; VERDICT 1 WA; VERDICT 2 AC")
   expect news(edit contest, "team:bo", "REJUDGE 1 AC") == "RANKS bo:1>2; FIRST A ann 1"
-  expect news(edit contest, "problem:A", "REJUDGE 2 WA; REJUDGE 1 WA")
+  expect news(edit contest, "problem:A", "REJUDGE 2 WA; REJUDGE 1 WA 2")
     == "REJUDGED 2 bo A 20 AC>WA; REJUDGED 1 ann A 10 AC>WA; FIRST A"
 }

@@ -33,9 +33,12 @@ spec fn is_spent(contest: Contest, command: Command) -> Bool {
     :judge(id, _) => contest.owner_of(id) is some(team)
       and contest.judges.sheet_if_any(team) is some(sheet)
       and every each in sheet.submissions { each.id != id or each.verdict is not none }
-    :rejudge(id, verdict) => contest.owner_of(id) is some(team)
+    // One that found its verdict already there wasn't counted, but the next change will be.
+    :rejudge(id, verdict, step) => contest.owner_of(id) is some(team)
       and contest.judges.sheet_if_any(team) is some(sheet)
-      and every each in sheet.submissions { each.id != id or each.verdict == verdict }
+      and (step <= contest.team_feeds.rejudgments_of(team, id)
+        or (step == contest.team_feeds.rejudgments_of(team, id) + 1
+          and every each in sheet.submissions { each.id != id or each.verdict == verdict }))
     :freeze => contest.phase is not :open
     :end => contest.phase is :ceremony | :final
     :reveal_step(step) => step <= contest.steps_revealed

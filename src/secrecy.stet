@@ -21,7 +21,7 @@ pub fn hidden_verdict_leaves_no_trace(edit contest: Contest, command: Command) -
   claim result
 
   if contest.phase is not :frozen | :ceremony { return proof_only(true) }
-  if command is not :judge(_, _) | :rejudge(_, _) { return proof_only(true) }
+  if command is not :judge(_, _) | :rejudge(_, _, _) { return proof_only(true) }
   before = copy contest
   _ = outcome(() => contest.apply(command))
   proof_only(contest.looks_like(before))
@@ -37,7 +37,7 @@ pub fn commands_ignore_hidden_verdicts(
   proved require one.looks_like(other)
   claim result
 
-  if command is :judge(_, _) | :rejudge(_, _) | :reveal_step(_) { return proof_only(true) }
+  if command is :judge(_, _) | :rejudge(_, _, _) | :reveal_step(_) { return proof_only(true) }
   outcomes = (outcome(() => one.apply(command)), outcome(() => other.apply(command)))
   proof_only(outcomes.0 == outcomes.1 and one.looks_like(other))
 }

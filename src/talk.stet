@@ -44,7 +44,7 @@ pub fn handle_connection(edit connection: listener.Connection, tokens: Tokens, p
   connection.mark_idle()
   first_line = connection.read_line(max_line_size)
   logged_in = log_in(first_line, connection.socket, tokens) catch reason {
-    return connection.send("ERR {reason.name}\n")
+    return connection.send("ERR {reason.words()}\n")
   }
 
   if logged_in is some(reader) {
@@ -111,7 +111,7 @@ fn answer(edit connection: listener.Connection, edit reader: Reader, line: [u8])
         connection.send("ERR unknown_command\n")
         return false
       }
-      Refusal(reason) => "ERR {reason.name}\n"
+      Refusal(reason) => "ERR {reason.words()}\n"
       listener.EndReason(reason) => fail reason
       error.Error(failure) => {
         Log.line("can't save a command: {failure}")

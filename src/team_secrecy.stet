@@ -24,7 +24,7 @@ pub fn rivals_verdict_leaves_no_trace(
   team: TeamId,
 ) -> ProofOnly<Bool> fails nothing {
   proved require contest.phase is :frozen | :ceremony
-  proved require command is :judge(id, _) | :rejudge(id, _) and contest.owner_of(id) != team
+  proved require command is :judge(id, _) | :rejudge(id, _, _) and contest.owner_of(id) != team
   claim result
 
   before = copy contest
@@ -40,12 +40,18 @@ pub fn own_verdict_tells_nothing_of_rivals(
   team: TeamId,
 ) -> ProofOnly<Bool> fails nothing {
   proved require look_alike_to(team, one, other), one.phase is :frozen | :ceremony
-  proved require command is :judge(id, _) | :rejudge(id, _) and one.owner_of(id) == team
+  proved require command is :judge(id, _) | :rejudge(id, _, _) and one.owner_of(id) == team
   claim result
 
   outcomes = (outcome(() => one.apply(command)), outcome(() => other.apply(command)))
   prove outcomes.0 == outcomes.1 and one.looks_like(other)
+  prove one.judges.sheet_if_any(team)?.submissions
+      == other.judges.sheet_if_any(team)?.submissions by {
+    cases command
+  }
+
   prove one.judges.sheet_if_any(team) == other.judges.sheet_if_any(team)
+  prove one.team_feeds.agree_on(team, other.team_feeds) by { cases command }
   proof_only(outcomes.0 == outcomes.1 and look_alike_to(team, one, other))
 }
 
@@ -57,7 +63,7 @@ pub fn commands_tell_nothing_of_rivals(
   team: TeamId,
 ) -> ProofOnly<Bool> fails nothing {
   proved require look_alike_to(team, one, other)
-  proved require command is not :judge(_, _) | :rejudge(_, _) | :reveal_step(_)
+  proved require command is not :judge(_, _) | :rejudge(_, _, _) | :reveal_step(_)
   claim result
 
   outcomes = (outcome(() => one.apply(command)), outcome(() => other.apply(command)))

@@ -47,7 +47,7 @@ pub table Verdict | code: Str | is_penalized: Bool {
   compile_error   | "CE"      | false
 }
 
-// Why a request was refused. The client gets "ERR" and the case's name.
+// Why a request was refused.
 pub type Refusal =
   | unknown_command  // The line doesn't begin with a command.
   | bad_arguments    // An argument is missing, malformed or out of range.
@@ -67,7 +67,16 @@ pub type Refusal =
   | not_judged       // There's no verdict to change.
   | not_ended        // No judge has sent END yet.
   | still_judging    // Some submission has no verdict.
-  | out_of_order     // An earlier reveal hasn't been made.
+  | out_of_order     // An earlier reveal or rejudgment hasn't been made.
   | all_revealed
   | too_many_teams
   | too_many_submissions
+  | already_rejudged(count: Int, present: Verdict)  // Another rejudgment has this number.
+
+// What follows "ERR" in the reply.
+pub fn Refusal.words(self) -> Text {
+  match self {
+    :already_rejudged(count, present) => "already_rejudged {count} {present.code}"
+    else => "{self}"
+  }
+}

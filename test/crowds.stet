@@ -109,12 +109,16 @@ fn judge_and_hear(port: net.Port) {
   team.expect_ok("LOGIN team {team_token}")
 
   // This is answered once the team has been sent its earlier verdicts.
-  var line = team.ask("UNFOLLOW")
-  while line != "OK" { line = team.read_line() }
+  var line = team.ask("UNFOLLOW"), rejudgments = 0
+  while line != "OK" {
+    if line.contains(" REJUDGED 0 ") { rejudgments += 1 }
+    line = team.read_line()
+  }
 
   for _ in 0..10 {
     for code in ["MLE", "RTE"] {
-      judge.expect_ok("REJUDGE 0 {code}")
+      rejudgments += 1
+      judge.expect_ok("REJUDGE 0 {code} {rejudgments}")
       while not team.read_line().ends_with(">{code}") {}
     }
   }
