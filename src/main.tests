@@ -13,7 +13,9 @@ with scenarios
 
 fn token_of(name: Str) -> Text { "{name}-0123456789abcdef" }
 
-fn with_server(scenario: fn()) {
+fn with_server(scenario: fn()) { with_server_on([], scenario) }
+
+fn with_server_on(files: [(Str, [u8])], scenario: fn()) {
   scenarios.run(
     main,
     settings: [
@@ -22,6 +24,7 @@ fn with_server(scenario: fn()) {
       "JUDGE_TOKENS=jo:{token_of("jo")}",
       "TEAM_TOKENS=ann:{token_of("ann")},bo:{token_of("bo")}",
     ],
+    files: files,
     scenario,
   )
 }
@@ -337,6 +340,79 @@ test "a rejudgment that's sent again doesn't overrule a colleague's" {
   })
 }
 
+test "a submission's count survives a restart, and a repeat isn't announced" {
+  with_server(() => {
+    start_contest()
+    publish("SUBMIT 1 ann A 20; VERDICT 1 WA; REJUDGE 1 AC 1; REJUDGE 1 WA 2")
+    power_loss()
+    start([])
+    log_in_as_judge("judge-again")
+    expect send("judge-again", "FOLLOW now all") == "OK 13"
+    expect send("judge-again", "REJUDGE 1 AC 1") == "ERR already_rejudged 2 WA"
+    expect send("judge-again", "REJUDGE 1 WA 2") == "OK"
+    expect send("judge-again", "UNFOLLOW") == "OK"
+    expect send("judge-again", "REJUDGE 1 AC 3") == "OK"
+    expect standings_rows("fan") == "1 ann 1 20 A:20/0/0\n2 bo 0 0"
+  })
+}
+
+test "a rejudgment can't skip a number, and one to the same verdict doesn't use one up" {
+  with_server(() => {
+    start_contest()
+    publish("SUBMIT 1 ann A 20")
+    expect send("judge", "REJUDGE 1 AC 2") == "ERR not_judged"
+    publish("VERDICT 1 WA")
+    expect send("judge", "REJUDGE 1 AC 0") == "ERR bad_arguments"
+    expect send("judge", "REJUDGE 1 AC 2") == "ERR out_of_order"
+    expect send("judge", "REJUDGE 1 WA 2") == "ERR out_of_order"
+    publish("REJUDGE 1 WA; REJUDGE 1 AC")
+    expect send("judge", "REJUDGE 1 WA") == "ERR already_rejudged 1 AC"
+  })
+}
+
+test "hidden rejudgments count, and their reveal doesn't" {
+  with_server(() => {
+    start_contest()
+    publish("SUBMIT 1 ann A 20; VERDICT 1 WA; FREEZE; REJUDGE 1 AC")
+    expect send("judge", "REJUDGE 1 RTE") == "ERR already_rejudged 1 AC"
+    publish("REJUDGE 1 RTE 2")
+    expect send("fan", "FOLLOW 5 all") == "OK 5\npublic 6 PHASE frozen"
+
+    publish("END; REVEAL 1")
+    expect receive("fan") == """
+      public 7 PHASE ceremony
+      public 8 REVEAL 1 ann A
+      public 9 REJUDGED 1 ann A 20 WA>RTE
+      public 10 PHASE final
+      """
+    expect send("judge", "REJUDGE 1 AC 2") == "ERR already_rejudged 2 RTE"
+  })
+}
+
+// The server saved these files before REJUDGE had a number, after these commands:
+//
+//     CONTEST 300 2; TEAM ann; TEAM bo
+//     SUBMIT 1 ann A 20; VERDICT 1 WA; REJUDGE 1 AC; REJUDGE 1 TLE
+//     SUBMIT 2 ann B 30; VERDICT 2 WA; REJUDGE 2 WA
+//     SUBMIT 3 bo A 250; VERDICT 3 WA; REJUDGE 3 AC; REJUDGE 3 WA; REJUDGE 3 CE
+const unnumbered_files = embed "../test/unnumbered/"
+
+test "rejudgments that were saved without a number count, hidden or not" {
+  with_server_on(unnumbered_files, () => {
+    log_in_as_judge("judge")
+    expect send("fan", "STANDINGS").starts_with("OK 2 frozen ")
+    expect send("judge", "REJUDGE 1 AC") == "ERR already_rejudged 2 TLE"
+    expect send("judge", "REJUDGE 2 AC 2") == "ERR out_of_order"
+    expect send("judge", "REJUDGE 3 AC 3") == "ERR already_rejudged 3 CE"
+    publish("REJUDGE 1 AC 3; REJUDGE 2 AC; REJUDGE 3 AC 4")
+
+    kill()
+    start([])
+    log_in_as_judge("judge-again")
+    expect send("judge-again", "REJUDGE 1 WA 3") == "ERR already_rejudged 3 AC"
+  })
+}
+
 // ## Races and failures
 
 // Sends each line from a different judge, all at once, and returns the replies.
@@ -356,6 +432,18 @@ test "when two judges disagree at once, one verdict stands, and the team hears t
     expect replies.sorted() == ["ERR already_judged", "OK"]
     expect receive("ann")
       == "team 1 VERDICT 1 ann A 10 {if replies[0] == "OK" { "WA" } else { "TLE" }}"
+  })
+}
+
+test "when two judges rejudge at once, one wins, and the other is told what it decided" {
+  with_server(() => {
+    start_contest()
+    publish("SUBMIT 1 ann A 10; VERDICT 1 WA")
+    expect send("ann", "LOGIN team {token_of("ann")} 1") == "OK"
+    replies = race(["REJUDGE 1 TLE", "REJUDGE 1 CE"])
+    code = if replies[0] == "OK" { "TLE" } else { "CE" }
+    expect replies.sorted() == ["ERR already_rejudged 1 {code}", "OK"]
+    expect receive("ann") == "team 2 REJUDGED 1 ann A 10 WA>{code}"
   })
 }
 
@@ -418,6 +506,18 @@ test "whatever fails, a hidden verdict stays hidden, and its team hears it once 
     expect send("judge-again", "VERDICT 1 WA") == "OK"
     expect send("ann-later", "LOGIN team {token_of("ann")}") == "OK\n{notice}"
     expect send("fan", "FOLLOW 5 all") == "OK 5"
+  })
+}
+
+test "whatever fails, a rejudgment that's sent again is counted once" {
+  with_server(() => {
+    start_contest()
+    publish("SUBMIT 1 ann A 20; VERDICT 1 WA")
+    _ = simulate(() => send("judge", "REJUDGE 1 AC"))
+
+    log_in_as_judge("judge-again")
+    expect send("judge-again", "REJUDGE 1 AC") == "OK"
+    expect send("judge-again", "REJUDGE 1 TLE") == "ERR already_rejudged 1 AC"
   })
 }
 
