@@ -195,6 +195,16 @@ test "a shutdown doesn't wait for subscribers" {
   })
 }
 
+test "a mistyped minute is refused, and leaves the contest open and its id free" {
+  with_server(() => {
+    start_contest()
+    expect send("judge", "SUBMIT 2 bo A 255") == "ERR not_frozen"
+    expect send("judge", "STANDINGS") == "OK 2 open 3\n1 ann 0 0\n1 bo 0 0"
+    publish("SUBMIT 2 bo A 25; VERDICT 2 AC")
+    expect standings_rows("fan") == "1 bo 1 25 A:25/0/0\n2 ann 0 0"
+  })
+}
+
 test "during the freeze, a judge hears of a first solve and a spectator doesn't" {
   with_server(() => {
     start_contest()
