@@ -1,27 +1,34 @@
-// The proof of when the freeze begins and ends. Nothing here runs.
+// The proofs of when the freeze begins and ends. Nothing here runs.
 //
-// It names the phases and the hour itself, so a slip in `has_ended` or `frozen_minutes` can't
-// change it too.
+// They name the phases themselves, so a slip in `has_ended` can't change them too.
 import ./contest { Command, Contest }
 
-// FREEZE, or a new submission from the last hour, freezes an open contest, and nothing else does.
-// Only END leaves the freeze, only a reveal ends the ceremony, and no phase comes back.
-pub fn phases_follow_in_order(edit contest: Contest, command: Command) -> ProofOnly<Bool>
-    fails nothing {
+// FREEZE freezes an open contest, and nothing else does. Only END leaves the freeze, only a reveal
+// ends the ceremony, and no phase comes back. So no submission ever changes the phase.
+pub fn phases_follow_in_order(edit contest: Contest, command: Command) -> Bool fails nothing {
   claim result
 
-  before = copy contest
+  before = contest.phase
+  contest.apply(command) catch _ { return true }
+  match (before, command) {
+    (:open, :freeze) => contest.phase is :frozen
+    (:open | :frozen, :end) => contest.phase is :ceremony
+    (:ceremony, :reveal_step(_)) => contest.phase is :ceremony | :final
+    else => contest.phase == before
+  }
+}
+
+// The harm of an early freeze is that the public stops hearing verdicts. Whatever the judges send,
+// short of FREEZE or END, an open contest goes on showing the public all that they see.
+pub fn nothing_is_hidden_unasked(edit contest: Contest, command: Command) -> ProofOnly<Bool>
+    fails nothing {
+  proved require contest.is_valid(), contest.phase is :open, command is not :freeze | :end
+  claim result
+
   contest.apply(command) catch _ { return proof_only(true) }
-  spec begins_freeze = command is :freeze
-    or (command is :submit(_, id, _, minute)
-      and before.owner_of(id) is none
-      and before.is_in_last_hour(minute))
   proof_only(
-    match (before.phase, command) {
-      (:open, _) if begins_freeze => contest.phase is :frozen
-      (:open | :frozen, :end) => contest.phase is :ceremony
-      (:ceremony, :reveal_step(_)) => contest.phase is :ceremony | :final
-      else => contest.phase == before.phase
+    contest.phase is :open and every team: Int {
+      contest.public.sheet_if_any(team) == contest.judges.sheet_if_any(team)
     }
   )
 }
