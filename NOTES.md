@@ -5,12 +5,11 @@
 - **May one client take every spectator's place?** Here one on a private network can, and can keep them. A limit for each address would also turn away a hall of spectators behind one router or tunnel.
 - **Should a team that's added late be announced with its rank?** Here it isn't, so a follower of `ranks` first hears of it when it moves.
 - **Is a verdict on an early submission hidden, if it's published during the freeze?** The spec says that the scoreboard freezes, so here it is, whether it's a late verdict or a rejudgment. The ICPC shows those at once. Hiding them can't spoil the ending, but a team with nothing pending may still have a result to reveal.
-- **Who keeps the time?** The spec gives the broker no clock, so here the judges do. The freeze begins with the first submission from the last hour, or when a judge says so, whichever comes first. So a submission with a mistyped minute can freeze the contest early, for good.
 - **Is a "result" one submission's verdict, or a team's whole problem?** Here it's one verdict.
 - **How are ties broken?** The spec ranks only by problems solved and penalty time, so teams that are equal in both share a rank.
 
 ## Rules that must always hold
-1. During the freeze, nothing that a spectator receives depends on a hidden verdict. That includes first-to-solve notices, ranks and the numbers on notices. A team learns no more than a spectator does about other teams.
+1. During the freeze, nothing that a spectator receives depends on a hidden verdict. That includes first-to-solve notices, ranks and the numbers on notices. No last-hour verdict is public before the ceremony. A team learns no more than a spectator does about other teams.
 2. A team always hears its own verdicts, even during the freeze, and even if it was offline when they came.
 3. Teams are ranked by problems solved, and then by penalty time.
 4. Each reveal releases one hidden result, from the lowest-ranked team that has any left.
@@ -18,6 +17,7 @@
 6. Only a judge can publish, or see the judges' view.
 7. What a judge was told is saved, and what a subscriber has heard, is never lost or changed, even by a crash.
 8. A command that got `OK`, or whose `OK` was lost, changes nothing when it's sent again, whatever has happened in between.
+9. No submission ever changes the contest's phase.
 
 ## Other rules
 - Submissions may be published in any order. They count by minute, and within a minute the lower id came first.
@@ -27,7 +27,7 @@
 - Teams that share a rank are listed in the order that they were added, and the one that's listed last is revealed first.
 - A cell leaves out the tries after its solution, and isn't shown if it has only compile errors.
 - Nobody is called first to solve a problem while an earlier submission to it shows as pending on that board. So an earlier submission that's published late withdraws a first solve until it's judged, or revealed. A hidden rejudgment holds nothing back, so its reveal may take a first solve away.
-- A contest of an hour or less is frozen from its first submission. A freeze and `END` can't be undone, and no team or submission can be added after `END`.
+- The broker has no clock, so the judges keep the time. A freeze and `END` can't be undone, and no team or submission can be added after `END`.
 - A reveal is refused while any submission has no verdict.
 - A team's results are revealed problem by problem, earliest first. Only the latest verdict is revealed, and a hidden rejudgment that was undone never is.
 - A rejudgment during the ceremony is hidden until its turn. One after the ceremony is public at once.

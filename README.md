@@ -14,11 +14,13 @@ Now play a short contest as a judge, from another terminal, in bash:
 
     exec 3<>/dev/tcp/127.0.0.1/9000
     printf '%s\n' 'LOGIN judge change-this-judge-token' 'CONTEST 300 2' 'TEAM ann' 'TEAM bo' \
-      'SUBMIT 1 ann A 100' 'VERDICT 1 AC' 'SUBMIT 2 bo A 250' 'SUBMIT 3 bo B 290' \
-      'VERDICT 2 AC' 'VERDICT 3 AC' END 'REVEAL 1' 'REVEAL 2' >&3
-    head -n 13 <&3
+      'SUBMIT 1 ann A 100' 'VERDICT 1 AC' 'SUBMIT 2 bo A 250' FREEZE 'SUBMIT 2 bo A 250' \
+      'SUBMIT 3 bo B 290' 'VERDICT 2 AC' 'VERDICT 3 AC' END 'REVEAL 1' 'REVEAL 2' >&3
+    head -n 15 <&3
 
-And replay it as a spectator who follows bo:
+Each line gets `OK`, except the first `SUBMIT 2`. That's from the last hour and comes before `FREEZE`, so it gets `ERR not_frozen`.
+
+Then replay it as a spectator who follows bo:
 
     exec 4<>/dev/tcp/127.0.0.1/9000
     echo 'FOLLOW 0 team:bo' >&4
@@ -60,14 +62,16 @@ A row is `rank team solved penalty`, and then a cell for each problem that the t
 |-|-|
 | `CONTEST minutes problems` | Gives the contest's length, and how many problems it has, from A on. |
 | `TEAM name` | Adds a team. |
-| `SUBMIT id team problem minute` | Publishes a submission. The first one from the last hour begins the freeze. |
+| `SUBMIT id team problem minute` | Publishes a submission. One from the last hour has to wait for `FREEZE`. |
 | `VERDICT id code` | Judges it `AC`, `WA`, `TLE`, `MLE`, `RTE` or `CE`. |
 | `REJUDGE id code [n]` | Changes its verdict, as that submission's nth rejudgment. n counts from 1, and is 1 if it's left out. |
-| `FREEZE` | Begins the freeze now. Send it on the hour, in case nobody submits. |
-| `END` | Closes the contest to submissions, and begins the ceremony. |
+| `FREEZE` | Begins the freeze, which nothing else does. Send it when the last hour begins. |
+| `END` | Closes the contest to submissions, and begins the ceremony, with or without a `FREEZE`. |
 | `REVEAL n` | Releases the nth hidden result, counting from 1. The last one makes the standings final. |
 
 `OK` means that a command is on disk. After `ERR not_saved`, `ERR maybe_saved` or no reply, send it again. If it was saved the first time, the repeat changes nothing, whatever has happened in between. A repeated `VERDICT` or `REJUDGE` is refused if the submission now has another verdict.
+
+While the contest is open, a new submission from the last hour gets `ERR not_frozen`, unless another refusal applies. It leaves no trace, and its id stays free. If the minute was right, send `FREEZE` and then the submission again. So a contest of an hour or less needs `FREEZE` before its first submission.
 
 A submission's count is how many rejudgments have changed its verdict, hidden or not. Once it has been judged, `REJUDGE` gets the first of these answers that applies, in every phase:
 
@@ -104,7 +108,7 @@ Two things that most of the rules rest on are only tested: that each team's name
 The numbers are those of the rules in NOTES.md.
 
 **1. Nothing that's sent during the freeze gives a hidden verdict away.**
-- *Proved:* `FREEZE`, or a new submission from the last hour, freezes an open contest. Only `END` leaves the freeze, only a reveal ends the ceremony, and no phase comes back (src/freeze.stet). Until `END`, no verdict on a last-hour submission is on the public board or in its feed (src/invariants.stet).
+- *Proved:* Until `END`, no verdict on a last-hour submission is on the public board or in its feed (src/invariants.stet).
 - *Proved:* During the freeze and the ceremony, a verdict or a rejudgment changes only the judges' board and its own team's feed. No command but a reveal lets it affect anything else. A spectator's standings, replies to `FOLLOW` and notices, with their numbers, don't depend on it (src/secrecy.stet). Nor do another team's, or whether that team may `LOGIN` from a given notice (src/team_secrecy.stet).
 - *Proved, and also checked on every change:* no verdict on the public board changes while the contest is frozen.
 - *Only tested:* that a connection's errors, and its choice of when to close, add nothing to those. A test compares all that a team and two spectators are sent, in contests with different secrets.
@@ -137,6 +141,10 @@ The numbers are those of the rules in NOTES.md.
 **8. A command that's sent again changes nothing.**
 - *Proved:* Once a command of any kind has been accepted, it changes nothing if it's sent again, after any number of others (src/repeats.stet). A submission's count goes up by one when its verdict is replaced, and at no other time (src/acceptance.stet).
 - *Only tested:* that the count starts at 0, that it's right after a restart and in data that was saved before `REJUDGE` had a number, and which of its four answers a `REJUDGE` gets.
+
+**9. No submission changes the phase.**
+- *Proved:* `FREEZE` freezes an open contest, and nothing else does. Only `END` leaves the freeze, only a reveal ends the ceremony, and no phase comes back. Until `FREEZE` or `END`, the public board has all that the judges' has (src/freeze.stet).
+- *Only tested:* that a last-hour submission which comes too soon gets `ERR not_frozen`, and leaves no trace.
 
 **Valid commands are accepted.**
 - *Proved:* The contest doesn't refuse a valid command of any kind, and one that it has just accepted changes nothing if it's repeated at once. A new submission is pending on both boards. A new verdict reaches the judges' board, and outside the freeze and the ceremony the public feed tells it too (src/acceptance.stet).

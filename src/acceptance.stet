@@ -31,7 +31,7 @@ pub fn new_team_is_accepted(edit contest: Contest, name: Name) -> Bool fails not
   accepts(edit contest, :add_team(name)) and contest.roster.find(name) is not none
 }
 
-// Both boards then have it as pending.
+// Both boards then have it as pending. One from the last hour has to wait for the freeze.
 pub fn new_submission_is_accepted(
   edit contest: Contest,
   name: Name,
@@ -43,6 +43,7 @@ pub fn new_submission_is_accepted(
   proved require contest.format is some(format)
     and problem < format.problems
     and minute < format.minutes
+  proved require contest.phase is :frozen or not contest.is_in_last_hour(minute)
   claim result
 
   team = contest.roster.find(name) else return proof_only(true)
@@ -146,5 +147,6 @@ pub fn repeat_changes_nothing(edit contest: Contest, command: Command) -> ProofO
   if not accepts(edit contest, command) { return proof_only(true) }
   once = copy contest
   is_accepted = accepts(edit contest, command)
+  prove is_accepted and identical(contest, once) by { cases command }
   proof_only(is_accepted and identical(contest, once))
 }

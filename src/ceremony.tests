@@ -3,7 +3,10 @@ import ./playing { contest_of, news, play, standings_of }
 test "a team that jumps ahead waits until it's the lowest again" {
   var contest = contest_of(["ann", "bo", "cy"])
   play(edit contest, "SUBMIT 1 ann A 10; VERDICT 1 AC; SUBMIT 2 cy A 200; VERDICT 2 AC")
-  play(edit contest, "SUBMIT 3 bo C 240; SUBMIT 4 bo A 250; SUBMIT 5 bo B 260; SUBMIT 6 ann B 299")
+  play(
+    edit contest,
+    "FREEZE; SUBMIT 3 bo C 240; SUBMIT 4 bo A 250; SUBMIT 5 bo B 260; SUBMIT 6 ann B 299",
+  )
   play(edit contest, "VERDICT 3 WA; VERDICT 4 AC; VERDICT 5 AC; VERDICT 6 AC; END")
 
   expect news(edit contest, "all", "REVEAL 1")
@@ -16,7 +19,10 @@ test "a team that jumps ahead waits until it's the lowest again" {
 
 test "of teams that share a rank, the one that's listed last goes first" {
   var contest = contest_of(["ann", "bo"])
-  play(edit contest, "SUBMIT 1 bo A 250; SUBMIT 2 ann A 251; VERDICT 1 WA; VERDICT 2 WA; END")
+  play(
+    edit contest,
+    "FREEZE; SUBMIT 1 bo A 250; SUBMIT 2 ann A 251; VERDICT 1 WA; VERDICT 2 WA; END",
+  )
   expect news(edit contest, "ranks", "REVEAL 1; REVEAL 2")
     == "REVEAL 1 bo A; REVEAL 2 ann A; PHASE final"
 }
@@ -26,7 +32,7 @@ test "a revealed solution isn't called first, or passed over, while an earlier t
   (verdict, first) = each(("AC", "FIRST A ann 1"), ("WA", "FIRST A bo 2"))
   play(
     edit contest,
-    "SUBMIT 1 ann A 250; SUBMIT 2 bo A 260; VERDICT 1 {verdict}; VERDICT 2 AC; END",
+    "FREEZE; SUBMIT 1 ann A 250; SUBMIT 2 bo A 260; VERDICT 1 {verdict}; VERDICT 2 AC; END",
   )
   expect news(edit contest, "problem:A", "REVEAL 1") == "REVEAL 1 bo A; VERDICT 2 bo A 260 AC"
   expect news(edit contest, "problem:A", "REVEAL 2")
@@ -35,7 +41,7 @@ test "a revealed solution isn't called first, or passed over, while an earlier t
 
 test "a hidden rejudgment doesn't hold back a first solve, which would give it away" {
   var contest = contest_of(["ann", "bo"])
-  play(edit contest, "SUBMIT 1 ann A 10; VERDICT 1 WA; SUBMIT 2 bo A 250; VERDICT 2 AC")
+  play(edit contest, "SUBMIT 1 ann A 10; VERDICT 1 WA; FREEZE; SUBMIT 2 bo A 250; VERDICT 2 AC")
   play(edit contest, "REJUDGE 1 AC; END")
   expect news(edit contest, "problem:A", "REVEAL 1")
     == "REVEAL 1 bo A; VERDICT 2 bo A 250 AC; FIRST A bo 2"
@@ -45,7 +51,7 @@ test "a hidden rejudgment doesn't hold back a first solve, which would give it a
 
 test "only the latest verdict is revealed, and a rejudgment that was undone isn't revealed at all" {
   var contest = contest_of(["ann"])
-  play(edit contest, "SUBMIT 1 ann A 10; VERDICT 1 WA; SUBMIT 2 ann B 250; VERDICT 2 AC")
+  play(edit contest, "SUBMIT 1 ann A 10; VERDICT 1 WA; FREEZE; SUBMIT 2 ann B 250; VERDICT 2 AC")
   play(edit contest, "REJUDGE 1 AC; REJUDGE 1 WA 2; REJUDGE 2 TLE; END")
   expect news(edit contest, "all", "REVEAL 1")
     == "REVEAL 1 ann B; VERDICT 2 ann B 250 TLE; PHASE final"
@@ -53,7 +59,10 @@ test "only the latest verdict is revealed, and a rejudgment that was undone isn'
 
 test "a rejudgment during the ceremony waits its turn, and one after it is public at once" {
   var contest = contest_of(["ann", "bo"])
-  play(edit contest, "SUBMIT 1 ann A 250; SUBMIT 2 bo A 260; VERDICT 1 WA; VERDICT 2 WA; END")
+  play(
+    edit contest,
+    "FREEZE; SUBMIT 1 ann A 250; SUBMIT 2 bo A 260; VERDICT 1 WA; VERDICT 2 WA; END",
+  )
   expect news(edit contest, "team:bo", "REVEAL 1; REJUDGE 2 CE")
     == "REVEAL 1 bo A; VERDICT 2 bo A 260 WA"
   expect news(edit contest, "team:bo", "REVEAL 2") == "REVEAL 2 bo A; REJUDGED 2 bo A 260 WA>CE"
@@ -63,7 +72,10 @@ test "a rejudgment during the ceremony waits its turn, and one after it is publi
 
 test "a reveal that's sent again releases nothing more" {
   var contest = contest_of(["ann"])
-  play(edit contest, "SUBMIT 1 ann A 250; SUBMIT 2 ann A 260; VERDICT 1 WA; VERDICT 2 WA; END")
+  play(
+    edit contest,
+    "FREEZE; SUBMIT 1 ann A 250; SUBMIT 2 ann A 260; VERDICT 1 WA; VERDICT 2 WA; END",
+  )
   expect news(edit contest, "ranks", "REVEAL 1; REVEAL 1") == "REVEAL 1 ann A"
   expect play(edit contest, "REVEAL 3") fails :out_of_order
   expect news(edit contest, "ranks", "REVEAL 2; REVEAL 2") == "REVEAL 2 ann A; PHASE final"
@@ -72,7 +84,7 @@ test "a reveal that's sent again releases nothing more" {
 
 test "nothing is revealed until the contest has ended and everything is judged" {
   var contest = contest_of(["ann"])
-  play(edit contest, "SUBMIT 1 ann A 250; SUBMIT 2 ann A 260; VERDICT 1 WA")
+  play(edit contest, "FREEZE; SUBMIT 1 ann A 250; SUBMIT 2 ann A 260; VERDICT 1 WA")
   expect play(edit contest, "REVEAL 1") fails :not_ended
   play(edit contest, "END; TEAM ann; SUBMIT 2 ann A 260")
   expect play(edit contest, "REVEAL 1") fails :still_judging

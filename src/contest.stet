@@ -86,6 +86,16 @@ pub fn Contest.apply(edit self, command: Command) {
   // Only a verdict or a rejudgment goes into a team's own feed.
   claim command is :judge(_, _) | :rejudge(_, _, _) or identical(@team_feeds, old @team_feeds)
 
+  // `rules` asks for these, and they're far quicker to prove a command at a time.
+  claim if succeeds and (old self).is_valid() { @hides_last_hour() } by { cases command }
+  claim if succeeds and (old self).is_valid() { @hides_nothing_outside_freeze() } by {
+    cases command
+  }
+
+  claim if succeeds and (old self).has_no_gaps_in_feeds() { @has_no_gaps_in_feeds() } by {
+    cases command
+  }
+
   match command {
     :start(format) => @start(format)
     :add_team(name) => @add_team(name)
@@ -137,7 +147,9 @@ fn Contest.submit(edit self, name: Name, submission: Submission) {
 
   if @phase.has_ended { fail Refusal.after_the_end }
   if @public.sheet(team).is_full() { fail Refusal.too_many_submissions }
-  if submission.minute >= format.minutes - frozen_minutes { @freeze() }
+  is_in_last_hour = submission.minute >= format.minutes - frozen_minutes
+  if is_in_last_hour and @phase is :open { fail Refusal.not_frozen }
+
   @owners.insert(submission.id, team)
   @public.add_submission(team, submission)
   @judges.add_submission(team, submission)

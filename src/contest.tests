@@ -1,5 +1,5 @@
 import ./access { Viewer }
-import ./playing { contest_of, news, play, standings_of }
+import ./playing { contest_of, news, play, reply_from, standings_of }
 
 test "verdicts and rejudgments move the standings" {
   var contest = contest_of(["ann", "bo", "cy"])
@@ -61,24 +61,52 @@ test "there's room for 1,000 teams, and 1,000 submissions from each" {
   for id in 0..1_000 { play(edit contest, "SUBMIT {id} t0 A 0") }
   play(edit contest, "SUBMIT 1000 t1 A 0")
   expect play(edit contest, "SUBMIT 1001 t0 A 0") fails :too_many_submissions
+  expect play(edit contest, "SUBMIT 1001 t0 A 240") fails :too_many_submissions
 }
 
 // ## The freeze
 
-test "the first submission from the last hour begins the freeze" {
+test "a submission from the last hour is refused until FREEZE, and its verdict is then hidden" {
   var contest = contest_of(["ann"])
   expect news(edit contest, "all", "SUBMIT 1 ann A 239; VERDICT 1 WA")
     == "SUBMISSION 1 ann A 239; VERDICT 1 ann A 239 WA"
-  expect news(edit contest, "all", "SUBMIT 2 ann A 240; VERDICT 2 AC; FREEZE")
+  expect play(edit contest, "SUBMIT 2 ann A {each(240, 299)}") fails :not_frozen
+  expect news(edit contest, "all", "FREEZE; SUBMIT 2 ann A 240; VERDICT 2 AC; FREEZE")
     == "PHASE frozen; SUBMISSION 2 ann A 240"
   expect standings_of(contest, :judge) == "1 ann 1 260 A:240/1/0"
   expect standings_of(contest, each(Viewer.spectator, :team(0))) == "1 ann 0 0 A:-/1/1"
 }
 
-test "a contest of an hour or less is frozen from its first submission" {
+test "any other refusal comes before not_frozen" {
+  var contest = contest_of(["ann", "bo"])
+  play(edit contest, "SUBMIT 1 ann A 239")
+  for (line, reply) in [
+    ("SUBMIT 1 ann A 240", "ERR id_taken"),
+    ("SUBMIT 2 cy A 240", "ERR no_such_team"),
+    ("SUBMIT 2 bo D 240", "ERR no_such_problem"),
+    ("SUBMIT 2 bo A 300", "ERR after_the_end"),
+    ("SUBMIT 2 bo A 240", "ERR not_frozen"),
+  ] {
+    expect reply_from(edit contest, line) == reply
+  }
+
+  play(edit contest, "FREEZE; SUBMIT 2 bo A 240; VERDICT 2 AC")
+  expect standings_of(contest, :spectator) == "1 ann 0 0 A:-/0/1; 1 bo 0 0 A:-/0/1"
+}
+
+test "a contest of an hour or less needs FREEZE before its first submission" {
   var contest = Contest()
-  play(edit contest, "CONTEST {each(1, 60)} 1; TEAM ann; SUBMIT 1 ann A 0")
-  expect contest.phase is :frozen
+  play(edit contest, "CONTEST {each(1, 60)} 1; TEAM ann")
+  expect play(edit contest, "SUBMIT 1 ann A 0") fails :not_frozen
+  expect news(edit contest, "all", "FREEZE; SUBMIT 1 ann A 0")
+    == "PHASE frozen; SUBMISSION 1 ann A 0"
+}
+
+test "a contest can end without a freeze" {
+  var contest = contest_of(["ann"])
+  expect news(edit contest, "all", "SUBMIT 1 ann A 239; END; VERDICT 1 AC")
+    == "SUBMISSION 1 ann A 239; PHASE ceremony"
+  expect play(edit contest, "SUBMIT 2 ann A 240") fails :after_the_end
 }
 
 test "the freeze hides late verdicts and rejudgments of early submissions too" {
@@ -90,7 +118,10 @@ test "the freeze hides late verdicts and rejudgments of early submissions too" {
 
 test "a try after a hidden solution shows as pending, like any other" {
   var contest = contest_of(["ann"])
-  play(edit contest, "SUBMIT 1 ann A 250; VERDICT 1 {each("AC", "WA", "CE")}; SUBMIT 2 ann A 260")
+  play(
+    edit contest,
+    "FREEZE; SUBMIT 1 ann A 250; VERDICT 1 {each("AC", "WA", "CE")}; SUBMIT 2 ann A 260",
+  )
   expect standings_of(contest, :spectator) == "1 ann 0 0 A:-/0/2"
 }
 
@@ -99,7 +130,7 @@ test "a try after a hidden solution shows as pending, like any other" {
 // Makes a change to a frozen contest that no command would, and returns the rule that refuses it.
 fn rule_broken_by(change: fn(edit Contest)) -> Text? {
   var before = contest_of(["ann"])
-  play(edit before, "SUBMIT 1 ann A 250; VERDICT 1 WA")
+  play(edit before, "FREEZE; SUBMIT 1 ann A 250; VERDICT 1 WA")
   var after = copy before, tx = saved_state.fake_tx("", Moment.epoch())
   change(edit after)
   saved_state.run_rules(before, after, edit tx)

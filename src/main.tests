@@ -110,7 +110,7 @@ test "each command is refused to spectators and teams, just when a judge's would
 test "a spectator can't log in later, even with a good token, and a judge's token isn't a team's" {
   with_server(() => {
     start_contest()
-    publish("SUBMIT 1 ann A 250; VERDICT 1 AC")
+    publish("FREEZE; SUBMIT 1 ann A 250; VERDICT 1 AC")
     public = send("fan", "STANDINGS")
     expect send("fan", "LOGIN judge {token_of("jo")}") == "ERR too_late_to_log_in"
     expect send("fan", "STANDINGS") == public
@@ -208,7 +208,7 @@ test "a mistyped minute is refused, and leaves the contest open and its id free"
 test "during the freeze, a judge hears of a first solve and a spectator doesn't" {
   with_server(() => {
     start_contest()
-    publish("SUBMIT 1 bo A 250")
+    publish("FREEZE; SUBMIT 1 bo A 250")
     log_in_as_judge("screen")
     for client in ["screen", "fan"] { expect send(client, "FOLLOW now all") == "OK 5" }
     publish("VERDICT 1 AC")
@@ -230,7 +230,7 @@ test "a team hears its own hidden verdicts, and no other team's" {
     expect send("bo", "LOGIN team {token_of("bo")}") == "OK"
     expect send("ann", "UNFOLLOW") == "OK"
     wait(4h)
-    publish("SUBMIT 1 ann A 250; SUBMIT 2 bo A 251")
+    publish("FREEZE; SUBMIT 1 ann A 250; SUBMIT 2 bo A 251")
     expect send("bo", "FOLLOW now all team:ann") == "OK 6"
 
     publish("VERDICT 1 AC; VERDICT 2 WA")
@@ -245,7 +245,7 @@ fn seen_by_outsiders(secret: Str) -> List<Text> {
   var seen = List<Text>()
   with_server(() => {
     start_contest()
-    publish("SUBMIT 1 bo B 10; VERDICT 1 AC; SUBMIT 2 bo A 250; SUBMIT 3 ann A 251")
+    publish("SUBMIT 1 bo B 10; VERDICT 1 AC; FREEZE; SUBMIT 2 bo A 250; SUBMIT 3 ann A 251")
     login = "LOGIN team {token_of("ann")}"
     seen.push(send("ann", login))
     for client in ["ann", "fan"] { seen.push(send(client, "FOLLOW 0 all")) }
@@ -297,7 +297,7 @@ test "a team hears a verdict on each of its connections" {
     }
 
     wait(5m)
-    publish("SUBMIT 1 ann A 250; VERDICT 1 WA")
+    publish("FREEZE; SUBMIT 1 ann A 250; VERDICT 1 WA")
     for i in 0..4 { expect receive("ann-{i}") == "team 1 VERDICT 1 ann A 250 WA" }
   })
 }
@@ -305,7 +305,7 @@ test "a team hears a verdict on each of its connections" {
 test "a team that was offline hears the verdicts that it missed" {
   with_server(() => {
     start_contest()
-    publish("SUBMIT 1 ann A 250; VERDICT 1 WA; REJUDGE 1 TLE")
+    publish("FREEZE; SUBMIT 1 ann A 250; VERDICT 1 WA; REJUDGE 1 TLE")
     login = "LOGIN team {token_of("ann")}"
     rejudgment = "team 2 REJUDGED 1 ann A 250 WA>TLE"
     expect send("laptop", login) == "OK\nteam 1 VERDICT 1 ann A 250 WA\n{rejudgment}"
@@ -318,7 +318,7 @@ test "a team's backlog of many batches arrives whole, from wherever it left off"
   set_time_limit(120s)
   with_server(() => {
     start_contest()
-    publish("SUBMIT 1 ann A 250; VERDICT 1 WA")
+    publish("FREEZE; SUBMIT 1 ann A 250; VERDICT 1 WA")
     lines = List.filled_by(600, i => "REJUDGE 1 {["TLE", "WA"][i % 2]} {i + 1}\n").join("")
     replies = write_bytes_until("judge", lines, 30s, reply => reply.bytes().size >= 1_800)
     expect replies.bytes() == "OK\n".repeat(600)
@@ -460,7 +460,7 @@ test "when two judges rejudge at once, one wins, and the other is told what it d
 test "a team that logs in as two verdicts are published hears each one once" {
   with_server(() => {
     start_contest()
-    publish("SUBMIT 1 ann A 250; SUBMIT 2 ann B 251")
+    publish("FREEZE; SUBMIT 1 ann A 250; SUBMIT 2 ann B 251")
     for judge in ["first", "second"] { log_in_as_judge(judge) }
     requests: List<(Text, Text)> = [
       ("first", "VERDICT 1 WA"),
@@ -485,9 +485,20 @@ test "a verdict that races the freeze comes before it, or is hidden" {
   })
 }
 
+test "a last-hour submission that races the freeze comes after it, or is refused" {
+  with_server(() => {
+    start_contest()
+    expect send("fan", "FOLLOW now all") == "OK 3"
+    replies = race(["SUBMIT 1 ann A 240", "FREEZE"])
+    expect replies[1] == "OK"
+    expect (replies[0], receive("fan")) is ("ERR not_frozen", "public 4 PHASE frozen")
+      | ("OK", "public 4 PHASE frozen\npublic 5 SUBMISSION 1 ann A 240")
+  })
+}
+
 fn reach_the_ceremony() {
   start_contest()
-  publish("SUBMIT 1 ann A 250; SUBMIT 2 bo A 260; VERDICT 1 AC; VERDICT 2 WA; END")
+  publish("FREEZE; SUBMIT 1 ann A 250; SUBMIT 2 bo A 260; VERDICT 1 AC; VERDICT 2 WA; END")
 }
 
 test "when three judges ask for the same reveal, one result is released" {
@@ -503,7 +514,7 @@ test "when three judges ask for the same reveal, one result is released" {
 test "whatever fails, a hidden verdict stays hidden, and its team hears it once if it was saved" {
   with_server(() => {
     start_contest()
-    publish("SUBMIT 1 ann A 250")
+    publish("FREEZE; SUBMIT 1 ann A 250")
     expect send("ann", "LOGIN team {token_of("ann")}") == "OK"
     (reply, heard) = simulate(() => (send("judge", "VERDICT 1 WA"), receive("ann")))
 

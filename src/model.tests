@@ -202,8 +202,16 @@ fn random_run(edit rng: random.Rng, turn: Int) -> Run {
   }
 }
 
-fn submit(edit contest: Contest, run: Run) {
-  play(edit contest, "SUBMIT {run.id} {run.team} {run.problem} {run.minute}")
+// The judges send FREEZE when their first submission from the last hour is refused.
+fn submit(edit contest: Contest, edit runs: List<Run>, take run: Run) {
+  line = "SUBMIT {run.id} {run.team} {run.problem} {run.minute}"
+  if run.minute >= 240 and runs.all(earlier => earlier.minute < 240) {
+    expect reply_from(edit contest, line) == "ERR not_frozen"
+    play(edit contest, "FREEZE")
+  }
+
+  play(edit contest, line)
+  runs.push(run)
 }
 
 fn judge(edit contest: Contest, edit run: Run, code: Text, is_hidden: Bool) {
@@ -229,8 +237,7 @@ test "every view agrees with the model, from the first submission to the late ap
   var rng = random.new(seed), contest = contest_of(teams), runs = List<Run>()
   for turn in 0..40 {
     if runs.is_empty() or rng.below(5) < 2 {
-      runs.push(random_run(edit rng, turn))
-      submit(edit contest, runs[runs.size - 1])
+      submit(edit contest, edit runs, random_run(edit rng, turn))
     } else {
       is_frozen = runs.any(run => run.minute >= 240)
       at = rng.below(runs.size)
@@ -290,8 +297,7 @@ fn transcript(viewer: Viewer, seed: u64, secret: u64) -> Text {
   var contest = contest_of(teams), runs = List<Run>(), text = ""
   var reader = follower(viewer, contest, "FOLLOW 0 all")
   for turn in 0..30 {
-    runs.push(random_run(edit rng, turn))
-    submit(edit contest, runs[turn])
+    submit(edit contest, edit runs, random_run(edit rng, turn))
     is_frozen = runs.any(run => run.minute >= 240)
     for edit run in runs {
       edit source = if is_frozen and run.team != "ann" { secret_rng } else { rng }

@@ -63,6 +63,7 @@ pub type Refusal =
   | already_started  // An earlier CONTEST said something else.
   | after_the_end    // A judge has sent END, or the submission's minute is past the last.
   | id_taken         // A different submission has this id.
+  | not_frozen       // The submission is from the last hour, and no judge has sent FREEZE yet.
   | already_judged   // Only REJUDGE can change a verdict.
   | not_judged       // There's no verdict to change.
   | not_ended        // No judge has sent END yet.

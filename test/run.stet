@@ -39,6 +39,7 @@ fn play_a_large_contest(port: net.Port) {
   judge.expect_ok("CONTEST 300 {max_problems}")
   publish(port, List.filled_by(max_teams, team => "TEAM {team_name(team)}"))
   submit_and_judge(port, 0, submissions - hidden_submissions, first_minute: 0)
+  judge.expect_ok("FREEZE")
   submit_and_judge(port, submissions, hidden_submissions, first_minute: 240)
   check(Client(port).standings() != new_judge(port).standings(), "nothing was hidden")
 
