@@ -1,18 +1,13 @@
 # Notes
 
 ## Open questions
-- **Must the timing of replies be secret too?** It isn't. A hidden solution takes the server longer than a wrong answer, since it moves the judges' ranks, and a spectator who keeps sending requests can time that. On the server's own machine, with 1,000 teams, one guessed 84% of the hidden verdicts. With 100 teams it was 54%, or little better than a coin. The cure is to serve the public from a second process, which is sent only the public feed.
-- **May one client take every spectator's place?** Here one on a private network can, and can keep them. A limit for each address would also turn away a hall of spectators behind one router or tunnel.
-- **Should a team that's added late be announced with its rank?** Here it isn't, so a follower of `ranks` first hears of it when it moves.
-- **Is a verdict on an early submission hidden, if it's published during the freeze?** The spec says that the scoreboard freezes, so here it is, whether it's a late verdict or a rejudgment. The ICPC shows those at once. Hiding them can't spoil the ending, but a team with nothing pending may still have a result to reveal.
-- **Is a "result" one submission's verdict, or a team's whole problem?** Here it's one verdict.
-- **How are ties broken?** The spec ranks only by problems solved and penalty time, so teams that are equal in both share a rank.
+None.
 
 ## Rules that must always hold
-1. During the freeze, nothing that a spectator receives depends on a hidden verdict. That includes first-to-solve notices, ranks and the numbers on notices. No last-hour verdict is public before the ceremony. A team learns no more than a spectator does about other teams.
+1. During the freeze, nothing that a spectator receives depends on a hidden verdict. That includes first-to-solve notices, ranks and the numbers on notices. No last-hour verdict is public before the ceremony. A team learns no more than a spectator does about other teams. This covers what is sent, and not when it arrives.
 2. A team always hears its own verdicts, even during the freeze, and even if it was offline when they came.
-3. Teams are ranked by problems solved, and then by penalty time.
-4. Each reveal releases one hidden result, from the lowest-ranked team that has any left.
+3. Teams are ranked by problems solved, and then by penalty time. Teams that are equal in both share a rank.
+4. Each reveal releases one hidden result, from the lowest-ranked team that has any left. A result is one submission's verdict.
 5. After the last reveal, the public standings equal the judges' standings exactly.
 6. Only a judge can publish, or see the judges' view.
 7. What a judge was told is saved, and what a subscriber has heard, is never lost or changed, even by a crash.
@@ -24,10 +19,12 @@
 - A number in a request has to fit in a signed 64-bit integer, or it gets `ERR bad_arguments`.
 - A submission's id is a whole number from 0 up. Its minute is from 0 up to one less than the contest's length.
 - A team's name has 1 to 40 letters, digits, dots, hyphens or underscores, and case matters. A team has to be added before it can log in or be followed.
+- A team that's added late isn't announced with a rank. `STANDINGS` gives it.
 - Teams that share a rank are listed in the order that they were added, and the one that's listed last is revealed first.
 - A cell leaves out the tries after its solution, and isn't shown if it has only compile errors.
 - Nobody is called first to solve a problem while an earlier submission to it shows as pending on that board. So an earlier submission that's published late withdraws a first solve until it's judged, or revealed. A hidden rejudgment holds nothing back, so its reveal may take a first solve away.
 - The broker has no clock, so the judges keep the time. A freeze and `END` can't be undone, and no team or submission can be added after `END`.
+- Every verdict or rejudgment that's published during the freeze is hidden, even one on an early submission. So a team with nothing pending may still have a result to reveal.
 - A reveal is refused while any submission has no verdict.
 - A team's results are revealed problem by problem, earliest first. Only the latest verdict is revealed, and a hidden rejudgment that was undone never is.
 - A rejudgment during the ceremony is hidden until its turn. One after the ceremony is public at once.

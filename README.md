@@ -97,7 +97,17 @@ A notice can arrive between any two replies. It begins with its feed, which is `
 | `FIRST problem team id`, or `FIRST problem` if nobody is first any more | the problem, or a team that gains or loses it |
 | `REVEAL n team problem`, just before the result | the team, the problem or `ranks` |
 
+## Limits
+
 A contest can have 1,000 teams, 1,000 submissions from each, 26 problems and 31 days. A request can have 4,096 bytes.
+
+**Secrecy covers what is sent, and not when it arrives.** A hidden solution takes the server longer than a wrong answer, since it moves the judges' ranks, and a spectator who keeps sending requests can time that. On the server's own machine, with 1,000 teams, one told `AC` from `WA` 84% of the time. With 100 teams it was 54%, or little better than a coin.
+
+**One client may take every spectator's place,** and keep them. The teams and the judges keep their own, unless they share a public address with it.
+
+**A hall behind one router counts as one address.** If that's on the server's machine or a private network, it may use every connection. A public address (for IPv6, a /48) meets these limits, which come from the documentation of Stet's libraries and haven't been measured here:
+- Once three quarters of the server's connections are taken, an address that holds half of them gets no more. The last eighth is kept for addresses that hold fewer than eight. Both apply before `LOGIN`, so a team or a judge in that hall gets `ERR server_full` too. Give the server at least twice as many connections as the hall will use, or connect the hall by a private network or a tunnel.
+- After 30 wrong tokens, the address gets one more try every 2 seconds, and otherwise `ERR too_many_tries`. A token of 16 bytes or more is always checked, so use those.
 
 ## How we know that it's right
 
@@ -112,7 +122,7 @@ The numbers are those of the rules in NOTES.md.
 - *Proved:* During the freeze and the ceremony, a verdict or a rejudgment changes only the judges' board and its own team's feed. No command but a reveal lets it affect anything else. A spectator's standings, replies to `FOLLOW` and notices, with their numbers, don't depend on it (src/secrecy.stet). Nor do another team's, or whether that team may `LOGIN` from a given notice (src/team_secrecy.stet).
 - *Proved, and also checked on every change:* no verdict on the public board changes while the contest is frozen.
 - *Only tested:* that a connection's errors, and its choice of when to close, add nothing to those. A test compares all that a team and two spectators are sent, in contests with different secrets.
-- *Not kept:* when a reply arrives does depend on hidden verdicts. NOTES.md has the question for the owner.
+- *Not kept:* when a reply arrives does depend on hidden verdicts, as Limits says.
 
 **2. A team hears its own verdicts.**
 - *Proved:* In every phase, a new verdict or rejudgment is the next notice in its team's feed, and no other team's verdict or score is ever put there (src/acceptance.stet, src/fairness.stet).
@@ -153,6 +163,7 @@ The numbers are those of the rules in NOTES.md.
 **No crowd shuts out the teams or the judges.**
 - *Proved:* The shares of the connections add up: each team with a token has a place, spectators have some, and a sixteenth is left for the judges (src/places.stet).
 - *Only tested,* on the built server: that it keeps to those shares. And that a judge and a team get in and are served promptly while spectators or another team flood it with requests, or while clients that were turned away hang on.
+- *Not kept:* a crowd can shut out those who share its public address, as Limits says.
 
 **Also tested on the built server:** a contest of 1,000 teams and 10,000 submissions, and that its data folder is private.
 
