@@ -51,6 +51,13 @@ pub fn own_verdict_tells_nothing_of_rivals(
   }
 
   prove one.judges.sheet_if_any(team) == other.judges.sheet_if_any(team)
+  prove one.team_feeds.count(team) == other.team_feeds.count(team) by { cases command }
+  prove every number: Int {
+    one.team_feeds.get(team, number) == other.team_feeds.get(team, number)
+  } by {
+    cases command
+  }
+
   prove one.team_feeds.agree_on(team, other.team_feeds) by { cases command }
   proof_only(outcomes.0 == outcomes.1 and look_alike_to(team, one, other))
 }
