@@ -147,6 +147,6 @@ pub fn repeat_changes_nothing(edit contest: Contest, command: Command) -> ProofO
   if not accepts(edit contest, command) { return proof_only(true) }
   once = copy contest
   is_accepted = accepts(edit contest, command)
-  prove is_accepted and identical(contest, once) by { cases command }
+  prove is_accepted and identical(contest, once)
   proof_only(is_accepted and identical(contest, once))
 }

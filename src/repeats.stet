@@ -1,7 +1,7 @@
 // The proof that a command is safe to send again, however late. Nothing here runs.
 //
-// A command that has been accepted is spent. No other command makes it less so, and one that's
-// spent changes nothing.
+// A command that has been accepted is spent. It stays so after any other command, and a spent
+// command changes nothing.
 import ./contest { Command, Contest }
 
 // A refused command isn't saved, so `meanwhile` only has to cover those that are accepted.
@@ -15,6 +15,7 @@ pub fn late_repeat_changes_nothing(
 
   spend(edit contest, command) catch _ { return proof_only(true) }
   for other in meanwhile {
+    // It stays spent, whatever else the judges send.
     invariant is_spent(contest, command)
 
     apply_other(edit contest, other, command) catch _ { return proof_only(true) }
