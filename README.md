@@ -157,7 +157,7 @@ The numbers are those of the rules in NOTES.md.
 - *Only tested:* that a last-hour submission which comes too soon gets `ERR not_frozen`, and leaves no trace.
 
 **Valid commands are accepted.**
-- *Proved:* The contest doesn't refuse a valid command of any kind, and one that it has just accepted changes nothing if it's repeated at once. A new submission is pending on both boards. A new verdict reaches the judges' board, and outside the freeze and the ceremony the public feed tells it too (src/acceptance.stet).
+- *Proved:* The contest doesn't refuse a valid command of any kind, and one that it has just accepted changes nothing if it's repeated at once. A valid rejudgment has the next number, and a valid last-hour submission comes after `FREEZE`. A new submission is pending on both boards. A new verdict reaches the judges' board, and outside the freeze and the ceremony the public feed tells it too (src/acceptance.stet).
 - *Only tested:* parsing, the reasons for refusals, that a later repeat gets `OK`, and that no command panics.
 
 **No crowd shuts out the teams or the judges.**
