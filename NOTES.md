@@ -9,10 +9,12 @@ None.
 3. Teams are ranked by problems solved, and then by penalty time. Teams that are equal in both share a rank.
 4. Each reveal releases one hidden result, from the lowest-ranked team that has any left. A result is one submission's verdict.
 5. After the last reveal, the public standings equal the judges' standings exactly.
-6. Only a judge can publish, or see the judges' view.
+6. Only a judge can publish, or see the judges' view. That includes `NEXT`.
 7. What a judge was told is saved, and what a subscriber has heard, is never lost or changed, even by a crash.
 8. A command that got `OK`, or whose `OK` was lost, changes nothing when it's sent again, whatever has happened in between.
 9. No submission ever changes the contest's phase.
+10. A team finishes with the rank and medal in its `PLACE`, unless the judges change a verdict or the medals afterwards.
+11. A run sends exactly the notices that the same reveals would send one at a time. It's saved whole or not at all.
 
 ## Other rules
 - Submissions may be published in any order. They count by minute, and within a minute the lower id came first.
@@ -29,7 +31,10 @@ None.
 - A team's results are revealed problem by problem, earliest first. Only the latest verdict is revealed, and a hidden rejudgment that was undone never is.
 - A rejudgment during the ceremony is hidden until its turn. One after the ceremony is public at once.
 - If nothing is hidden, it still takes one `REVEAL` to make the standings final.
-- If two judges send different rejudgments with the same number, the first to change the verdict wins.
+- A run always makes its first reveal, even if that team is ranked above the run's `rank`.
+- If two judges send different rejudgments with the same number, the first to change the verdict wins. So does the first to change the medals.
+- A verdict or the medals may change during the ceremony, but the places that they make wrong stand until a later reveal finds those teams settled.
+- Data that was final before places existed gets them all at the next change to a verdict or the medals. A command that changes nothing, such as `MEDALS 0 0 0`, announces none.
 - The connection closes after a refused `LOGIN`, a malformed first line, or any line that's too long or doesn't begin with a command. It closes within moments, so a client that keeps sending may see a reset.
 - The limits on open files and memory decide how many connections fit. A sixteenth of them are kept for the judges. Two are kept for each team that has a token, or one if two each would take over half of what's left. Spectators share the rest, up to three quarters of the whole, and a team's further connections count as theirs. The next gets `ERR server_full`. The server won't start if that leaves none for spectators.
 - When the server is full, a newcomer may evict a client that hasn't sent its first line yet.
