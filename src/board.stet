@@ -61,6 +61,11 @@ pub fn Board.all_sheets(self) -> List<Frozen<Sheet>> {
 
 pub fn Board.scores(self) -> List<Score> { @all_sheets().map(sheet => sheet.score) }
 
+pub fn Board.pending_ids(self) -> List<SubmissionId> {
+  @all_sheets()
+    .flat_map(sheet => sheet.submissions.filter(each => each.verdict is none).map(each => each.id))
+}
+
 // Nobody is first while an earlier submission is pending, since that may yet be accepted.
 fn Board.first_solver(self, problem: Problem) -> Solver? {
   var contenders = @sheets.all_by(it => it.contenders).under(problem)

@@ -3,6 +3,7 @@
 import ./ranking { beats, is_listed_above }
 import ./scoring { Submission }
 import ./sheet { Sheet }
+import ./terms { Problem, TeamId }
 
 // Returns the team that's listed lowest in the public standings, of those with a hidden result.
 pub fn next_team(public: [Frozen<Sheet>], judges: [Frozen<Sheet>]) -> Size? {
@@ -47,4 +48,30 @@ pub fn next_result(public: Sheet, judges: Sheet) -> Submission {
   }
 
   hidden.min_by(each => (each.problem, each.minute, each.id)) else panic("the sheets differ")
+}
+
+// Whose result is next, where that team is in the public standings, and which problem it's for.
+pub data Upcoming { team: TeamId, rank: Int, problem: Problem }
+
+// Returns none if nothing is hidden.
+pub fn upcoming(public: [Frozen<Sheet>], judges: [Frozen<Sheet>]) -> Upcoming? {
+  team = try next_team(public, judges)
+  Upcoming {
+    team,
+    rank: ranking.ranks(public.map(sheet => sheet.score))[team],
+    problem: next_result(public[team], judges[team]).problem,
+  }
+}
+
+pub fn hidden_count(public: [Frozen<Sheet>], judges: [Frozen<Sheet>]) -> Int {
+  require public.size == judges.size
+
+  var count = 0
+  for team, sheet in judges {
+    for at, submission in sheet.submissions {
+      if submission != public[team].submissions[at] { count += 1 }
+    }
+  }
+
+  count
 }

@@ -1,4 +1,4 @@
-import ./playing { contest_of, news, play, standings_of }
+import ./playing { contest_of, news, play, reply_from, standings_of }
 
 test "a team that jumps ahead waits until it's the lowest again" {
   var contest = contest_of(["ann", "bo", "cy"])
@@ -94,4 +94,26 @@ test "nothing is revealed until the contest has ended and everything is judged" 
 test "if nothing is hidden, one reveal ends the ceremony" {
   var contest = contest_of([])
   expect news(edit contest, "all", "END; REVEAL 1; REVEAL 1") == "PHASE ceremony; PHASE final"
+}
+
+// ## Looking ahead
+
+test "NEXT names the ten lowest ids that have no verdict, in rising order" {
+  var contest = contest_of(["ann", "bo"])
+  for id in reverse 1..14 {
+    play(edit contest, "SUBMIT {id} {["ann", "bo"][id % 2]} A {20 - id}")
+  }
+
+  play(edit contest, "END; VERDICT 3 WA")
+  expect reply_from(edit contest, "NEXT") == "ERR still_judging 1 2 4 5 6 7 8 9 10 11"
+}
+
+test "NEXT gives just the reveal's number if nothing is hidden" {
+  var contest = contest_of(["ann"])
+  play(edit contest, "SUBMIT 1 ann B 10; VERDICT 1 WA; END; REJUDGE 1 AC")
+  expect reply_from(edit contest, "NEXT") == "OK 1 ann 1 B 1"
+  play(edit contest, "REJUDGE 1 WA 2")
+  expect reply_from(edit contest, "NEXT") == "OK 1"
+  play(edit contest, "REVEAL 1")
+  expect reply_from(edit contest, "NEXT") == "ERR all_revealed"
 }

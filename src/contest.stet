@@ -195,14 +195,17 @@ fn Contest.end(edit self) {
   if not @phase.has_ended { @enter(:ceremony) }
 }
 
-fn Contest.reveal_step(edit self, step: Step) {
-  if step <= @steps_revealed { return }
+pub fn Contest.check_in_ceremony(self) {
   match @phase {
     :open | :frozen => fail Refusal.not_ended
     :final => fail Refusal.all_revealed
     :ceremony => {}
   }
+}
 
+fn Contest.reveal_step(edit self, step: Step) {
+  if step <= @steps_revealed { return }
+  @check_in_ceremony()
   if step != @steps_revealed + 1 { fail Refusal.out_of_order }
 
   // Otherwise the ceremony could pass over a team whose result isn't in yet.

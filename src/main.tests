@@ -268,6 +268,7 @@ fn seen_by_outsiders(secret: Str) -> List<Text> {
         "VERDICT 2 WA",
         "REJUDGE 2 WA",
         "REVEAL 1",
+        "NEXT",
         "UNFOLLOW",
       ] {
         seen.push(send(client, line))
@@ -420,6 +421,34 @@ test "rejudgments that were saved without a number count, hidden or not" {
     start([])
     log_in_as_judge("judge-again")
     expect send("judge-again", "REJUDGE 1 WA 3") == "ERR already_rejudged 3 AC"
+  })
+}
+
+// ## Hosting the ceremony
+
+fn start_with_three_teams() {
+  log_in_as_judge("judge")
+  publish("CONTEST 300 2; TEAM ann; TEAM bo; TEAM cy")
+}
+
+// ann leads bo, and four submissions from the last hour are waiting for their verdicts.
+fn reach_the_last_minute() {
+  start_with_three_teams()
+  publish("SUBMIT 1 ann A 100; VERDICT 1 AC; SUBMIT 2 bo A 150; VERDICT 2 AC; FREEZE")
+  publish("SUBMIT 3 cy A 250; SUBMIT 4 cy A 260; SUBMIT 5 cy B 270; SUBMIT 6 bo B 280")
+}
+
+test "a judge can look ahead once everything is judged, and nobody else can" {
+  with_server(() => {
+    reach_the_last_minute()
+    expect send("judge", "NEXT") == "ERR not_ended"
+    publish("VERDICT 4 AC; END")
+    expect send("judge", "NEXT") == "ERR still_judging 3 5 6"
+    publish("VERDICT 3 WA; VERDICT 5 WA; VERDICT 6 AC")
+    expect send("judge", "NEXT") == "OK 1 cy 3 A 4"
+
+    expect send("ann", "LOGIN team {token_of("ann")} 2") == "OK"
+    for client in ["ann", "fan"] { expect send(client, "NEXT") == "ERR judges_only" }
   })
 }
 

@@ -80,6 +80,21 @@ fn reply_to_rejudgment(run: Run, code: Text, n: Int) -> Text {
   "ERR already_rejudged {run.rejudgments} {run.verdict}"
 }
 
+fn hidden_of(runs: [Run]) -> List<Run> { runs.filter(run => run.shown != run.verdict) }
+
+// Returns the run that's revealed next, and its team's public rank.
+fn next_hidden(runs: [Run]) -> (Run, Int)? {
+  hidden = hidden_of(runs)
+  lowest = try table_of(as_shown(runs)).last_where(row => hidden.any(run => run.team == row.team))
+  own = in_time_order(hidden).filter(run => run.team == lowest.team)
+  (own.sorted_by(run => run.problem)[0], lowest.rank)
+}
+
+fn reply_to_next(runs: [Run], step: Int) -> Text {
+  (run, rank) = next_hidden(runs) else return "OK {step}"
+  "OK {step} {run.team} {rank} {run.problem} {hidden_of(runs).size}"
+}
+
 // ## What a subscriber can work out from its notices
 
 // Maps a subject, such as "RANK ann", to the last thing that was said of it.
@@ -257,12 +272,10 @@ test "every view agrees with the model, from the first submission to the late ap
   var step = 0
   loop {
     step += 1
+    expect reply_from(edit contest, "NEXT") == reply_to_next(runs, step)
     play(edit contest, "REVEAL {step}")
-    hidden = runs.filter(run => run.shown != run.verdict)
-    if table_of(as_shown(runs)).last_where(row => hidden.any(run => run.team == row.team))
-        is some(lowest) {
-      own = in_time_order(hidden).filter(run => run.team == lowest.team)
-      next = own.sorted_by(run => run.problem)[0]
+    hidden = hidden_of(runs)
+    if next_hidden(runs) is some((next, _)) {
       for edit run in runs {
         if run.id == next.id { run.shown = run.verdict }
       }

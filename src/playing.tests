@@ -14,8 +14,14 @@ pub fn play(edit contest: Contest, script: Str) {
 // Returns what the server would reply. A refused command is discarded, as it is by the store.
 pub fn reply_from(edit contest: Contest, line: Str) -> Text {
   var draft = copy contest
-  play(edit draft, line) catch reason { return "ERR {reason.words()}" }
+  reply = respond(edit draft, line) catch reason { return "ERR {reason.words()}" }
   contest = draft
+  reply.trim_end()
+}
+
+fn respond(edit contest: Contest, line: Str) -> Text {
+  if protocol.parse(line) is :look_ahead { return Reader(:judge).look_ahead(contest) }
+  play(edit contest, line)
   "OK"
 }
 

@@ -11,6 +11,7 @@ pub type Request =
   | log_in(role: Role, token: Text, after: Natural)
   | publish(Command)
   | standings
+  | look_ahead
   | follow(after: Natural?, topics: List<Topic>)
   | unfollow
 
@@ -70,6 +71,7 @@ fn parse_arguments(verb: Str, arguments: [Str]) -> Request? {
       [step] = arguments else return none
       :publish(:reveal_step(try Step.of(try number(step))))
     }
+    "NEXT" => if arguments.is_empty() { :look_ahead } else { none }
     "STANDINGS" => if arguments.is_empty() { :standings } else { none }
     "FOLLOW" => {
       [start, _, ..] = arguments else return none

@@ -28,6 +28,7 @@ test "an argument that's missing, malformed or out of range is refused" {
     "END soon",
     "REVEAL 0",
     "REVEAL 1 2",
+    "NEXT 1",
     "LOGIN fan token",
     "LOGIN judge token 3",
     "STANDINGS judges",

@@ -3,17 +3,20 @@ part delivery
 
 import ./access { Viewer }
 import ./board { Board }
+import ./ceremony
 import ./contest { Contest }
 import ./feeds { Feed, TeamFeeds }
 import ./notices { Notice, Topics }
 import ./protocol { Natural, Topic }
 import ./roster { Roster }
 import ./standings
-import ./terms { Refusal, TeamId }
+import ./terms { Refusal, TeamId, problem_letter }
 
 // A long backlog is read in batches, so that it doesn't hold up other clients.
 const max_batch_notices = 256
 const max_batch_bytes = 16 << 10
+
+const max_ids_in_refusal = 10
 
 // `position` is the number of the last notice that was sent or passed over.
 data Subscription { topics: Topics, position: Size }
@@ -50,6 +53,23 @@ pub fn Reader.standings(self, contest: Contest) -> Text {
   board = board_for(@viewer, contest)
   rows = standings.lines(board.all_sheets(), contest.roster)
   "OK {contest.roster.size()} {contest.phase.name} {board.feed.size()}\n{rows}"
+}
+
+// Tells a judge what the next reveal would release.
+pub fn Reader.look_ahead(self, contest: Contest) -> Text {
+  if @viewer is not :judge { fail Refusal.judges_only }
+  contest.check_in_ceremony()
+  pending = contest.judges.pending_ids().sorted()
+  if not pending.is_empty() {
+    fail Refusal.still_judging_these(pending.first_items(max_ids_in_refusal))
+  }
+
+  step = contest.steps_revealed + 1
+  (public, judges) = (contest.public.all_sheets(), contest.judges.all_sheets())
+  next = ceremony.upcoming(public, judges) else return "OK {step}\n"
+  name = contest.roster.name_of(next.team)
+  left = ceremony.hidden_count(public, judges)
+  "OK {step} {name} {next.rank} {problem_letter(next.problem)} {left}\n"
 }
 
 // Replaces the subscription with one that begins after the given notice, or else after the latest.

@@ -44,12 +44,19 @@ pub fn commands_ignore_hidden_verdicts(
 
 // ## What a spectator is sent
 
-// These two hold for a team as well.
+// These three hold for a team as well.
 pub fn same_standings(one: Contest, other: Contest, reader: Reader) -> Bool fails nothing {
   proved require one.looks_like(other), reader.viewer is not :judge
   claim result
 
   reader.standings(one) == reader.standings(other)
+}
+
+pub fn no_looking_ahead(contest: Contest, reader: Reader) -> Bool fails nothing {
+  proved require reader.viewer is not :judge
+  claim result
+
+  outcome(() => reader.look_ahead(contest)) is :refused(:judges_only)
 }
 
 pub fn same_subscription(

@@ -38,6 +38,7 @@ pub fn handle_connection(edit connection: listener.Connection, tokens: Tokens, p
 
   // A client is only ever shown the view that it logged in for, or a spectator's.
   claim before Reader.standings(reader, _) { has_logged_in_for(reader) }
+  claim before Reader.look_ahead(reader, _) { has_logged_in_for(reader) }
   claim before Reader.follow(reader, _, _, _) { has_logged_in_for(reader) }
   claim before Reader.read_on(reader, _) { has_logged_in_for(reader) }
 
@@ -175,6 +176,10 @@ fn respond(edit connection: listener.Connection, edit reader: Reader, request: R
     last Reader.standings returned reply and reply == result
   }
 
+  claim if request is :look_ahead and succeeds {
+    last Reader.look_ahead returned reply and reply == result
+  }
+
   claim if request is :follow(_, _) and succeeds {
     last Reader.follow returned reply and reply == result
   }
@@ -192,6 +197,7 @@ fn respond(edit connection: listener.Connection, edit reader: Reader, request: R
       connection.reserve_memory(team_count * standings_memory_per_team)
       reader.standings(database.state())
     }
+    :look_ahead => reader.look_ahead(database.state())
     :follow(after, topics) => reader.follow(database.state(), after, topics)
     :unfollow => {
       reader.unfollow()

@@ -73,11 +73,13 @@ pub type Refusal =
   | too_many_teams
   | too_many_submissions
   | already_rejudged(count: Int, present: Verdict)  // Another rejudgment has this number.
+  | still_judging_these(List<SubmissionId>)         // NEXT says which submissions have no verdict.
 
 // What follows "ERR" in the reply.
 pub fn Refusal.words(self) -> Text {
   match self {
     :already_rejudged(count, present) => "already_rejudged {count} {present.code}"
+    :still_judging_these(ids) => "still_judging {ids.map(id => "{id}").join(" ")}"
     else => "{self}"
   }
 }

@@ -69,6 +69,7 @@ const requests: List<Text> = [
   "FOLLOW now{" team:ann".repeat(400)}",
   "UNFOLLOW",
   "END",
+  "NEXT",
   "FOLLOW nonsense",
 ]
 
