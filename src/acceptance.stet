@@ -5,7 +5,7 @@ import ./board { Board }
 import ./contest { Command, Contest, Step }
 import ./notices { Notice }
 import ./scoring { Submission }
-import ./terms { Format, Minute, Name, Problem, SubmissionId, TeamId, Verdict }
+import ./terms { Format, Medals, Minute, Name, Problem, SubmissionId, TeamId, Verdict }
 
 fn accepts(edit contest: Contest, command: Command) -> Bool {
   contest.apply(command) catch _ { return false }
@@ -116,6 +116,19 @@ pub fn rejudgments_are_counted(
   proof_only(
     contest.team_feeds.rejudgments_of(team, was.id) == if is_replaced { count + 1 } else { count }
   )
+}
+
+// In any phase, the medals can be changed with the next number.
+pub fn new_medals_are_accepted(edit contest: Contest, medals: Medals, step: Step) -> Bool
+    fails nothing {
+  proved require contest.format is not none,
+    medals != contest.medals,
+    step == contest.medal_changes + 1
+  claim result
+
+  accepts(edit contest, :set_medals(medals, step))
+    and contest.medals == medals
+    and contest.medal_changes == step
 }
 
 // freeze.stet says which phase follows.

@@ -9,7 +9,9 @@ import ./feeds { TeamFeeds }
 import ./notices { Notice }
 import ./roster { Roster }
 import ./scoring { Submission }
-import ./terms { Format, Minute, Name, Phase, Problem, Refusal, SubmissionId, TeamId, Verdict }
+import ./terms {
+  Format, Medals, Minute, Name, Phase, Problem, Refusal, SubmissionId, TeamId, Verdict,
+}
 
 const frozen_minutes = 60
 
@@ -19,6 +21,8 @@ pub type Contest {
   pub readonly format: Format? = none,
   pub readonly phase: Phase = :open,
   pub readonly steps_revealed: Size = 0,
+  pub readonly medals: Medals = Medals {},
+  pub readonly medal_changes: Size = 0,
   pub readonly roster: Roster = Roster(),
   owners: store.Table<SubmissionId, TeamId> = store.Table(),
   pub readonly judges: Board = Board(),
@@ -65,8 +69,8 @@ pub spec fn Contest.looks_like(self, other: Contest) -> Bool {
   identical(self, Contest { ..other, judges: @judges, team_feeds: @team_feeds })
 }
 
-// Reveals are numbered from 1, and so are each submission's rejudgments, so that one that's sent
-// twice can't take effect twice.
+// Reveals are numbered from 1, and so are the changes of the medals and each submission's
+// rejudgments, so that one that's sent twice can't take effect twice.
 pub type Step = Int where it >= 1
 
 // What a judge can publish. Repeating a command changes nothing, however late, so a judge who got
@@ -77,6 +81,7 @@ pub type Command =
   | submit(team: Name, id: SubmissionId, problem: Problem, minute: Minute)
   | judge(SubmissionId, Verdict)
   | rejudge(SubmissionId, Verdict, Step)
+  | set_medals(Medals, Step)
   | freeze
   | end
   | reveal_step(Step)
@@ -102,6 +107,7 @@ pub fn Contest.apply(edit self, command: Command) {
     :submit(team, id, problem, minute) => @submit(team, Submission { id, problem, minute })
     :judge(id, verdict) => @judge(id, verdict)
     :rejudge(id, verdict, step) => @rejudge(id, verdict, step)
+    :set_medals(medals, step) => @set_medals(medals, step)
     :freeze => @freeze()
     :end => @end()
     :reveal_step(step) => @reveal_step(step)
@@ -183,6 +189,15 @@ fn Contest.set_verdict(edit self, team: TeamId, id: SubmissionId, verdict: Verdi
   @team_feeds.add(team, :judged(team, submission, verdict))
   score = @judges.sheet(team).score
   if score != before.score { @team_feeds.add(team, :scored(team, score)) }
+}
+
+fn Contest.set_medals(edit self, medals: Medals, step: Step) {
+  if @format is none { fail Refusal.not_started }
+  if step > @medal_changes + 1 { fail Refusal.out_of_order }
+  if medals == @medals { return }
+  if step <= @medal_changes { fail Refusal.already_set(@medal_changes, @medals) }
+  @medals = medals
+  @medal_changes = step
 }
 
 fn Contest.freeze(edit self) {

@@ -48,9 +48,12 @@ test "a command that doesn't fit the contest is refused" {
   expect play(edit contest, line) fails e and e == reason
 }
 
-test "there are no submissions, and no freeze or end, before the contest is described" {
+test "there are no submissions, and no freeze, end or medals, before the contest is described" {
   var contest = Contest()
-  expect play(edit contest, each("FREEZE", "END")) fails :not_started
+  expect play(
+    edit contest,
+    each("FREEZE", "END", "MEDALS 0 0 0", "MEDALS 1 1 1 2"),
+  ) fails :not_started
   expect play(edit contest, "TEAM ann; SUBMIT 1 ann A 0") fails :not_started
 }
 
@@ -123,6 +126,30 @@ test "a try after a hidden solution shows as pending, like any other" {
     "FREEZE; SUBMIT 1 ann A 250; VERDICT 1 {each("AC", "WA", "CE")}; SUBMIT 2 ann A 260",
   )
   expect standings_of(contest, :spectator) == "1 ann 0 0 A:-/0/2"
+}
+
+// ## Medals
+
+test "changes of the medals are numbered as rejudgments are, and aren't announced" {
+  var contest = contest_of(["ann"])
+  play(edit contest, each("TEAM ann", "FREEZE", "END"))
+  notices = (contest.public.feed.size(), contest.judges.feed.size())
+  for (line, reply) in [
+    ("MEDALS 0 0 0 2", "ERR out_of_order"),
+    ("MEDALS 0 0 0", "OK"),
+    ("MEDALS 1 2 3 2", "ERR out_of_order"),
+    ("MEDALS 1 2 3", "OK"),
+    ("MEDALS 1 2 3", "OK"),
+    ("MEDALS 0 0 0", "ERR already_set 1 1 2 3"),
+    ("MEDALS 1 2 3 2", "OK"),
+    ("MEDALS 4 4 4 3", "ERR out_of_order"),
+    ("MEDALS 4 4 4 2", "OK"),
+    ("MEDALS 1 2 3 2", "ERR already_set 2 4 4 4"),
+  ] {
+    expect reply_from(edit contest, line) == reply
+  }
+
+  expect (contest.public.feed.size(), contest.judges.feed.size()) == notices
 }
 
 // ## The store's rules

@@ -448,7 +448,9 @@ test "a judge can look ahead once everything is judged, and nobody else can" {
     expect send("judge", "NEXT") == "OK 1 cy 3 A 4"
 
     expect send("ann", "LOGIN team {token_of("ann")} 2") == "OK"
-    for client in ["ann", "fan"] { expect send(client, "NEXT") == "ERR judges_only" }
+    for client in ["ann", "fan"] {
+      for line in ["NEXT", "MEDALS 1 1 1"] { expect send(client, line) == "ERR judges_only" }
+    }
   })
 }
 
@@ -483,6 +485,20 @@ test "when two judges rejudge at once, one wins, and the other is told what it d
     code = if replies[0] == "OK" { "TLE" } else { "CE" }
     expect replies.sorted() == ["ERR already_rejudged 1 {code}", "OK"]
     expect receive("ann") == "team 2 REJUDGED 1 ann A 10 WA>{code}"
+  })
+}
+
+test "when two judges set the medals at once, one wins, and the other is told what it decided" {
+  with_server(() => {
+    start_contest()
+    replies = race(["MEDALS 1 2 3", "MEDALS 4 4 4"])
+    medals = if replies[0] == "OK" { "1 2 3" } else { "4 4 4" }
+    expect replies.sorted() == ["ERR already_set 1 {medals}", "OK"]
+
+    power_loss()
+    start([])
+    log_in_as_judge("judge-again")
+    expect send("judge-again", "MEDALS 0 0 0") == "ERR already_set 1 {medals}"
   })
 }
 

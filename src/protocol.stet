@@ -1,7 +1,9 @@
 // Parses the lines that clients send. README.md describes them.
 import ./access { Role }
 import ./contest { Command, Step }
-import ./terms { Format, Length, Minute, Name, Problem, ProblemCount, Refusal, Verdict }
+import ./terms {
+  Format, Length, Medals, Minute, Name, Problem, ProblemCount, RankCount, Refusal, Verdict,
+}
 
 pub type Natural = Int where it >= 0
 
@@ -65,6 +67,21 @@ fn parse_arguments(verb: Str, arguments: [Str]) -> Request? {
 
       :publish(:rejudge(try number(id), try parse_verdict(code), try Step.of(try number(step))))
     }
+    "MEDALS" => {
+      (gold, silver, bronze, step) = match arguments {
+        [gold, silver, bronze] => (gold, silver, bronze, "1")
+        [gold, silver, bronze, step] => (gold, silver, bronze, step)
+        else => return none
+      }
+
+      medals = Medals {
+        gold: try rank_count(gold),
+        silver: try rank_count(silver),
+        bronze: try rank_count(bronze),
+      }
+
+      :publish(:set_medals(medals, try Step.of(try number(step))))
+    }
     "FREEZE" => if arguments.is_empty() { :publish(:freeze) } else { none }
     "END" => if arguments.is_empty() { :publish(:end) } else { none }
     "REVEAL" => {
@@ -86,6 +103,8 @@ fn parse_arguments(verb: Str, arguments: [Str]) -> Request? {
 }
 
 fn number(word: Str) -> Natural? { Natural.of(try word.parse_digits(10)) }
+
+fn rank_count(word: Str) -> RankCount? { RankCount.of(try number(word)) }
 
 fn parse_problem(word: Str) -> Problem? {
   if word.size == 1 { Problem.of(Int(word[0]) - 'A') } else { none }

@@ -2,6 +2,7 @@ test "the largest arguments are accepted" {
   expect parse("CONTEST 44640 26") succeeds
   expect parse("SUBMIT 9223372036854775807 {"n".repeat(40)} Z 44639") succeeds
   expect parse("REJUDGE 9223372036854775807 AC 9223372036854775807") succeeds
+  expect parse("MEDALS 1000 1000 1000 9223372036854775807") succeeds
 }
 
 test "an argument that's missing, malformed or out of range is refused" {
@@ -24,6 +25,12 @@ test "an argument that's missing, malformed or out of range is refused" {
     "REJUDGE 1 AC now",
     "REJUDGE 1 AC -1",
     "REJUDGE 1 AC 1 1",
+    "MEDALS 1 1",
+    "MEDALS 1 1 1 0",
+    "MEDALS 1 1 1 1 1",
+    "MEDALS 1001 0 0",
+    "MEDALS 0 -1 0",
+    "MEDALS 0 0 1001",
     "FREEZE 240",
     "END soon",
     "REVEAL 0",

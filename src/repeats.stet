@@ -40,6 +40,8 @@ spec fn is_spent(contest: Contest, command: Command) -> Bool {
       and (step <= contest.team_feeds.rejudgments_of(team, id)
         or (step == contest.team_feeds.rejudgments_of(team, id) + 1
           and every each in sheet.submissions { each.id != id or each.verdict == verdict }))
+    :set_medals(medals, step) => step <= contest.medal_changes
+      or (step == contest.medal_changes + 1 and medals == contest.medals)
     :freeze => contest.phase is not :open
     :end => contest.phase is :ceremony | :final
     :reveal_step(step) => step <= contest.steps_revealed

@@ -16,6 +16,11 @@ pub type TeamId = Int where 0 <= it < max_teams
 
 pub type Rank = Int where 1 <= it <= max_teams
 
+pub type RankCount = Int where 0 <= it <= max_teams
+
+// How many ranks get each medal.
+pub data Medals { gold: RankCount = 0, silver: RankCount = 0, bronze: RankCount = 0 }
+
 // Problems are numbered from 0. Clients call them A, B and so on.
 pub type Problem = Int where 0 <= it < max_problems
 
@@ -68,17 +73,20 @@ pub type Refusal =
   | not_judged       // There's no verdict to change.
   | not_ended        // No judge has sent END yet.
   | still_judging    // Some submission has no verdict.
-  | out_of_order     // An earlier reveal or rejudgment hasn't been made.
+  | out_of_order     // An earlier reveal, rejudgment or change of the medals hasn't been made.
   | all_revealed
   | too_many_teams
   | too_many_submissions
   | already_rejudged(count: Int, present: Verdict)  // Another rejudgment has this number.
+  | already_set(count: Int, present: Medals)        // Another change of the medals has this number.
   | still_judging_these(List<SubmissionId>)         // NEXT says which submissions have no verdict.
 
 // What follows "ERR" in the reply.
 pub fn Refusal.words(self) -> Text {
   match self {
     :already_rejudged(count, present) => "already_rejudged {count} {present.code}"
+    :already_set(count, present) =>
+      "already_set {count} {present.gold} {present.silver} {present.bronze}"
     :still_judging_these(ids) => "still_judging {ids.map(id => "{id}").join(" ")}"
     else => "{self}"
   }

@@ -70,6 +70,7 @@ const requests: List<Text> = [
   "UNFOLLOW",
   "END",
   "NEXT",
+  "MEDALS 1 1 1",
   "FOLLOW nonsense",
 ]
 
