@@ -50,6 +50,24 @@ pub fn next_result(public: Sheet, judges: Sheet) -> Submission {
   hidden.min_by(each => (each.problem, each.minute, each.id)) else panic("the sheets differ")
 }
 
+fn ranks_on(sheets: [Frozen<Sheet>]) -> List<Int> {
+  ranking.ranks(sheets.map(sheet => sheet.score))
+}
+
+// Returns the worst public rank of a team that has a hidden result or another rank on the judges'
+// board, or 0 if there's no such team. The teams below that rank are settled.
+pub fn last_rank_in_doubt(public: [Frozen<Sheet>], judges: [Frozen<Sheet>]) -> Int {
+  require public.size == judges.size
+
+  true_ranks = ranks_on(judges)
+  var last = 0
+  for team, rank in ranks_on(public) {
+    if rank > last and (rank != true_ranks[team] or public[team] != judges[team]) { last = rank }
+  }
+
+  last
+}
+
 // Whose result is next, where that team is in the public standings, and which problem it's for.
 pub data Upcoming { team: TeamId, rank: Int, problem: Problem }
 
@@ -58,7 +76,7 @@ pub fn upcoming(public: [Frozen<Sheet>], judges: [Frozen<Sheet>]) -> Upcoming? {
   team = try next_team(public, judges)
   Upcoming {
     team,
-    rank: ranking.ranks(public.map(sheet => sheet.score))[team],
+    rank: ranks_on(public)[team],
     problem: next_result(public[team], judges[team]).problem,
   }
 }

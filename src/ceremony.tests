@@ -11,9 +11,11 @@ test "a team that jumps ahead waits until it's the lowest again" {
 
   expect news(edit contest, "all", "REVEAL 1")
     == "REVEAL 1 bo A; VERDICT 4 bo A 250 AC; SCORE bo 1 250"
-  expect news(edit contest, "ranks", "REVEAL 2") == "REVEAL 2 bo B; RANKS bo:3>1 ann:1>2 cy:2>3"
+  expect news(edit contest, "ranks", "REVEAL 2")
+    == "REVEAL 2 bo B; RANKS bo:3>1 ann:1>2 cy:2>3; PLACE cy 3 -"
   expect news(edit contest, "ranks", "REVEAL 3") == "REVEAL 3 ann B; RANKS ann:2>1 bo:1>2"
-  expect news(edit contest, "ranks", "REVEAL 4") == "REVEAL 4 bo C; PHASE final"
+  expect news(edit contest, "ranks", "REVEAL 4")
+    == "REVEAL 4 bo C; PLACE bo 2 -; PLACE ann 1 -; PHASE final"
   expect standings_of(contest, :spectator) == standings_of(contest, :judge)
 }
 
@@ -24,7 +26,7 @@ test "of teams that share a rank, the one that's listed last goes first" {
     "FREEZE; SUBMIT 1 bo A 250; SUBMIT 2 ann A 251; VERDICT 1 WA; VERDICT 2 WA; END",
   )
   expect news(edit contest, "ranks", "REVEAL 1; REVEAL 2")
-    == "REVEAL 1 bo A; REVEAL 2 ann A; PHASE final"
+    == "REVEAL 1 bo A; REVEAL 2 ann A; PLACE bo 1 -; PLACE ann 1 -; PHASE final"
 }
 
 test "a revealed solution isn't called first, or passed over, while an earlier try is hidden" {
@@ -54,7 +56,7 @@ test "only the latest verdict is revealed, and a rejudgment that was undone isn'
   play(edit contest, "SUBMIT 1 ann A 10; VERDICT 1 WA; FREEZE; SUBMIT 2 ann B 250; VERDICT 2 AC")
   play(edit contest, "REJUDGE 1 AC; REJUDGE 1 WA 2; REJUDGE 2 TLE; END")
   expect news(edit contest, "all", "REVEAL 1")
-    == "REVEAL 1 ann B; VERDICT 2 ann B 250 TLE; PHASE final"
+    == "REVEAL 1 ann B; VERDICT 2 ann B 250 TLE; PLACE ann 1 -; PHASE final"
 }
 
 test "a rejudgment during the ceremony waits its turn, and one after it is public at once" {
@@ -78,7 +80,8 @@ test "a reveal that's sent again releases nothing more" {
   )
   expect news(edit contest, "ranks", "REVEAL 1; REVEAL 1") == "REVEAL 1 ann A"
   expect play(edit contest, "REVEAL 3") fails :out_of_order
-  expect news(edit contest, "ranks", "REVEAL 2; REVEAL 2") == "REVEAL 2 ann A; PHASE final"
+  expect news(edit contest, "ranks", "REVEAL 2; REVEAL 2")
+    == "REVEAL 2 ann A; PLACE ann 1 -; PHASE final"
   expect play(edit contest, "REVEAL 3") fails :all_revealed
 }
 

@@ -3,10 +3,12 @@ part invariants
 
 import server/saved_state
 import server/store
+import ./awards { Placing }
 import ./board { Board }
 import ./ceremony
 import ./feeds { TeamFeeds }
 import ./notices { Notice }
+import ./ranking
 import ./roster { Roster }
 import ./scoring { Submission }
 import ./terms {
@@ -28,6 +30,9 @@ pub type Contest {
   pub readonly judges: Board = Board(),
   pub readonly public: Board = Board(),
   pub readonly team_feeds: TeamFeeds = TeamFeeds(),
+
+  // What each team's latest PLACE said.
+  placings: store.Table<TeamId, Placing> = store.Table(),
 }
 
 pub Contest is store.Tables
@@ -184,6 +189,7 @@ fn Contest.set_verdict(edit self, team: TeamId, id: SubmissionId, verdict: Verdi
   submission = before.submission(id)
   @judges.set_verdict(team, id, verdict)
   if not @phase.hides_verdicts { @public.set_verdict(team, id, verdict) }
+  @update_final_places()
 
   // A team's own feed has no ranks or first solves, since those depend on other teams' verdicts.
   @team_feeds.add(team, :judged(team, submission, verdict))
@@ -198,6 +204,7 @@ fn Contest.set_medals(edit self, medals: Medals, step: Step) {
   if step <= @medal_changes { fail Refusal.already_set(@medal_changes, @medals) }
   @medals = medals
   @medal_changes = step
+  @update_final_places()
 }
 
 fn Contest.freeze(edit self) {
@@ -228,6 +235,7 @@ fn Contest.reveal_step(edit self, step: Step) {
 
   @steps_revealed = step
   if @next_to_reveal() is some(team) { @reveal_result_of(team) }
+  @announce_places_below(ceremony.last_rank_in_doubt(@public.all_sheets(), @judges.all_sheets()))
   if @next_to_reveal() is none { @enter(:final) }
 }
 
@@ -240,4 +248,22 @@ fn Contest.reveal_result_of(edit self, team: TeamId) {
   verdict = submission.verdict else panic("a verdict is never withdrawn")
   @announce(:revealing(@steps_revealed, team, submission.problem))
   @public.set_verdict(team, submission.id, verdict)
+}
+
+// Once the standings are final, every team is settled.
+fn Contest.update_final_places(edit self) {
+  if @phase is :final { @announce_places_below(0) }
+}
+
+fn Contest.announce_places_below(edit self, last_rank_in_doubt: Int) {
+  scores = @public.scores()
+  ranks = ranking.ranks(scores)
+  for team in reverse ranking.listing_order(scores) {
+    if ranks[team] <= last_rank_in_doubt { break }
+    placing = awards.placing(@medals, ranks[team], scores[team].solved)
+    if @placings.get(team) != placing {
+      @placings.put(team, placing)
+      @announce(:placed(team, placing))
+    }
+  }
 }

@@ -394,7 +394,9 @@ test "hidden rejudgments count, and their reveal doesn't" {
       public 7 PHASE ceremony
       public 8 REVEAL 1 ann A
       public 9 REJUDGED 1 ann A 20 WA>RTE
-      public 10 PHASE final
+      public 10 PLACE bo 1 -
+      public 11 PLACE ann 1 -
+      public 12 PHASE final
       """
     expect send("judge", "REJUDGE 1 AC 2") == "ERR already_rejudged 2 RTE"
   })
@@ -451,6 +453,114 @@ test "a judge can look ahead once everything is judged, and nobody else can" {
     for client in ["ann", "fan"] {
       for line in ["NEXT", "MEDALS 1 1 1"] { expect send(client, line) == "ERR judges_only" }
     }
+  })
+}
+
+fn end_with_four_hidden() {
+  reach_the_last_minute()
+  publish("VERDICT 3 WA; VERDICT 4 AC; VERDICT 5 WA; VERDICT 6 AC; END")
+}
+
+// Sends a judge's command, and returns its reply and the public notices that it led to.
+fn host(line: Str) -> Text {
+  expect send("audience", "FOLLOW now all").starts_with("OK")
+  reply = send("judge", line)
+  notices = receive("audience")
+  close("audience")
+  "{reply}\n{notices}".trim_end().replace("public ", "")
+}
+
+fn restart() {
+  kill()
+  start([])
+  close("judge")
+  log_in_as_judge("judge")
+}
+
+fn places_heard_by(client: Str, topic: Str) -> List<Text> {
+  send(client, "FOLLOW 0 {topic}")
+    .lines()
+    .filter(line => line.contains(" PLACE "))
+    .map(line => "{line}")
+}
+
+test "places are announced as teams settle, and again after an appeal or new medals" {
+  with_server(() => {
+    end_with_four_hidden()
+    expect host("MEDALS 1 1 0") == "OK"
+    publish("REVEAL 1; REVEAL 2")
+    expect host("NEXT") == "OK 3 cy 3 B 2"
+    expect host("REVEAL 3") == "OK\n25 REVEAL 3 cy B\n26 VERDICT 5 cy B 270 WA\n27 PLACE cy 3 -"
+
+    restart()
+    expect host("REVEAL 4") == """
+      OK
+      28 REVEAL 4 bo B
+      29 VERDICT 6 bo B 280 AC
+      30 SCORE bo 2 430
+      31 RANKS bo:2>1 ann:1>2
+      32 FIRST B bo 6
+      33 PLACE ann 2 silver
+      34 PLACE bo 1 gold
+      35 PHASE final
+      """
+    expect host("NEXT") == "ERR all_revealed"
+    expect places_heard_by("ann's fan", "team:ann") == ["public 33 PLACE ann 2 silver"]
+    expect places_heard_by("B's fan", "problem:B").is_empty()
+
+    expect host("REJUDGE 6 WA") == """
+      OK
+      36 REJUDGED 6 bo B 280 AC>WA
+      37 SCORE bo 1 150
+      38 RANKS ann:2>1 bo:1>2
+      39 FIRST B
+      40 PLACE bo 2 silver
+      41 PLACE ann 1 gold
+      """
+    expect host("MEDALS 1 1 1") == "ERR already_set 1 1 1 0"
+    expect host("MEDALS 1 1 1 3") == "ERR out_of_order"
+    expect host("MEDALS 1 1 1 2") == "OK\n42 PLACE cy 3 bronze"
+    expect host("MEDALS 1 1 0") == "ERR already_set 2 1 1 1"
+  })
+}
+
+test "no place is announced while a team that shares the rank has a result hidden" {
+  with_server(() => {
+    start_with_three_teams()
+    publish("FREEZE; SUBMIT 1 ann A 250; SUBMIT 2 bo A 251; VERDICT 1 WA; VERDICT 2 WA")
+    publish("MEDALS 1 1 1; END")
+    expect host("REVEAL 1") == "OK\n9 REVEAL 1 bo A\n10 VERDICT 2 bo A 251 WA"
+    expect host("REVEAL 2") == """
+      OK
+      11 REVEAL 2 ann A
+      12 VERDICT 1 ann A 250 WA
+      13 PLACE cy 1 -
+      14 PLACE bo 1 -
+      15 PLACE ann 1 -
+      16 PHASE final
+      """
+  })
+}
+
+// The server saved these files before it announced places. It was sent the commands in
+// `end_with_four_hidden`, and then the first three reveals, or all four.
+const unplaced_ceremony_files = embed "../test/unplaced/ceremony/"
+const unplaced_final_files = embed "../test/unplaced/final/"
+
+test "a ceremony that was saved without places announces them at its next reveal" {
+  with_server_on(unplaced_ceremony_files, () => {
+    log_in_as_judge("judge")
+    expect host("NEXT") == "OK 4 bo 2 B 1"
+    expect host("REVEAL 4")
+      .ends_with("\n32 PLACE cy 3 -\n33 PLACE ann 2 -\n34 PLACE bo 1 -\n35 PHASE final")
+  })
+}
+
+test "final standings that were saved without places announce them at the next change" {
+  with_server_on(unplaced_final_files, () => {
+    log_in_as_judge("judge")
+    for line in ["REVEAL 4", "REJUDGE 6 AC", "MEDALS 0 0 0"] { expect host(line) == "OK" }
+    expect host("MEDALS 1 0 0") == "OK\n33 PLACE cy 3 -\n34 PLACE ann 2 -\n35 PLACE bo 1 gold"
   })
 }
 

@@ -173,6 +173,7 @@ fn lines_about(topic: Str, feed: Str) -> Text {
         "problem:{problem}",
       ]
       ["REVEAL", _, team, problem] => ["team:{team}", "problem:{problem}", "ranks"]
+      ["PLACE", team, _, _] => ["team:{team}", "ranks"]
       ["FIRST", problem, ..] => {
         gainer = words.get(4) else ""
         loser = first_teams.put(problem, gainer) else ""

@@ -1,4 +1,5 @@
 // What subscribers are told, and the line that tells it.
+import ./awards { Placing }
 import ./ranking { Move }
 import ./roster { Roster }
 import ./scoring { Score, Submission }
@@ -16,6 +17,7 @@ pub type Notice =
   | moved(List<Move>)
   | first_solver_changed(problem: Problem, from: Solver?, to: Solver?)
   | revealing(step: Int, team: TeamId, problem: Problem)
+  | placed(TeamId, Placing)
 
 // Returns none unless the notice tells of a rejudgment.
 pub fn Notice.rejudged_id(self) -> SubmissionId? {
@@ -42,6 +44,7 @@ pub fn Topics.select(self, take notice: Notice) -> Notice? {
     :team_added(team) | :scored(team, _) => @teams.has(team)
     :submitted(team, submission) | :judged(team, submission, _) => @covers(team, submission.problem)
     :revealing(_, team, problem) => @ranks or @covers(team, problem)
+    :placed(team, _) => @ranks or @teams.has(team)
     :first_solver_changed(problem, from, to) => @problems.has(problem)
       or [from, to].any(solver => solver is some(each) and @teams.has(each.team))
     :moved(moves) => {
@@ -70,6 +73,8 @@ pub fn Notice.line(self, roster: Roster) -> Text {
     }
     :revealing(step, team, problem) =>
       "REVEAL {step} {roster.name_of(team)} {problem_letter(problem)}"
+    :placed(team, placing) =>
+      "PLACE {roster.name_of(team)} {placing.rank} {placing.medal?.name else "-"}"
     :first_solver_changed(problem, _, to) => match to {
       some(solver) =>
         "FIRST {problem_letter(problem)} {roster.name_of(solver.team)} {solver.submission}"

@@ -1,0 +1,2 @@
+
+4257922536 7594 25 2 3090

@@ -1,0 +1,2 @@
+
+2485704424 7860 26 2 3079
