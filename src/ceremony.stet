@@ -3,7 +3,7 @@
 import ./ranking { beats, is_listed_above }
 import ./scoring { Submission }
 import ./sheet { Sheet }
-import ./terms { Problem, TeamId }
+import ./terms { Problem, RankCount, TeamId }
 
 // Returns the team that's listed lowest in the public standings, of those with a hidden result.
 pub fn next_team(public: [Frozen<Sheet>], judges: [Frozen<Sheet>]) -> Size? {
@@ -78,6 +78,16 @@ pub fn upcoming(public: [Frozen<Sheet>], judges: [Frozen<Sheet>]) -> Upcoming? {
     team,
     rank: ranks_on(public)[team],
     problem: next_result(public[team], judges[team]).problem,
+  }
+}
+
+// How far a run of reveals goes.
+pub type Extent = cell | to_rank(RankCount)
+
+pub fn Extent.reaches(self, first: Upcoming, next: Upcoming) -> Bool {
+  match self {
+    :cell => next.team == first.team and next.problem == first.problem
+    :to_rank(rank) => next.rank > rank
   }
 }
 

@@ -120,3 +120,47 @@ test "NEXT gives just the reveal's number if nothing is hidden" {
   play(edit contest, "REVEAL 1")
   expect reply_from(edit contest, "NEXT") == "ERR all_revealed"
 }
+
+// ## Runs
+
+test "a run has the refusals of a single reveal" {
+  var contest = contest_of(["ann"])
+  extent = each("CELL", "TO 0")
+  play(edit contest, "FREEZE; SUBMIT 1 ann A 250")
+  expect reply_from(edit contest, "REVEAL 1 {extent}") == "ERR not_ended"
+  play(edit contest, "END")
+  expect reply_from(edit contest, "REVEAL 2 {extent}") == "ERR out_of_order"
+  expect reply_from(edit contest, "REVEAL 1 {extent}") == "ERR still_judging"
+  play(edit contest, "VERDICT 1 WA")
+  expect reply_from(edit contest, "REVEAL 1 {extent}") == "OK 1"
+  expect reply_from(edit contest, "REVEAL 2 {extent}") == "ERR all_revealed"
+}
+
+test "a run makes its first reveal at any rank, and a cell ends when its team jumps ahead" {
+  var contest = contest_of(["ann", "bo"])
+  play(edit contest, "FREEZE; SUBMIT 1 ann A 250; VERDICT 1 WA")
+  for id in 2..=4 {
+    play(edit contest, "SUBMIT {id} bo A 250; VERDICT {id} {if id == 3 { "AC" } else { "WA" }}")
+  }
+
+  play(edit contest, "END")
+  expect reply_from(edit contest, "REVEAL 1 TO 1000") == "OK 1"
+  expect reply_from(edit contest, "REVEAL 2 CELL") == "OK 2"
+  expect reply_from(edit contest, "NEXT") == "OK 3 ann 2 A 2"
+}
+
+test "a run stops after 1,000 reveals, and sending it again doesn't carry it on" {
+  var contest = contest_of(["ann", "bo", "cy"])
+  play(edit contest, "FREEZE")
+  for id in 0..1_002 {
+    play(edit contest, "SUBMIT {id} {["ann", "bo", "cy"][id % 3]} A 250; VERDICT {id} CE")
+  }
+
+  play(edit contest, "END")
+  for _ in 0..2 {
+    expect reply_from(edit contest, "REVEAL 1 TO 0") == "OK 1000"
+  }
+
+  expect reply_from(edit contest, "REVEAL 1001 TO 0") == "OK 1002"
+  expect reply_from(edit contest, "REVEAL 1 TO 0") == "OK 1002"
+}

@@ -5,7 +5,7 @@ import server/saved_state
 import server/store
 import ./awards { Placing }
 import ./board { Board }
-import ./ceremony
+import ./ceremony { Extent, Upcoming }
 import ./feeds { TeamFeeds }
 import ./notices { Notice }
 import ./ranking
@@ -16,6 +16,7 @@ import ./terms {
 }
 
 const frozen_minutes = 60
+const max_reveals_per_run = 1_000
 
 // Both boards have every submission. The only difference is that the public one isn't told a hidden
 // verdict, so it still has that submission as pending, or with its verdict from before the freeze.
@@ -90,6 +91,7 @@ pub type Command =
   | freeze
   | end
   | reveal_step(Step)
+  | reveal_run(Step, Extent)
 
 // If this fails, discard the contest, as the store does, since it may be partly changed.
 pub fn Contest.apply(edit self, command: Command) {
@@ -116,7 +118,13 @@ pub fn Contest.apply(edit self, command: Command) {
     :freeze => @freeze()
     :end => @end()
     :reveal_step(step) => @reveal_step(step)
+    :reveal_run(step, extent) => @reveal_run(step, extent)
   }
+}
+
+// The reply to a command that has just been applied.
+pub fn Contest.reply_to(self, command: Command) -> Text {
+  if command is :reveal_run(_, _) { "OK {@steps_revealed}\n" } else { "OK\n" }
 }
 
 fn Contest.announce(edit self, notice: Notice) {
@@ -237,6 +245,21 @@ fn Contest.reveal_step(edit self, step: Step) {
   if @next_to_reveal() is some(team) { @reveal_result_of(team) }
   @announce_places_below(ceremony.last_rank_in_doubt(@public.all_sheets(), @judges.all_sheets()))
   if @next_to_reveal() is none { @enter(:final) }
+}
+
+fn Contest.reveal_run(edit self, step: Step, extent: Extent) {
+  if step <= @steps_revealed { return }
+  first = @upcoming() else return @reveal_step(step)
+  @reveal_step(step)
+  for _ in 1..max_reveals_per_run {
+    next = @upcoming() else break
+    if not extent.reaches(first, next) { break }
+    @reveal_step(@steps_revealed + 1)
+  }
+}
+
+pub fn Contest.upcoming(self) -> Upcoming? {
+  ceremony.upcoming(@public.all_sheets(), @judges.all_sheets())
 }
 
 fn Contest.next_to_reveal(self) -> TeamId? {

@@ -446,12 +446,15 @@ test "a judge can look ahead once everything is judged, and nobody else can" {
     expect send("judge", "NEXT") == "ERR not_ended"
     publish("VERDICT 4 AC; END")
     expect send("judge", "NEXT") == "ERR still_judging 3 5 6"
+    expect send("judge", "REVEAL 1 CELL") == "ERR still_judging"
     publish("VERDICT 3 WA; VERDICT 5 WA; VERDICT 6 AC")
     expect send("judge", "NEXT") == "OK 1 cy 3 A 4"
 
     expect send("ann", "LOGIN team {token_of("ann")} 2") == "OK"
     for client in ["ann", "fan"] {
-      for line in ["NEXT", "MEDALS 1 1 1"] { expect send(client, line) == "ERR judges_only" }
+      for line in ["NEXT", "MEDALS 1 1 1", "REVEAL 1 CELL", "REVEAL 1 TO 0"] {
+        expect send(client, line) == "ERR judges_only"
+      }
     }
   })
 }
@@ -488,7 +491,14 @@ test "places are announced as teams settle, and again after an appeal or new med
   with_server(() => {
     end_with_four_hidden()
     expect host("MEDALS 1 1 0") == "OK"
-    publish("REVEAL 1; REVEAL 2")
+    expect host("REVEAL 1 CELL") == """
+      OK 2
+      20 REVEAL 1 cy A
+      21 VERDICT 3 cy A 250 WA
+      22 REVEAL 2 cy A
+      23 VERDICT 4 cy A 260 AC
+      24 SCORE cy 1 280
+      """
     expect host("NEXT") == "OK 3 cy 3 B 2"
     expect host("REVEAL 3") == "OK\n25 REVEAL 3 cy B\n26 VERDICT 5 cy B 270 WA\n27 PLACE cy 3 -"
 
@@ -524,6 +534,68 @@ test "places are announced as teams settle, and again after an appeal or new med
   })
 }
 
+test "a run goes by each team's rank at the time, and does nothing when it's sent again" {
+  with_server(() => {
+    end_with_four_hidden()
+    expect host("REVEAL 1 TO 2") == """
+      OK 3
+      20 REVEAL 1 cy A
+      21 VERDICT 3 cy A 250 WA
+      22 REVEAL 2 cy A
+      23 VERDICT 4 cy A 260 AC
+      24 SCORE cy 1 280
+      25 REVEAL 3 cy B
+      26 VERDICT 5 cy B 270 WA
+      27 PLACE cy 3 -
+      """
+    expect host("NEXT") == "OK 4 bo 2 B 1"
+    expect host("REJUDGE 5 AC") == "OK"
+    expect host("REVEAL 1 TO 2") == "OK 3"
+    expect host("REVEAL 5 TO 2") == "ERR out_of_order"
+    expect host("REVEAL 4 TO 2") == """
+      OK 5
+      28 REVEAL 4 cy B
+      29 REJUDGED 5 cy B 270 WA>AC
+      30 SCORE cy 2 550
+      31 RANKS cy:3>1 ann:1>2 bo:2>3
+      32 FIRST B cy 5
+      33 REVEAL 5 bo B
+      34 VERDICT 6 bo B 280 AC
+      35 SCORE bo 2 430
+      36 RANKS bo:3>1 cy:1>2 ann:2>3
+      37 PLACE ann 3 -
+      38 PLACE cy 2 -
+      39 PLACE bo 1 -
+      40 PHASE final
+      """
+  })
+}
+
+test "no place is announced while a hidden rejudgment could change it" {
+  with_server(() => {
+    end_with_four_hidden()
+    publish("REJUDGE 1 WA")
+    expect send("judge", "REVEAL 1 TO 2") == "OK 3"
+    publish("REVEAL 4")
+    expect places_heard_by("fan", "ranks").is_empty()
+
+    told = host("REVEAL 5")
+    expect told.contains(" REJUDGED 1 ann A 100 AC>WA\n")
+    expect told.ends_with("\n37 PLACE ann 3 -\n38 PLACE cy 2 -\n39 PLACE bo 1 -\n40 PHASE final")
+  })
+}
+
+test "if nothing is hidden, one reveal announces every place, and a tie shares a medal" {
+  with_server(() => {
+    start_with_three_teams()
+    publish("SUBMIT 1 ann A 10; SUBMIT 2 bo A 10; SUBMIT 3 cy A 20")
+    publish("VERDICT 1 AC; VERDICT 2 AC; VERDICT 3 AC; MEDALS 1 1 1; END")
+    expect host("NEXT") == "OK 1"
+    expect host("REVEAL 1 TO 0")
+      == "OK 1\n18 PLACE cy 3 bronze\n19 PLACE bo 1 gold\n20 PLACE ann 1 gold\n21 PHASE final"
+  })
+}
+
 test "no place is announced while a team that shares the rank has a result hidden" {
   with_server(() => {
     start_with_three_teams()
@@ -551,8 +623,9 @@ test "a ceremony that was saved without places announces them at its next reveal
   with_server_on(unplaced_ceremony_files, () => {
     log_in_as_judge("judge")
     expect host("NEXT") == "OK 4 bo 2 B 1"
-    expect host("REVEAL 4")
-      .ends_with("\n32 PLACE cy 3 -\n33 PLACE ann 2 -\n34 PLACE bo 1 -\n35 PHASE final")
+    told = host("REVEAL 4 CELL")
+    expect told.starts_with("OK 4\n27 REVEAL 4 bo B\n")
+    expect told.ends_with("\n32 PLACE cy 3 -\n33 PLACE ann 2 -\n34 PLACE bo 1 -\n35 PHASE final")
   })
 }
 

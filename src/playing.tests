@@ -20,9 +20,14 @@ pub fn reply_from(edit contest: Contest, line: Str) -> Text {
 }
 
 fn respond(edit contest: Contest, line: Str) -> Text {
-  if protocol.parse(line) is :look_ahead { return Reader(:judge).look_ahead(contest) }
-  play(edit contest, line)
-  "OK"
+  match protocol.parse(line) {
+    :look_ahead => Reader(:judge).look_ahead(contest)
+    :publish(command) => {
+      contest.apply(command)
+      contest.reply_to(command)
+    }
+    else => panic("{line} isn't a judge's command")
+  }
 }
 
 // A five-hour contest with problems A to C.

@@ -85,8 +85,13 @@ fn parse_arguments(verb: Str, arguments: [Str]) -> Request? {
     "FREEZE" => if arguments.is_empty() { :publish(:freeze) } else { none }
     "END" => if arguments.is_empty() { :publish(:end) } else { none }
     "REVEAL" => {
-      [step] = arguments else return none
-      :publish(:reveal_step(try Step.of(try number(step))))
+      step = try Step.of(try number(try arguments.first()))
+      match arguments[1..] {
+        [] => :publish(:reveal_step(step))
+        ["CELL"] => :publish(:reveal_run(step, :cell))
+        ["TO", rank] => :publish(:reveal_run(step, :to_rank(try rank_count(rank))))
+        else => none
+      }
     }
     "NEXT" => if arguments.is_empty() { :look_ahead } else { none }
     "STANDINGS" => if arguments.is_empty() { :standings } else { none }

@@ -2,6 +2,7 @@ test "the largest arguments are accepted" {
   expect parse("CONTEST 44640 26") succeeds
   expect parse("SUBMIT 9223372036854775807 {"n".repeat(40)} Z 44639") succeeds
   expect parse("REJUDGE 9223372036854775807 AC 9223372036854775807") succeeds
+  expect parse("REVEAL 9223372036854775807 TO 1000") succeeds
   expect parse("MEDALS 1000 1000 1000 9223372036854775807") succeeds
 }
 
@@ -35,6 +36,13 @@ test "an argument that's missing, malformed or out of range is refused" {
     "END soon",
     "REVEAL 0",
     "REVEAL 1 2",
+    "REVEAL",
+    "REVEAL 0 CELL",
+    "REVEAL 1 CELL 2",
+    "REVEAL 1 TO",
+    "REVEAL 1 TO -1",
+    "REVEAL 1 TO 1001",
+    "REVEAL 1 TO 2 3",
     "NEXT 1",
     "LOGIN fan token",
     "LOGIN judge token 3",

@@ -65,10 +65,9 @@ pub fn Reader.look_ahead(self, contest: Contest) -> Text {
   }
 
   step = contest.steps_revealed + 1
-  (public, judges) = (contest.public.all_sheets(), contest.judges.all_sheets())
-  next = ceremony.upcoming(public, judges) else return "OK {step}\n"
+  next = contest.upcoming() else return "OK {step}\n"
   name = contest.roster.name_of(next.team)
-  left = ceremony.hidden_count(public, judges)
+  left = ceremony.hidden_count(contest.public.all_sheets(), contest.judges.all_sheets())
   "OK {step} {name} {next.rank} {problem_letter(next.problem)} {left}\n"
 }
 

@@ -44,7 +44,7 @@ spec fn is_spent(contest: Contest, command: Command) -> Bool {
       or (step == contest.medal_changes + 1 and medals == contest.medals)
     :freeze => contest.phase is not :open
     :end => contest.phase is :ceremony | :final
-    :reveal_step(step) => step <= contest.steps_revealed
+    :reveal_step(step) | :reveal_run(step, _) => step <= contest.steps_revealed
   }
 }
 

@@ -37,7 +37,10 @@ pub fn commands_ignore_hidden_verdicts(
   proved require one.looks_like(other)
   claim result
 
-  if command is :judge(_, _) | :rejudge(_, _, _) | :reveal_step(_) { return proof_only(true) }
+  if command is :judge(_, _) | :rejudge(_, _, _) | :reveal_step(_) | :reveal_run(_, _) {
+    return proof_only(true)
+  }
+
   outcomes = (outcome(() => one.apply(command)), outcome(() => other.apply(command)))
   proof_only(outcomes.0 == outcomes.1 and one.looks_like(other))
 }

@@ -188,8 +188,10 @@ fn respond(edit connection: listener.Connection, edit reader: Reader, request: R
     :log_in(_, _, _) => fail Refusal.too_late_to_log_in
     :publish(command) => {
       if reader.viewer is not :judge { fail Refusal.judges_only }
-      database.change(rules.no_caller(), (contest, _) => contest.apply(command))
-      "OK\n"
+      database.change(rules.no_caller(), (contest, _) => {
+        contest.apply(command)
+        contest.reply_to(command)
+      })
     }
     :standings => {
       wait_for_turn(edit connection, reader.viewer, :standings)

@@ -70,7 +70,10 @@ pub fn commands_tell_nothing_of_rivals(
   team: TeamId,
 ) -> ProofOnly<Bool> fails nothing {
   proved require look_alike_to(team, one, other)
-  proved require command is not :judge(_, _) | :rejudge(_, _, _) | :reveal_step(_)
+  proved require command is not :judge(_, _)
+    | :rejudge(_, _, _)
+    | :reveal_step(_)
+    | :reveal_run(_, _)
   claim result
 
   outcomes = (outcome(() => one.apply(command)), outcome(() => other.apply(command)))

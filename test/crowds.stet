@@ -71,6 +71,7 @@ const requests: List<Text> = [
   "END",
   "NEXT",
   "MEDALS 1 1 1",
+  "REVEAL 1 TO 0",
   "FOLLOW nonsense",
 ]
 
