@@ -738,6 +738,16 @@ test "when three judges ask for the same reveal, one result is released" {
   })
 }
 
+test "when two hosts begin different runs at once, one is made, and both are told where it ended" {
+  with_server(() => {
+    end_with_four_hidden()
+    replies = race(["REVEAL 1 CELL", "REVEAL 1 TO 2"])
+    expect replies[0] == replies[1]
+    expect (replies[0], send("judge", "NEXT")) is ("OK 2", "OK 3 cy 3 B 2")
+      | ("OK 3", "OK 4 bo 2 B 1")
+  })
+}
+
 // This runs many times, with a crash, a power loss or a disk fault at each write in turn.
 test "whatever fails, a hidden verdict stays hidden, and its team hears it once if it was saved" {
   with_server(() => {
@@ -784,6 +794,20 @@ test "whatever fails during a reveal, the ceremony can be finished" {
   })
 }
 
+test "whatever fails, a run is saved whole or not at all" {
+  with_server(() => {
+    end_with_four_hidden()
+    reply = simulate(() => send("judge", "REVEAL 1 TO 2"))
+
+    log_in_as_judge("host")
+    next = send("host", "NEXT")
+    expect next == "OK 4 bo 2 B 1" or (next == "OK 1 cy 3 A 4" and reply != "OK 3")
+    if reply == "ERR not_saved" { expect next == "OK 1 cy 3 A 4" }
+    expect send("host", "REVEAL 1 TO 2") == "OK 3"
+    expect send("fan", "FOLLOW 26 all") == "OK 26\npublic 27 PLACE cy 3 -"
+  })
+}
+
 // Most commands come in about this order, so that many contests get to their last reveal.
 const likely_verbs = """
   SUBMIT SUBMIT VERDICT SUBMIT REJUDGE SUBMIT VERDICT FREEZE
@@ -794,6 +818,10 @@ fn random_code(edit rng: random.Rng) -> Text { ["AC", "AC", "WA", "CE"][rng.belo
 
 fn random_command(edit rng: random.Rng, turn: Int, next_reveal: Int) -> Text {
   verbs = likely_verbs.words().list()
+  if rng.below(12) == 0 {
+    return "MEDALS {rng.below(2)} {rng.below(2)} 0 {1 + rng.below(3)}"
+  }
+
   verb = verbs[if rng.below(12) == 0 { rng.below(verbs.size) } else { turn / 4 + rng.below(5) }]
   id = rng.below(4)
   match verb {
@@ -801,7 +829,10 @@ fn random_command(edit rng: random.Rng, turn: Int, next_reveal: Int) -> Text {
       "SUBMIT {id} {["ann", "bo"][id % 2]} {["A", "B"][rng.below(2)]} {20 * rng.below(turn + 1)}"
     "VERDICT" => "VERDICT {id} {random_code(edit rng)}"
     "REJUDGE" => "REJUDGE {id} {random_code(edit rng)} {[1, 1, 2, 2, 3][rng.below(5)]}"
-    "REVEAL" => "REVEAL {next_reveal + [0, 0, 0, 1][rng.below(4)]}"
+    "REVEAL" => {
+      extent = ["", "", " CELL", " TO 0", " TO 1"][rng.below(5)]
+      "REVEAL {next_reveal + [0, 0, 0, 1][rng.below(4)]}{extent}"
+    }
     else => verb
   }
 }
@@ -876,13 +907,13 @@ test "after any commands, sending an accepted one again changes nothing" (seed: 
   var rng = random.new(seed), contest = contest_of(["ann", "bo"]), accepted = List<Text>()
   for turn in 0..48 {
     line = random_command(edit rng, turn, contest.steps_revealed + 1)
-    if reply_from(edit contest, line) == "OK" { accepted.push_unique(line) }
+    if reply_from(edit contest, line).starts_with("OK") { accepted.push_unique(line) }
 
-    // The judges' feed tells of every change.
+    // The judges' feed tells of every change, except to the medals.
     for earlier in accepted {
-      notices = contest.judges.feed.size()
+      before = (contest.judges.feed.size(), contest.medals, contest.medal_changes)
       _ = reply_from(edit contest, earlier)
-      expect contest.judges.feed.size() == notices
+      expect (contest.judges.feed.size(), contest.medals, contest.medal_changes) == before
     }
   }
 }

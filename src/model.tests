@@ -5,6 +5,7 @@ import ./access { Viewer }
 import ./contest { Contest }
 import ./playing { contest_of, follower, hear, play, reply_from, standings_of }
 import ./reader { Reader }
+import ./terms { Refusal }
 
 const teams: List<Text> = ["ann", "bo", "cy", "di"]
 const problems: List<Text> = ["A", "B", "C"]
@@ -93,6 +94,30 @@ fn next_hidden(runs: [Run]) -> (Run, Int)? {
 fn reply_to_next(runs: [Run], step: Int) -> Text {
   (run, rank) = next_hidden(runs) else return "OK {step}"
   "OK {step} {run.team} {rank} {run.problem} {hidden_of(runs).size}"
+}
+
+// `medals` has a medal's name for each rank that gets one, from the top.
+fn place_of(row: Row, medals: [Text]) -> Text {
+  medal = if row.solved > 0 and row.rank <= medals.size { medals[row.rank - 1] } else { "-" }
+  "PLACE {row.team} {row.rank} {medal}"
+}
+
+fn is_settled(row: Row, runs: [Run]) -> Bool {
+  table_of(as_shown(runs)).filter(other => other.rank >= row.rank).all(other => {
+    hidden_of(runs).all(run => run.team != other.team)
+      and table_of(runs).any(real => real.team == other.team and real.rank == other.rank)
+  })
+}
+
+// Returns the places that are due, and records them in `latest`, which has one for each team.
+fn new_places(runs: [Run], medals: [Text], edit latest: Map<Text, Text>) -> List<Text> {
+  var due = List<Text>()
+  for row in reverse table_of(as_shown(runs)) {
+    place = place_of(row, medals)
+    if is_settled(row, runs) and latest.put(row.team, place) != place { due.push(place) }
+  }
+
+  due
 }
 
 // ## What a subscriber can work out from its notices
@@ -196,8 +221,7 @@ fn lines_about(topic: Str, feed: Str) -> Text {
 }
 
 fn expect_topics(contest: Contest, viewer: Viewer) {
-  var everything = follower(viewer, contest, "FOLLOW 0 all")
-  feed = hear(edit everything, contest)
+  feed = whole_feed(contest, viewer)
   for topic in ["team:ann", "team:di", "problem:B", "ranks"] {
     var reader = follower(viewer, contest, "FOLLOW 0 {topic}")
     expect hear(edit reader, contest) == lines_about(topic, feed)
@@ -248,9 +272,13 @@ fn judge(edit contest: Contest, edit run: Run, code: Text, is_hidden: Bool) {
   if not is_hidden { run.shown = code }
 }
 
-test "every view agrees with the model, from the first submission to the late appeals" (seed: u64) {
-  set_time_limit(120s)
-  var rng = random.new(seed), contest = contest_of(teams), runs = List<Run>()
+// Plays up to the first reveal, and calls `check` now and then.
+fn reach_the_ceremony(
+  edit contest: Contest,
+  edit rng: random.Rng,
+  check: fn(Contest, [Run]) fails Refusal,
+) -> List<Run> {
+  var runs = List<Run>()
   for turn in 0..40 {
     if runs.is_empty() or rng.below(5) < 2 {
       submit(edit contest, edit runs, random_run(edit rng, turn))
@@ -260,7 +288,7 @@ test "every view agrees with the model, from the first submission to the late ap
       judge(edit contest, edit runs[at], pick(edit rng, codes), is_frozen)
     }
 
-    if turn % 4 == 3 { expect_every_view(contest, runs) }
+    if turn % 4 == 3 { check(contest, runs) }
   }
 
   play(edit contest, "END")
@@ -270,17 +298,26 @@ test "every view agrees with the model, from the first submission to the late ap
     }
   }
 
+  runs
+}
+
+fn show(edit runs: List<Run>, id: Int) {
+  for edit run in runs {
+    if run.id == id { run.shown = run.verdict }
+  }
+}
+
+test "every view agrees with the model, from the first submission to the late appeals" (seed: u64) {
+  set_time_limit(120s)
+  var rng = random.new(seed), contest = contest_of(teams)
+  var runs = reach_the_ceremony(edit contest, edit rng, expect_every_view)
   var step = 0
   loop {
     step += 1
     expect reply_from(edit contest, "NEXT") == reply_to_next(runs, step)
     play(edit contest, "REVEAL {step}")
     hidden = hidden_of(runs)
-    if next_hidden(runs) is some((next, _)) {
-      for edit run in runs {
-        if run.id == next.id { run.shown = run.verdict }
-      }
-    }
+    if next_hidden(runs) is some((next, _)) { show(edit runs, next.id) }
 
     expect_every_view(contest, runs)
     expect (contest.phase is :final) == (hidden.size <= 1)
@@ -302,6 +339,98 @@ test "every view agrees with the model, from the first submission to the late ap
 
   expect_every_view(contest, runs)
   for viewer in [Viewer.spectator, :judge] { expect_topics(contest, viewer) }
+}
+
+fn whole_feed(contest: Contest, viewer: Viewer) -> Text {
+  var reader = follower(viewer, contest, "FOLLOW 0 all")
+  hear(edit reader, contest)
+}
+
+fn places_in(feed: Str) -> List<Text> {
+  feed.lines().filter_map(line => "PLACE {try line.cut_text(" PLACE ").1}")
+}
+
+fn change_medals(edit contest: Contest, edit rng: random.Rng, edit medals: List<Text>) {
+  (gold, silver, bronze) = (rng.below(3), rng.below(3), rng.below(3))
+  play(edit contest, "MEDALS {gold} {silver} {bronze} {contest.medal_changes + 1}")
+  names = "gold ".repeat(gold) + "silver ".repeat(silver) + "bronze ".repeat(bronze)
+  medals = names.words().map(name => "{name}")
+}
+
+// Makes the model's reveals for a command that ends in `extent`, and makes each in the contest by
+// itself. Returns the places that the model announces.
+fn reveal_singly(
+  edit contest: Contest,
+  edit runs: List<Run>,
+  extent: Str,
+  medals: [Text],
+  edit latest: Map<Text, Text>,
+) -> List<Text> {
+  var places = List<Text>()
+  loop {
+    play(edit contest, "REVEAL {contest.steps_revealed + 1}")
+    (last, _) = next_hidden(runs) else return new_places(runs, medals, edit latest)
+    show(edit runs, last.id)
+    places.append(new_places(runs, medals, edit latest))
+
+    (next, rank) = next_hidden(runs) else return places
+    goes_on = match extent.words().list() {
+      ["CELL"] => next.team == last.team and next.problem == last.problem
+      ["TO", limit] => limit.to_int() is some(number) and rank > number
+      else => false
+    }
+
+    if not goes_on { return places }
+  }
+}
+
+test "runs and places agree with the model, whatever the jury changes" (seed: u64) {
+  set_time_limit(120s)
+  var rng = random.new(seed), contest = contest_of(teams), medals = List<Text>()
+  change_medals(edit contest, edit rng, edit medals)
+  var runs = reach_the_ceremony(edit contest, edit rng, (_, _) => {})
+  var latest = Map<Text, Text>(), places = List<Text>(), appeals = 0
+
+  // How many places had been announced when the jury last changed something.
+  var outdated = 0
+  while appeals < 4 {
+    is_final = contest.phase is :final
+    if is_final or rng.below(4) == 0 {
+      outdated = places.size
+      at = rng.below(runs.size)
+      if rng.below(2) == 0 {
+        change_medals(edit contest, edit rng, edit medals)
+      } else {
+        judge(edit contest, edit runs[at], pick(edit rng, codes), is_hidden: not is_final)
+      }
+
+      if is_final {
+        places.append(new_places(runs, medals, edit latest))
+        appeals += 1
+      }
+    } else {
+      extent =
+        pick(edit rng, ["", "", "CELL", "CELL", "CELL", "TO 0", "TO 1", "TO 2", "TO 3", "TO 4"])
+      var singly = copy contest
+      places.append(reveal_singly(edit singly, edit runs, extent, medals, edit latest))
+      expect reply_from(edit contest, "REVEAL {contest.steps_revealed + 1} {extent}")
+        == if extent == "" { "OK" } else { "OK {singly.steps_revealed}" }
+      for viewer in [Viewer.spectator, :judge] {
+        expect whole_feed(contest, viewer) == whole_feed(singly, viewer)
+      }
+    }
+
+    for viewer in [Viewer.spectator, :judge] {
+      expect places_in(whole_feed(contest, viewer)) == places
+    }
+
+    // Whatever "settled" means, no place since that change may differ from the true one.
+    true_places = table_of(runs).map(row => place_of(row, medals))
+    expect places[outdated..].all(place => true_places.has(place))
+  }
+
+  expect_every_view(contest, runs)
+  expect_topics(contest, :spectator)
 }
 
 // Returns all that the viewer is sent up to the first reveal. The seed decides everything that ann
