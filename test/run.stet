@@ -12,7 +12,9 @@ import ./crowds
 import ./driver { Client, check, new_judge, start_server, stop_server, team_name }
 
 const submissions = 10_000
-const hidden_submissions = 2_000
+const single_reveals = 2_000
+const longest_run = 1_000
+const hidden_submissions = single_reveals + longest_run
 
 // Shares the lines among 20 judges, who publish at the same time.
 fn publish(port: net.Port, lines: [Text]) {
@@ -44,19 +46,39 @@ fn play_a_large_contest(port: net.Port) {
   check(Client(port).standings() != new_judge(port).standings(), "nothing was hidden")
 
   judge.expect_ok("END")
-  for step in 1..=hidden_submissions { judge.expect_ok("REVEAL {step}") }
+  judge.expect_ok("MEDALS 100 200 300")
+  for step in 1..=single_reveals { judge.expect_ok("REVEAL {step}") }
+  check(judge.ask("NEXT").ends_with(" {longest_run}"), "NEXT miscounted the hidden results")
+  reply = judge.ask("REVEAL {single_reveals + 1} TO 0")
+  check(reply == "OK {hidden_submissions}", "the run got {reply}")
   var fan = Client(port)
-  check(fan.standings() == judge.standings(), "the final standings differ")
+  rows = judge.standings()
+  check(fan.standings() == rows, "the final standings differ")
 
   fan.expect_ok("FOLLOW 0 all")
-  var verdicts = 0
+  var verdicts = 0, places = List<Text>()
   loop {
     line = fan.read_line()
     if line.contains(" VERDICT ") { verdicts += 1 }
+    if line.cut_text(" PLACE ").1 is some(place) { places.push(place) }
     if line.ends_with(" PHASE final") { break }
   }
 
   check(verdicts == submissions, "the public feed has {verdicts} verdicts")
+  check(places == rows.reversed().map(place_in), "the places aren't the final standings")
+}
+
+fn place_in(row: Text) -> Text {
+  [rank, team, solved, ..] = row.words().list() else panic("bad row: {row}")
+  medal = match rank.to_int() else panic("bad row: {row}") {
+    _ if solved == "0" => "-"
+    1..=100 => "gold"
+    101..=300 => "silver"
+    301..=600 => "bronze"
+    else => "-"
+  }
+
+  "{team} {rank} {medal}"
 }
 
 // The saved contest holds the hidden verdicts, so no other user of the machine may read it.
