@@ -80,11 +80,17 @@ pub fn new_verdict_is_accepted(
     :rejudge(was.id, verdict, before.team_feeds.rejudgment_count(team, was.id) + 1)
   }
 
+  prove before.owner_of(was.id) == team
   if not accepts(edit contest, command) { return proof_only(false) }
 
+  prove before.judges.verdict_on(team, was.id) == was.verdict
   prove submissions_on(before.judges, team).find_where(each => each.id == was.id) == at
   notice = Notice.judged(team, was, verdict)
   prove contest.judges.feed.get(before.judges.feed.size() + 1) == notice
+  prove if before.phase is :open | :final {
+    contest.public.feed.get(before.public.feed.size() + 1) == notice
+  }
+
   prove contest.team_feeds.get(team, next_own) == notice
   prove submissions_on(contest.judges, team)
     == submissions_on(before.judges, team).with_item_at(at, Submission { ..was, verdict })
@@ -160,6 +166,17 @@ pub fn repeat_changes_nothing(edit contest: Contest, command: Command) -> ProofO
   if not accepts(edit contest, command) { return proof_only(true) }
   once = copy contest
   is_accepted = accepts(edit contest, command)
-  prove is_accepted and identical(contest, once)
+  prove if command is :reveal_step(_) | :reveal_run(_, _) {
+    is_accepted and identical(contest, once)
+  }
+
+  prove if command is :set_medals(_, _) { is_accepted and identical(contest, once) }
+  prove if command is :start(_) | :add_team(_) | :freeze | :end {
+    is_accepted and identical(contest, once)
+  }
+
+  prove if command is :submit(_, _, _, _) { is_accepted and identical(contest, once) }
+  prove if command is :judge(_, _) { is_accepted and identical(contest, once) }
+  prove if command is :rejudge(_, _, _) { is_accepted and identical(contest, once) }
   proof_only(is_accepted and identical(contest, once))
 }

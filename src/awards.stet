@@ -1,5 +1,9 @@
 // Works out the place and the medal that a team is announced with.
-import ./terms { Medals, Rank }
+import server/store
+import ./notices { Notice }
+import ./ranking
+import ./scoring { Score }
+import ./terms { Medals, Rank, TeamId }
 
 pub type Medal = gold | silver | bronze
 
@@ -20,4 +24,28 @@ pub fn placing(medals: Medals, rank: Rank, solved: Size) -> Placing {
   }
 
   Placing { rank, medal }
+}
+
+// Returns a notice for each team below that rank, from the bottom up, unless its latest says the
+// same.
+pub fn update_places(
+  edit latest: store.Table<TeamId, Placing>,
+  scores: [Score],
+  medals: Medals,
+  last_rank_in_doubt: Int,
+) -> List<Notice> {
+  claim every notice in result { notice is :placed(_, _) }
+
+  ranks = ranking.ranks(scores)
+  var notices = List<Notice>()
+  for team in reverse ranking.listing_order(scores) {
+    if ranks[team] <= last_rank_in_doubt { break }
+    due = placing(medals, ranks[team], scores[team].solved)
+    if latest.get(TeamId(team)) != due {
+      latest.put(team, due)
+      notices.push(:placed(team, due))
+    }
+  }
+
+  notices
 }

@@ -51,6 +51,34 @@ spec fn Board.has_other_sheets_of(self, before: Board, team: TeamId) -> Bool {
   }
 }
 
+pub spec fn Board.verdict_on(self, team: TeamId, id: SubmissionId) -> Verdict? {
+  sheet = try @sheet_if_any(team)
+  sheet.submissions[try sheet.submissions.find_where(each => each.id == id)].verdict
+}
+
+pub spec fn Board.has_given_verdict(
+  self,
+  before: Board,
+  team: TeamId,
+  id: SubmissionId,
+  verdict: Verdict,
+) -> Bool {
+  before.sheet_if_any(team) is some(was)
+    and was.submissions.find_where(each => each.id == id) is some(at)
+    and @sheet_if_any(team)?.submissions
+      == was.submissions.with_item_at(at, Submission { ..was.submissions[at], verdict })
+    and @feed.get(before.feed.size() + 1) == Notice.judged(team, was.submissions[at], verdict)
+}
+
+pub spec fn Board.differs_only_in_feed(self, other: Board) -> Bool {
+  identical(@sheets, other.sheets)
+}
+
+pub spec fn Board.has_equal_sheets(self, other: Board) -> Bool {
+  @sheets.size() == other.sheets.size()
+    and every team in 0..@sheets.size() { @sheet_if_any(team) == other.sheet_if_any(team) }
+}
+
 // A sheet's position in this list is its team's id.
 pub fn Board.all_sheets(self) -> List<Frozen<Sheet>> {
   claim result.size == @sheets.size()
@@ -80,11 +108,26 @@ pub fn Board.has_same_verdicts_as(self, before: Board) -> Bool {
   @sheets.all_changes(before.sheets, (_, was, now) => judged_on(was) == judged_on(now))
 }
 
+pub spec fn Board.keeps_verdicts_of(self, before: Board) -> Bool {
+  every team: TeamId {
+    verdicts_on(@sheets.row(team)) == verdicts_on(before.sheets.row(team))
+  }
+}
+
+spec fn verdicts_on(row: Frozen<Sheet>?) -> [Submission] {
+  sheet = row else return []
+  sheet.submissions.filter(each => each.verdict is not none)
+}
+
 fn judged_on(sheet: Frozen<Sheet>?) -> List<Submission> {
+  claim result == verdicts_on(sheet)
+
   (sheet else return []).submissions.filter(each => each.verdict is not none)
 }
 
 pub fn Board.announce(edit self, take notice: Notice) { @feed.add(notice) }
+
+pub fn Board.announce_all(edit self, notices: [Notice]) { @feed.add_all(notices) }
 
 pub fn Board.add_team(edit self, team: TeamId) {
   claim @has_other_sheets_of(old self, team) and @feed.extends(old @feed, verdict_at: none)
@@ -108,11 +151,7 @@ pub fn Board.set_verdict(edit self, team: TeamId, id: SubmissionId, verdict: Ver
   // It changes that one verdict, and announces it and no other.
   claim @has_other_sheets_of(old self, team)
     and @feed.extends(old @feed, verdict_at: (old @feed).size() + 1)
-  claim (old self).sheet_if_any(team) is some(was)
-    and was.submissions.find_where(each => each.id == id) is some(at)
-    and @sheet_if_any(team)?.submissions
-      == was.submissions.with_item_at(at, Submission { ..was.submissions[at], verdict })
-    and @feed.get((old @feed).size() + 1) == Notice.judged(team, was.submissions[at], verdict)
+  claim @has_given_verdict(old self, team, id, verdict)
 
   submission = @sheet(team).submission(id)
   @announce(:judged(team, submission, verdict))

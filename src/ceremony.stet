@@ -84,9 +84,10 @@ pub fn upcoming(public: [Frozen<Sheet>], judges: [Frozen<Sheet>]) -> Upcoming? {
 // How far a run of reveals goes.
 pub type Extent = cell | to_rank(RankCount)
 
-pub fn Extent.reaches(self, first: Upcoming, next: Upcoming) -> Bool {
+pub fn Extent.reaches(self, first: Upcoming?, upcoming: Upcoming?) -> Bool {
+  next = upcoming else return false
   match self {
-    :cell => next.team == first.team and next.problem == first.problem
+    :cell => first?.team == next.team and first?.problem == next.problem
     :to_rank(rank) => next.rank > rank
   }
 }

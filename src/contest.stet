@@ -1,5 +1,5 @@
 // The saved contest, and what judges can do to it. Nothing here waits or knows about connections.
-part invariants
+part effects, invariants, runs
 
 import server/saved_state
 import server/store
@@ -8,7 +8,6 @@ import ./board { Board }
 import ./ceremony { Extent, Upcoming }
 import ./feeds { TeamFeeds }
 import ./notices { Notice }
-import ./ranking
 import ./roster { Roster }
 import ./scoring { Submission }
 import ./terms {
@@ -98,7 +97,34 @@ pub fn Contest.apply(edit self, command: Command) {
   // Only a verdict or a rejudgment goes into a team's own feed.
   claim command is :judge(_, _) | :rejudge(_, _, _) or identical(@team_feeds, old @team_feeds)
 
+  // A verdict or a rejudgment takes effect unless it's refused, or the submission already has it.
+  claim if command is :judge(id, verdict) | :rejudge(id, verdict, _) {
+    if succeeds
+        and (old self).owner_of(id) is some(team)
+        and (old @judges).verdict_on(team, id) != verdict {
+      @has_given_verdict(old self, team, id, verdict)
+    } else {
+      identical(self, old self)
+    }
+  } by {
+    cases command
+  }
+
   // `rules` asks for these, and they're far quicker to prove a command at a time.
+  claim if succeeds and (old self).is_valid() { @has_a_sheet_per_team() } by { cases command }
+  claim if succeeds and (old self).is_valid() { @has_same_submissions() } by { cases command }
+  claim if succeeds and (old self).is_valid() { @knows_owners() } by { cases command }
+  claim if succeeds {
+    @judges.feed.has_kept(old @judges.feed) and @public.feed.has_kept(old @public.feed)
+  } by {
+    cases command
+  }
+
+  claim if succeeds and @phase is :frozen { @public.keeps_verdicts_of(old @public) } by {
+    cases command
+  }
+
+  claim if succeeds { @team_feeds.has_kept(old @team_feeds) } by { cases command }
   claim if succeeds and (old self).is_valid() { @hides_last_hour() } by { cases command }
   claim if succeeds and (old self).is_valid() { @hides_nothing_outside_freeze() } by {
     cases command
@@ -193,6 +219,8 @@ fn Contest.rejudge(edit self, id: SubmissionId, verdict: Verdict, step: Step) {
 }
 
 fn Contest.set_verdict(edit self, team: TeamId, id: SubmissionId, verdict: Verdict) {
+  claim @has_given_verdict(old self, team, id, verdict)
+
   before = @judges.sheet(team)
   submission = before.submission(id)
   @judges.set_verdict(team, id, verdict)
@@ -234,6 +262,14 @@ pub fn Contest.check_in_ceremony(self) {
 }
 
 fn Contest.reveal_step(edit self, step: Step) {
+  claim if step <= old @steps_revealed { succeeds and identical(self, old self) }
+  claim if succeeds and step > old @steps_revealed { @steps_revealed == step }
+  claim if succeeds and step > old @steps_revealed and (old self).next_to_reveal() is some(team) {
+    @has_told_result_since(old self, team)
+  }
+
+  claim if succeeds and step > old @steps_revealed { @has_only_revealed_since(old self) }
+
   if step <= @steps_revealed { return }
   @check_in_ceremony()
   if step != @steps_revealed + 1 { fail Refusal.out_of_order }
@@ -245,15 +281,33 @@ fn Contest.reveal_step(edit self, step: Step) {
   if @next_to_reveal() is some(team) { @reveal_result_of(team) }
   @announce_places_below(ceremony.last_rank_in_doubt(@public.all_sheets(), @judges.all_sheets()))
   if @next_to_reveal() is none { @enter(:final) }
+  prove @phase is :ceremony or (@phase is :final and @public.has_equal_sheets(@judges))
+  prove @judges.differs_only_in_feed(old @judges)
+  prove @judges.feed.has_kept(old @judges.feed)
+  prove @public.feed.has_kept(old @public.feed)
+  prove if (old self).has_a_sheet_per_team() { @has_a_sheet_per_team() }
+  prove if (old self).has_same_submissions() { @has_same_submissions() }
 }
 
 fn Contest.reveal_run(edit self, step: Step, extent: Extent) {
+  claim if step <= old @steps_revealed { succeeds and identical(self, old self) }
+  claim if succeeds and step > old @steps_revealed {
+    @has_only_revealed_since(old self)
+      and step <= @steps_revealed <= old @steps_revealed + max_reveals_per_run
+  }
+
+  claim if succeeds {
+    revealed_singly(old self, @steps_revealed) is some(singly) and identical(self, singly)
+  }
+
   if step <= @steps_revealed { return }
-  first = @upcoming() else return @reveal_step(step)
+  first = @upcoming()
   @reveal_step(step)
-  for _ in 1..max_reveals_per_run {
-    next = @upcoming() else break
-    if not extent.reaches(first, next) { break }
+  while @steps_revealed - step + 1 < max_reveals_per_run and extent.reaches(first, @upcoming()) {
+    invariant @has_only_revealed_since(old self)
+    invariant step <= @steps_revealed <= old @steps_revealed + max_reveals_per_run
+    invariant revealed_singly(old self, @steps_revealed) is some(singly) and identical(self, singly)
+
     @reveal_step(@steps_revealed + 1)
   }
 }
@@ -263,10 +317,17 @@ pub fn Contest.upcoming(self) -> Upcoming? {
 }
 
 fn Contest.next_to_reveal(self) -> TeamId? {
+  claim (result is none) == @public.has_equal_sheets(@judges)
+
   TeamId(try ceremony.next_team(@public.all_sheets(), @judges.all_sheets()))
 }
 
 fn Contest.reveal_result_of(edit self, team: TeamId) {
+  claim @has_told_result_since(old self, team)
+  claim @public.feed.has_kept(old @public.feed) and @judges.feed.has_kept(old @judges.feed)
+  claim if (old self).has_a_sheet_per_team() { @has_a_sheet_per_team() }
+  claim if (old self).has_same_submissions() { @has_same_submissions() }
+
   submission = ceremony.next_result(@public.sheet(team), @judges.sheet(team))
   verdict = submission.verdict else panic("a verdict is never withdrawn")
   @announce(:revealing(@steps_revealed, team, submission.problem))
@@ -275,18 +336,16 @@ fn Contest.reveal_result_of(edit self, team: TeamId) {
 
 // Once the standings are final, every team is settled.
 fn Contest.update_final_places(edit self) {
+  claim @has_only_placed_since(old self)
+  claim @phase is :final or identical(self, old self)
+
   if @phase is :final { @announce_places_below(0) }
 }
 
 fn Contest.announce_places_below(edit self, last_rank_in_doubt: Int) {
-  scores = @public.scores()
-  ranks = ranking.ranks(scores)
-  for team in reverse ranking.listing_order(scores) {
-    if ranks[team] <= last_rank_in_doubt { break }
-    placing = awards.placing(@medals, ranks[team], scores[team].solved)
-    if @placings.get(team) != placing {
-      @placings.put(team, placing)
-      @announce(:placed(team, placing))
-    }
-  }
+  claim @has_only_placed_since(old self)
+
+  notices = awards.update_places(edit @placings, @public.scores(), @medals, last_rank_in_doubt)
+  @judges.announce_all(notices)
+  @public.announce_all(notices)
 }

@@ -11,6 +11,10 @@ pub fn final_standings_agree(edit contest: Contest, command: Command) -> Bool fa
 
   if contest.phase is :final { return true }
   contest.apply(command) catch _ { return true }
+  prove contest.phase is not :final or contest.public.has_equal_sheets(contest.judges) by {
+    cases command
+  }
+
   contest.phase is not :final
     or standings.lines(contest.public.all_sheets(), contest.roster)
       == standings.lines(contest.judges.all_sheets(), contest.roster)

@@ -24,6 +24,30 @@ pub fn Feed.add(edit self, take notice: Notice) {
   @notices.insert(@size() + 1, notice)
 }
 
+pub fn Feed.add_all(edit self, notices: [Notice]) {
+  claim @has_kept(old self) and @size() == (old self).size() + notices.size
+  claim every number: Int {
+    @get(number) == (notices.get(number - (old self).size() - 1) else (old self).get(number))
+  }
+
+  for done, notice in notices {
+    invariant @has_kept(old self) and @size() == (old self).size() + done
+    invariant every number: Int {
+      @get(number)
+        == (notices[..done].get(number - (old self).size() - 1) else (old self).get(number))
+    }
+
+    @add(notice)
+  }
+}
+
+// No notice has been changed or removed, and no gap has been left.
+pub spec fn Feed.has_kept(self, before: Feed) -> Bool {
+  (@has_no_gaps() or not before.has_no_gaps()) and every number: Int {
+    before.get(number) is none or @get(number) == before.get(number)
+  }
+}
+
 pub spec fn Feed.has_no_gaps(self) -> Bool {
   opaque
   every number: Int {
@@ -111,6 +135,12 @@ pub spec fn TeamFeeds.has_no_gaps(self) -> Bool {
     every number: Int {
       (@notices.row((team, number)) is not none) == (1 <= number <= @count(team))
     }
+  }
+}
+
+pub spec fn TeamFeeds.has_kept(self, before: TeamFeeds) -> Bool {
+  every key: (TeamId, Int) {
+    before.notices.row(key) is none or @notices.row(key) == before.notices.row(key)
   }
 }
 

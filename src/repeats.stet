@@ -56,7 +56,7 @@ fn spend(edit contest: Contest, command: Command) {
 }
 
 fn apply_other(edit contest: Contest, other: Command, spent: Command) {
-  claim if succeeds and is_spent(old contest, spent) { is_spent(contest, spent) }
+  claim if succeeds and is_spent(old contest, spent) { is_spent(contest, spent) } by { cases other }
 
   contest.apply(other)
 }

@@ -1,0 +1,59 @@
+// What the parts of a command do to the contest. Nothing here runs. The proofs about every command
+// use these in place of the code, which is too long to follow.
+part of contest
+
+// What one reveal keeps true, and so any number of them do.
+spec fn Contest.has_only_revealed_since(self, before: Contest) -> Bool {
+  changed = Contest {
+    ..before,
+    phase: @phase,
+    steps_revealed: @steps_revealed,
+    judges: @judges,
+    public: @public,
+    placings: @placings,
+  }
+
+  identical(self, changed)
+    and before.phase is :ceremony
+    and (@phase is :ceremony or (@phase is :final and @public.has_equal_sheets(@judges)))
+    and @judges.differs_only_in_feed(before.judges)
+    and @judges.feed.has_kept(before.judges.feed)
+    and @public.feed.has_kept(before.public.feed)
+    and (@has_a_sheet_per_team() or not before.has_a_sheet_per_team())
+    and (@has_same_submissions() or not before.has_same_submissions())
+}
+
+spec fn Contest.has_only_placed_since(self, before: Contest) -> Bool {
+  identical(self, Contest { ..before, judges: @judges, public: @public, placings: @placings })
+    and @judges.differs_only_in_feed(before.judges)
+    and @public.differs_only_in_feed(before.public)
+    and @judges.feed.extends(before.judges.feed, verdict_at: none)
+    and @public.feed.extends(before.public.feed, verdict_at: none)
+}
+
+// The public feed has announced the team's next result and then told it, and has told no other.
+spec fn Contest.has_told_result_since(self, before: Contest, team: TeamId) -> Bool {
+  shown = before.public.sheet_if_any(team) else return false
+  real = before.judges.sheet_if_any(team) else return false
+  if shown.submissions.size != real.submissions.size { return false }
+  next = ceremony.next_result(shown, real)
+  first = before.public.feed.size() + 1
+  shown.submissions.find_where(each => each.id == next.id) is some(at)
+    and next.verdict is some(verdict)
+    and @public.feed.get(first) is some(:revealing(step, told, problem))
+    and (step, told, problem) == (@steps_revealed, team, next.problem)
+    and @public.feed.get(first + 1) == Notice.judged(team, shown.submissions[at], verdict)
+    and @public.feed.extends(before.public.feed, verdict_at: first + 1)
+}
+
+spec fn Contest.has_given_verdict(
+  self,
+  before: Contest,
+  team: TeamId,
+  id: SubmissionId,
+  verdict: Verdict,
+) -> Bool {
+  @judges.has_given_verdict(before.judges, team, id, verdict)
+    and (before.phase is :frozen | :ceremony
+      or @public.has_given_verdict(before.public, team, id, verdict))
+}

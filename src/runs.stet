@@ -1,0 +1,32 @@
+// What the proofs say of a run of reveals. Nothing here runs.
+part of contest
+
+// Returns none if the reveal is refused.
+fn after_reveal(contest: Contest, step: Step) -> Contest? {
+  var after = copy contest
+  after.reveal_step(step) catch _ { return none }
+  after
+}
+
+// The contest after a plain REVEAL of each number up to `last`.
+spec fn revealed_singly(contest: Contest, last: Int) -> Contest? {
+  if last <= contest.steps_revealed { return contest }
+  after_reveal(try revealed_singly(contest, last - 1), try Step.of(last))
+}
+
+// A run is that many single reveals, in its notices and in everything else.
+pub fn runs_are_single_reveals(edit contest: Contest, step: Step, extent: Extent) -> ProofOnly<Bool>
+    fails nothing {
+  claim result
+
+  before = copy contest
+  contest.apply(:reveal_run(step, extent)) catch _ { return proof_only(true) }
+  prove step <= contest.steps_revealed <= before.steps_revealed + 1_000
+  prove revealed_singly(before, contest.steps_revealed) is some(singly)
+    and identical(contest, singly)
+  proof_only(
+    step <= contest.steps_revealed <= before.steps_revealed + 1_000
+      and revealed_singly(before, contest.steps_revealed) is some(singly)
+      and identical(contest, singly)
+  )
+}
