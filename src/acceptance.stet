@@ -2,6 +2,7 @@
 //
 // The other proofs would all hold of a server that refused everything.
 import ./board { Board }
+import ./ceremony { Extent }
 import ./contest { Command, Contest, Step }
 import ./notices { Notice }
 import ./scoring { Submission }
@@ -155,6 +156,19 @@ pub fn next_reveal_is_accepted(edit contest: Contest, step: Step) -> Bool fails 
   claim result
 
   accepts(edit contest, :reveal_step(step)) and contest.steps_revealed == step
+}
+
+// So is a run that begins with it. runs.stet says what that releases.
+pub fn next_run_is_accepted(edit contest: Contest, step: Step, extent: Extent) -> Bool
+    fails nothing {
+  proved require contest.phase is :ceremony, step == contest.steps_revealed + 1
+  proved require every team: TeamId {
+    every each in submissions_on(contest.judges, team) { each.verdict is not none }
+  }
+
+  claim result
+
+  accepts(edit contest, :reveal_run(step, extent)) and contest.steps_revealed >= step
 }
 
 // A judge who got no reply can send any command again. It's accepted, and changes nothing more.

@@ -87,7 +87,15 @@ pub fn Board.all_sheets(self) -> List<Frozen<Sheet>> {
   List.filled_by(@sheets.size(), team => @sheet(team))
 }
 
-pub fn Board.scores(self) -> List<Score> { @all_sheets().map(sheet => sheet.score) }
+pub spec fn Board.score_list(self) -> [Score] {
+  range_list(0, @sheets.size()).map(team => @sheet_if_any(team)?.score else Score {})
+}
+
+pub fn Board.scores(self) -> List<Score> {
+  claim result == @score_list()
+
+  @all_sheets().map(sheet => sheet.score)
+}
 
 pub fn Board.pending_ids(self) -> List<SubmissionId> {
   @all_sheets()
@@ -131,6 +139,7 @@ pub fn Board.announce_all(edit self, notices: [Notice]) { @feed.add_all(notices)
 
 pub fn Board.add_team(edit self, team: TeamId) {
   claim @has_other_sheets_of(old self, team) and @feed.extends(old @feed, verdict_at: none)
+  claim @feed.has_no_new_place(old @feed)
   claim @sheet_if_any(team) is some(sheet) and sheet.submissions.is_empty()
 
   @sheets.insert(team, Frozen.of(Sheet()))
@@ -139,6 +148,7 @@ pub fn Board.add_team(edit self, team: TeamId) {
 
 pub fn Board.add_submission(edit self, team: TeamId, submission: Submission) {
   claim @has_other_sheets_of(old self, team) and @feed.extends(old @feed, verdict_at: none)
+  claim @feed.has_no_new_place(old @feed)
   claim (old self).sheet_if_any(team) is some(was)
     and @sheet_if_any(team)?.submissions == was.submissions + [submission]
 
@@ -151,7 +161,7 @@ pub fn Board.set_verdict(edit self, team: TeamId, id: SubmissionId, verdict: Ver
   // It changes that one verdict, and announces it and no other.
   claim @has_other_sheets_of(old self, team)
     and @feed.extends(old @feed, verdict_at: (old @feed).size() + 1)
-  claim @has_given_verdict(old self, team, id, verdict)
+  claim @has_given_verdict(old self, team, id, verdict) and @feed.has_no_new_place(old @feed)
 
   submission = @sheet(team).submission(id)
   @announce(:judged(team, submission, verdict))
@@ -161,6 +171,7 @@ pub fn Board.set_verdict(edit self, team: TeamId, id: SubmissionId, verdict: Ver
 // Saves a sheet that has changed on one problem, and announces what follows from that.
 fn Board.replace_sheet(edit self, team: TeamId, take sheet: Sheet, problem: Problem) {
   claim @has_other_sheets_of(old self, team) and @feed.extends(old @feed, verdict_at: none)
+  claim @feed.has_no_new_place(old @feed)
   claim @sheet_if_any(team)?.submissions == (old sheet).submissions
     and @sheets.size() == (old @sheets).size()
 

@@ -1,7 +1,7 @@
 // Chooses the result to reveal next. A result is hidden as long as the public's sheet and the
 // judges' differ on it, so there's no list of hidden results that could fall out of step.
-import ./ranking { beats, is_listed_above }
-import ./scoring { Submission }
+import ./ranking { beats, is_listed_above, rank_among }
+import ./scoring { Score, Submission }
 import ./sheet { Sheet }
 import ./terms { Problem, RankCount, TeamId }
 
@@ -50,7 +50,20 @@ pub fn next_result(public: Sheet, judges: Sheet) -> Submission {
   hidden.min_by(each => (each.problem, each.minute, each.id)) else panic("the sheets differ")
 }
 
+pub spec fn scores_on(sheets: [Frozen<Sheet>]) -> [Score] { sheets.map(sheet => sheet.score) }
+
+spec fn rank_on(sheets: [Frozen<Sheet>], team: Int) -> Int {
+  sheet = sheets.get(team) else return 0
+  rank_among(scores_on(sheets), sheet.score)
+}
+
+spec fn is_in_doubt(public: [Frozen<Sheet>], judges: [Frozen<Sheet>], team: Int) -> Bool {
+  public.get(team) != judges.get(team) or rank_on(public, team) != rank_on(judges, team)
+}
+
 fn ranks_on(sheets: [Frozen<Sheet>]) -> List<Int> {
+  claim result.size == sheets.size and every team, rank in result { rank == rank_on(sheets, team) }
+
   ranking.ranks(sheets.map(sheet => sheet.score))
 }
 
@@ -58,6 +71,13 @@ fn ranks_on(sheets: [Frozen<Sheet>]) -> List<Int> {
 // board, or 0 if there's no such team. The teams below that rank are settled.
 pub fn last_rank_in_doubt(public: [Frozen<Sheet>], judges: [Frozen<Sheet>]) -> Int {
   require public.size == judges.size
+  claim every team in 0..public.size {
+    if is_in_doubt(public, judges, team) { rank_on(public, team) <= result }
+  }
+
+  claim result == 0 or any team in 0..public.size {
+    is_in_doubt(public, judges, team) and rank_on(public, team) == result
+  }
 
   true_ranks = ranks_on(judges)
   var last = 0

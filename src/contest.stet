@@ -8,8 +8,9 @@ import ./board { Board }
 import ./ceremony { Extent, Upcoming }
 import ./feeds { TeamFeeds }
 import ./notices { Notice }
+import ./ranking { rank_among }
 import ./roster { Roster }
-import ./scoring { Submission }
+import ./scoring { Score, Submission }
 import ./terms {
   Format, Medals, Minute, Name, Phase, Problem, Refusal, SubmissionId, TeamId, Verdict,
 }
@@ -220,6 +221,11 @@ fn Contest.rejudge(edit self, id: SubmissionId, verdict: Verdict, step: Step) {
 
 fn Contest.set_verdict(edit self, team: TeamId, id: SubmissionId, verdict: Verdict) {
   claim @has_given_verdict(old self, team, id, verdict)
+  claim if @phase is :final {
+    @has_placed_by(old self, @public.score_list())
+  } else {
+    @public.feed.has_no_new_place(old @public.feed)
+  }
 
   before = @judges.sheet(team)
   submission = before.submission(id)
@@ -262,8 +268,10 @@ pub fn Contest.check_in_ceremony(self) {
 }
 
 fn Contest.reveal_step(edit self, step: Step) {
+  claim if (old self).may_reveal(step) { succeeds }
   claim if step <= old @steps_revealed { succeeds and identical(self, old self) }
   claim if succeeds and step > old @steps_revealed { @steps_revealed == step }
+  claim if succeeds { @has_placed_by(old self, @judges.score_list()) }
   claim if succeeds and step > old @steps_revealed and (old self).next_to_reveal() is some(team) {
     @has_told_result_since(old self, team)
   }
@@ -279,7 +287,7 @@ fn Contest.reveal_step(edit self, step: Step) {
 
   @steps_revealed = step
   if @next_to_reveal() is some(team) { @reveal_result_of(team) }
-  @announce_places_below(ceremony.last_rank_in_doubt(@public.all_sheets(), @judges.all_sheets()))
+  @announce_places_below(@last_rank_in_doubt())
   if @next_to_reveal() is none { @enter(:final) }
   prove @phase is :ceremony or (@phase is :final and @public.has_equal_sheets(@judges))
   prove @judges.differs_only_in_feed(old @judges)
@@ -290,6 +298,7 @@ fn Contest.reveal_step(edit self, step: Step) {
 }
 
 fn Contest.reveal_run(edit self, step: Step, extent: Extent) {
+  claim if (old self).may_reveal(step) { succeeds }
   claim if step <= old @steps_revealed { succeeds and identical(self, old self) }
   claim if succeeds and step > old @steps_revealed {
     @has_only_revealed_since(old self)
@@ -322,7 +331,17 @@ fn Contest.next_to_reveal(self) -> TeamId? {
   TeamId(try ceremony.next_team(@public.all_sheets(), @judges.all_sheets()))
 }
 
+fn Contest.last_rank_in_doubt(self) -> Int {
+  claim @is_settled_below(result)
+
+  (public, judges) = (@public.all_sheets(), @judges.all_sheets())
+  prove ceremony.scores_on(public) == @public.score_list()
+  prove ceremony.scores_on(judges) == @judges.score_list()
+  ceremony.last_rank_in_doubt(public, judges)
+}
+
 fn Contest.reveal_result_of(edit self, team: TeamId) {
+  claim @public.feed.has_no_new_place(old @public.feed)
   claim @has_told_result_since(old self, team)
   claim @public.feed.has_kept(old @public.feed) and @judges.feed.has_kept(old @judges.feed)
   claim if (old self).has_a_sheet_per_team() { @has_a_sheet_per_team() }
@@ -336,14 +355,17 @@ fn Contest.reveal_result_of(edit self, team: TeamId) {
 
 // Once the standings are final, every team is settled.
 fn Contest.update_final_places(edit self) {
-  claim @has_only_placed_since(old self)
+  claim @has_only_placed_since(old self) and @has_placed_by(old self, @public.score_list())
   claim @phase is :final or identical(self, old self)
 
   if @phase is :final { @announce_places_below(0) }
 }
 
 fn Contest.announce_places_below(edit self, last_rank_in_doubt: Int) {
-  claim @has_only_placed_since(old self)
+  claim @has_only_placed_since(old self) and @has_placed_by(old self, @public.score_list())
+  claim if (old self).is_settled_below(last_rank_in_doubt) {
+    @has_placed_by(old self, @judges.score_list())
+  }
 
   notices = awards.update_places(edit @placings, @public.scores(), @medals, last_rank_in_doubt)
   @judges.announce_all(notices)

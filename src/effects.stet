@@ -57,3 +57,31 @@ spec fn Contest.has_given_verdict(
     and (before.phase is :frozen | :ceremony
       or @public.has_given_verdict(before.public, team, id, verdict))
 }
+
+// Each new place in the public feed is that team's among these scores.
+pub spec fn Contest.has_placed_by(self, before: Contest, scores: [Score]) -> Bool {
+  every number: Int {
+    if before.public.feed.get(number) is none
+        and @public.feed.get(number) is some(:placed(team, told)) {
+      awards.is_place_of(told, team, scores, @medals)
+    }
+  }
+}
+
+// Each team below that rank has the same score and rank on both boards.
+spec fn Contest.is_settled_below(self, last: Int) -> Bool {
+  every team, score in @public.score_list() {
+    if rank_among(@public.score_list(), score) > last {
+      @judges.score_list().get(team) == score
+        and rank_among(@judges.score_list(), score) == rank_among(@public.score_list(), score)
+    }
+  }
+}
+
+spec fn Contest.may_reveal(self, step: Int) -> Bool {
+  @phase is :ceremony and step == @steps_revealed + 1 and every team: TeamId {
+    if @judges.sheet_if_any(team) is some(sheet) {
+      every each in sheet.submissions { each.verdict is not none }
+    }
+  }
+}

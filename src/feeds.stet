@@ -65,6 +65,12 @@ pub spec fn Feed.extends(self, before: Feed, verdict_at: Int?) -> Bool {
   }
 }
 
+pub spec fn Feed.has_no_new_place(self, before: Feed) -> Bool {
+  every number: Int {
+    @get(number) == before.get(number) or @get(number) is not some(:placed(_, _))
+  }
+}
+
 pub fn Feed.only_grew_since(self, before: Feed) -> Bool {
   @notices.all_old_rows(before.notices, _ => false)
 }

@@ -15,6 +15,7 @@ import ./contest { database }
 import ./fairness
 import ./freeze
 import ./places { Places, share }
+import ./promises
 import ./repeats
 import ./reveals
 import ./secrecy

@@ -17,6 +17,10 @@ pub fn beats(score: Score, other: Score) -> Bool {
 // Better scores have smaller keys.
 fn sort_key(score: Score) -> (Int, Int) { (-score.solved, score.penalty) }
 
+pub spec fn rank_among(scores: [Score], score: Score) -> Int {
+  1 + scores.count(other => beats(other, score))
+}
+
 // A team's rank is one more than the number of teams that beat it, so equal scores share a rank.
 pub fn ranks(scores: [Score]) -> List<Int> {
   claim result.size == scores.size

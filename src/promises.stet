@@ -1,0 +1,34 @@
+// The proofs that a team finishes with the place that it's given. Nothing here runs.
+//
+// A place is the team's true one, on the judges' board. Only a verdict or the medals can change
+// that, and fairness.stet shows that the final standings are the judges'.
+import ./awards { is_place_of }
+import ./contest { Command, Contest }
+
+// runs.stet shows that a run only does what single reveals would.
+pub fn places_are_true(edit contest: Contest, command: Command, number: Int) -> ProofOnly<Bool>
+    fails nothing {
+  proved require contest.is_valid(), command is not :reveal_run(_, _)
+  claim result
+
+  before = copy contest
+  contest.apply(command) catch _ { return proof_only(true) }
+  if before.public.feed.get(number) is not none { return proof_only(true) }
+  some(:placed(team, told)) = contest.public.feed.get(number) else return proof_only(true)
+  prove contest.phase is :ceremony | :final
+  prove if contest.phase is :final { contest.public.score_list() == contest.judges.score_list() }
+  proof_only(
+    contest.phase is :ceremony | :final
+      and is_place_of(told, team, contest.judges.score_list(), contest.medals)
+  )
+}
+
+pub fn true_places_stay(edit contest: Contest, command: Command) -> ProofOnly<Bool> fails nothing {
+  proved require contest.phase is :ceremony | :final
+  proved require command is not :judge(_, _) | :rejudge(_, _, _) | :set_medals(_, _)
+  claim result
+
+  before = copy contest
+  contest.apply(command) catch _ { return proof_only(true) }
+  proof_only(contest.judges.differs_only_in_feed(before.judges) and contest.medals == before.medals)
+}
