@@ -1,6 +1,6 @@
 # Frozen Contest Feed
 
-A broker for one programming contest, which speaks lines of text over TCP. Judges publish submissions and verdicts. Judges, each team and the public get their own feeds of notices. The public scoreboard freezes for the last hour, and the ceremony then reveals the hidden results from the bottom up. Everything is saved, so a restart loses nothing.
+A broker for one programming contest, which speaks lines of text over TCP. Judges publish submissions and verdicts. Judges, each team and the public get their own feeds of notices. The public scoreboard freezes for the last hour, and the ceremony then reveals the hidden results from the bottom up, and announces each team's place and medal. Everything is saved, so a restart loses nothing.
 
 ## Running it
 
@@ -15,15 +15,28 @@ Now play a short contest as a judge, from another terminal, in bash:
     exec 3<>/dev/tcp/127.0.0.1/9000
     printf '%s\n' 'LOGIN judge change-this-judge-token' 'CONTEST 300 2' 'TEAM ann' 'TEAM bo' \
       'SUBMIT 1 ann A 100' 'VERDICT 1 AC' 'SUBMIT 2 bo A 250' FREEZE 'SUBMIT 2 bo A 250' \
-      'SUBMIT 3 bo B 290' 'VERDICT 2 AC' 'VERDICT 3 AC' END 'REVEAL 1' 'REVEAL 2' >&3
+      'SUBMIT 3 bo B 290' 'SUBMIT 4 bo B 295' 'VERDICT 2 AC' 'VERDICT 3 WA' 'VERDICT 4 AC' END >&3
     head -n 15 <&3
 
 Each line gets `OK`, except the first `SUBMIT 2`. That's from the last hour and comes before `FREEZE`, so it gets `ERR not_frozen`.
 
-Then replay it as a spectator who follows bo:
+Host the ceremony, with a gold medal and a silver. Look ahead, reveal one result, and then reveal a whole cell:
+
+    printf '%s\n' 'MEDALS 1 1 0' NEXT 'REVEAL 1' NEXT 'REVEAL 2 CELL' >&3
+    head -n 5 <&3
+
+    OK
+    OK 1 bo 2 A 3
+    OK
+    OK 2 bo 2 B 2
+    OK 3
+
+In a larger contest with twelve medals, `REVEAL 1 TO 12` would hurry through the lower ranks, and stop before them.
+
+Then replay it as a spectator who follows the ranks and bo:
 
     exec 4<>/dev/tcp/127.0.0.1/9000
-    echo 'FOLLOW 0 team:bo' >&4
+    echo 'FOLLOW 0 ranks team:bo' >&4
     timeout 1 cat <&4
 
     OK 0
@@ -33,16 +46,21 @@ Then replay it as a spectator who follows bo:
     public 9 PHASE frozen
     public 10 SUBMISSION 2 bo A 250
     public 11 SUBMISSION 3 bo B 290
-    public 12 PHASE ceremony
-    public 13 REVEAL 1 bo A
-    public 14 VERDICT 2 bo A 250 AC
-    public 15 SCORE bo 1 250
-    public 16 REVEAL 2 bo B
-    public 17 VERDICT 3 bo B 290 AC
-    public 18 SCORE bo 2 540
-    public 19 RANKS bo:2>1
-    public 20 FIRST B bo 3
-    public 21 PHASE final
+    public 12 SUBMISSION 4 bo B 295
+    public 13 PHASE ceremony
+    public 14 REVEAL 1 bo A
+    public 15 VERDICT 2 bo A 250 AC
+    public 16 SCORE bo 1 250
+    public 17 REVEAL 2 bo B
+    public 18 VERDICT 3 bo B 290 WA
+    public 19 REVEAL 3 bo B
+    public 20 VERDICT 4 bo B 295 AC
+    public 21 SCORE bo 2 565
+    public 22 RANKS bo:2>1 ann:1>2
+    public 23 FIRST B bo 4
+    public 24 PLACE ann 2 silver
+    public 25 PLACE bo 1 gold
+    public 26 PHASE final
 
 ## The protocol
 
@@ -68,8 +86,12 @@ A row is `rank team solved penalty`, and then a cell for each problem that the t
 | `FREEZE` | Begins the freeze, which nothing else does. Send it when the last hour begins. |
 | `END` | Closes the contest to submissions, and begins the ceremony, with or without a `FREEZE`. |
 | `REVEAL n` | Releases the nth hidden result, counting from 1. The last one makes the standings final. |
+| `REVEAL n CELL` | Makes reveal n, and goes on while the next result has the same team and problem. |
+| `REVEAL n TO rank` | Makes reveal n, and goes on while the next result's team has a public rank greater than `rank`, which is from 0 to 1,000. |
+| `NEXT` | Changes nothing. Replies `OK n team rank problem left`: the next reveal's number, the team, its public rank and the problem, and how many results are hidden in all. If none is, it replies `OK n`. |
+| `MEDALS gold silver bronze [n]` | Says how many ranks get each medal, from 0 to 1,000, as the nth change of the medals. n is 1 if it's left out, and the medals all begin at 0. |
 
-`OK` means that a command is on disk. After `ERR not_saved`, `ERR maybe_saved` or no reply, send it again. If it was saved the first time, the repeat changes nothing, whatever has happened in between. A repeated `VERDICT` or `REJUDGE` is refused if the submission now has another verdict.
+`OK` means that a command is on disk. After `ERR not_saved`, `ERR maybe_saved` or no reply, send it again. If it was saved the first time, the repeat changes nothing, whatever has happened in between. A repeated `VERDICT` or `REJUDGE` is refused if the submission now has another verdict, and a repeated `MEDALS` if the medals are now others.
 
 While the contest is open, a new submission from the last hour gets `ERR not_frozen`, unless another refusal applies. It leaves no trace, and its id stays free. If the minute was right, send `FREEZE` and then the submission again. So a contest of an hour or less needs `FREEZE` before its first submission.
 
@@ -81,6 +103,12 @@ A submission's count is how many rejudgments have changed its verdict, hidden or
 | the submission already has that code | `OK`. Nothing changes, not even the count. |
 | n is the count or less | `ERR already_rejudged count code`, with the judges' present verdict. To overrule that, send the count plus one. |
 | otherwise | `OK`. The verdict changes, and the count becomes n. |
+
+`MEDALS` has the same four answers, in every phase once `CONTEST` has been sent. Its third is `ERR already_set count gold silver bronze`. The setting itself isn't announced. A rank of `gold` or better gets gold, the next `silver` ranks get silver, and the next `bronze` ranks get bronze. So teams that share a rank share a medal. A team that solved nothing gets none.
+
+A run of reveals, by `CELL` or `TO`, also stops when the standings are final, or after 1,000 reveals. It's saved whole or not at all, and has the refusals of `REVEAL n`. It replies `OK k`, where k is how many reveals the contest has had, and does nothing else if reveal n was already made. `NEXT` is refused with `not_ended`, `all_revealed`, or `still_judging` and the lowest ten ids that have no verdict.
+
+A team is *settled* when it, and every team whose public rank is the same or worse, has nothing hidden and has the same rank on both boards. Each settled team gets a `PLACE`, from the bottom up, unless its latest one says the same. That happens after each reveal, and once the standings are final, after each change to a verdict or the medals. A place is never withdrawn, only replaced.
 
 A notice can arrive between any two replies. It begins with its feed, which is `public`, `judges` or `team`, and its number in that feed. To carry on after a lost connection, pass the last number to `FOLLOW`, or for a team's own feed to `LOGIN`.
 
@@ -96,12 +124,19 @@ A notice can arrive between any two replies. It begins with its feed, which is `
 | `RANKS team:old>new …` | `ranks`. A team's followers get just its move. |
 | `FIRST problem team id`, or `FIRST problem` if nobody is first any more | the problem, or a team that gains or loses it |
 | `REVEAL n team problem`, just before the result | the team, the problem or `ranks` |
+| `PLACE team rank medal`, where the medal is `gold`, `silver`, `bronze` or `-` | the team or `ranks` |
 
 ## Limits
 
 A contest can have 1,000 teams, 1,000 submissions from each, 26 problems and 31 days. A request can have 4,096 bytes.
 
 **Secrecy covers what is sent, and not when it arrives.** A hidden solution takes the server longer than a wrong answer, since it moves the judges' ranks, and a spectator who keeps sending requests can time that. On the server's own machine, with 1,000 teams, one told `AC` from `WA` 84% of the time. With 100 teams it was 54%, or little better than a coin.
+
+**A delayed place can give away a hidden rejudgment.** Suppose that the last team has nothing pending and shares its rank with nobody, but gets no `PLACE`. The audience can tell that a rejudgment is still hidden: either the team's own, or one that will drop a team from above to its level or lower. That may spoil the fall, though not say whose it is. Likewise, a place that comes on time shows that the hidden results will leave that team's rank as it is. No place is announced before the first reveal.
+
+**Other commands wait for a run.** With 1,000 teams, a run of 1,000 reveals took about 2 seconds if each had 30 submissions, and 26 if each had 1,000. Spectators were served meanwhile, and nobody hears of a run until all of it is saved.
+
+**Earlier builds can't open data once this one has saved to it,** so copy the folder first if you may want to go back. This build opens theirs, in any phase, with no places announced yet.
 
 **One client may take every spectator's place,** and keep them. The teams and the judges keep their own, unless they share a public address with it.
 
@@ -119,7 +154,7 @@ The numbers are those of the rules in NOTES.md.
 
 **1. Nothing that's sent during the freeze gives a hidden verdict away.**
 - *Proved:* Until `END`, no verdict on a last-hour submission is on the public board or in its feed (src/invariants.stet).
-- *Proved:* During the freeze and the ceremony, a verdict or a rejudgment changes only the judges' board and its own team's feed. No command but a reveal lets it affect anything else. A spectator's standings, replies to `FOLLOW` and notices, with their numbers, don't depend on it (src/secrecy.stet). Nor do another team's, or whether that team may `LOGIN` from a given notice (src/team_secrecy.stet).
+- *Proved:* During the freeze and the ceremony, a verdict or a rejudgment changes only the judges' board and its own team's feed. No command but a reveal, or a run of them, lets it affect anything else. A spectator's standings, replies to `FOLLOW` and notices, with their numbers, don't depend on it (src/secrecy.stet). Nor do another team's, or whether that team may `LOGIN` from a given notice (src/team_secrecy.stet).
 - *Proved, and also checked on every change:* no verdict on the public board changes while the contest is frozen.
 - *Only tested:* that a connection's errors, and its choice of when to close, add nothing to those. A test compares all that a team and two spectators are sent, in contests with different secrets.
 - *Not kept:* when a reply arrives does depend on hidden verdicts, as Limits says.
@@ -135,12 +170,13 @@ The numbers are those of the rules in NOTES.md.
 
 **4. Each reveal releases one result, from the bottom up.**
 - *Proved:* If anything is hidden and everything is judged, the next reveal puts exactly one result on the public board, and tells that verdict and no other in the public feed. It's from the team that's listed lowest of those that have any, even in a tie, and is the first of that team's by problem and then by time. The standings become final just when a reveal leaves nothing hidden (src/reveals.stet).
+- *Only tested,* against the model: what `NEXT` tells a judge.
 
 **5. The final standings are the judges'.**
 - *Proved:* From the last reveal on, whatever is rejudged, everyone's standings have exactly the judges' rows (src/fairness.stet).
 
 **6. Only a judge can publish, or see the judges' view.**
-- *Proved:* A connection changes the contest only after it has logged in as a judge. Its reader is a spectator's, or that of the judge or team that it logged in as. A client becomes a judge only if the library finds its token among the judges', and a team only if the token is that team's (src/talk.stet, src/access.stet).
+- *Proved:* A connection changes the contest only after it has logged in as a judge. Its reader is a spectator's, or that of the judge or team that it logged in as. A client becomes a judge only if the library finds its token among the judges', and a team only if the token is that team's (src/talk.stet, src/access.stet). Anyone else's `NEXT` gets `ERR judges_only` (src/secrecy.stet).
 - *Only tested:* reading the tokens at startup, and that a good token is let in.
 
 **7. Nothing that's saved or heard is lost.**
@@ -150,14 +186,23 @@ The numbers are those of the rules in NOTES.md.
 
 **8. A command that's sent again changes nothing.**
 - *Proved:* Once a command of any kind has been accepted, it changes nothing if it's sent again, after any number of others (src/repeats.stet). A submission's count goes up by one when its verdict is replaced, and at no other time (src/acceptance.stet).
-- *Only tested:* that the count starts at 0, that it's right after a restart and in data that was saved before `REJUDGE` had a number, and which of its four answers a `REJUDGE` gets.
+- *Only tested:* that the count starts at 0, that it's right after a restart and in data that was saved before `REJUDGE` had a number, and which of the four answers a `REJUDGE` or a `MEDALS` gets.
 
 **9. No submission changes the phase.**
-- *Proved:* `FREEZE` freezes an open contest, and nothing else does. Only `END` leaves the freeze, only a reveal ends the ceremony, and no phase comes back. Until `FREEZE` or `END`, the public board has all that the judges' has (src/freeze.stet).
+- *Proved:* `FREEZE` freezes an open contest, and nothing else does. Only `END` leaves the freeze, only a reveal or a run ends the ceremony, and no phase comes back. Until `FREEZE` or `END`, the public board has all that the judges' has (src/freeze.stet).
 - *Only tested:* that a last-hour submission which comes too soon gets `ERR not_frozen`, and leaves no trace.
 
+**10. A team finishes with the rank and medal in its `PLACE`.**
+- *Proved:* A place in the public feed comes after `END`, and has the team's rank on the judges' board, with the medal for that rank. From then on, only a verdict or a change of the medals alters the judges' scores or the medals (src/promises.stet). Rule 5 makes those ranks the final ones.
+- *Proved:* When places are worked out, no settled team is passed over, unless the saved record of its latest place is already right (src/awards.stet, src/ceremony.stet).
+- *Only tested,* against the model: the moments at which places are announced, their order and text, that none is repeated, and that the judges' feed has the same ones.
+
+**11. A run sends what single reveals would.**
+- *Proved:* A run leaves the whole contest, with all its feeds, exactly as that many single reveals would. It gets at least as far as reveal n, and makes at most 1,000 (src/runs.stet).
+- *Only tested:* where a run stops, its reply, and that it's saved whole or not at all.
+
 **Valid commands are accepted.**
-- *Proved:* The contest doesn't refuse a valid command of any kind, and one that it has just accepted changes nothing if it's repeated at once. A valid rejudgment has the next number, and a valid last-hour submission comes after `FREEZE`. A new submission is pending on both boards. A new verdict reaches the judges' board, and outside the freeze and the ceremony the public feed tells it too (src/acceptance.stet).
+- *Proved:* The contest doesn't refuse a valid command of any kind, and one that it has just accepted changes nothing if it's repeated at once. A valid rejudgment or change of the medals has the next number, and a valid last-hour submission comes after `FREEZE`. A new submission is pending on both boards. A new verdict reaches the judges' board, and outside the freeze and the ceremony the public feed tells it too (src/acceptance.stet).
 - *Only tested:* parsing, the reasons for refusals, that a later repeat gets `OK`, and that no command panics.
 
 **No crowd shuts out the teams or the judges.**
@@ -165,6 +210,6 @@ The numbers are those of the rules in NOTES.md.
 - *Only tested,* on the built server: that it keeps to those shares. And that a judge and a team get in and are served promptly while spectators or another team flood it with requests, or while clients that were turned away hang on.
 - *Not kept:* a crowd can shut out those who share its public address, as Limits says.
 
-**Also tested on the built server:** a contest of 1,000 teams and 10,000 submissions, and that its data folder is private.
+**Also tested on the built server:** a contest of 1,000 teams and 10,000 submissions that ends with a run of 1,000 reveals, and that its data folder is private.
 
-**Not covered:** once the reveals begin, their order shows which teams have nothing left to reveal.
+**Not covered:** once the reveals begin, their order shows which teams have nothing left to reveal, and the places tell what Limits says.
