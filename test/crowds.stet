@@ -68,10 +68,7 @@ const requests: List<Text> = [
   "FOLLOW 0 problem:Z",
   "FOLLOW now{" team:ann".repeat(400)}",
   "UNFOLLOW",
-  "END",
-  "NEXT",
-  "MEDALS 1 1 1",
-  "REVEAL 1 TO 0",
+  "END\nNEXT\nMEDALS 1 1 1\nREVEAL 1 TO 0",  // These are all refused, so they share a flood.
   "FOLLOW nonsense",
 ]
 
