@@ -77,7 +77,7 @@ pub fn commands_tell_nothing_of_rivals(
   claim result
 
   outcomes = (outcome(() => one.apply(command)), outcome(() => other.apply(command)))
-  prove outcomes.0 == outcomes.1 and one.looks_like(other)
+  prove outcomes.0 == outcomes.1 and one.looks_like(other) by { cases command }
   prove one.judges.sheet_if_any(team)?.submissions
       == other.judges.sheet_if_any(team)?.submissions by {
     cases command
