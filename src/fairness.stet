@@ -11,9 +11,7 @@ pub fn final_standings_agree(edit contest: Contest, command: Command) -> Bool fa
 
   if contest.phase is :final { return true }
   contest.apply(command) catch _ { return true }
-  prove contest.phase is not :final or contest.public.has_equal_sheets(contest.judges) by {
-    cases command
-  }
+  prove contest.phase is not :final or contest.public.has_equal_sheets(contest.judges)
 
   contest.phase is not :final
     or standings.lines(contest.public.all_sheets(), contest.roster)

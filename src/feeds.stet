@@ -32,10 +32,6 @@ pub fn Feed.add_all(edit self, notices: [Notice]) {
 
   for done, notice in notices {
     invariant @has_kept(old self) and @size() == (old self).size() + done
-    invariant every number: Int {
-      @get(number)
-        == (notices[..done].get(number - (old self).size() - 1) else (old self).get(number))
-    }
 
     @add(notice)
   }

@@ -21,9 +21,6 @@ pub fn runs_are_single_reveals(edit contest: Contest, step: Step, extent: Extent
 
   before = copy contest
   contest.apply(:reveal_run(step, extent)) catch _ { return proof_only(true) }
-  prove step <= contest.steps_revealed <= before.steps_revealed + 1_000
-  prove revealed_singly(before, contest.steps_revealed) is some(singly)
-    and identical(contest, singly)
   proof_only(
     step <= contest.steps_revealed <= before.steps_revealed + 1_000
       and revealed_singly(before, contest.steps_revealed) is some(singly)
