@@ -121,10 +121,19 @@ A notice can arrive between any two replies. It begins with its feed, which is `
 | `VERDICT id team problem minute code` | the team or the problem, and the team's own feed |
 | `REJUDGED id team problem minute old>new` | the team or the problem, and the team's own feed |
 | `SCORE team solved penalty` | the team, and the team's own feed |
+| `RANK team rank`, just after each `SCORE` there | only the team's own feed |
 | `RANKS team:old>new …` | `ranks`. A team's followers get just its move. |
 | `FIRST problem team id`, or `FIRST problem` if nobody is first any more | the problem, or a team that gains or loses it |
 | `REVEAL n team problem`, just before the result | the team, the problem or `ranks` |
 | `PLACE team rank medal`, where the medal is `gold`, `silver`, `bronze` or `-` | the team or `ranks` |
+
+`RANK` tells a team where its new score puts it: one more than the number of teams that have a better score, so equal teams share it. It follows a rejudgment's `SCORE` too, even if the rank is the same as before. A verdict that leaves the score as it was sends none, and nor does a reveal or being overtaken. It's saved with the verdict, so a team that logs in later hears the rank that it was given then.
+
+    team 1 VERDICT 1 ann A 100 AC
+    team 2 SCORE ann 1 100
+    team 3 RANK ann 1
+
+**During the freeze and the ceremony, `RANK` sets the team's true score against the other teams' public scores,** since its true rank would give away their hidden verdicts. So it may be better or worse than the true one, and two teams may both be told that they lead.
 
 ## Limits
 

@@ -233,10 +233,14 @@ fn Contest.set_verdict(edit self, team: TeamId, id: SubmissionId, verdict: Verdi
   if not @phase.hides_verdicts { @public.set_verdict(team, id, verdict) }
   @update_final_places()
 
-  // A team's own feed has no ranks or first solves, since those depend on other teams' verdicts.
   @team_feeds.add(team, :judged(team, submission, verdict))
   score = @judges.sheet(team).score
-  if score != before.score { @team_feeds.add(team, :scored(team, score)) }
+  if score != before.score {
+    @team_feeds.add(team, :scored(team, score))
+
+    // Its rivals count by their public scores, or its rank would give away their hidden verdicts.
+    @team_feeds.add(team, :ranked(team, ranking.rank_with(@public.scores(), team, score)))
+  }
 }
 
 fn Contest.set_medals(edit self, medals: Medals, step: Step) {

@@ -83,5 +83,5 @@ pub fn only_the_owner_is_told(
   contest.apply(command) catch _ { return true }
   notice = contest.team_feeds.get(team, number)
   if notice == before.team_feeds.get(team, number) { return true }
-  notice is some(:judged(about, _, _) | :scored(about, _)) and about == team
+  notice is some(:judged(about, _, _) | :scored(about, _) | :ranked(about, _)) and about == team
 }

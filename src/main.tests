@@ -22,7 +22,7 @@ fn with_server_on(files: [(Str, [u8])], scenario: fn()) {
       "--listen",
       "127.0.0.1:8090",
       "JUDGE_TOKENS=jo:{token_of("jo")}",
-      "TEAM_TOKENS=ann:{token_of("ann")},bo:{token_of("bo")}",
+      "TEAM_TOKENS=ann:{token_of("ann")},bo:{token_of("bo")},cy:{token_of("cy")}",
     ],
     files: files,
     scenario,
@@ -234,7 +234,8 @@ test "a team hears its own hidden verdicts, and no other team's" {
     expect send("bo", "FOLLOW now all team:ann") == "OK 6"
 
     publish("VERDICT 1 AC; VERDICT 2 WA")
-    expect receive("ann") == "team 1 VERDICT 1 ann A 250 AC\nteam 2 SCORE ann 1 250"
+    expect receive("ann")
+      == "team 1 VERDICT 1 ann A 250 AC\nteam 2 SCORE ann 1 250\nteam 3 RANK ann 1"
     expect receive("bo") == "team 1 VERDICT 2 bo A 251 WA"
   })
 }
@@ -275,7 +276,7 @@ fn seen_by_outsiders(secret: Str) -> List<Text> {
       }
     }
 
-    for after in 0..6 { seen.push(send("ann after {after}", "{login} {after}")) }
+    for after in 0..7 { seen.push(send("ann after {after}", "{login} {after}")) }
   })
 
   seen
@@ -450,7 +451,7 @@ test "a judge can look ahead once everything is judged, and nobody else can" {
     publish("VERDICT 3 WA; VERDICT 5 WA; VERDICT 6 AC")
     expect send("judge", "NEXT") == "OK 1 cy 3 A 4"
 
-    expect send("ann", "LOGIN team {token_of("ann")} 2") == "OK"
+    expect send("ann", "LOGIN team {token_of("ann")} 3") == "OK"
     for client in ["ann", "fan"] {
       for line in ["NEXT", "MEDALS 1 1 1", "REVEAL 1 CELL", "REVEAL 1 TO 0"] {
         expect send(client, line) == "ERR judges_only"
@@ -634,6 +635,111 @@ test "final standings that were saved without places announce them at the next c
     log_in_as_judge("judge")
     for line in ["REVEAL 4", "REJUDGE 6 AC", "MEDALS 0 0 0"] { expect host(line) == "OK" }
     expect host("MEDALS 1 0 0") == "OK\n33 PLACE cy 3 -\n34 PLACE ann 2 -\n35 PLACE bo 1 gold"
+  })
+}
+
+// ## A team's rank
+
+// ann has solved A at minute 100, bo has at 130 after a wrong try, and cy has tried nothing.
+fn put_ann_ahead_of_bo() {
+  start_with_three_teams()
+  publish("SUBMIT 1 ann A 100; VERDICT 1 AC")
+  publish("SUBMIT 2 bo A 120; VERDICT 2 WA; SUBMIT 3 bo A 130; VERDICT 3 AC")
+}
+
+// Logs a team in, and returns its own notices after that number, with semicolons between them.
+fn own_feed(team: Str, after: Int) -> Text {
+  lines = send("{team}'s screen", "LOGIN team {token_of(team)} {after}").lines()
+  close("{team}'s screen")
+  expect lines[0] == "OK"
+  lines[1..].map(line => line.strip_prefix("team ") else panic("{line} isn't its own")).join("; ")
+}
+
+test "a team hears its rank after its score, and nobody else does" {
+  with_server(() => {
+    put_ann_ahead_of_bo()
+    expect own_feed("ann", after: 0) == "1 VERDICT 1 ann A 100 AC; 2 SCORE ann 1 100; 3 RANK ann 1"
+    expect own_feed("bo", after: 0)
+      == "1 VERDICT 2 bo A 120 WA; 2 VERDICT 3 bo A 130 AC; 3 SCORE bo 1 150; 4 RANK bo 2"
+    expect own_feed("cy", after: 0) == ""
+
+    for client in ["fan", "judge"] {
+      notices = send(client, "FOLLOW 0 all").lines()[1..]
+      expect notices.size == 15 and not notices.any(notice => notice.contains(" RANK "))
+    }
+  })
+}
+
+test "equal teams share a rank, and a team that's overtaken keeps the one that it was given" {
+  with_server(() => {
+    put_ann_ahead_of_bo()
+    publish("SUBMIT 4 cy B 150; VERDICT 4 AC")
+    expect own_feed("cy", after: 1) == "2 SCORE cy 1 150; 3 RANK cy 2"
+    publish("SUBMIT 5 bo B 160; VERDICT 5 AC")
+    expect own_feed("bo", after: 5) == "6 SCORE bo 2 310; 7 RANK bo 1"
+    expect own_feed("ann", after: 3) == "" and own_feed("cy", after: 3) == ""
+
+    restart()
+    expect own_feed("ann", after: 2) == "3 RANK ann 1"
+  })
+}
+
+test "a rejudgment that changes the score sends a rank, even if that's the same as before" {
+  with_server(() => {
+    put_ann_ahead_of_bo()
+    publish("REJUDGE 2 CE")
+    expect own_feed("bo", after: 4) == "5 REJUDGED 2 bo A 120 WA>CE; 6 SCORE bo 1 130; 7 RANK bo 2"
+    publish("REJUDGE 2 CE")
+    expect own_feed("bo", after: 7) == ""
+    publish("REJUDGE 1 WA")
+    expect own_feed("ann", after: 3)
+      == "4 REJUDGED 1 ann A 100 AC>WA; 5 SCORE ann 0 0; 6 RANK ann 2"
+  })
+}
+
+test "a hidden score is ranked at once, its reveal adds nothing, and an appeal ranks it again" {
+  with_server(() => {
+    put_ann_ahead_of_bo()
+    publish("FREEZE; SUBMIT 4 cy A 250; VERDICT 4 AC")
+    expect own_feed("cy", after: 1) == "2 SCORE cy 1 250; 3 RANK cy 3"
+    publish("SUBMIT 5 cy B 260; VERDICT 5 AC")
+    expect own_feed("cy", after: 4) == "5 SCORE cy 2 510; 6 RANK cy 1"
+
+    publish("END")
+    expect send("judge", "REVEAL 1 TO 0") == "OK 2"
+    for (team, latest) in [("ann", 3), ("bo", 4), ("cy", 6)] {
+      expect own_feed(team, after: latest) == ""
+    }
+
+    publish("REJUDGE 5 WA")
+    expect own_feed("cy", after: 6) == "7 REJUDGED 5 cy B 260 AC>WA; 8 SCORE cy 1 250; 9 RANK cy 3"
+  })
+}
+
+test "a rank leaves out a rival's hidden rise or fall until it's revealed" {
+  with_server(() => {
+    put_ann_ahead_of_bo()
+
+    // bo truly leads, with two problems in 400 minutes.
+    publish("FREEZE; SUBMIT 4 bo B 250; VERDICT 4 AC; SUBMIT 5 cy A 260; SUBMIT 6 cy B 270")
+    publish("VERDICT 5 AC; VERDICT 6 AC")
+    expect own_feed("cy", after: 4) == "5 SCORE cy 2 530; 6 RANK cy 1"
+
+    // ann has truly solved nothing.
+    publish("END; REJUDGE 1 WA; REJUDGE 6 WA")
+    expect own_feed("cy", after: 7) == "8 SCORE cy 1 260; 9 RANK cy 3"
+
+    // Now bo's solution is public, and ann's rejudgment still isn't.
+    publish("REVEAL 1; REVEAL 2; REVEAL 3; REJUDGE 6 AC 2")
+    expect own_feed("cy", after: 10) == "11 SCORE cy 2 530; 12 RANK cy 2"
+  })
+}
+
+test "a team whose fall is hidden isn't ranked below its own public score" {
+  with_server(() => {
+    put_ann_ahead_of_bo()
+    publish("FREEZE; REJUDGE 1 WA")
+    expect own_feed("ann", after: 4) == "5 SCORE ann 0 0; 6 RANK ann 2"
   })
 }
 

@@ -3,7 +3,7 @@ import ./awards { Placing }
 import ./ranking { Move }
 import ./roster { Roster }
 import ./scoring { Score, Submission }
-import ./terms { Format, Phase, Problem, SubmissionId, TeamId, Verdict, problem_letter }
+import ./terms { Format, Phase, Problem, Rank, SubmissionId, TeamId, Verdict, problem_letter }
 
 pub data Solver { team: TeamId, submission: SubmissionId }
 
@@ -18,6 +18,7 @@ pub type Notice =
   | first_solver_changed(problem: Problem, from: Solver?, to: Solver?)
   | revealing(step: Int, team: TeamId, problem: Problem)
   | placed(TeamId, Placing)
+  | ranked(TeamId, Rank)
 
 // Returns none unless the notice tells of a rejudgment.
 pub fn Notice.rejudged_id(self) -> SubmissionId? {
@@ -45,6 +46,7 @@ pub fn Topics.select(self, take notice: Notice) -> Notice? {
     :submitted(team, submission) | :judged(team, submission, _) => @covers(team, submission.problem)
     :revealing(_, team, problem) => @ranks or @covers(team, problem)
     :placed(team, _) => @ranks or @teams.has(team)
+    :ranked(_, _) => false  // It's only in a team's own feed, which has no topics.
     :first_solver_changed(problem, from, to) => @problems.has(problem)
       or [from, to].any(solver => solver is some(each) and @teams.has(each.team))
     :moved(moves) => {
@@ -67,6 +69,7 @@ pub fn Notice.line(self, roster: Roster) -> Text {
       some(earlier) => "REJUDGED {describe(before, team, roster)} {earlier.code}>{verdict.code}"
     }
     :scored(team, score) => "SCORE {roster.name_of(team)} {score.solved} {score.penalty}"
+    :ranked(team, rank) => "RANK {roster.name_of(team)} {rank}"
     :moved(moves) => {
       words = moves.map(move => "{roster.name_of(move.team)}:{move.from}>{move.to}")
       "RANKS {words.join(" ")}"

@@ -32,6 +32,13 @@ pub fn ranks(scores: [Score]) -> List<Int> {
   scores.map(score => 1 + count_better(best_first, score))
 }
 
+// The rank that a score would give one team, in place of the score that it has here.
+pub fn rank_with(scores: [Score], team: TeamId, score: Score) -> Rank {
+  var with_score = copy scores
+  with_score[team] = score
+  1 + with_score.count(other => beats(other, score))
+}
+
 fn count_better(best_first: [Score], score: Score) -> Size {
   proved require every later in 0..best_first.size {
     every earlier in 0..later { not beats(best_first[later], best_first[earlier]) }
