@@ -808,6 +808,18 @@ test "a team that logs in as two verdicts are published hears each one once" {
   })
 }
 
+test "when two teams' solutions race, each is ranked by the scores at its own moment" {
+  with_server(() => {
+    start_contest()
+    publish("SUBMIT 1 ann A 10; SUBMIT 2 bo A 20")
+    expect race(["VERDICT 1 AC", "VERDICT 2 AC"]) == ["OK", "OK"]
+    is_ann_first = send("fan", "FOLLOW 5 all").starts_with("OK 5\npublic 6 VERDICT 1 ")
+    expect own_feed("ann", after: 1) == "2 SCORE ann 1 10; 3 RANK ann 1"
+    expect own_feed("bo", after: 1)
+      == "2 SCORE bo 1 20; 3 RANK bo {if is_ann_first { 2 } else { 1 }}"
+  })
+}
+
 test "a verdict that races the freeze comes before it, or is hidden" {
   with_server(() => {
     start_contest()
@@ -871,6 +883,21 @@ test "whatever fails, a hidden verdict stays hidden, and its team hears it once 
     expect send("judge-again", "VERDICT 1 WA") == "OK"
     expect send("ann-later", "LOGIN team {token_of("ann")}") == "OK\n{notice}"
     expect send("fan", "FOLLOW 5 all") == "OK 5"
+  })
+}
+
+test "whatever fails, a verdict is saved with its score and its rank, or none of them is" {
+  with_server(() => {
+    start_contest()
+    publish("SUBMIT 1 ann A 20")
+    reply = simulate(() => send("judge", "VERDICT 1 AC"))
+
+    notices = "1 VERDICT 1 ann A 20 AC; 2 SCORE ann 1 20; 3 RANK ann 1"
+    saved = own_feed("ann", after: 0)
+    expect saved == notices or (saved == "" and reply != "OK")
+    log_in_as_judge("judge-again")
+    expect send("judge-again", "VERDICT 1 AC") == "OK"
+    expect own_feed("ann", after: 0) == notices
   })
 }
 

@@ -81,6 +81,16 @@ fn reply_to_rejudgment(run: Run, code: Text, n: Int) -> Text {
   "ERR already_rejudged {run.rejudgments} {run.verdict}"
 }
 
+// What follows a verdict in its team's own feed. A team knows its own verdicts, and those of the
+// others that have been shown.
+fn score_and_rank(team: Text, before: [Run], after: [Run]) -> List<Text> {
+  known = after.filter(run => run.team == team) + as_shown(after.filter(run => run.team != team))
+  row = table_of(known).first_where(each => each.team == team) else panic("every team has a row")
+  was = row_of(before, team)
+  if (row.solved, row.penalty) == (was.solved, was.penalty) { return [] }
+  ["SCORE {team} {row.solved} {row.penalty}", "RANK {team} {row.rank}"]
+}
+
 fn hidden_of(runs: [Run]) -> List<Run> { runs.filter(run => run.shown != run.verdict) }
 
 // Returns the run that's revealed next, and its team's public rank.
@@ -174,7 +184,9 @@ fn expect_every_view(contest: Contest, runs: [Run]) {
   expect_board(contest, :spectator, as_shown(runs))
   for id, team in teams {
     var reader = Reader(:team(id))
-    picture = picture_from(hear(edit reader, contest))
+    feed = hear(edit reader, contest)
+    expect feed.count(" RANK ") == feed.count(" SCORE ")
+    picture = picture_from(feed)
     for run in runs {
       expect (picture.get("VERDICT {run.id}") else "")
         == if run.team == team { run.verdict } else { "" }
@@ -254,7 +266,22 @@ fn submit(edit contest: Contest, edit runs: List<Run>, take run: Run) {
   runs.push(run)
 }
 
-fn judge(edit contest: Contest, edit run: Run, code: Text, is_hidden: Bool) {
+// Gives a run a verdict, and checks what its team hears after that verdict.
+fn judge(edit contest: Contest, edit runs: List<Run>, at: Int, code: Text, is_hidden: Bool) {
+  before = copy runs
+  team = teams.find(runs[at].team) else panic("every run has a team")
+  var reader = Reader.logged_in(contest, :team(team), contest.team_feeds.size(team))
+  publish_verdict(edit contest, edit runs[at], code, is_hidden)
+
+  heard = hear(edit reader, contest).lines().map(line => line.words().list()[2..].join(" "))
+  if code == before[at].verdict {
+    expect heard.is_empty()
+  } else {
+    expect heard[1..] == score_and_rank(teams[team], before, runs)
+  }
+}
+
+fn publish_verdict(edit contest: Contest, edit run: Run, code: Text, is_hidden: Bool) {
   if run.verdict == "" {
     play(edit contest, "VERDICT {run.id} {code}")
   } else {
@@ -285,16 +312,16 @@ fn reach_the_ceremony(
     } else {
       is_frozen = runs.any(run => run.minute >= 240)
       at = rng.below(runs.size)
-      judge(edit contest, edit runs[at], pick(edit rng, codes), is_frozen)
+      judge(edit contest, edit runs, at, pick(edit rng, codes), is_frozen)
     }
 
     if turn % 4 == 3 { check(contest, runs) }
   }
 
   play(edit contest, "END")
-  for edit run in runs {
-    if run.verdict == "" {
-      judge(edit contest, edit run, pick(edit rng, codes), is_hidden: true)
+  for at in 0..runs.size {
+    if runs[at].verdict == "" {
+      judge(edit contest, edit runs, at, pick(edit rng, codes), is_hidden: true)
     }
   }
 
@@ -325,7 +352,7 @@ test "every view agrees with the model, from the first submission to the late ap
     if rng.below(8) == 0 {
       at = rng.below(runs.size)
       if runs[at].shown == runs[at].verdict {
-        judge(edit contest, edit runs[at], pick(edit rng, codes), is_hidden: true)
+        judge(edit contest, edit runs, at, pick(edit rng, codes), is_hidden: true)
       }
     }
   }
@@ -334,7 +361,7 @@ test "every view agrees with the model, from the first submission to the late ap
 
   for _ in 0..3 {
     at = rng.below(runs.size)
-    judge(edit contest, edit runs[at], pick(edit rng, codes), is_hidden: false)
+    judge(edit contest, edit runs, at, pick(edit rng, codes), is_hidden: false)
   }
 
   expect_every_view(contest, runs)
@@ -401,7 +428,7 @@ test "runs and places agree with the model, whatever the jury changes" (seed: u6
       if rng.below(2) == 0 {
         change_medals(edit contest, edit rng, edit medals)
       } else {
-        judge(edit contest, edit runs[at], pick(edit rng, codes), is_hidden: not is_final)
+        judge(edit contest, edit runs, at, pick(edit rng, codes), is_hidden: not is_final)
       }
 
       if is_final {
@@ -442,10 +469,10 @@ fn transcript(viewer: Viewer, seed: u64, secret: u64) -> Text {
   for turn in 0..30 {
     submit(edit contest, edit runs, random_run(edit rng, turn))
     is_frozen = runs.any(run => run.minute >= 240)
-    for edit run in runs {
-      edit source = if is_frozen and run.team != "ann" { secret_rng } else { rng }
+    for at in 0..runs.size {
+      edit source = if is_frozen and runs[at].team != "ann" { secret_rng } else { rng }
       if source.below(8) == 0 {
-        judge(edit contest, edit run, pick(edit source, codes), is_frozen)
+        judge(edit contest, edit runs, at, pick(edit source, codes), is_frozen)
       }
     }
 
