@@ -743,6 +743,37 @@ test "a team whose fall is hidden isn't ranked below its own public score" {
   })
 }
 
+// The server saved these files before it sent ranks. It was sent the commands in
+// `put_ann_ahead_of_bo`, and for the second folder these as well:
+//
+//     FREEZE; SUBMIT 4 cy A 250; VERDICT 4 AC; SUBMIT 5 cy B 260; VERDICT 5 AC; END; REVEAL 1 TO 0
+const unranked_open_files = embed "../test/unranked/open/"
+const unranked_final_files = embed "../test/unranked/final/"
+
+test "scores that were saved without a rank keep their numbers, and only new ones get a rank" {
+  with_server_on(unranked_open_files, () => {
+    expect own_feed("ann", after: 0) == "1 VERDICT 1 ann A 100 AC; 2 SCORE ann 1 100"
+    log_in_as_judge("judge")
+    publish("SUBMIT 4 ann B 140; VERDICT 4 AC")
+    restart()
+    expect own_feed("ann", after: 2) == "3 VERDICT 4 ann B 140 AC; 4 SCORE ann 2 240; 5 RANK ann 1"
+  })
+}
+
+test "data that was saved without ranks in a later phase sends one at the next change of score" {
+  (files, line, after, notices) = each(
+    (unnumbered_files, "REJUDGE 1 AC 3", 6, "8 SCORE ann 1 20; 9 RANK ann 1"),
+    (unplaced_ceremony_files, "REJUDGE 1 WA", 2, "4 SCORE ann 0 0; 5 RANK ann 3"),
+    (unranked_final_files, "REJUDGE 1 WA", 2, "4 SCORE ann 0 0; 5 RANK ann 3"),
+  )
+  with_server_on(files, () => {
+    expect own_feed("ann", after) == ""
+    log_in_as_judge("judge")
+    publish(line)
+    expect own_feed("ann", after + 1) == notices
+  })
+}
+
 // ## Races and failures
 
 // Sends each line from a different judge, all at once, and returns the replies.

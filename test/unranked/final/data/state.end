@@ -1,0 +1,2 @@
+
+898622147 7633 21 2 3611
