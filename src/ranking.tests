@@ -14,4 +14,10 @@ test "equal scores share a rank, and the next rank is skipped" {
   expect listing_order(scores) == [1, 3, 4, 0, 2]
 }
 
+test "a new score is ranked among the other teams, even in the last of 1,000 places" {
+  scores = List.filled(1_000, Score { solved: 1, penalty: 30 })
+  (penalty, rank) = each((29, 1), (30, 1), (31, 1_000))
+  expect rank_with(scores, team: 999, score: Score { solved: 1, penalty }) == rank
+}
+
 expect ranks([]).is_empty()

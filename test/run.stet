@@ -9,7 +9,7 @@ import settings
 import tasks
 import ../src/terms { max_problems, max_teams, problem_letter }
 import ./crowds
-import ./driver { Client, check, new_judge, start_server, stop_server, team_name }
+import ./driver { Client, check, new_judge, start_server, stop_server, team_name, team_token }
 
 const submissions = 10_000
 const single_reveals = 2_000
@@ -44,6 +44,7 @@ fn play_a_large_contest(port: net.Port) {
   judge.expect_ok("FREEZE")
   submit_and_judge(port, submissions, hidden_submissions, first_minute: 240)
   check(Client(port).standings() != new_judge(port).standings(), "nothing was hidden")
+  check_hidden_rank(port)
 
   judge.expect_ok("END")
   judge.expect_ok("MEDALS 100 200 300")
@@ -66,6 +67,30 @@ fn play_a_large_contest(port: net.Port) {
 
   check(verdicts == submissions, "the public feed has {verdicts} verdicts")
   check(places == rows.reversed().map(place_in), "the places aren't the final standings")
+}
+
+// ann's latest score is hidden, so her rank sets it against the other teams' public scores.
+fn check_hidden_rank(port: net.Port) {
+  var ann = Client(port), notices = List<Text>()
+  ann.expect_ok("LOGIN team {team_token}")
+  var line = ann.ask("UNFOLLOW")
+  while line != "OK" {
+    notices.push(line)
+    line = ann.read_line()
+  }
+
+  at = notices.find_last_where(each => each.contains(" SCORE ")) else panic("ann has no score")
+  score = score_in(notices[at], at: 4)
+  rows = ann.standings()
+  check(rows.any(row => row.contains(" ann ") and score_in(row, at: 2) != score), "it isn't hidden")
+  rank = 1 + rows.count(row => not row.contains(" ann ") and score_in(row, at: 2) < score)
+  check(notices[at + 1] == "team {at + 2} RANK ann {rank}", "ann heard {notices[at + 1]}")
+}
+
+// Reads the two words that begin at that position. A better score gives a smaller pair.
+fn score_in(line: Str, at: Size) -> (Int, Int) {
+  numbers = line.words().list()[at..at + 2].map(word => word.to_int() else panic("bad: {line}"))
+  (-numbers[0], numbers[1])
 }
 
 fn place_in(row: Text) -> Text {
