@@ -115,11 +115,40 @@ pub fn rejudgments_are_counted(
   proved require contest.is_valid(), at < submissions_on(contest.judges, team).size
   claim result
 
+  spec before = contest
   was = copy contest.judges.sheet(team).submissions[at]
   count = contest.team_feeds.rejudgment_count(team, was.id)
   if not accepts(edit contest, command) { return proof_only(true) }
   now = contest.judges.sheet(team).submissions[at]
   is_replaced = was.verdict is not none and now.verdict != was.verdict
+  prove before.owner_of(was.id) == team
+  prove submissions_on(before.judges, team).find_where(each => each.id == was.id) == at
+  prove before.judges.verdict_on(team, was.id) == was.verdict
+  prove if command is not :judge(_, _) | :rejudge(_, _, _) { now.verdict == was.verdict } by {
+    cases command
+  }
+
+  prove if command is :judge(id, _) | :rejudge(id, _, _) and id != was.id {
+    now.verdict == was.verdict
+  } by {
+    cases command
+  }
+
+  prove if command is :judge(id, _) | :rejudge(id, _, _) and id != was.id {
+    contest.team_feeds.rejudgments_of(team, was.id) == count
+  } by {
+    cases command
+  }
+
+  prove if command is :judge(id, verdict) | :rejudge(id, verdict, _) and id == was.id {
+    now.verdict == verdict
+  }
+
+  prove contest.team_feeds.rejudgments_of(team, was.id)
+      == if is_replaced { count + 1 } else { count } by {
+    cases command
+  }
+
   proof_only(
     contest.team_feeds.rejudgments_of(team, was.id) == if is_replaced { count + 1 } else { count }
   )

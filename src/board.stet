@@ -97,6 +97,13 @@ pub fn Board.scores(self) -> List<Score> {
   @all_sheets().map(sheet => sheet.score)
 }
 
+// The team's rank if it had that score, and the others had theirs on this board.
+pub spec fn Board.rank_given(self, team: TeamId, score: Score) -> Int {
+  opaque
+  if team >= @score_list().size { return 0 }
+  ranking.rank_among(@score_list().with_item_at(team, score), score)
+}
+
 pub fn Board.pending_ids(self) -> List<SubmissionId> {
   @all_sheets()
     .flat_map(sheet => sheet.submissions.filter(each => each.verdict is none).map(each => each.id))
@@ -133,9 +140,17 @@ fn judged_on(sheet: Frozen<Sheet>?) -> List<Submission> {
   (sheet else return []).submissions.filter(each => each.verdict is not none)
 }
 
-pub fn Board.announce(edit self, take notice: Notice) { @feed.add(notice) }
+pub fn Board.announce(edit self, take notice: Notice) {
+  proved require notice is not :ranked(_, _)
 
-pub fn Board.announce_all(edit self, notices: [Notice]) { @feed.add_all(notices) }
+  @feed.add(notice)
+}
+
+pub fn Board.announce_all(edit self, notices: [Notice]) {
+  proved require every notice in notices { notice is not :ranked(_, _) }
+
+  @feed.add_all(notices)
+}
 
 pub fn Board.add_team(edit self, team: TeamId) {
   claim @has_other_sheets_of(old self, team) and @feed.extends(old @feed, verdict_at: none)

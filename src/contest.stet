@@ -103,7 +103,7 @@ pub fn Contest.apply(edit self, command: Command) {
     if succeeds
         and (old self).owner_of(id) is some(team)
         and (old @judges).verdict_on(team, id) != verdict {
-      @has_given_verdict(old self, team, id, verdict)
+      @has_given_verdict(old self, team, id, verdict) and @has_told_team_since(old self, team, id)
     } else {
       identical(self, old self)
     }
@@ -155,6 +155,8 @@ pub fn Contest.reply_to(self, command: Command) -> Text {
 }
 
 fn Contest.announce(edit self, notice: Notice) {
+  proved require notice is not :ranked(_, _)
+
   @judges.announce(notice)
   @public.announce(notice)
 }
@@ -221,6 +223,11 @@ fn Contest.rejudge(edit self, id: SubmissionId, verdict: Verdict, step: Step) {
 
 fn Contest.set_verdict(edit self, team: TeamId, id: SubmissionId, verdict: Verdict) {
   claim @has_given_verdict(old self, team, id, verdict)
+  claim @has_told_team_since(old self, team, id)
+  claim @team_feeds.has_kept(old @team_feeds)
+  claim if (old self).has_a_sheet_per_team() { @has_a_sheet_per_team() }
+  claim if (old self).knows_owners() { @knows_owners() }
+  claim if (old self).hides_nothing_outside_freeze() { @hides_nothing_outside_freeze() }
   claim if @phase is :final {
     @has_placed_by(old self, @public.score_list())
   } else {
@@ -235,12 +242,32 @@ fn Contest.set_verdict(edit self, team: TeamId, id: SubmissionId, verdict: Verdi
 
   @team_feeds.add(team, :judged(team, submission, verdict))
   score = @judges.sheet(team).score
-  if score != before.score {
-    @team_feeds.add(team, :scored(team, score))
+  if score != before.score { @tell_score(team, score) }
+}
 
-    // Its rivals count by their public scores, or its rank would give away their hidden verdicts.
-    @team_feeds.add(team, :ranked(team, ranking.rank_with(@public.scores(), team, score)))
+fn Contest.tell_score(edit self, team: TeamId, score: Score) {
+  claim identical(self, Contest { ..old self, team_feeds: @team_feeds })
+  claim @team_feeds.has_kept(old @team_feeds)
+  claim if (old @team_feeds).has_no_gaps() { @team_feeds.has_no_gaps() }
+  claim @team_feeds.count(team) == (old @team_feeds).count(team) + 2
+  claim @ends_with_score_and_rank(team, score)
+  claim every number: Int {
+    (old @team_feeds).count(team) < number <= @team_feeds.count(team)
+      or @team_feeds.get(team, number) == (old @team_feeds).get(team, number)
   }
+
+  claim every id: SubmissionId {
+    @team_feeds.rejudgments_of(team, id) == (old @team_feeds).rejudgments_of(team, id)
+  }
+
+  claim every other: TeamId {
+    other == team or @team_feeds.agree_on(other, old @team_feeds)
+  }
+
+  // Its rivals count by their public scores, or its rank would give away their hidden verdicts.
+  rank = ranking.rank_with(@public.scores(), team, score)
+  @team_feeds.add(team, :scored(team, score))
+  @team_feeds.add(team, :ranked(team, rank))
 }
 
 fn Contest.set_medals(edit self, medals: Medals, step: Step) {

@@ -58,6 +58,41 @@ spec fn Contest.has_given_verdict(
       or @public.has_given_verdict(before.public, team, id, verdict))
 }
 
+// The team's feed has gained a verdict on that submission, and then its score and rank if the score
+// has changed. Other teams keep their feeds and their sheets.
+spec fn Contest.has_told_team_since(self, before: Contest, team: TeamId, id: SubmissionId) -> Bool {
+  opaque
+  was = before.judges.sheet_if_any(team) else return false
+  now = @judges.sheet_if_any(team) else return false
+  last = before.team_feeds.count(team)
+  is_rejudged = before.judges.verdict_on(team, id) is not none
+  leaves_others = every other: TeamId {
+    other == team
+      or (@team_feeds.agree_on(other, before.team_feeds)
+        and @judges.sheet_if_any(other) == before.judges.sheet_if_any(other))
+  }
+
+  keeps_count = every each: SubmissionId {
+    @team_feeds.rejudgments_of(team, each)
+      == before.team_feeds.rejudgments_of(team, each)
+        + if each == id and is_rejudged { 1 } else { 0 }
+  }
+
+  leaves_others
+    and keeps_count
+    and @team_feeds.count(team) == last + if now.score == was.score { 1 } else { 3 }
+    and @team_feeds.notice_if_any(team, last + 1) is some(:judged(_, _, _))
+    and (now.score == was.score or @ends_with_score_and_rank(team, now.score))
+}
+
+spec fn Contest.ends_with_score_and_rank(self, team: TeamId, score: Score) -> Bool {
+  last = @team_feeds.count(team)
+  @team_feeds.notice_if_any(team, last - 1) == Notice.scored(team, score)
+    and @team_feeds.notice_if_any(team, last) is some(:ranked(about, rank))
+    and about == team
+    and @public.rank_given(team, score) == rank
+}
+
 // Each new place in the public feed is that team's among these scores.
 pub spec fn Contest.has_placed_by(self, before: Contest, scores: [Score]) -> Bool {
   every number: Int {

@@ -17,6 +17,8 @@ pub fn Feed.size(self) -> Size { @notices.size() }
 pub fn Feed.get(self, number: Int) -> Notice? { @notices.get(number) }
 
 pub fn Feed.add(edit self, take notice: Notice) {
+  // A rank only goes into a team's own feed.
+  proved require notice is not :ranked(_, _)
   claim if (old self).has_no_gaps() { @has_no_gaps() }
   claim @size() == (old self).size() + 1 and @get(@size()) == notice
   claim every other: Int { other == @size() or @get(other) == (old self).get(other) }
@@ -25,6 +27,7 @@ pub fn Feed.add(edit self, take notice: Notice) {
 }
 
 pub fn Feed.add_all(edit self, notices: [Notice]) {
+  proved require every notice in notices { notice is not :ranked(_, _) }
   claim @has_kept(old self) and @size() == (old self).size() + notices.size
   claim every number: Int {
     @get(number) == (notices.get(number - (old self).size() - 1) else (old self).get(number))
@@ -97,6 +100,10 @@ pub fn TeamFeeds.size(self, team: TeamId) -> Int {
 pub spec fn TeamFeeds.count(self, team: TeamId) -> Int { @notices.count_in(:under(team)) }
 
 pub fn TeamFeeds.get(self, team: TeamId, number: Int) -> Notice? { @notices.get((team, number)) }
+
+pub spec fn TeamFeeds.notice_if_any(self, team: TeamId, number: Int) -> Notice? {
+  if Int.min_value() <= number <= Int.max_value() { @get(team, number) } else { none }
+}
 
 // A team is told of every change to its verdicts, hidden or not, so its feed has the whole count.
 pub fn TeamFeeds.rejudgment_count(self, team: TeamId, id: SubmissionId) -> Int {

@@ -20,6 +20,7 @@ import ./repeats
 import ./reveals
 import ./secrecy
 import ./talk
+import ./team_ranks
 import ./team_secrecy
 
 // The contest is only changed by a connection, whose claims say who may do that.

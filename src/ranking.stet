@@ -34,6 +34,8 @@ pub fn ranks(scores: [Score]) -> List<Int> {
 
 // The rank that a score would give one team, in place of the score that it has here.
 pub fn rank_with(scores: [Score], team: TeamId, score: Score) -> Rank {
+  claim team < scores.size and result == rank_among(scores.with_item_at(team, score), score)
+
   var with_score = copy scores
   with_score[team] = score
   1 + with_score.count(other => beats(other, score))
