@@ -3,7 +3,6 @@
 // A command that has been accepted is spent. It stays so after any other command, and a spent
 // command changes nothing.
 import ./contest { Command, Contest }
-import ./terms { SubmissionId, TeamId }
 
 // A refused command isn't saved, so `meanwhile` only has to cover those that are accepted.
 pub fn late_repeat_changes_nothing(
@@ -60,24 +59,6 @@ fn apply_other(edit contest: Contest, other: Command, spent: Command) {
   claim if succeeds and is_spent(old contest, spent) { is_spent(contest, spent) } by { cases other }
 
   contest.apply(other)
-  prove every team: TeamId {
-    every id: SubmissionId {
-      contest.team_feeds.rejudgments_of(team, id)
-        >= (old contest).team_feeds.rejudgments_of(team, id)
-    }
-  } by {
-    cases other
-  }
-
-  prove if spent is :rejudge(_, _, _) and is_spent(old contest, spent) {
-    is_spent(contest, spent)
-  } by {
-    cases other
-  }
-
-  prove if spent is :judge(_, _) and is_spent(old contest, spent) { is_spent(contest, spent) } by {
-    cases other
-  }
 }
 
 fn repeat(edit contest: Contest, command: Command) {
