@@ -139,13 +139,13 @@ A notice can arrive between any two replies. It begins with its feed, which is `
 
 A contest can have 1,000 teams, 1,000 submissions from each, 26 problems and 31 days. A request can have 4,096 bytes.
 
-**Secrecy covers what is sent, and not when it arrives.** A hidden solution takes the server longer than a wrong answer, since it moves the judges' ranks, and a spectator who keeps sending requests can time that. On the server's own machine, with 1,000 teams, one told `AC` from `WA` 84% of the time. With 100 teams it was 54%, or little better than a coin.
+**Secrecy covers what is sent, and not when it arrives.** A hidden solution takes the server longer than a wrong answer, since it moves the judges' ranks, and a spectator who keeps sending requests can time that. On the server's own machine, with 1,000 teams, one told `AC` from `WA` 84% of the time. With 100 teams it was 54%, or little better than a coin. That was measured before `RANK`, which adds a little more work to a solution.
 
 **A delayed place can give away a hidden rejudgment.** Suppose that the last team has nothing pending and shares its rank with nobody, but gets no `PLACE`. The audience can tell that a rejudgment is still hidden: either the team's own, or one that will drop a team from above to its level or lower. That may spoil the fall, though not say whose it is. Likewise, a place that comes on time shows that the hidden results will leave that team's rank as it is. No place is announced before the first reveal.
 
 **Other commands wait for a run.** With 1,000 teams, a run of 1,000 reveals took about 2 seconds if each had 30 submissions, and 26 if each had 1,000. Spectators were served meanwhile, and nobody hears of a run until all of it is saved.
 
-**Earlier builds can't open data once this one has saved to it,** so copy the folder first if you may want to go back. This build opens theirs, in any phase, with no places announced yet.
+**Earlier builds can't open data once this one has saved to it,** so copy the folder first if you may want to go back. This build opens theirs, in any phase. Their notices keep their numbers, and their old scores get no `RANK`. Data from before `PLACE` has no places announced yet.
 
 **One client may take every spectator's place,** and keep them. The teams and the judges keep their own, unless they share a public address with it.
 
@@ -169,7 +169,7 @@ The numbers are those of the rules in NOTES.md.
 - *Not kept:* when a reply arrives does depend on hidden verdicts, as Limits says.
 
 **2. A team hears its own verdicts.**
-- *Proved:* In every phase, a new verdict or rejudgment is the next notice in its team's feed, and no other team's verdict or score is ever put there (src/acceptance.stet, src/fairness.stet).
+- *Proved:* In every phase, a new verdict or rejudgment is the next notice in its team's feed, and no other team's verdict, score or rank is ever put there (src/acceptance.stet, src/fairness.stet).
 - *Proved:* A reader gives a line for each notice of that feed, once and in order, from the number that it starts at, and is behind until it has given them all. The same goes for the notices that a subscriber follows (src/delivery.stet). Before it waits, a connection sends each batch of lines once, until none is left (src/talk.stet).
 - *Only tested:* that a waiting connection wakes for a new notice, that `LOGIN` passes its number to the reader, the text of each notice, and which notices a topic covers.
 
@@ -209,6 +209,11 @@ The numbers are those of the rules in NOTES.md.
 **11. A run sends what single reveals would.**
 - *Proved:* A run leaves the whole contest, with all its feeds, exactly as that many single reveals would. It gets at least as far as reveal n, and makes at most 1,000 (src/runs.stet).
 - *Only tested:* where a run stops, its reply, and that it's saved whole or not at all.
+
+**12. One `RANK` follows each new `SCORE` in a team's own feed.**
+- *Proved:* Only a verdict or a rejudgment adds to a team's feed. If it changes the team's score, it adds just that verdict, the new score and one rank, in that order, and otherwise no score or rank. The rank sets the new score against the other teams' public scores, and is the team's rank on the judges' board unless one of those differs from the true one (src/team_ranks.stet). Rule 1's proofs cover it, so it gives away no other team's hidden verdict.
+- *Proved:* No `RANK` is ever put in the public's or the judges' feed (src/feeds.stet).
+- *Only tested:* its text, that it's saved with the verdict, that old data keeps its numbers, and that the other feeds are otherwise as they were.
 
 **Valid commands are accepted.**
 - *Proved:* The contest doesn't refuse a valid command of any kind, and one that it has just accepted changes nothing if it's repeated at once. A valid rejudgment or change of the medals has the next number, and a valid last-hour submission comes after `FREEZE`. A new submission is pending on both boards. A new verdict reaches the judges' board, and outside the freeze and the ceremony the public feed tells it too (src/acceptance.stet).
