@@ -147,7 +147,7 @@ A contest can have 1,000 teams, 1,000 submissions from each, 26 problems and 31 
 
 **Earlier builds can't open data once this one has saved to it,** so copy the folder first if you may want to go back. This build opens theirs, in any phase. Their notices keep their numbers, and their old scores get no `RANK`. Data from before `PLACE` has no places announced yet.
 
-**One client may take every spectator's place,** and keep them. The teams and the judges keep their own, unless they share a public address with it.
+**One client may take every spectator's place,** and keep them. The teams and the judges keep their own, unless they share an address with it. If that's a public one, the limits below apply. At any address, even a tunnel's, a flood of new connections can evict a team or a judge whose `LOGIN` hasn't arrived yet.
 
 **A hall behind one router counts as one address.** If that's on the server's machine or a private network, it may use every connection. A public address (for IPv6, a /48) meets these limits, which come from the documentation of Stet's libraries and haven't been measured here:
 - Once three quarters of the server's connections are taken, an address that holds half of them gets no more. The last eighth is kept for addresses that hold fewer than eight. Both apply before `LOGIN`, so a team or a judge in that hall gets `ERR server_full` too. Give the server at least twice as many connections as the hall will use, or connect the hall by a private network or a tunnel.
@@ -157,35 +157,39 @@ A contest can have 1,000 teams, 1,000 submissions from each, 26 problems and 31 
 
 `stet prove --list-claims` lists the claims. The proofs trust Stet's libraries, including its store, and say nothing of a call that panics. Many start from the facts in src/invariants.stet, which are proved of a new contest and of every change to it. Nothing checks those facts when saved data is read.
 
-Two things that most of the rules rest on are only tested: that each team's name leads to that team and no other, and that a connection reads from the latest saved contest.
+Most of the rules rest on these things, which are only tested:
+- A request is parsed correctly, and the numbers and topics in a `LOGIN` or a `FOLLOW` are the ones that get used.
+- Each team's name leads to that team and no other.
+- A connection reads and changes the latest saved contest.
+- The text of a notice or a row of the standings says what was worked out.
 
-The numbers are those of the rules in NOTES.md.
+The numbers are those of the rules in NOTES.md. A *board* is the submissions, verdicts and scores as one audience knows them. The judges have one, and the public has another.
 
 **1. Nothing that's sent during the freeze gives a hidden verdict away.**
 - *Proved:* Until `END`, no verdict on a last-hour submission is on the public board or in its feed (src/invariants.stet).
-- *Proved:* During the freeze and the ceremony, a verdict or a rejudgment changes only the judges' board and its own team's feed. No command but a reveal, or a run of them, lets it affect anything else. A spectator's standings, replies to `FOLLOW` and notices, with their numbers, don't depend on it (src/secrecy.stet). Nor do another team's, or whether that team may `LOGIN` from a given notice (src/team_secrecy.stet).
+- *Proved:* During the freeze and the ceremony, a verdict or a rejudgment changes only the judges' board and its own team's feed. Until the next reveal, it makes no difference to a spectator's standings, notices, notice numbers or replies to `FOLLOW` (src/secrecy.stet). Nor does it change what any other team is sent, including the reply to its `LOGIN` (src/team_secrecy.stet).
 - *Proved, and also checked on every change:* no verdict on the public board changes while the contest is frozen.
-- *Only tested:* that a connection's errors, and its choice of when to close, add nothing to those. A test compares all that a team and two spectators are sent, in contests with different secrets.
-- *Not kept:* when a reply arrives does depend on hidden verdicts, as Limits says.
+- *Only tested:* that a connection's other replies, and when it closes, give nothing away. A test compares all that a team and two spectators are sent, in contests with different secrets.
+- *Not kept:* the time that a reply takes depends on hidden verdicts. And from the first reveal on, the order of the reveals shows which teams have nothing hidden, and the places can hint at results that are still hidden. See Limits.
 
 **2. A team hears its own verdicts.**
 - *Proved:* In every phase, a new verdict or rejudgment is the next notice in its team's feed, and no other team's verdict, score or rank is ever put there (src/acceptance.stet, src/fairness.stet).
-- *Proved:* A reader gives a line for each notice of that feed, once and in order, from the number that it starts at, and is behind until it has given them all. The same goes for the notices that a subscriber follows (src/delivery.stet). Before it waits, a connection sends each batch of lines once, until none is left (src/talk.stet).
-- *Only tested:* that a waiting connection wakes for a new notice, that `LOGIN` passes its number to the reader, the text of each notice, and which notices a topic covers.
+- *Proved:* Reading that feed from a given number gives every later notice, once and in order. The same goes for the notices that a subscriber follows (src/delivery.stet). A connection sends all that there is to read before it waits (src/talk.stet).
+- *Only tested:* that a waiting connection wakes for a new notice and carries on from where it was, and which notices a topic covers.
 
 **3. Teams are ranked by problems solved, and then by penalty time.**
 - *Proved:* A team's score counts the problems for which it has an accepted submission. Each costs the minute of the earliest one, and 20 for each earlier try that was rejected for anything but a compile error. A rank is one more than the number of teams with a better score. The listing has every team once, best first, and ties in the order that they were added (src/scoring.stet, src/ranking.stet).
-- *Only tested,* against a plain model on random contests: the text of the standings, and the score, rank and first-to-solve notices.
+- *Only tested,* against a plain model on random contests: that the standings and the notices show those scores and ranks, in that order. First-to-solve notices are only tested too.
 
 **4. Each reveal releases one result, from the bottom up.**
-- *Proved:* If anything is hidden and everything is judged, the next reveal puts exactly one result on the public board, and tells that verdict and no other in the public feed. It's from the team that's listed lowest of those that have any, even in a tie, and is the first of that team's by problem and then by time. The standings become final just when a reveal leaves nothing hidden (src/reveals.stet).
+- *Proved:* After `END`, if anything is hidden and everything is judged, the next reveal puts exactly one result on the public board, and tells that verdict and no other in the public feed. It's from the team that's listed lowest of those that have any, even in a tie, and is the first of that team's by problem and then by time. The standings become final just when a reveal leaves nothing hidden (src/reveals.stet).
 - *Only tested,* against the model: what `NEXT` tells a judge.
 
 **5. The final standings are the judges'.**
 - *Proved:* From the last reveal on, whatever is rejudged, everyone's standings have exactly the judges' rows (src/fairness.stet).
 
 **6. Only a judge can publish, or see the judges' view.**
-- *Proved:* A connection changes the contest only after it has logged in as a judge. Its reader is a spectator's, or that of the judge or team that it logged in as. A client becomes a judge only if the library finds its token among the judges', and a team only if the token is that team's (src/talk.stet, src/access.stet). Anyone else's `NEXT` gets `ERR judges_only` (src/secrecy.stet).
+- *Proved:* A connection changes the contest only after it has logged in as a judge. It gets a spectator's view, or that of the judge or team that it logged in as. A client becomes a judge only if the library finds its token among the judges', and a team only if the token is that team's (src/talk.stet, src/access.stet). Anyone else's `NEXT` gets `ERR judges_only` (src/secrecy.stet).
 - *Only tested:* reading the tokens at startup, and that a good token is let in.
 
 **7. Nothing that's saved or heard is lost.**
@@ -201,10 +205,9 @@ The numbers are those of the rules in NOTES.md.
 - *Proved:* `FREEZE` freezes an open contest, and nothing else does. Only `END` leaves the freeze, only a reveal or a run ends the ceremony, and no phase comes back. Until `FREEZE` or `END`, the public board has all that the judges' has (src/freeze.stet).
 - *Only tested:* that a last-hour submission which comes too soon gets `ERR not_frozen`, and leaves no trace.
 
-**10. A team finishes with the rank and medal in its `PLACE`.**
+**10. A team finishes with the rank and medal in its `PLACE`, unless the judges then change a verdict or the medals.**
 - *Proved:* A place in the public feed comes after `END`, and has the team's rank on the judges' board, with the medal for that rank. From then on, only a verdict or a change of the medals alters the judges' scores or the medals (src/promises.stet). Rule 5 makes those ranks the final ones.
-- *Proved:* When places are worked out, no settled team is passed over, unless the saved record of its latest place is already right (src/awards.stet, src/ceremony.stet).
-- *Only tested,* against the model: the moments at which places are announced, their order and text, that none is repeated, and that the judges' feed has the same ones.
+- *Only tested,* against the model: that every settled team gets its place, on time, in order and without a repeat, in both the public's and the judges' feeds. The proofs would still hold if no place were ever announced.
 
 **11. A run sends what single reveals would.**
 - *Proved:* A run leaves the whole contest, with all its feeds, exactly as that many single reveals would. It gets at least as far as reveal n, and makes at most 1,000 (src/runs.stet).
@@ -213,17 +216,15 @@ The numbers are those of the rules in NOTES.md.
 **12. One `RANK` follows each new `SCORE` in a team's own feed.**
 - *Proved:* Only a verdict or a rejudgment adds to a team's feed. If it changes the team's score, it adds just that verdict, the new score and one rank, in that order, and otherwise no score or rank. The rank sets the new score against the other teams' public scores, and is the team's rank on the judges' board unless one of those differs from the true one (src/team_ranks.stet). Rule 1's proofs cover it, so it gives away no other team's hidden verdict.
 - *Proved:* No `RANK` is ever put in the public's or the judges' feed (src/feeds.stet).
-- *Only tested:* its text, that it's saved with the verdict, that old data keeps its numbers, and that the other feeds are otherwise as they were.
+- *Only tested:* that it's saved with the verdict, that old data keeps its numbers, and that the other feeds are otherwise as they were.
 
 **Valid commands are accepted.**
 - *Proved:* The contest doesn't refuse a valid command of any kind, and one that it has just accepted changes nothing if it's repeated at once. A valid rejudgment or change of the medals has the next number, and a valid last-hour submission comes after `FREEZE`. A new submission is pending on both boards. A new verdict reaches the judges' board, and outside the freeze and the ceremony the public feed tells it too (src/acceptance.stet).
-- *Only tested:* parsing, the reasons for refusals, that a later repeat gets `OK`, and that no command panics.
+- *Only tested:* the reasons for refusals, that a later repeat gets `OK`, and that no command panics.
 
 **No crowd shuts out the teams or the judges.**
 - *Proved:* The shares of the connections add up: each team with a token has a place, spectators have some, and a sixteenth is left for the judges (src/places.stet).
 - *Only tested,* on the built server: that it keeps to those shares. And that a judge and a team get in and are served promptly while spectators or another team flood it with requests, or while clients that were turned away hang on.
-- *Not kept:* a crowd can shut out those who share its public address, as Limits says.
+- *Not kept:* a crowd can shut out those who share its address, as Limits says.
 
 **Also tested on the built server:** a contest of 1,000 teams and 10,000 submissions that ends with a run of 1,000 reveals, and that its data folder is private.
-
-**Not covered:** once the reveals begin, their order shows which teams have nothing left to reveal, and the places tell what Limits says.
