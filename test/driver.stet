@@ -1,6 +1,8 @@
 // Starts the built server, and talks to it on real sockets.
+import error
 import exec
 import net
+import tasks
 import ../src/terms { max_teams }
 
 const judge_token: Literal = "judge-0123456789abcdef"
@@ -29,7 +31,7 @@ pub fn check(holds: Bool, complaint: Str) {
 }
 
 // `teams` is how many have a token.
-pub fn launch(port: net.Port, max_files: Int, teams: Size) -> exec.Child {
+pub fn launch(port: net.Port, max_files: Int, teams: Size, folder: Str = "data") -> exec.Child {
   team_tokens = List.filled_by(teams, team => "{team_name(team)}:{token_of(team)}")
   program = Env.get("PROGRAM") else panic("PROGRAM isn't set")
   options = exec.Start {
@@ -42,13 +44,18 @@ pub fn launch(port: net.Port, max_files: Int, teams: Size) -> exec.Child {
     limits: [exec.ResourceLimit { resource: :files, soft: max_files, hard: max_files }],
   }
 
-  command = exec.any_program(program, ["--listen", "127.0.0.1:{port}"])
+  command = exec.any_program(program, ["--listen", "127.0.0.1:{port}", "--data", folder])
   :started(server) = exec.start(command, options) else panic("the server didn't start")
   server
 }
 
-pub fn start_server(port: net.Port, max_files: Int, teams: Size = 2) -> exec.Child {
-  server = launch(port, max_files, teams)
+pub fn start_server(
+  port: net.Port,
+  max_files: Int,
+  teams: Size = 2,
+  folder: Str = "data",
+) -> exec.Child {
+  server = launch(port, max_files, teams, folder)
   check(Exec.stream(server, :output)?.next() is not none, "the server didn't listen")
   server
 }
@@ -92,4 +99,23 @@ pub fn new_judge(port: net.Port) -> Client {
   var judge = Client(port)
   judge.expect_ok("LOGIN judge {judge_token}")
   judge
+}
+
+// Shares the lines among 20 judges, who publish at the same time.
+pub fn publish(port: net.Port, lines: [Text]) {
+  _ = tasks.map_index(20, first => {
+    var judge = new_judge(port)
+    for at in first..lines.size by 20 { judge.expect_ok(lines[at]) }
+  })
+}
+
+pub fn time_of(work: fn() fails error.Error) -> Duration {
+  began = Clock.monotonic()
+  work()
+  Clock.monotonic() - began
+}
+
+// Each time is for the same work, so this holds on a slow machine too.
+pub fn check_not_held_up(crowd: Str, alone: Duration, crowded: Duration) {
+  check(crowded < alone * 4 + 1s, "{crowd} made {alone} of work take {crowded}")
 }

@@ -1,28 +1,22 @@
 // Runs the built server on real sockets: a contest with all the teams and problems that it allows,
-// and then the crowds in crowds.stet.
+// and then the crowds in crowds.stet and listeners.stet.
 //
 // It starts in an empty folder, with the program's path in PROGRAM and a free port in PORT.
 import file_details
 import net
 import random
 import settings
-import tasks
 import ../src/terms { max_problems, max_teams, problem_letter }
 import ./crowds
-import ./driver { Client, check, new_judge, start_server, stop_server, team_name, team_token }
+import ./driver {
+  Client, check, new_judge, publish, start_server, stop_server, team_name, team_token,
+}
+import ./listeners
 
 const submissions = 10_000
 const single_reveals = 2_000
 const longest_run = 1_000
 const hidden_submissions = single_reveals + longest_run
-
-// Shares the lines among 20 judges, who publish at the same time.
-fn publish(port: net.Port, lines: [Text]) {
-  _ = tasks.map_index(20, first => {
-    var judge = new_judge(port)
-    for at in first..lines.size by 20 { judge.expect_ok(lines[at]) }
-  })
-}
 
 fn submit_and_judge(port: net.Port, first_id: Int, count: Size, first_minute: Int) {
   var rng = random.new(u64(first_id))
@@ -120,4 +114,5 @@ fn main() {
   check_data_is_private()
 
   crowds.try_crowds(port)
+  listeners.try_listeners(port)
 }
