@@ -90,6 +90,11 @@ fn converse(edit connection: listener.Connection, take reader: Reader) {
   // Every wait comes after the notices so far have been sent.
   claim before read_line_or_news(_, _) { send_notices.calls.size > read_line_or_news.calls.size }
 
+  // Once a client has had its first batch, it takes a turn for each further batch or wait. So no
+  // change to the contest can set a whole crowd working at once.
+  claim before Reader.read_on(_, _) { wait_for_turn.calls.size >= Reader.read_on.calls.size }
+  claim before read_line_or_news(_, _) { wait_for_turn.calls.size >= read_line_or_news.calls.size }
+
   loop {
     send_notices(edit connection, edit reader)
     line = read_line_or_news(edit connection, reader) else continue
