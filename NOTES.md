@@ -41,4 +41,5 @@
 - The limits on open files and memory decide how many connections fit. A sixteenth of them are kept for the judges. Two are kept for each team that has a token, or one if two each would take over half of what's left. Spectators share the rest, up to three quarters of the whole, and a team's further connections count as theirs. The next gets `ERR server_full`. The server won't start if that leaves none for spectators.
 - When the server is full, a newcomer may evict a client that hasn't sent its first line yet.
 - A spectator who follows nothing is dropped after a minute of silence, and so is any client that reads nothing of what it's sent for a minute.
-- Spectators' requests and backlogs take turns, and so do teams'. So a crowd of either delays its own kind, but not a login, a judge or a new notice. A connection hears no notices while its request waits.
+- Spectators' requests and notices take turns, and so do teams'. So a crowd of either delays its own kind, but not a login or a judge. Listeners may fall behind the judges, and then catch up.
+- A new notice doesn't wait behind other clients' requests or backlogs, and a team's own verdict doesn't wait behind other teams' subscriptions. But a connection that's already waiting for its turn hears nothing until it has had it.

@@ -107,11 +107,12 @@ pub fn Reader.unfollow(edit self) {
 
 pub fn Reader.is_following(self) -> Bool { @subscription is not none }
 
-pub fn Reader.is_behind(self, contest: Contest) -> Bool {
-  if @viewer is :team(team) and contest.team_feeds.get(team, @own_position + 1) is not none {
-    return true
-  }
+pub fn Reader.has_own_news(self, contest: Contest) -> Bool {
+  @viewer is :team(team) and contest.team_feeds.get(team, @own_position + 1) is not none
+}
 
+pub fn Reader.is_behind(self, contest: Contest) -> Bool {
+  if @has_own_news(contest) { return true }
   subscription = @subscription else return false
   board_for(@viewer, contest).feed.get(subscription.position + 1) is not none
 }

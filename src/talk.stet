@@ -97,7 +97,12 @@ fn converse(edit connection: listener.Connection, take reader: Reader) {
 
   loop {
     send_notices(edit connection, edit reader)
-    line = read_line_or_news(edit connection, reader) else continue
+    line = read_line_or_news(edit connection, reader) else {
+      work: Work = if reader.has_own_news(database.state()) { :own_news } else { :news }
+      wait_for_turn(edit connection, reader.viewer, work)
+      continue
+    }
+
     if not answer(edit connection, edit reader, line) { return }
   }
 }
@@ -143,12 +148,21 @@ fn send_notices(edit connection: listener.Connection, edit reader: Reader) {
       and last Reader.is_behind returned false
   }
 
+  // Each batch but the first waits for a turn.
+  claim before Reader.read_on(_, _) { wait_for_turn.calls.size >= Reader.read_on.calls.size }
+  claim if succeeds { wait_for_turn.calls.size + 1 >= Reader.read_on.calls.size }
+
   connection.mark_idle()
-  while reader.is_behind(database.state()) {
+  var is_behind = reader.is_behind(database.state())
+  while is_behind {
+    invariant wait_for_turn.calls.size + (if is_behind { 0 } else { 1 })
+      >= Reader.read_on.calls.size
+
     lines = reader.read_on(database.state())
     connection.send(lines)
     connection.mark_idle()
-    if reader.is_behind(database.state()) { wait_for_turn(edit connection, reader.viewer, :other) }
+    is_behind = reader.is_behind(database.state())
+    if is_behind { wait_for_turn(edit connection, reader.viewer, :other) }
   }
 }
 
@@ -213,13 +227,16 @@ fn respond(edit connection: listener.Connection, edit reader: Reader, request: R
   }
 }
 
-// The standings take far longer than a batch of notices or any other reply, so they have their own
-// queues.
-type Work = standings | other
+// Each kind of work has its own queues, so that it doesn't wait behind a slower kind.
+type Work =
+  | own_news  // A team has been woken by its own verdict.
+  | news      // A client has been woken by anything else.
+  | standings
+  | other  // any other request, or the next batch of a backlog
 
 // Spectators wait in one queue and teams in another. A queue lets one client through, and then
-// gives every other task a chance to run. So however many are asking, a judge, a login or a new
-// notice only waits for a few of them.
+// gives every other task a chance to run. So however many are asking or listening, a judge, a login
+// or anyone in another queue only waits for a few of them.
 fn wait_for_turn(edit connection: listener.Connection, viewer: Viewer, work: Work) {
   has_turn = match viewer {
     :judge => tasks.yield_now()
