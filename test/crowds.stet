@@ -5,8 +5,10 @@ import exec
 import net
 import sockets { Sockets }
 import tasks
+import ../src/terms { max_teams }
 import ./driver {
-  Client, check, launch, new_judge, rival_token, start_server, stop_server, team_token, token_of,
+  Client, check, judge_token, launch, new_judge, rival_token, start_server, stop_server, team_token,
+  token_of,
 }
 
 // Connects with this line until the server is full, and returns the clients that it let in.
@@ -165,6 +167,50 @@ fn loiter_at_the_door(port: net.Port, opening: Str) {
   _ = exec.stop(server, :kill, 10s)
 }
 
+// Asks over and over, reads nothing, and comes back whenever it's dropped, until canceled.
+fn ask_and_stall(port: net.Port, opening: Str) {
+  while tasks.sleep(100ms) is :woke {
+    :ok(socket) = Sockets.open(:ipv4) else panic("can't open a socket")
+    check(Sockets.set_option(socket, :receive_buffer, :number(2_048)) is :done, "no small buffer")
+    if Sockets.connect(socket, "127.0.0.1", port) is not :connected { continue }
+    if Net.write(socket, opening.bytes) is :sent { _ = Net.wait_for_close(socket) }
+  }
+}
+
+// A judge and a team each get the standings, even if they've closed their sending sides.
+fn fetch_standings(port: net.Port) {
+  for login in ["LOGIN judge {judge_token}", "LOGIN team {team_token}"] {
+    for closes in [false, true] {
+      var client = Client(port)
+      client.expect_ok(login)
+      client.socket.add("STANDINGS\n")
+      if closes { Net.shutdown(client.socket) }
+      var line = client.read_line()
+      while line.starts_with("team ") { line = client.read_line() }
+      check(line.starts_with("OK {max_teams} "), "STANDINGS got {line}")
+      for _ in 0..max_teams { _ = client.read_line() }
+    }
+  }
+}
+
+// The crowd has the judges' address, and the server can't hold all of the replies that it asks for.
+fn stall_the_server(port: net.Port, first_line: Str, request: Str) {
+  server = start_server(port, max_files: 1_000, memory: "128M")
+  opening = "{first_line}\n" + "{request}\n".repeat(30)
+  tasks.cancel_when(
+    () => {
+      _ = tasks.sleep(2s)
+      check_prompt("judging, while nobody reads {request}", () => {
+        fetch_standings(port)
+        judge_and_hear(port)
+      })
+    },
+    () => _ = tasks.map_index(400, _ => ask_and_stall(port, opening)),
+  )
+
+  _ = exec.stop(server, :kill, 10s)
+}
+
 // The work takes a fraction of a second, unless it has to wait for the crowd.
 fn check_prompt(what: Str, work: fn() fails error.Error) {
   tasks.limit_waits(5s, work) catch e { panic("{what}: {e}") }
@@ -174,6 +220,7 @@ pub fn try_crowds(port: net.Port) {
   for teams in [2, 20, 40, 100] { arrive_in_the_worst_order(port, teams) }
   start_with_too_many_teams(port)
   for opening in bad_openings { loiter_at_the_door(port, opening) }
+  stall_the_server(port, "UNFOLLOW", "STANDINGS")
   for first_line in ["FOLLOW now all", "LOGIN team {rival_token}"] {
     for request in requests { flood_the_server(port, first_line, request) }
     small_server = start_server(port, max_files: 200)

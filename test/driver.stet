@@ -5,7 +5,7 @@ import net
 import tasks
 import ../src/terms { max_teams }
 
-const judge_token: Literal = "judge-0123456789abcdef"
+pub const judge_token: Literal = "judge-0123456789abcdef"
 pub const team_token: Literal = "team-0123456789abcdef"
 pub const rival_token: Literal = "rival-0123456789abcdef"
 
@@ -31,7 +31,13 @@ pub fn check(holds: Bool, complaint: Str) {
 }
 
 // `teams` is how many have a token.
-pub fn launch(port: net.Port, max_files: Int, teams: Size, folder: Str = "data") -> exec.Child {
+pub fn launch(
+  port: net.Port,
+  max_files: Int,
+  teams: Size,
+  folder: Str = "data",
+  memory: Str = "1G",
+) -> exec.Child {
   team_tokens = List.filled_by(teams, team => "{team_name(team)}:{token_of(team)}")
   program = Env.get("PROGRAM") else panic("PROGRAM isn't set")
   options = exec.Start {
@@ -40,6 +46,7 @@ pub fn launch(port: net.Port, max_files: Int, teams: Size, folder: Str = "data")
     settings: [
       exec.EnvVar { name: "JUDGE_TOKENS", value: "jo:{judge_token}" },
       exec.any_env("TEAM_TOKENS", team_tokens.join(",")),
+      exec.any_env("STET_MEMORY", memory),
     ],
     limits: [exec.ResourceLimit { resource: :files, soft: max_files, hard: max_files }],
   }
@@ -54,8 +61,9 @@ pub fn start_server(
   max_files: Int,
   teams: Size = 2,
   folder: Str = "data",
+  memory: Str = "1G",
 ) -> exec.Child {
-  server = launch(port, max_files, teams, folder)
+  server = launch(port, max_files, teams, folder, memory)
   check(Exec.stream(server, :output)?.next() is not none, "the server didn't listen")
   server
 }
