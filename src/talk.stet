@@ -87,6 +87,10 @@ fn converse(edit connection: listener.Connection, take reader: Reader) {
   // A batch that was read anywhere else might never be sent.
   claim never uses Reader.read_on except [send_notices]
 
+  // A crowd can hold all of the memory that there is to reserve, so whoever has logged in never
+  // waits for any.
+  claim before listener.Connection.reserve_memory(_, _) { old reader.viewer is :spectator }
+
   // Every wait comes after the notices so far have been sent.
   claim before read_line_or_news(_, _) { send_notices.calls.size > read_line_or_news.calls.size }
 

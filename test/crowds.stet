@@ -167,6 +167,9 @@ fn loiter_at_the_door(port: net.Port, opening: Str) {
   _ = exec.stop(server, :kill, 10s)
 }
 
+// One of each kind of request whose reply may be more than a socket holds.
+const long_requests: List<Text> = ["STANDINGS", "FOLLOW 0 all"]
+
 // Asks over and over, reads nothing, and comes back whenever it's dropped, until canceled.
 fn ask_and_stall(port: net.Port, opening: Str) {
   while tasks.sleep(100ms) is :woke {
@@ -220,9 +223,9 @@ pub fn try_crowds(port: net.Port) {
   for teams in [2, 20, 40, 100] { arrive_in_the_worst_order(port, teams) }
   start_with_too_many_teams(port)
   for opening in bad_openings { loiter_at_the_door(port, opening) }
-  stall_the_server(port, "UNFOLLOW", "STANDINGS")
   for first_line in ["FOLLOW now all", "LOGIN team {rival_token}"] {
     for request in requests { flood_the_server(port, first_line, request) }
+    for request in long_requests { stall_the_server(port, first_line, request) }
     small_server = start_server(port, max_files: 200)
     crowd_the_server(port, first_line)
     stop_server(small_server)
