@@ -42,4 +42,5 @@
 - When the server is full, a newcomer may evict a client that hasn't sent its first line yet.
 - A spectator who follows nothing is dropped after a minute of silence, and so is any client that reads nothing of what it's sent for a minute.
 - Spectators' requests and notices take turns, and so do teams'. So a crowd of either delays its own kind, but not a login or a judge. Listeners may fall behind the judges, and then catch up.
+- Only a spectator's `STANDINGS` ever waits for memory. It gets `ERR server_full` if the wait is too long, or if it closes its sending side meanwhile. While memory is short, a spectator may have just 2 seconds to read on.
 - A new notice doesn't wait behind other clients' requests or backlogs, and a team's own verdict doesn't wait behind other teams' subscriptions. But a connection that's already waiting for its turn hears nothing until it has had it.

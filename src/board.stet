@@ -94,7 +94,8 @@ pub spec fn Board.score_list(self) -> [Score] {
 pub fn Board.scores(self) -> List<Score> {
   claim result == @score_list()
 
-  @all_sheets().map(sheet => sheet.score)
+  // Holding all of the sheets at once would cost a connection 50 KB, until its standings are sent.
+  List.filled_by(@sheets.size(), team => @sheet(team).score)
 }
 
 // The team's rank if it had that score, and the others had theirs on this board.

@@ -2,7 +2,7 @@
 import ./contest { Command, Contest }
 import ./ranking { beats }
 import ./reader { Reader }
-import ./standings
+import ./standings { Standings }
 import ./terms { SubmissionId, TeamId, Verdict }
 
 // Whichever command ends the ceremony, the two standings are then the same, byte for byte.
@@ -14,12 +14,13 @@ pub fn final_standings_agree(edit contest: Contest, command: Command) -> Bool fa
   prove contest.phase is not :final or contest.public.has_equal_sheets(contest.judges)
 
   contest.phase is not :final
-    or standings.lines(contest.public.all_sheets(), contest.roster)
-      == standings.lines(contest.judges.all_sheets(), contest.roster)
+    or Standings("", contest.public, contest.roster).whole()
+      == Standings("", contest.judges, contest.roster).whole()
 }
 
 // From then on, whatever is rejudged, every client that asks is sent the judges' rows.
-pub fn final_standings_stay_equal(contest: Contest, reader: Reader) -> Bool fails nothing {
+pub fn final_standings_stay_equal(contest: Contest, reader: Reader, number: Size) -> Bool
+    fails nothing {
   proved require contest.is_valid(), contest.phase is :final
   claim result
 
@@ -29,8 +30,15 @@ pub fn final_standings_stay_equal(contest: Contest, reader: Reader) -> Bool fail
     contest.public.feed.size()
   }
 
-  rows = standings.lines(contest.judges.all_sheets(), contest.roster)
-  reader.standings(contest) == "OK {contest.roster.size()} final {latest}\n{rows}"
+  real = Standings("OK {contest.roster.size()} final {latest}\n", contest.judges, contest.roster)
+  shown = reader.standings(contest)
+  prove contest.public.score_list() == contest.judges.score_list()
+  prove shown.batch_count() == real.batch_count()
+  has_same_whole = shown.whole() == real.whole()
+  prove has_same_whole
+  has_same_whole
+    and shown.batch_count() == real.batch_count()
+    and (number >= real.batch_count() or shown.batch(number) == real.batch(number))
 }
 
 // If a reveal changes a team's public sheet, every other team's is left alone, and no team that was

@@ -851,6 +851,25 @@ test "when two teams' solutions race, each is ranked by the scores at its own mo
   })
 }
 
+test "standings of several batches are of one moment, and no notice comes between their rows" {
+  set_time_limit(120s)
+  with_server(() => {
+    start_contest()
+    others = List.filled_by(63, i => "t{i}")
+    publish(others.map(name => "TEAM {name}").join(";") + "; TEAM cy; SUBMIT 1 cy A 10")
+    expect send("cy", "LOGIN team {token_of("cy")}") == "OK"
+    requests: List<(Text, Text)> = [("cy", "STANDINGS"), ("judge", "VERDICT 1 AC")]
+    replies = simulate(only: [], () => tasks.map(requests, ((client, line)) => send(client, line)))
+
+    rivals: List<Text> = ["ann", "bo"] + others
+    before = "OK 66 open 68\n{rivals.map(name => "1 {name} 0 0\n").join("")}1 cy 0 0 A:-/0/1"
+    after = "OK 66 open 72\n1 cy 1 10 A:10/0/0{rivals.map(name => "\n2 {name} 0 0").join("")}"
+    notices = "team 1 VERDICT 1 cy A 10 AC\nteam 2 SCORE cy 1 10\nteam 3 RANK cy 1"
+    heard = "{replies[0]}\n{receive("cy")}".trim_end()
+    expect ["{before}\n{notices}", "{notices}\n{after}", "{after}\n{notices}"].has(heard)
+  })
+}
+
 test "a verdict that races the freeze comes before it, or is hidden" {
   with_server(() => {
     start_contest()
@@ -1061,7 +1080,8 @@ test "after any commands and crashes, everyone has heard what they would have wi
     for edit each in listeners {
       each.listen()
       expect each.heard.join("\n") == whole_feed(each.viewer, uncrashed)
-      expect send(each.name, "STANDINGS") == Reader(each.viewer).standings(uncrashed).trim_end()
+      expect send(each.name, "STANDINGS")
+        == Reader(each.viewer).standings(uncrashed).whole().trim_end()
     }
   })
 }

@@ -477,7 +477,7 @@ fn transcript(viewer: Viewer, seed: u64, secret: u64) -> Text {
     }
 
     if turn == 29 { play(edit contest, "END") }
-    text.add(hear(edit reader, contest) + reader.standings(contest))
+    text.add(hear(edit reader, contest) + reader.standings(contest).whole())
     text.add("{last_accepted_login(contest, viewer)} {reader.follow(contest, none, [:everything])}")
   }
 

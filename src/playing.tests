@@ -40,7 +40,7 @@ pub fn contest_of(teams: [Text]) -> Contest {
 
 // Leaves out the reply's first line.
 pub fn standings_of(contest: Contest, viewer: Viewer = :judge) -> Text {
-  Reader(viewer).standings(contest).lines()[1..].join("; ")
+  Reader(viewer).standings(contest).whole().lines()[1..].join("; ")
 }
 
 pub fn follower(viewer: Viewer, contest: Contest, line: Str) -> Reader {

@@ -9,7 +9,7 @@ import ./feeds { Feed, TeamFeeds }
 import ./notices { Notice, Topics }
 import ./protocol { Natural, Topic }
 import ./roster { Roster }
-import ./standings
+import ./standings { Standings }
 import ./terms { Refusal, TeamId, problem_letter }
 
 // A long backlog is read in batches, so that it doesn't hold up other clients.
@@ -49,10 +49,10 @@ fn board_for(viewer: Viewer, contest: Contest) -> read Board {
 }
 
 // The first line has the feed's position, so that a client can follow on from these standings.
-pub fn Reader.standings(self, contest: Contest) -> Text {
+pub fn Reader.standings(self, contest: Contest) -> Standings {
   board = board_for(@viewer, contest)
-  rows = standings.lines(board.all_sheets(), contest.roster)
-  "OK {contest.roster.size()} {contest.phase.name} {board.feed.size()}\n{rows}"
+  heading = "OK {contest.roster.size()} {contest.phase.name} {board.feed.size()}\n"
+  Standings(heading, board, contest.roster)
 }
 
 // Tells a judge what the next reveal would release.

@@ -67,3 +67,12 @@ test "a rejudgment can take a first solve away" {
   expect news(edit contest, "problem:A", "REJUDGE 2 WA; REJUDGE 1 WA 2")
     == "REJUDGED 2 bo A 20 AC>WA; REJUDGED 1 ann A 10 AC>WA; FIRST A"
 }
+
+test "the standings have every team once, wherever their batches end" {
+  teams = List.filled_by(each(0, 1, 31, 32, 33, 64, 65), i => "t{i}")
+  contest = contest_of(teams)
+  shown = Reader(:judge).standings(contest)
+  text = "OK {teams.size} open {teams.size + 1}\n" + teams.map(name => "1 {name} 0 0\n").join("")
+  expect shown.whole() == text
+  expect List.filled_by(shown.batch_count(), number => shown.batch(number)).join("") == text
+}

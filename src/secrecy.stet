@@ -48,11 +48,13 @@ pub fn commands_ignore_hidden_verdicts(
 // ## What a spectator is sent
 
 // These three hold for a team as well.
-pub fn same_standings(one: Contest, other: Contest, reader: Reader) -> Bool fails nothing {
+pub fn same_standings(one: Contest, other: Contest, reader: Reader) -> ProofOnly<Bool>
+    fails nothing {
   proved require one.looks_like(other), reader.viewer is not :judge
   claim result
 
-  reader.standings(one) == reader.standings(other)
+  (shown, twin) = (reader.standings(one), reader.standings(other))
+  proof_only(identical(shown, twin))
 }
 
 pub fn no_looking_ahead(contest: Contest, reader: Reader) -> Bool fails nothing {

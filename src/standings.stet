@@ -1,18 +1,48 @@
 // Writes a board's standings, with a line for each team, from the top.
+import ./board { Board }
 import ./ranking
 import ./roster { Roster }
-import ./scoring { Submissions }
+import ./scoring { Score, Submissions }
 import ./sheet { Sheet }
-import ./terms { max_problems, problem_letter }
+import ./terms { Rank, TeamId, max_problems, problem_letter }
 
-pub fn lines(sheets: [Frozen<Sheet>], roster: Roster) -> Text {
-  scores = sheets.map(sheet => sheet.score)
+const rows_per_batch = 32
+
+data Row { rank: Rank, team: TeamId }
+
+// The standings of one moment, which can be written a batch at a time while the contest goes on.
+// The board and the roster share their tables with the contest's, so this takes little memory.
+pub type Standings { heading: Text, rows: List<Row>, board: Board, roster: Roster }
+
+pub fn Standings.new(take heading: Text, board: Board, roster: Roster) -> Standings {
+  Standings { heading, rows: rows_for(board.scores()), board: copy board, roster: copy roster }
+}
+
+fn rows_for(scores: [Score]) -> List<Row> {
   ranks = ranking.ranks(scores)
+  ranking.listing_order(scores).map(team => Row { rank: ranks[team], team })
+}
+
+pub fn Standings.whole(self) -> Text { @heading + @lines_of(@rows) }
+
+// The first batch has the heading, so there's one even if there are no teams.
+pub fn Standings.batch_count(self) -> Size { max(@rows.size.ceil_div(rows_per_batch), 1) }
+
+pub fn Standings.batch(self, number: Size) -> Text {
+  text = @lines_of(@rows[number * rows_per_batch..].first_items(rows_per_batch))
+  if number == 0 { @heading + text } else { text }
+}
+
+fn Standings.lines_of(self, rows: [Row]) -> Text {
+  lines(rows, rows.map(row => @board.sheet(row.team)), @roster)
+}
+
+// Each row has the sheet at the same position.
+fn lines(rows: [Row], sheets: [Frozen<Sheet>], roster: Roster) -> Text {
   var text = ""
-  for team in ranking.listing_order(scores) {
-    score = scores[team]
-    cells = cells_text(sheets[team].submissions)
-    text.add("{ranks[team]} {roster.name_of(team)} {score.solved} {score.penalty}{cells}\n")
+  for at, row in rows {
+    (score, cells) = (sheets[at].score, cells_text(sheets[at].submissions))
+    text.add("{row.rank} {roster.name_of(row.team)} {score.solved} {score.penalty}{cells}\n")
   }
 
   text

@@ -12,6 +12,7 @@ import ./contest { Contest, database }
 import ./places { Places }
 import ./protocol { Request }
 import ./reader { Reader }
+import ./standings { Standings }
 import ./terms { Refusal }
 
 const max_line_size = 4_096
@@ -111,11 +112,19 @@ fn converse(edit connection: listener.Connection, take reader: Reader) {
   }
 }
 
+type Reply = whole(Text) | in_batches(Standings)
+
 // Returns false if the connection should close.
 fn answer(edit connection: listener.Connection, edit reader: Reader, line: [u8]) -> Bool {
   // The client is sent what `respond` returned, or else an error.
   claim before listener.Connection.send(_, bytes) {
-    bytes.starts_with("ERR ") or (last respond returned reply and bytes == reply.bytes)
+    bytes.starts_with("ERR ")
+      or (last respond returned :whole(text) and bytes == text.bytes)
+      or (last Standings.batch returned lines and bytes == lines.bytes)
+  }
+
+  claim before send_in_batches(_, _, sent) {
+    last respond returned :in_batches(given) and identical(sent, given)
   }
 
   wait_for_turn(edit connection, reader.viewer, :other)
@@ -126,17 +135,43 @@ fn answer(edit connection: listener.Connection, edit reader: Reader, line: [u8])
         connection.send("ERR unknown_command\n")
         return false
       }
-      Refusal(reason) => "ERR {reason.words()}\n"
+      Refusal(reason) => Reply.whole("ERR {reason.words()}\n")
       listener.EndReason(reason) => fail reason
       error.Error(failure) => {
         Log.line("can't save a command: {failure}")
-        if failure.had_no_effect() { "ERR not_saved\n" } else { "ERR maybe_saved\n" }
+        :whole(if failure.had_no_effect() { "ERR not_saved\n" } else { "ERR maybe_saved\n" })
       }
     }
   }
 
-  connection.send(reply)
+  match reply {
+    :whole(text) => connection.send(text)
+    :in_batches(standings) => send_in_batches(edit connection, reader.viewer, standings)
+  }
+
   true
+}
+
+// Only one batch is in memory at a time, so there's no need to reserve any.
+fn send_in_batches(edit connection: listener.Connection, viewer: Viewer, standings: Standings) {
+  // Every batch is sent, once and in order.
+  claim before Standings.batch(written, number) {
+    identical(written, standings) and number == listener.Connection.send.calls.size
+  }
+
+  claim before listener.Connection.send(_, bytes) {
+    last Standings.batch returned lines and bytes == lines.bytes
+  }
+
+  claim if succeeds {
+    listener.Connection.send.calls.size == standings.batch_count()
+  }
+
+  for number in 0..standings.batch_count() {
+    if number > 0 { wait_for_turn(edit connection, viewer, :standings) }
+    lines = standings.batch(number)
+    connection.send(lines)
+  }
 }
 
 fn send_notices(edit connection: listener.Connection, edit reader: Reader) {
@@ -182,7 +217,7 @@ fn read_line_or_news(edit connection: listener.Connection, reader: Reader) -> Li
   connection.read_line_or(max_line_size, news.key, () => news.is_due())
 }
 
-fn respond(edit connection: listener.Connection, edit reader: Reader, request: Request) -> Text {
+fn respond(edit connection: listener.Connection, edit reader: Reader, request: Request) -> Reply {
   // A judge's command is always tried, and only gets OK once the store has saved it.
   claim if request is :publish(_) and old reader.viewer is :judge {
     saved_state.Database.change called
@@ -196,37 +231,45 @@ fn respond(edit connection: listener.Connection, edit reader: Reader, request: R
 
   // The reader's replies are passed on as they are.
   claim if request is :standings and succeeds {
-    last Reader.standings returned reply and reply == result
+    last Reader.standings returned standings and match result {
+      :in_batches(given) => identical(given, standings)
+      :whole(text) => last Standings.whole(written) returned lines
+        and identical(written, standings)
+        and text == lines
+    }
   }
 
   claim if request is :look_ahead and succeeds {
-    last Reader.look_ahead returned reply and reply == result
+    last Reader.look_ahead returned text and result == Reply.whole(text)
   }
 
   claim if request is :follow(_, _) and succeeds {
-    last Reader.follow returned reply and reply == result
+    last Reader.follow returned text and result == Reply.whole(text)
   }
 
   match request {
     :log_in(_, _, _) => fail Refusal.too_late_to_log_in
     :publish(command) => {
       if reader.viewer is not :judge { fail Refusal.judges_only }
-      database.change(rules.no_caller(), (contest, _) => {
+      :whole(database.change(rules.no_caller(), (contest, _) => {
         contest.apply(command)
         contest.reply_to(command)
-      })
+      }))
     }
     :standings => {
       wait_for_turn(edit connection, reader.viewer, :standings)
+      if reader.viewer is not :spectator { return :in_batches(reader.standings(database.state())) }
+
+      // In batches, a crowd that doesn't read could keep any number of old sheets in memory.
       team_count = database.state().roster.size()
       connection.reserve_memory(team_count * standings_memory_per_team)
-      reader.standings(database.state())
+      :whole(reader.standings(database.state()).whole())
     }
-    :look_ahead => reader.look_ahead(database.state())
-    :follow(after, topics) => reader.follow(database.state(), after, topics)
+    :look_ahead => :whole(reader.look_ahead(database.state()))
+    :follow(after, topics) => :whole(reader.follow(database.state(), after, topics))
     :unfollow => {
       reader.unfollow()
-      "OK\n"
+      :whole("OK\n")
     }
   }
 }
