@@ -7,8 +7,8 @@ import sockets { Sockets }
 import tasks
 import ../src/terms { max_teams }
 import ./driver {
-  Client, check, judge_token, launch, new_judge, rival_token, start_server, stop_server, team_token,
-  token_of,
+  Client, check, check_not_held_up, judge_token, launch, new_judge, rival_token, start_server,
+  stop_server, team_token, time_of, token_of,
 }
 
 // Connects with this line until the server is full, and returns the clients that it let in.
@@ -102,6 +102,30 @@ fn flood_the_server(port: net.Port, first_line: Str, request: Str) {
   )
 
   _ = exec.stop(server, :kill, 10s)
+}
+
+// Spectators who delay each step just a little would still hold up a long job.
+fn race_a_flood(port: net.Port, request: Str) {
+  server = start_server(port, max_files: 1_000)
+  alone = time_of(() => do_a_long_job(port))
+  var crowd = List.filled_by(100, _ => Client(port))
+  for edit each in crowd { each.expect_ok("UNFOLLOW") }
+  crowded = tasks.cancel_when(
+    () => time_of(() => do_a_long_job(port)),
+    () => _ = tasks.map(crowd, each => repeat_request(each, request)),
+  )
+
+  check_not_held_up("a flood of {request}", alone, crowded)
+  _ = exec.stop(server, :kill, 10s)
+}
+
+fn do_a_long_job(port: net.Port) {
+  judge_and_hear(port)
+  var team = Client(port)
+  team.expect_ok("LOGIN team {team_token}")
+  var line = team.ask("UNFOLLOW")
+  while line != "OK" { line = team.read_line() }
+  for _ in 0..60 { _ = team.standings() }
 }
 
 // A judge and a team log in, and the team hears each of the judge's rejudgments.
@@ -223,6 +247,7 @@ pub fn try_crowds(port: net.Port) {
   for teams in [2, 20, 40, 100] { arrive_in_the_worst_order(port, teams) }
   start_with_too_many_teams(port)
   for opening in bad_openings { loiter_at_the_door(port, opening) }
+  race_a_flood(port, "STANDINGS")
   for first_line in ["FOLLOW now all", "LOGIN team {rival_token}"] {
     for request in requests { flood_the_server(port, first_line, request) }
     for request in long_requests { stall_the_server(port, first_line, request) }
