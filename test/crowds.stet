@@ -247,7 +247,7 @@ pub fn try_crowds(port: net.Port) {
   for teams in [2, 20, 40, 100] { arrive_in_the_worst_order(port, teams) }
   start_with_too_many_teams(port)
   for opening in bad_openings { loiter_at_the_door(port, opening) }
-  race_a_flood(port, "STANDINGS")
+  for request in requests { race_a_flood(port, request) }
   for first_line in ["FOLLOW now all", "LOGIN team {rival_token}"] {
     for request in requests { flood_the_server(port, first_line, request) }
     for request in long_requests { stall_the_server(port, first_line, request) }
