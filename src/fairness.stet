@@ -5,17 +5,24 @@ import ./reader { Reader }
 import ./standings { Standings }
 import ./terms { SubmissionId, TeamId, Verdict }
 
+fn agree_on_batch(one: Standings, other: Standings, number: Size) -> Bool {
+  one.batch_count() == other.batch_count()
+    and (number >= one.batch_count() or one.batch(number) == other.batch(number))
+}
+
 // Whichever command ends the ceremony, the two standings are then the same, byte for byte.
-pub fn final_standings_agree(edit contest: Contest, command: Command) -> Bool fails nothing {
+pub fn final_standings_agree(edit contest: Contest, command: Command, number: Size) -> Bool
+    fails nothing {
   claim result
 
   if contest.phase is :final { return true }
   contest.apply(command) catch _ { return true }
-  prove contest.phase is not :final or contest.public.has_equal_sheets(contest.judges)
+  if contest.phase is not :final { return true }
+  prove contest.public.has_equal_sheets(contest.judges)
+  prove contest.public.score_list() == contest.judges.score_list()
 
-  contest.phase is not :final
-    or Standings("", contest.public, contest.roster).whole()
-      == Standings("", contest.judges, contest.roster).whole()
+  shown = Standings("", contest.public, contest.roster)
+  agree_on_batch(shown, Standings("", contest.judges, contest.roster), number)
 }
 
 // From then on, whatever is rejudged, every client that asks is sent the judges' rows.
@@ -31,14 +38,8 @@ pub fn final_standings_stay_equal(contest: Contest, reader: Reader, number: Size
   }
 
   real = Standings("OK {contest.roster.size()} final {latest}\n", contest.judges, contest.roster)
-  shown = reader.standings(contest)
   prove contest.public.score_list() == contest.judges.score_list()
-  prove shown.batch_count() == real.batch_count()
-  has_same_whole = shown.whole() == real.whole()
-  prove has_same_whole
-  has_same_whole
-    and shown.batch_count() == real.batch_count()
-    and (number >= real.batch_count() or shown.batch(number) == real.batch(number))
+  agree_on_batch(reader.standings(contest), real, number)
 }
 
 // If a reveal changes a team's public sheet, every other team's is left alone, and no team that was

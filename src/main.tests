@@ -6,7 +6,7 @@ import server/scenarios {
 import random
 import ./access { Viewer }
 import ./contest { Contest }
-import ./playing { contest_of, follower, hear, reply_from }
+import ./playing { contest_of, follower, hear, reply_from, reply_to_standings }
 import ./reader { Reader }
 
 with scenarios
@@ -1081,7 +1081,7 @@ test "after any commands and crashes, everyone has heard what they would have wi
       each.listen()
       expect each.heard.join("\n") == whole_feed(each.viewer, uncrashed)
       expect send(each.name, "STANDINGS")
-        == Reader(each.viewer).standings(uncrashed).whole().trim_end()
+        == reply_to_standings(Reader(each.viewer), uncrashed).trim_end()
     }
   })
 }

@@ -3,7 +3,7 @@
 import random
 import ./access { Viewer }
 import ./contest { Contest }
-import ./playing { contest_of, follower, hear, play, reply_from, standings_of }
+import ./playing { contest_of, follower, hear, play, reply_from, reply_to_standings, standings_of }
 import ./reader { Reader }
 import ./terms { Refusal }
 
@@ -477,7 +477,7 @@ fn transcript(viewer: Viewer, seed: u64, secret: u64) -> Text {
     }
 
     if turn == 29 { play(edit contest, "END") }
-    text.add(hear(edit reader, contest) + reader.standings(contest).whole())
+    text.add(hear(edit reader, contest) + reply_to_standings(reader, contest))
     text.add("{last_accepted_login(contest, viewer)} {reader.follow(contest, none, [:everything])}")
   }
 

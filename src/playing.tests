@@ -38,9 +38,14 @@ pub fn contest_of(teams: [Text]) -> Contest {
   contest
 }
 
+pub fn reply_to_standings(reader: Reader, contest: Contest) -> Text {
+  standings = reader.standings(contest)
+  List.filled_by(standings.batch_count(), number => standings.batch(number)).join("")
+}
+
 // Leaves out the reply's first line.
 pub fn standings_of(contest: Contest, viewer: Viewer = :judge) -> Text {
-  Reader(viewer).standings(contest).whole().lines()[1..].join("; ")
+  reply_to_standings(Reader(viewer), contest).lines()[1..].join("; ")
 }
 
 pub fn follower(viewer: Viewer, contest: Contest, line: Str) -> Reader {

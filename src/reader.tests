@@ -1,4 +1,4 @@
-import ./playing { contest_of, follower, hear, news, play }
+import ./playing { contest_of, follower, hear, news, play, reply_to_standings }
 
 fn small_contest() -> Contest {
   var contest = contest_of(["ann", "bo"])
@@ -70,9 +70,6 @@ test "a rejudgment can take a first solve away" {
 
 test "the standings have every team once, wherever their batches end" {
   teams = List.filled_by(each(0, 1, 31, 32, 33, 64, 65), i => "t{i}")
-  contest = contest_of(teams)
-  shown = Reader(:judge).standings(contest)
-  text = "OK {teams.size} open {teams.size + 1}\n" + teams.map(name => "1 {name} 0 0\n").join("")
-  expect shown.whole() == text
-  expect List.filled_by(shown.batch_count(), number => shown.batch(number)).join("") == text
+  expect reply_to_standings(Reader(:judge), contest_of(teams))
+    == "OK {teams.size} open {teams.size + 1}\n" + teams.map(name => "1 {name} 0 0\n").join("")
 }

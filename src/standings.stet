@@ -23,18 +23,13 @@ fn rows_for(scores: [Score]) -> List<Row> {
   ranking.listing_order(scores).map(team => Row { rank: ranks[team], team })
 }
 
-pub fn Standings.whole(self) -> Text { @heading + @lines_of(@rows) }
-
 // The first batch has the heading, so there's one even if there are no teams.
 pub fn Standings.batch_count(self) -> Size { max(@rows.size.ceil_div(rows_per_batch), 1) }
 
 pub fn Standings.batch(self, number: Size) -> Text {
-  text = @lines_of(@rows[number * rows_per_batch..].first_items(rows_per_batch))
+  rows = @rows[number * rows_per_batch..].first_items(rows_per_batch)
+  text = lines(rows, rows.map(row => @board.sheet(row.team)), @roster)
   if number == 0 { @heading + text } else { text }
-}
-
-fn Standings.lines_of(self, rows: [Row]) -> Text {
-  lines(rows, rows.map(row => @board.sheet(row.team)), @roster)
 }
 
 // Each row has the sheet at the same position.

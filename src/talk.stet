@@ -233,9 +233,7 @@ fn respond(edit connection: listener.Connection, edit reader: Reader, request: R
   claim if request is :standings and succeeds {
     last Reader.standings returned standings and match result {
       :in_batches(given) => identical(given, standings)
-      :whole(text) => last Standings.whole(written) returned lines
-        and identical(written, standings)
-        and text == lines
+      :whole(text) => text == batches_of(standings).join("")
     }
   }
 
@@ -256,14 +254,10 @@ fn respond(edit connection: listener.Connection, edit reader: Reader, request: R
         contest.reply_to(command)
       }))
     }
+    :standings if reader.viewer is :spectator => :whole(write_whole(edit connection, reader))
     :standings => {
       wait_for_turn(edit connection, reader.viewer, :standings)
-      if reader.viewer is not :spectator { return :in_batches(reader.standings(database.state())) }
-
-      // In batches, a crowd that doesn't read could keep any number of old sheets in memory.
-      team_count = database.state().roster.size()
-      connection.reserve_memory(team_count * standings_memory_per_team)
-      :whole(reader.standings(database.state()).whole())
+      :in_batches(reader.standings(database.state()))
     }
     :look_ahead => :whole(reader.look_ahead(database.state()))
     :follow(after, topics) => :whole(reader.follow(database.state(), after, topics))
@@ -272,6 +266,33 @@ fn respond(edit connection: listener.Connection, edit reader: Reader, request: R
       :whole("OK\n")
     }
   }
+}
+
+// A spectator's standings are written whole, in reserved memory. If they were sent in batches, a
+// crowd that doesn't read could keep any number of old boards in memory.
+fn write_whole(edit connection: listener.Connection, reader: Reader) -> Text {
+  // Memory is reserved once the writer is free, so that a long queue doesn't hold it all. The wait
+  // for it is outside both queues, where it would hold up spectators from other addresses.
+  one_at_a_time("spectators' standings", () => one_at_a_time("writer", () => {}))
+  connection.reserve_memory(database.state().roster.size() * standings_memory_per_team)
+  one_at_a_time("writer", () => join_batches(reader.standings(database.state())))
+}
+
+spec fn batches_of(standings: Standings) -> [Text] {
+  range_list(0, standings.batch_count()).map(number => standings.batch(number))
+}
+
+// Every other task gets a chance to run before each batch.
+fn join_batches(standings: Standings) -> Text {
+  claim if succeeds { result == batches_of(standings).join("") }
+
+  var batches = List<Text>()
+  for number in 0..standings.batch_count() {
+    if tasks.sleep(0s) is not :woke { fail listener.EndReason.draining }
+    batches.push(standings.batch(number))
+  }
+
+  batches.join("")
 }
 
 // Each kind of work has its own queues, so that it doesn't wait behind a slower kind.
@@ -297,7 +318,11 @@ fn wait_for_turn(edit connection: listener.Connection, viewer: Viewer, work: Wor
 // Returns false if the task is canceled.
 fn wait_in(queue: Str, edit connection: listener.Connection) -> Bool {
   connection.flush()
-  slots.run_when_free(queue, () => 1, forever, () => tasks.sleep(0s)) is some(:woke)
+  one_at_a_time(queue, () => tasks.sleep(0s)) is :woke
+}
+
+fn one_at_a_time<R>(queue: Str, work: fn() -> R fails listener.EndReason) -> R {
+  slots.run_when_free(queue, () => 1, forever, work) else fail listener.EndReason.draining
 }
 
 pub fn send_goodbye(socket: net.Conn, reason: listener.EndReason) {
