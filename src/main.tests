@@ -615,6 +615,43 @@ test "no place is announced while a team that shares the rank has a result hidde
   })
 }
 
+// ann leads bo, and there's a gold medal and a silver.
+fn put_two_medals_at_stake() {
+  start_with_three_teams()
+  publish("MEDALS 1 1 0; SUBMIT 1 ann A 100; VERDICT 1 AC; SUBMIT 2 bo A 150; VERDICT 2 AC")
+}
+
+test "a submission that's published just after END is hidden, waited for, and can win the gold" {
+  with_server(() => {
+    put_two_medals_at_stake()
+    publish("FREEZE; END")
+    expect host("SUBMIT 3 bo B 299") == "OK\n16 SUBMISSION 3 bo B 299"
+    expect host("SUBMIT 3 bo B 299") == "OK"
+    for line in ["SUBMIT 4 bo B 300", "TEAM di"] { expect host(line) == "ERR after_the_end" }
+    expect host("NEXT") == "ERR still_judging 3"
+    expect host("REVEAL 1") == "ERR still_judging"
+    expect host("VERDICT 3 AC") == "OK"
+    expect own_feed("bo", after: 3) == "4 VERDICT 3 bo B 299 AC; 5 SCORE bo 2 449; 6 RANK bo 1"
+
+    restart()
+    expect host("NEXT") == "OK 1 bo 2 B 1"
+    expect host("REVEAL 1")
+      .ends_with("\n22 PLACE cy 3 -\n23 PLACE ann 2 silver\n24 PLACE bo 1 gold\n25 PHASE final")
+  })
+}
+
+test "with no FREEZE too, it's the first reveal that closes the contest to submissions" {
+  with_server(() => {
+    put_two_medals_at_stake()
+    publish("SUBMIT 3 cy A 200; SUBMIT 4 cy B 210; END; VERDICT 3 WA; VERDICT 4 WA")
+    publish("SUBMIT 5 bo B 299; VERDICT 5 WA; REVEAL 1")
+    expect host("SUBMIT 6 ann B 298") == "ERR after_the_end"
+    expect host("SUBMIT 5 bo B 299") == "OK"
+    expect host("NEXT") == "OK 2 cy 3 B 2"
+    expect standings_rows("fan").lines()[1] == "2 bo 1 150 A:150/0/0 B:-/0/1"
+  })
+}
+
 // The server saved these files before it announced places. It was sent the commands in
 // `end_with_four_hidden`, and then the first three reveals, or all four.
 const unplaced_ceremony_files = embed "../test/unplaced/ceremony/"
@@ -889,6 +926,27 @@ test "a last-hour submission that races the freeze comes after it, or is refused
     expect replies[1] == "OK"
     expect (replies[0], receive("fan")) is ("ERR not_frozen", "public 4 PHASE frozen")
       | ("OK", "public 4 PHASE frozen\npublic 5 SUBMISSION 1 ann A 240")
+  })
+}
+
+test "a submission that races END is accepted" {
+  with_server(() => {
+    start_contest()
+    publish("FREEZE")
+    expect race(["SUBMIT 1 ann A 299", "END"]) == ["OK", "OK"]
+    expect send("judge", "NEXT") == "ERR still_judging 1"
+  })
+}
+
+test "a submission that races the first reveal holds it back, or is refused" {
+  with_server(() => {
+    reach_the_ceremony()
+    replies = race(["SUBMIT 3 bo B 299", "REVEAL 1"])
+    expect (replies[0], replies[1], send("judge", "NEXT")) is (
+      "OK",
+      "ERR still_judging",
+      "ERR still_judging 3",
+    ) | ("ERR after_the_end", "OK", "OK 2 ann 1 A 1")
   })
 }
 
