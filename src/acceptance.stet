@@ -32,7 +32,8 @@ pub fn new_team_is_accepted(edit contest: Contest, name: Name) -> Bool fails not
   accepts(edit contest, :add_team(name)) and contest.roster.find(name) is not none
 }
 
-// Both boards then have it as pending. One from the last hour has to wait for the freeze.
+// Until the first reveal, whether or not END has come. Both boards then have it as pending. One
+// from the last hour has to wait for FREEZE or END.
 pub fn new_submission_is_accepted(
   edit contest: Contest,
   name: Name,
@@ -40,11 +41,13 @@ pub fn new_submission_is_accepted(
   problem: Problem,
   minute: Minute,
 ) -> ProofOnly<Bool> fails nothing {
-  proved require contest.is_valid(), contest.phase is :open | :frozen, contest.owner_of(id) is none
+  proved require contest.is_valid(), contest.owner_of(id) is none
+  proved require contest.phase is :open | :frozen
+    or (contest.phase is :ceremony and contest.steps_revealed == 0)
   proved require contest.format is some(format)
     and problem < format.problems
     and minute < format.minutes
-  proved require contest.phase is :frozen or not contest.is_in_last_hour(minute)
+  proved require contest.phase is not :open or not contest.is_in_last_hour(minute)
   claim result
 
   team = contest.roster.find(name) else return proof_only(true)

@@ -319,6 +319,13 @@ fn reach_the_ceremony(
   }
 
   play(edit contest, "END")
+  for turn in 40..40 + rng.below(3) {
+    late = Run { ..random_run(edit rng, turn), minute: 20 * rng.below(15) }
+    play(edit contest, "SUBMIT {late.id} {late.team} {late.problem} {late.minute}")
+    runs.push(late)
+    check(contest, runs)
+  }
+
   for at in 0..runs.size {
     if runs[at].verdict == "" {
       judge(edit contest, edit runs, at, pick(edit rng, codes), is_hidden: true)
@@ -343,6 +350,7 @@ test "every view agrees with the model, from the first submission to the late ap
     step += 1
     expect reply_from(edit contest, "NEXT") == reply_to_next(runs, step)
     play(edit contest, "REVEAL {step}")
+    expect reply_from(edit contest, "SUBMIT 999 ann A 10") == "ERR after_the_end"
     hidden = hidden_of(runs)
     if next_hidden(runs) is some((next, _)) { show(edit runs, next.id) }
 
@@ -476,7 +484,7 @@ fn transcript(viewer: Viewer, seed: u64, secret: u64) -> Text {
       }
     }
 
-    if turn == 29 { play(edit contest, "END") }
+    if turn == 29 or (turn >= 27 and is_frozen) { play(edit contest, "END") }
     text.add(hear(edit reader, contest) + reply_to_standings(reader, contest))
     text.add("{last_accepted_login(contest, viewer)} {reader.follow(contest, none, [:everything])}")
   }
