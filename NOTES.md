@@ -16,6 +16,7 @@
 10. A team finishes with the rank and medal in its `PLACE`, unless the judges change a verdict or the medals afterwards.
 11. A run sends exactly the notices that the same reveals would send one at a time. It's saved whole or not at all.
 12. Every new `SCORE` in a team's own feed is followed by exactly one `RANK`, and a `RANK` comes at no other time. The public's and the judges' feeds are exactly as they would be without it.
+13. Until the first reveal, no submission is refused just because `END` came first.
 
 ## Other rules
 - Submissions may be published in any order. They count by minute, and within a minute the lower id came first.
@@ -27,7 +28,7 @@
 - Teams that share a rank are listed in the order that they were added, and the one that's listed last is revealed first.
 - A cell leaves out the tries after its solution, and isn't shown if it has only compile errors.
 - Nobody is called first to solve a problem while an earlier submission to it shows as pending on that board. So an earlier submission that's published late withdraws a first solve until it's judged, or revealed. A hidden rejudgment holds nothing back, so its reveal may take a first solve away.
-- The broker has no clock, so the judges keep the time. A freeze and `END` can't be undone, and no team or submission can be added after `END`.
+- The broker has no clock, so the judges keep the time. A freeze and `END` can't be undone. No team can be added after `END`, and no submission after the first reveal, even one that released nothing. A refused reveal doesn't count.
 - Every verdict or rejudgment that's published during the freeze is hidden, even one on an early submission. So a team with nothing pending may still have a result to reveal.
 - A reveal is refused while any submission has no verdict.
 - A team's results are revealed problem by problem, earliest first. Only the latest verdict is revealed, and a hidden rejudgment that was undone never is.

@@ -84,7 +84,7 @@ A row is `rank team solved penalty`, and then a cell for each problem that the t
 | `VERDICT id code` | Judges it `AC`, `WA`, `TLE`, `MLE`, `RTE` or `CE`. |
 | `REJUDGE id code [n]` | Changes its verdict, as that submission's nth rejudgment. n counts from 1, and is 1 if it's left out. |
 | `FREEZE` | Begins the freeze, which nothing else does. Send it when the last hour begins. |
-| `END` | Closes the contest to submissions, and begins the ceremony, with or without a `FREEZE`. |
+| `END` | Begins the ceremony, with or without a `FREEZE`, and closes the contest to new teams. |
 | `REVEAL n` | Releases the nth hidden result, counting from 1. The last one makes the standings final. |
 | `REVEAL n CELL` | Makes reveal n, and goes on while the next result has the same team and problem. |
 | `REVEAL n TO rank` | Makes reveal n, and goes on while the next result's team has a public rank greater than `rank`, which is from 0 to 1,000. |
@@ -94,6 +94,8 @@ A row is `rank team solved penalty`, and then a cell for each problem that the t
 `OK` means that a command is on disk. After `ERR not_saved`, `ERR maybe_saved` or no reply, send it again. If it was saved the first time, the repeat changes nothing, whatever has happened in between. A repeated `VERDICT` or `REJUDGE` is refused if the submission now has another verdict, and a repeated `MEDALS` if the medals are now others.
 
 While the contest is open, a new submission from the last hour gets `ERR not_frozen`, unless another refusal applies. It leaves no trace, and its id stays free. If the minute was right, send `FREEZE` and then the submission again. So a contest of an hour or less needs `FREEZE` before its first submission.
+
+From `END` until the first reveal, a new submission is treated as it is during the freeze, whether or not there was one. It's announced, its verdict is hidden, and the reveals wait for that verdict. From the first reveal on, it gets `ERR after_the_end`, so make sure that every judge has finished publishing before you send that.
 
 A submission's count is how many rejudgments have changed its verdict, hidden or not. Once it has been judged, `REJUDGE` gets the first of these answers that applies, in every phase:
 

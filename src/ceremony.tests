@@ -91,12 +91,23 @@ test "nothing is revealed until the contest has ended and everything is judged" 
   expect play(edit contest, "REVEAL 1") fails :not_ended
   play(edit contest, "END; TEAM ann; SUBMIT 2 ann A 260")
   expect play(edit contest, "REVEAL 1") fails :still_judging
-  expect play(edit contest, each("SUBMIT 3 ann A 270", "TEAM bo")) fails :after_the_end
+  expect play(edit contest, "TEAM bo") fails :after_the_end
 }
 
 test "if nothing is hidden, one reveal ends the ceremony" {
   var contest = contest_of([])
   expect news(edit contest, "all", "END; REVEAL 1; REVEAL 1") == "PHASE ceremony; PHASE final"
+}
+
+test "a reveal closes the contest to submissions even if it releases nothing, unless it's refused" {
+  var contest = contest_of(["ann"])
+  play(edit contest, "END")
+  expect reply_from(edit contest, "REVEAL 2") == "ERR out_of_order"
+  play(edit contest, "SUBMIT 1 ann A 270; VERDICT 1 CE; REVEAL 1")
+  expect play(edit contest, "SUBMIT 2 ann A 270") fails :after_the_end
+
+  contest = contest_of(["ann"])
+  expect play(edit contest, "END; REVEAL 1; SUBMIT 1 ann A 270") fails :after_the_end
 }
 
 // ## Looking ahead

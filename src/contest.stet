@@ -181,6 +181,16 @@ fn Contest.add_team(edit self, name: Name) {
   @public.add_team(team)
 }
 
+// One judge may send END while another is still publishing, so it's the first reveal that closes
+// the contest.
+fn Contest.takes_submissions(self) -> Bool {
+  match @phase {
+    :open | :frozen => true
+    :ceremony => @steps_revealed == 0
+    :final => false
+  }
+}
+
 fn Contest.submit(edit self, name: Name, submission: Submission) {
   format = @format else fail Refusal.not_started
   team = @roster.find(name) else fail Refusal.no_such_team
@@ -193,7 +203,7 @@ fn Contest.submit(edit self, name: Name, submission: Submission) {
     fail Refusal.id_taken
   }
 
-  if @phase.has_ended { fail Refusal.after_the_end }
+  if not @takes_submissions() { fail Refusal.after_the_end }
   if @public.sheet(team).is_full() { fail Refusal.too_many_submissions }
   is_in_last_hour = submission.minute >= format.minutes - frozen_minutes
   if is_in_last_hour and @phase is :open { fail Refusal.not_frozen }

@@ -109,7 +109,7 @@ test "a contest can end without a freeze" {
   var contest = contest_of(["ann"])
   expect news(edit contest, "all", "SUBMIT 1 ann A 239; END; VERDICT 1 AC")
     == "SUBMISSION 1 ann A 239; PHASE ceremony"
-  expect play(edit contest, "SUBMIT 2 ann A 240") fails :after_the_end
+  expect news(edit contest, "all", "SUBMIT 2 ann A 240; VERDICT 2 AC") == "SUBMISSION 2 ann A 240"
 }
 
 test "the freeze hides late verdicts and rejudgments of early submissions too" {

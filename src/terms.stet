@@ -66,7 +66,7 @@ pub type Refusal =
   | no_such_notice
   | not_started      // No judge has sent CONTEST yet.
   | already_started  // An earlier CONTEST said something else.
-  | after_the_end    // A judge has sent END, or the submission's minute is past the last.
+  | after_the_end    // It's too late for a new team or submission, or the minute is past the last.
   | id_taken         // A different submission has this id.
   | not_frozen       // The submission is from the last hour, and no judge has sent FREEZE yet.
   | already_judged   // Only REJUDGE can change a verdict.
