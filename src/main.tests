@@ -652,6 +652,45 @@ test "with no FREEZE too, it's the first reveal that closes the contest to submi
   })
 }
 
+test "a run that's meant to stop before the medals doesn't reveal the leader's result" {
+  with_server(() => {
+    put_two_medals_at_stake()
+    publish("FREEZE; SUBMIT 3 ann B 250; VERDICT 3 AC; END")
+    expect host("REVEAL 2 TO 2") == "ERR out_of_order"
+    for line in ["REVEAL 1 TO 2", "REVEAL 1 TO 1"] { expect host(line) == "ERR rank_reached" }
+    expect host("NEXT") == "OK 1 ann 1 B 1"
+    told = host("REVEAL 1 TO 0")
+    expect told.starts_with("OK 1\n") and told.ends_with("\n24 PHASE final")
+    expect host("REVEAL 1 TO 2") == "OK 1"
+  })
+}
+
+test "a run ends the ceremony if nothing is hidden, whatever its rank" {
+  with_server(() => {
+    put_two_medals_at_stake()
+    publish("END")
+    told = host("REVEAL 1 TO 2")
+    expect told.starts_with("OK 1\n") and told.ends_with("\n18 PHASE final")
+  })
+}
+
+test "a run is refused at its rank once everything is judged, and its repeat isn't" {
+  with_server(() => {
+    put_two_medals_at_stake()
+    publish("FREEZE; SUBMIT 3 cy B 250; SUBMIT 4 bo B 260; VERDICT 3 WA; END")
+    expect host("REVEAL 1 TO 3") == "ERR still_judging"
+    publish("VERDICT 4 AC")
+    expect host("REVEAL 1 TO 3") == "ERR rank_reached"
+    first = host("REVEAL 1 TO 2")
+    expect first.starts_with("OK 1\n") and first.ends_with("\n20 PLACE cy 3 -")
+    expect host("REVEAL 1 TO 2") == "OK 1"
+    expect host("REVEAL 2 TO 2") == "ERR rank_reached"
+    last = host("REVEAL 2 TO 1")
+    expect last.starts_with("OK 2\n")
+    expect last.ends_with("\n26 PLACE ann 2 silver\n27 PLACE bo 1 gold\n28 PHASE final")
+  })
+}
+
 // The server saved these files before it announced places. It was sent the commands in
 // `end_with_four_hidden`, and then the first three reveals, or all four.
 const unplaced_ceremony_files = embed "../test/unplaced/ceremony/"
