@@ -350,6 +350,9 @@ fn Contest.reveal_run(edit self, step: Step, extent: Extent) {
     revealed_singly(old self, @steps_revealed) is some(singly) and identical(self, singly)
   }
 
+  // A run to a rank never releases a result of a team that then has that rank, or a better one.
+  claim before Contest.reveal_step(contest, _) { not contest.has_reached(extent) }
+
   if step <= @steps_revealed { return }
   first = @upcoming()
   @reveal_step(step)

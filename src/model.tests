@@ -392,6 +392,12 @@ fn change_medals(edit contest: Contest, edit rng: random.Rng, edit medals: List<
   medals = names.words().map(name => "{name}")
 }
 
+// Is true if the command ends in TO, and the next result's team has that public rank or better.
+fn has_reached(runs: [Run], extent: Str) -> Bool {
+  (_, rank) = next_hidden(runs) else return false
+  extent.strip_prefix("TO ")?.to_int() is some(limit) and rank <= limit
+}
+
 // Makes the model's reveals for a command that ends in `extent`, and makes each in the contest by
 // itself. Returns the places that the model announces.
 fn reveal_singly(
@@ -408,10 +414,10 @@ fn reveal_singly(
     show(edit runs, last.id)
     places.append(new_places(runs, medals, edit latest))
 
-    (next, rank) = next_hidden(runs) else return places
+    (next, _) = next_hidden(runs) else return places
     goes_on = match extent.words().list() {
       ["CELL"] => next.team == last.team and next.problem == last.problem
-      ["TO", limit] => limit.to_int() is some(number) and rank > number
+      ["TO", _] => not has_reached(runs, extent)
       else => false
     }
 
@@ -446,10 +452,13 @@ test "runs and places agree with the model, whatever the jury changes" (seed: u6
     } else {
       extent =
         pick(edit rng, ["", "", "CELL", "CELL", "CELL", "TO 0", "TO 1", "TO 2", "TO 3", "TO 4"])
-      var singly = copy contest
-      places.append(reveal_singly(edit singly, edit runs, extent, medals, edit latest))
-      expect reply_from(edit contest, "REVEAL {contest.steps_revealed + 1} {extent}")
-        == if extent == "" { "OK" } else { "OK {singly.steps_revealed}" }
+      var singly = copy contest, reply = "ERR rank_reached"
+      if not has_reached(runs, extent) {
+        places.append(reveal_singly(edit singly, edit runs, extent, medals, edit latest))
+        reply = if extent == "" { "OK" } else { "OK {singly.steps_revealed}" }
+      }
+
+      expect reply_from(edit contest, "REVEAL {contest.steps_revealed + 1} {extent}") == reply
       for viewer in [Viewer.spectator, :judge] {
         expect whole_feed(contest, viewer) == whole_feed(singly, viewer)
       }

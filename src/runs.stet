@@ -14,6 +14,15 @@ spec fn revealed_singly(contest: Contest, last: Int) -> Contest? {
   after_reveal(try revealed_singly(contest, last - 1), try Step.of(last))
 }
 
+// The next result is from a team whose public rank is the run's, or better.
+pub spec fn Contest.has_reached(self, extent: Extent) -> Bool {
+  :to_rank(rank) = extent else return false
+  (public, judges) = (@public.all_sheets(), @judges.all_sheets())
+  public.size == judges.size
+    and ceremony.next_team(public, judges) is some(team)
+    and rank_among(ceremony.scores_on(public), public[team].score) <= rank
+}
+
 // A run is that many single reveals, in its notices and in everything else.
 pub fn runs_are_single_reveals(edit contest: Contest, step: Step, extent: Extent) -> ProofOnly<Bool>
     fails nothing {
