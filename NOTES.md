@@ -17,6 +17,7 @@
 11. A run sends exactly the notices that the same reveals would send one at a time. It's saved whole or not at all.
 12. Every new `SCORE` in a team's own feed is followed by exactly one `RANK`, and a `RANK` comes at no other time. The public's and the judges' feeds are exactly as they would be without it.
 13. Until the first reveal, no submission is refused just because `END` came first.
+14. `REVEAL n TO rank` never releases a result of a team whose public rank is then `rank` or better.
 
 ## Other rules
 - Submissions may be published in any order. They count by minute, and within a minute the lower id came first.
@@ -34,7 +35,6 @@
 - A team's results are revealed problem by problem, earliest first. Only the latest verdict is revealed, and a hidden rejudgment that was undone never is.
 - A rejudgment during the ceremony is hidden until its turn. One after the ceremony is public at once.
 - If nothing is hidden, it still takes one `REVEAL` to make the standings final.
-- A run always makes its first reveal, even if that team is ranked above the run's `rank`.
 - If two judges send different rejudgments with the same number, the first to change the verdict wins. So does the first to change the medals.
 - A verdict or the medals may change during the ceremony, but the places that they make wrong stand until a later reveal finds those teams settled.
 - Data that was final before places existed gets them all at the next change to a verdict or the medals. A command that changes nothing, such as `MEDALS 0 0 0`, announces none.

@@ -87,7 +87,7 @@ A row is `rank team solved penalty`, and then a cell for each problem that the t
 | `END` | Begins the ceremony, with or without a `FREEZE`, and closes the contest to new teams. |
 | `REVEAL n` | Releases the nth hidden result, counting from 1. The last one makes the standings final. |
 | `REVEAL n CELL` | Makes reveal n, and goes on while the next result has the same team and problem. |
-| `REVEAL n TO rank` | Makes reveal n, and goes on while the next result's team has a public rank greater than `rank`, which is from 0 to 1,000. |
+| `REVEAL n TO rank` | Makes reveals from n on, while the next result's team has a public rank greater than `rank`, which is from 0 to 1,000. |
 | `NEXT` | Changes nothing. Replies `OK n team rank problem left`: the next reveal's number, the team, its public rank and the problem, and how many results are hidden in all. If none is, it replies `OK n`. |
 | `MEDALS gold silver bronze [n]` | Says how many ranks get each medal, from 0 to 1,000, as the nth change of the medals. n is 1 if it's left out, and the medals all begin at 0. |
 
@@ -108,7 +108,7 @@ A submission's count is how many rejudgments have changed its verdict, hidden or
 
 `MEDALS` has the same four answers, in every phase once `CONTEST` has been sent. Its third is `ERR already_set count gold silver bronze`. The setting itself isn't announced. A rank of `gold` or better gets gold, the next `silver` ranks get silver, and the next `bronze` ranks get bronze. So teams that share a rank share a medal. A team that solved nothing gets none.
 
-A run of reveals, by `CELL` or `TO`, also stops when the standings are final, or after 1,000 reveals. It's saved whole or not at all, and has the refusals of `REVEAL n`. It replies `OK k`, where k is how many reveals the contest has had, and does nothing else if reveal n was already made. `NEXT` is refused with `not_ended`, `all_revealed`, or `still_judging` and the lowest ten ids that have no verdict.
+A run of reveals, by `CELL` or `TO`, also stops when the standings are final, or after 1,000 reveals. It's saved whole or not at all, and has the refusals of `REVEAL n`. It replies `OK k`, where k is how many reveals the contest has had, and does nothing else if reveal n was already made. Otherwise, if none of those refusals applies and reveal n's team already has a public rank of `rank` or better, `TO` gets `ERR rank_reached` and changes nothing. If nothing is hidden, either run makes the standings final. `NEXT` is refused with `not_ended`, `all_revealed`, or `still_judging` and the lowest ten ids that have no verdict.
 
 A team is *settled* when it, and every team whose public rank is the same or worse, has nothing hidden and has the same rank on both boards. Each settled team gets a `PLACE`, from the bottom up, unless its latest one says the same. That happens after each reveal, and once the standings are final, after each change to a verdict or the medals. A place is never withdrawn, only replaced.
 

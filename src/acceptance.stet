@@ -190,7 +190,8 @@ pub fn next_reveal_is_accepted(edit contest: Contest, step: Step) -> Bool fails 
   accepts(edit contest, :reveal_step(step)) and contest.steps_revealed == step
 }
 
-// So is a run that begins with it. runs.stet says what that releases.
+// So is a run that begins with it, unless it has already reached its rank. runs.stet says what it
+// releases.
 pub fn next_run_is_accepted(edit contest: Contest, step: Step, extent: Extent) -> Bool
     fails nothing {
   proved require contest.phase is :ceremony, step == contest.steps_revealed + 1
@@ -198,6 +199,7 @@ pub fn next_run_is_accepted(edit contest: Contest, step: Step, extent: Extent) -
     every each in submissions_on(contest.judges, team) { each.verdict is not none }
   }
 
+  proved require not contest.has_reached(extent)
   claim result
 
   accepts(edit contest, :reveal_run(step, extent)) and contest.steps_revealed >= step

@@ -136,18 +136,19 @@ test "NEXT gives just the reveal's number if nothing is hidden" {
 
 test "a run has the refusals of a single reveal" {
   var contest = contest_of(["ann"])
-  extent = each("CELL", "TO 0")
+  (extent, reply) = each(("CELL", "OK 1"), ("TO 0", "OK 1"), ("TO 1", "ERR rank_reached"))
   play(edit contest, "FREEZE; SUBMIT 1 ann A 250")
   expect reply_from(edit contest, "REVEAL 1 {extent}") == "ERR not_ended"
   play(edit contest, "END")
   expect reply_from(edit contest, "REVEAL 2 {extent}") == "ERR out_of_order"
   expect reply_from(edit contest, "REVEAL 1 {extent}") == "ERR still_judging"
   play(edit contest, "VERDICT 1 WA")
-  expect reply_from(edit contest, "REVEAL 1 {extent}") == "OK 1"
+  expect reply_from(edit contest, "REVEAL 1 {extent}") == reply
+  if reply != "OK 1" { play(edit contest, "REVEAL 1") }
   expect reply_from(edit contest, "REVEAL 2 {extent}") == "ERR all_revealed"
 }
 
-test "a run makes its first reveal at any rank, and a cell ends when its team jumps ahead" {
+test "a single reveal or a cell is made at any rank, and a cell ends when its team jumps ahead" {
   var contest = contest_of(["ann", "bo"])
   play(edit contest, "FREEZE; SUBMIT 1 ann A 250; VERDICT 1 WA")
   for id in 2..=4 {
@@ -155,7 +156,8 @@ test "a run makes its first reveal at any rank, and a cell ends when its team ju
   }
 
   play(edit contest, "END")
-  expect reply_from(edit contest, "REVEAL 1 TO 1000") == "OK 1"
+  expect reply_from(edit contest, "REVEAL 1 TO {each(1, 1000)}") == "ERR rank_reached"
+  expect reply_from(edit contest, "REVEAL 1") == "OK"
   expect reply_from(edit contest, "REVEAL 2 CELL") == "OK 2"
   expect reply_from(edit contest, "NEXT") == "OK 3 ann 2 A 2"
 }

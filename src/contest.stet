@@ -308,6 +308,14 @@ pub fn Contest.check_in_ceremony(self) {
   }
 }
 
+fn Contest.check_reveal(self, step: Step) {
+  @check_in_ceremony()
+  if step != @steps_revealed + 1 { fail Refusal.out_of_order }
+
+  // Otherwise the ceremony could pass over a team whose result isn't in yet.
+  if @judges.all_sheets().any(sheet => sheet.has_pending()) { fail Refusal.still_judging }
+}
+
 fn Contest.reveal_step(edit self, step: Step) {
   claim if (old self).may_reveal(step) { succeeds }
   claim if step <= old @steps_revealed { succeeds and identical(self, old self) }
@@ -320,12 +328,7 @@ fn Contest.reveal_step(edit self, step: Step) {
   claim if succeeds and step > old @steps_revealed { @has_only_revealed_since(old self) }
 
   if step <= @steps_revealed { return }
-  @check_in_ceremony()
-  if step != @steps_revealed + 1 { fail Refusal.out_of_order }
-
-  // Otherwise the ceremony could pass over a team whose result isn't in yet.
-  if @judges.all_sheets().any(sheet => sheet.has_pending()) { fail Refusal.still_judging }
-
+  @check_reveal(step)
   @steps_revealed = step
   if @next_to_reveal() is some(team) { @reveal_result_of(team) }
   @announce_places_below(@last_rank_in_doubt())
@@ -339,7 +342,7 @@ fn Contest.reveal_step(edit self, step: Step) {
 }
 
 fn Contest.reveal_run(edit self, step: Step, extent: Extent) {
-  claim if (old self).may_reveal(step) { succeeds }
+  claim if (old self).may_reveal(step) { succeeds == not (old self).has_reached(extent) }
   claim if step <= old @steps_revealed { succeeds and identical(self, old self) }
   claim if succeeds and step > old @steps_revealed {
     @has_only_revealed_since(old self)
@@ -354,7 +357,10 @@ fn Contest.reveal_run(edit self, step: Step, extent: Extent) {
   claim before Contest.reveal_step(contest, _) { not contest.has_reached(extent) }
 
   if step <= @steps_revealed { return }
+  @check_reveal(step)
   first = @upcoming()
+  if first is not none and not extent.reaches(first, first) { fail Refusal.rank_reached }
+
   @reveal_step(step)
   while @steps_revealed - step + 1 < max_reveals_per_run and extent.reaches(first, @upcoming()) {
     invariant @has_only_revealed_since(old self)

@@ -74,6 +74,7 @@ pub type Refusal =
   | not_ended        // No judge has sent END yet.
   | still_judging    // Some submission has no verdict.
   | out_of_order     // An earlier reveal, rejudgment or change of the medals hasn't been made.
+  | rank_reached     // The next result is from a team that the run was meant to stop before.
   | all_revealed
   | too_many_teams
   | too_many_submissions
