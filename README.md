@@ -8,7 +8,7 @@ A broker for one programming contest, which speaks lines of text over TCP. Judge
     export JUDGE_TOKENS=jo:change-this-judge-token TEAM_TOKENS=ann:change-this-team-token
     tmp/main --listen 127.0.0.1:9000 --data data
 
-Both variables hold `name:token` pairs, with commas between them. Make real tokens at random, with no spaces, which `LOGIN` can't carry. There's no TLS, so use a network that you trust, or a tunnel. Each contest needs its own data folder. The server won't start unless it has a connection for every team. For 1,000 teams and as many spectators, allow it 4,096 open files and 1 GB of memory.
+Both variables hold `name:token` pairs, with commas between them. Make real tokens at random, with no spaces, which `LOGIN` can't carry. There's no TLS, so use a network that you trust, or a tunnel. Each contest needs its own data folder. The server won't start unless it has a connection for every team. For 1,000 teams and as many spectators, allow it 4,096 open files and 1 GB of memory, as in `STET_MEMORY=1G`. A very busy contest needs more, as Memory says below.
 
 Now play a short contest as a judge, from another terminal, in bash:
 
@@ -91,7 +91,7 @@ A row is `rank team solved penalty`, and then a cell for each problem that the t
 | `NEXT` | Changes nothing. Replies `OK n team rank problem left`: the next reveal's number, the team, its public rank and the problem, and how many results are hidden in all. If none is, it replies `OK n`. |
 | `MEDALS gold silver bronze [n]` | Says how many ranks get each medal, from 0 to 1,000, as the nth change of the medals. n is 1 if it's left out, and the medals all begin at 0. |
 
-`OK` means that a command is on disk. After `ERR not_saved`, `ERR maybe_saved` or no reply, send it again. If it was saved the first time, the repeat changes nothing, whatever has happened in between. A repeated `VERDICT` or `REJUDGE` is refused if the submission now has another verdict, and a repeated `MEDALS` if the medals are now others.
+`OK` means that a command is on disk. After `ERR not_saved`, `ERR maybe_saved` or no reply, send it again. If `ERR not_saved` keeps coming, the disk or the memory may be full (see Memory). If it was saved the first time, the repeat changes nothing, whatever has happened in between. A repeated `VERDICT` or `REJUDGE` is refused if the submission now has another verdict, and a repeated `MEDALS` if the medals are now others.
 
 While the contest is open, a new submission from the last hour gets `ERR not_frozen`, unless another refusal applies. It leaves no trace, and its id stays free. If the minute was right, send `FREEZE` and then the submission again. So a contest of an hour or less needs `FREEZE` before its first submission.
 
@@ -154,6 +154,31 @@ A contest can have 1,000 teams, 1,000 submissions from each, 26 problems and 31 
 **A hall behind one router counts as one address.** If that's on the server's machine or a private network, it may use every connection. A public address (for IPv6, a /48) meets these limits, which come from the documentation of Stet's libraries and haven't been measured here:
 - Once three quarters of the server's connections are taken, an address that holds half of them gets no more. The last eighth is kept for addresses that hold fewer than eight. Both apply before `LOGIN`, so a team or a judge in that hall gets `ERR server_full` too. Give the server at least twice as many connections as the hall will use, or connect the hall by a private network or a tunnel.
 - After 30 wrong tokens, the address gets one more try every 2 seconds, and otherwise `ERR too_many_tries`. A token of 16 bytes or more is always checked, so use those.
+
+## Memory
+
+The whole contest is in memory, with every notice that it has ever sent, so the server only grows. Its limit is `STET_MEMORY`, or else the container's or the machine's memory. No limit fits every contest.
+
+**What makes it grow** is mostly changes of rank. A `RANKS` notice lists each team that moved, and both the judges' and the public's feeds keep it. That costs about 50 bytes for each team that moves, so a solution or a rejudgment that moves 1,000 teams takes 50 KB, where a submission and its verdict take about 250 bytes. Rejudgments have no limit, and undoing a solution frees nothing. These were measured with 1,000 teams and 26 problems:
+
+| Contest | Data | Whole process |
+|-|-:|-:|
+| An ordinary one: 30 random submissions a team, a third of them accepted | 70 MB | 85 MB |
+| 1,000 random submissions a team, 1% of them accepted | 240 MB | 290 MB |
+| 100 submissions a team, where each team in turn solves each problem, and so moves all of those that it was tied with | 685 MB | 720 MB |
+| The same, after about 3,000 of its solutions are rejudged `WA`. This fills 1 GB. | 768 MB | 800 MB |
+| The same, after all 26,000 are. This fits in 2 GB. | 1,345 MB | 1,410 MB |
+
+Each connection adds about 10 KB to the data, and takes about 50 KB in all while its client isn't reading. A judge or a team that's slow to read the standings also keeps the old version of each row that changes meanwhile. So leave room: keep the data under half of the limit.
+
+**It's full when the data reaches three quarters of the limit.** A command that adds anything then gets `ERR not_saved`, and the server's standard error says `can't save a command: memory is full, so nothing was saved`. The standings and the feeds can still be read. Earlier, it warns that `half of memory is used`, and then that `memory is nearly full`.
+
+**To carry on,** give it more. Sending the command again may work for a while, but neither that nor a restart with the same limit makes room for long.
+1. Stop the server with SIGTERM.
+2. Start it on the same `--data` folder, with the same tokens and twice the limit, such as `STET_MEMORY=2G`. The machine, and any container, has to have that much. If it hasn't, copy the folder to one that has. The contests above started in 1 to 10 seconds.
+3. Log in again, and send each command that didn't get `OK`. Subscribers and teams carry on from their last numbers.
+
+Nothing that got `OK` is lost. Keep the higher limit from then on, since a server whose data is over its limit may start, but serves nobody.
 
 ## How we know that it's right
 
@@ -229,4 +254,4 @@ The numbers are those of the rules in NOTES.md. A *board* is the submissions, ve
 - *Only tested,* on the built server: that it keeps to those shares. And that a judge and a team get in and are served promptly while spectators or another team flood it with requests, or while clients that were turned away hang on.
 - *Not kept:* a crowd can shut out those who share its address, as Limits says.
 
-**Also tested on the built server:** a contest of 1,000 teams and 10,000 submissions that ends with a run of 1,000 reveals, and that its data folder is private.
+**Also tested on the built server:** a contest of 1,000 teams and 10,000 submissions that ends with a run of 1,000 reveals, that its data folder is private, and that a contest which has filled its memory carries on with a higher limit.
