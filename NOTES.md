@@ -1,8 +1,5 @@
 # Notes
 
-## Open questions
-- **Should `RANK` count other teams' hidden verdicts?** The ticket asks for the rank "at that moment", but during the freeze and the ceremony the true one would break rule 1: a team that takes the lead on the public scores and hears `RANK ann 2` knows that a rival's pending submission was accepted. So here it doesn't. The team's own true score is ranked against the other teams' public scores. That's the true rank whenever no other team's score is hidden, as in all of the ticket's cases. Otherwise it may be better or worse than the true one, and two teams may both be told that they lead. To send the true rank, rule 1 would have to give way.
-
 ## Rules that must always hold
 1. During the freeze, nothing that a spectator receives depends on a hidden verdict. That includes first-to-solve notices, ranks and the numbers on notices. No last-hour verdict is public before the ceremony. A team learns no more than a spectator does about other teams. This covers what is sent, and not when it arrives.
 2. A team always hears its own verdicts, even during the freeze, and even if it was offline when they came.
@@ -18,13 +15,14 @@
 12. Every new `SCORE` in a team's own feed is followed by exactly one `RANK`, and a `RANK` comes at no other time. The public's and the judges' feeds are exactly as they would be without it.
 13. Until the first reveal, no submission is refused just because `END` came first.
 14. `REVEAL n TO rank` never releases a result of a team whose public rank is then `rank` or better.
+15. No crowd of spectators, whether it reads or not, holds up a judge or a team that has logged in.
 
 ## Other rules
 - Submissions may be published in any order. They count by minute, and within a minute the lower id came first.
 - A number in a request has to fit in a signed 64-bit integer, or it gets `ERR bad_arguments`.
 - A submission's id is a whole number from 0 up. Its minute is from 0 up to one less than the contest's length.
 - A team's name has 1 to 40 letters, digits, dots, hyphens or underscores, and case matters. A team has to be added before it can log in or be followed.
-- A `RANK` is one more than the number of other teams whose public score is better than the team's new, true score. It's saved with the verdict, and no reveal corrects it. Scores that were saved before `RANK` existed have none.
+- A `RANK` is one more than the number of other teams whose public score is better than the team's new, true score, so it never counts another team's hidden verdict. It's saved with the verdict, and no reveal corrects it. Scores that were saved before `RANK` existed have none.
 - A team that's added late isn't announced with a rank. `STANDINGS` gives it.
 - Teams that share a rank are listed in the order that they were added, and the one that's listed last is revealed first.
 - A cell leaves out the tries after its solution, and isn't shown if it has only compile errors.

@@ -147,6 +147,8 @@ A contest can have 1,000 teams, 1,000 submissions from each, 26 problems and 31 
 
 **Other commands wait for a run.** With 1,000 teams, a run of 1,000 reveals took about 2 seconds if each had 30 submissions, and 26 if each had 1,000. Spectators were served meanwhile, and nobody hears of a run until all of it is saved.
 
+**A crowd gets the time that's left over.** With 1,000 listeners following `ranks`, a judge's 1,000 solutions took 3 to 4 seconds, and the listeners took 90 to catch up. While spectators kept the server busy, a judge's command took 2 ms, or 8 in the largest contest. With 1,800 spectators at their address reading nothing, a judge and a team got the standings within 0.1 seconds. Other spectators at that address may wait a minute, and get `ERR server_full`.
+
 **Earlier builds can't open data once this one has saved to it,** so copy the folder first if you may want to go back. This build opens theirs, in any phase. Their notices keep their numbers, and their old scores get no `RANK`. Data from before `PLACE` has no places announced yet.
 
 **One client may take every spectator's place,** and keep them. The teams and the judges keep their own, unless they share an address with it. If that's a public one, the limits below apply. At any address, even a tunnel's, a flood of new connections can evict a team or a judge whose `LOGIN` hasn't arrived yet.
@@ -233,25 +235,38 @@ The numbers are those of the rules in NOTES.md. A *board* is the submissions, ve
 - *Only tested:* that a last-hour submission which comes too soon gets `ERR not_frozen`, and leaves no trace.
 
 **10. A team finishes with the rank and medal in its `PLACE`, unless the judges then change a verdict or the medals.**
-- *Proved:* A place in the public feed comes after `END`, and has the team's rank on the judges' board, with the medal for that rank. From then on, only a verdict or a change of the medals alters the judges' scores or the medals (src/promises.stet). Rule 5 makes those ranks the final ones.
+- *Proved:* A place in the public feed comes with the first reveal or later, and has the team's rank on the judges' board, with the medal for that rank. From the first reveal on, only a verdict or a change of the medals alters the judges' scores or the medals (src/promises.stet). Rule 5 makes those ranks the final ones.
 - *Only tested,* against the model: that every settled team gets its place, on time, in order and without a repeat, in both the public's and the judges' feeds. The proofs would still hold if no place were ever announced.
 
 **11. A run sends what single reveals would.**
 - *Proved:* A run leaves the whole contest, with all its feeds, exactly as that many single reveals would. It gets at least as far as reveal n, and makes at most 1,000 (src/runs.stet).
-- *Only tested:* where a run stops, its reply, and that it's saved whole or not at all.
+- *Only tested:* that a run goes on as far as it should, where a cell stops, its reply, and that it's saved whole or not at all.
 
 **12. One `RANK` follows each new `SCORE` in a team's own feed.**
 - *Proved:* Only a verdict or a rejudgment adds to a team's feed. If it changes the team's score, it adds just that verdict, the new score and one rank, in that order, and otherwise no score or rank. The rank sets the new score against the other teams' public scores, and is the team's rank on the judges' board unless one of those differs from the true one (src/team_ranks.stet). Rule 1's proofs cover it, so it gives away no other team's hidden verdict.
 - *Proved:* No `RANK` is ever put in the public's or the judges' feed (src/feeds.stet).
 - *Only tested:* that it's saved with the verdict, that old data keeps its numbers, and that the other feeds are otherwise as they were.
 
+**13. Until the first reveal, `END` refuses no submission.**
+- *Proved:* Until then, a valid new submission is accepted after `END`, even one from the last hour with no `FREEZE`, and is pending on both boards (src/acceptance.stet). Rule 1's proofs cover its verdict.
+- *Only tested:* that the reveals wait for its verdict, and the reason that a later one is given.
+
+**14. A run to a rank stops before that rank.**
+- *Proved:* Each reveal that it makes, including the first, is for a team whose public rank is then greater than `rank`, or else releases nothing. If the same single reveal would be valid, it's refused just when its first team has that rank or better (`Contest.reveal_run` in src/contest.stet).
+- *Only tested:* that the refusal is `ERR rank_reached`, comes after the others, and leaves no trace.
+
+**15. No crowd of spectators holds up a judge or a team that has logged in.**
+- *Proved:* Apart from the first, each batch of notices and each wait for more comes after a call that takes a turn. A judge or a team never waits to reserve memory (src/talk.stet). No proof says how long anything takes, or that the turns are fair.
+- *Only tested,* on the built server: that a judge and a team are served promptly while spectators listen, flood the server with requests, or ask and read nothing, and that the listeners miss nothing.
+- *Not kept:* they still share a core and the memory, as Limits and Memory say.
+
 **Valid commands are accepted.**
-- *Proved:* The contest doesn't refuse a valid command of any kind, and one that it has just accepted changes nothing if it's repeated at once. A valid rejudgment or change of the medals has the next number, and a valid last-hour submission comes after `FREEZE`. A new submission is pending on both boards. A new verdict reaches the judges' board, and outside the freeze and the ceremony the public feed tells it too (src/acceptance.stet).
+- *Proved:* The contest doesn't refuse a valid command of any kind, and one that it has just accepted changes nothing if it's repeated at once. A valid rejudgment or change of the medals has the next number, a valid last-hour submission comes after `FREEZE` or `END`, and a valid run hasn't reached its rank. A new submission is pending on both boards. A new verdict reaches the judges' board, and outside the freeze and the ceremony the public feed tells it too (src/acceptance.stet).
 - *Only tested:* the reasons for refusals, that a later repeat gets `OK`, and that no command panics.
 
 **No crowd shuts out the teams or the judges.**
 - *Proved:* The shares of the connections add up: each team with a token has a place, spectators have some, and a sixteenth is left for the judges (src/places.stet).
-- *Only tested,* on the built server: that it keeps to those shares. And that a judge and a team get in and are served promptly while spectators or another team flood it with requests, or while clients that were turned away hang on.
+- *Only tested,* on the built server: that it keeps to those shares. And that a judge and a team get in and are served promptly while other teams listen, flood it with requests or read nothing, or while clients that were turned away hang on.
 - *Not kept:* a crowd can shut out those who share its address, as Limits says.
 
 **Also tested on the built server:** a contest of 1,000 teams and 10,000 submissions that ends with a run of 1,000 reveals, that its data folder is private, and that a contest which has filled its memory carries on with a higher limit.
