@@ -256,7 +256,7 @@ The numbers are those of the rules in NOTES.md. A *board* is the submissions, ve
 - *Only tested:* that the refusal is `ERR rank_reached`, comes after the others, and leaves no trace.
 
 **15. No crowd of spectators holds up a judge or a team that has logged in.**
-- *Proved:* Apart from the first, each batch of notices and each wait for more comes after a call that takes a turn. A judge or a team never waits to reserve memory (src/talk.stet). No proof says how long anything takes, or that the turns are fair.
+- *Proved:* A connection asks for a turn for each batch of notices after its first, and each time that it's woken. A judge or a team never waits to reserve memory (src/talk.stet). No proof says how long anything takes, or that the turns are fair.
 - *Only tested,* on the built server: that a judge and a team are served promptly while spectators listen, flood the server with requests, or ask and read nothing, and that the listeners miss nothing.
 - *Not kept:* they still share a core and the memory, as Limits and Memory say.
 

@@ -194,6 +194,8 @@ fn send_notices(edit connection: listener.Connection, edit reader: Reader) {
   connection.mark_idle()
   var is_behind = reader.is_behind(database.state())
   while is_behind {
+    // Each batch so far has been sent, and has been followed by a turn unless it was the last.
+    invariant listener.Connection.send.calls.size == Reader.read_on.calls.size
     invariant wait_for_turn.calls.size + (if is_behind { 0 } else { 1 })
       >= Reader.read_on.calls.size
 
