@@ -147,7 +147,7 @@ A contest can have 1,000 teams, 1,000 submissions from each, 26 problems and 31 
 
 **Other commands wait for a run.** With 1,000 teams, a run of 1,000 reveals took about 2 seconds if each had 30 submissions, and 26 if each had 1,000. Spectators were served meanwhile, and nobody hears of a run until all of it is saved.
 
-**A crowd gets the time that's left over.** With 1,000 listeners following `ranks`, a judge's 1,000 solutions took 3 to 4 seconds, and the listeners took 90 to catch up. While spectators kept the server busy, a judge's command took 2 ms, or 8 in the largest contest. With 1,800 spectators at their address reading nothing, a judge and a team got the standings within 0.1 seconds. Other spectators at that address may wait a minute, and get `ERR server_full`.
+**A crowd gets the time that's left over.** With 1,000 listeners following `ranks`, a judge's 1,000 solutions took 3 to 5 seconds, and the listeners took 90 to catch up. While spectators kept the server busy, a judge's command took 2 ms, or 8 in the largest contest. With 1,800 spectators at their address reading nothing, a judge and a team got the standings within a quarter of a second, even in the largest contest. Other spectators at that address may wait a minute, and get `ERR server_full`.
 
 **Earlier builds can't open data once this one has saved to it,** so copy the folder first if you may want to go back. This build opens theirs, in any phase. Their notices keep their numbers, and their old scores get no `RANK`. Data from before `PLACE` has no places announced yet.
 

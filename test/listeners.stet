@@ -2,6 +2,7 @@
 // contest moves nearly every team, so its notice is as long as any can be.
 import crc
 import net
+import settings
 import tasks
 import ../src/terms { max_teams }
 import ./driver {
@@ -68,6 +69,7 @@ fn listen_to_solutions(port: net.Port, kind: Str) {
   stop_server(server)
 }
 
-pub fn try_listeners(port: net.Port) {
+fn main() {
+  port = settings.port("PORT") else panic("PORT isn't set")
   for kind in ["spectators", "teams"] { listen_to_solutions(port, kind) }
 }

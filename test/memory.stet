@@ -1,5 +1,6 @@
 // Fills the server's memory, and then does what README.md says.
 import net
+import settings
 import ../src/terms { max_teams }
 import ./driver { Client, check, new_judge, publish, start_server, stop_server, team_name }
 
@@ -20,7 +21,8 @@ fn progress(port: net.Port) -> (Text, List<Text>) {
   (new_judge(port).ask("FOLLOW now ranks"), new_judge(port).standings())
 }
 
-pub fn run_out_of_memory(port: net.Port) {
+fn main() {
+  port = settings.port("PORT") else panic("PORT isn't set")
   small = start_server(port, max_files: 200, folder: "full", memory: "32M")
   var judge = new_judge(port)
   judge.expect_ok("CONTEST 300 1")

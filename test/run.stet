@@ -1,5 +1,5 @@
 // Runs the built server on real sockets: a contest with all the teams and problems that it allows,
-// then the crowds in crowds.stet and listeners.stet, and a full memory in memory.stet.
+// and then the crowds in crowds.stet.
 //
 // It starts in an empty folder, with the program's path in PROGRAM and a free port in PORT.
 import file_details
@@ -11,8 +11,6 @@ import ./crowds
 import ./driver {
   Client, check, new_judge, publish, start_server, stop_server, team_name, team_token,
 }
-import ./listeners
-import ./memory
 
 const submissions = 10_000
 const single_reveals = 2_000
@@ -115,6 +113,4 @@ fn main() {
   check_data_is_private()
 
   crowds.try_crowds(port)
-  listeners.try_listeners(port)
-  memory.run_out_of_memory(port)
 }
