@@ -105,17 +105,20 @@ fn flood_the_server(port: net.Port, first_line: Str, request: Str) {
 }
 
 // Spectators who delay each step just a little would still hold up a long job.
-fn race_a_flood(port: net.Port, request: Str) {
+fn race_each_flood(port: net.Port) {
   server = start_server(port, max_files: 1_000)
   alone = time_of(() => do_a_long_job(port))
-  var crowd = List.filled_by(100, _ => Client(port))
-  for edit each in crowd { each.expect_ok("UNFOLLOW") }
-  crowded = tasks.cancel_when(
-    () => time_of(() => do_a_long_job(port)),
-    () => _ = tasks.map(crowd, each => repeat_request(each, request)),
-  )
+  for request in requests {
+    var crowd = List.filled_by(100, _ => Client(port))
+    for edit each in crowd { each.expect_ok("UNFOLLOW") }
+    crowded = tasks.cancel_when(
+      () => time_of(() => do_a_long_job(port)),
+      () => _ = tasks.map(crowd, each => repeat_request(each, request)),
+    )
 
-  check_not_held_up("a flood of {request}", alone, crowded)
+    check_not_held_up("a flood of {request}", alone, crowded)
+  }
+
   _ = exec.stop(server, :kill, 10s)
 }
 
@@ -247,7 +250,7 @@ pub fn try_crowds(port: net.Port) {
   for teams in [2, 20, 40, 100] { arrive_in_the_worst_order(port, teams) }
   start_with_too_many_teams(port)
   for opening in bad_openings { loiter_at_the_door(port, opening) }
-  for request in requests { race_a_flood(port, request) }
+  race_each_flood(port)
   for first_line in ["FOLLOW now all", "LOGIN team {rival_token}"] {
     for request in requests { flood_the_server(port, first_line, request) }
     for request in long_requests { stall_the_server(port, first_line, request) }

@@ -2,7 +2,6 @@
 // contest moves nearly every team, so its notice is as long as any can be.
 import crc
 import net
-import settings
 import tasks
 import ../src/terms { max_teams }
 import ./driver {
@@ -69,7 +68,6 @@ fn listen_to_solutions(port: net.Port, kind: Str) {
   stop_server(server)
 }
 
-fn main() {
-  port = settings.port("PORT") else panic("PORT isn't set")
+pub fn try_listeners(port: net.Port) {
   for kind in ["spectators", "teams"] { listen_to_solutions(port, kind) }
 }

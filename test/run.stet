@@ -1,5 +1,5 @@
 // Runs the built server on real sockets: a contest with all the teams and problems that it allows,
-// and then the crowds in crowds.stet.
+// and then the crowds in crowds.stet and listeners.stet.
 //
 // It starts in an empty folder, with the program's path in PROGRAM and a free port in PORT.
 import file_details
@@ -11,6 +11,7 @@ import ./crowds
 import ./driver {
   Client, check, new_judge, publish, start_server, stop_server, team_name, team_token,
 }
+import ./listeners
 
 const submissions = 10_000
 const single_reveals = 2_000
@@ -112,5 +113,7 @@ fn main() {
   stop_server(server)
   check_data_is_private()
 
+  // These are timed, so they can't be scripts of their own, which would run side by side.
   crowds.try_crowds(port)
+  listeners.try_listeners(port)
 }
