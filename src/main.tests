@@ -8,10 +8,15 @@ import ./access { Viewer }
 import ./contest { Contest }
 import ./playing { contest_of, follower, hear, reply_from, reply_to_standings }
 import ./reader { Reader }
+import ./scenes/clients {
+  host, log_in_as_judge, own_feed, publish, receive, restart, send, standings_rows, token_of,
+}
+import ./scenes/openings {
+  end_with_four_hidden, put_ann_ahead_of_bo, put_two_medals_at_stake, reach_the_ceremony,
+  reach_the_last_minute, start_contest, start_with_three_teams,
+}
 
 with scenarios
-
-fn token_of(name: Str) -> Text { "{name}-0123456789abcdef" }
 
 fn with_server(scenario: fn()) { with_server_on([], scenario) }
 
@@ -27,29 +32,6 @@ fn with_server_on(files: [(Str, [u8])], scenario: fn()) {
     files: files,
     scenario,
   )
-}
-
-// Sends a line on the named connection, which stays open, and returns the lines that come back.
-fn send(connection: Str, line: Str) -> Text {
-  write_bytes(connection, "{line}\n", 10s).bytes().utf8_lossy().trim_end()
-}
-
-fn receive(connection: Str) -> Text {
-  write_bytes(connection, "", 1s).bytes().utf8_lossy().trim_end()
-}
-
-fn log_in_as_judge(connection: Str) {
-  expect send(connection, "LOGIN judge {token_of("jo")}") == "OK"
-}
-
-// Sends commands, with semicolons between them, on the connection named "judge".
-fn publish(script: Str) {
-  for line in script.split(';') { expect send("judge", line) == "OK" }
-}
-
-fn start_contest() {
-  log_in_as_judge("judge")
-  publish("CONTEST 300 3; TEAM ann; TEAM bo")
 }
 
 test "teams are added once, and survive a power failure" {
@@ -429,18 +411,6 @@ test "rejudgments that were saved without a number count, hidden or not" {
 
 // ## Hosting the ceremony
 
-fn start_with_three_teams() {
-  log_in_as_judge("judge")
-  publish("CONTEST 300 2; TEAM ann; TEAM bo; TEAM cy")
-}
-
-// ann leads bo, and four submissions from the last hour are waiting for their verdicts.
-fn reach_the_last_minute() {
-  start_with_three_teams()
-  publish("SUBMIT 1 ann A 100; VERDICT 1 AC; SUBMIT 2 bo A 150; VERDICT 2 AC; FREEZE")
-  publish("SUBMIT 3 cy A 250; SUBMIT 4 cy A 260; SUBMIT 5 cy B 270; SUBMIT 6 bo B 280")
-}
-
 test "a judge can look ahead once everything is judged, and nobody else can" {
   with_server(() => {
     reach_the_last_minute()
@@ -458,27 +428,6 @@ test "a judge can look ahead once everything is judged, and nobody else can" {
       }
     }
   })
-}
-
-fn end_with_four_hidden() {
-  reach_the_last_minute()
-  publish("VERDICT 3 WA; VERDICT 4 AC; VERDICT 5 WA; VERDICT 6 AC; END")
-}
-
-// Sends a judge's command, and returns its reply and the public notices that it led to.
-fn host(line: Str) -> Text {
-  expect send("audience", "FOLLOW now all").starts_with("OK")
-  reply = send("judge", line)
-  notices = receive("audience")
-  close("audience")
-  "{reply}\n{notices}".trim_end().replace("public ", "")
-}
-
-fn restart() {
-  kill()
-  start([])
-  close("judge")
-  log_in_as_judge("judge")
 }
 
 fn places_heard_by(client: Str, topic: Str) -> List<Text> {
@@ -615,12 +564,6 @@ test "no place is announced while a team that shares the rank has a result hidde
   })
 }
 
-// ann leads bo, and there's a gold medal and a silver.
-fn put_two_medals_at_stake() {
-  start_with_three_teams()
-  publish("MEDALS 1 1 0; SUBMIT 1 ann A 100; VERDICT 1 AC; SUBMIT 2 bo A 150; VERDICT 2 AC")
-}
-
 test "a submission that's published just after END is hidden, waited for, and can win the gold" {
   with_server(() => {
     put_two_medals_at_stake()
@@ -715,21 +658,6 @@ test "final standings that were saved without places announce them at the next c
 }
 
 // ## A team's rank
-
-// ann has solved A at minute 100, bo has at 130 after a wrong try, and cy has tried nothing.
-fn put_ann_ahead_of_bo() {
-  start_with_three_teams()
-  publish("SUBMIT 1 ann A 100; VERDICT 1 AC")
-  publish("SUBMIT 2 bo A 120; VERDICT 2 WA; SUBMIT 3 bo A 130; VERDICT 3 AC")
-}
-
-// Logs a team in, and returns its own notices after that number, with semicolons between them.
-fn own_feed(team: Str, after: Int) -> Text {
-  lines = send("{team}'s screen", "LOGIN team {token_of(team)} {after}").lines()
-  close("{team}'s screen")
-  expect lines[0] == "OK"
-  lines[1..].map(line => line.strip_prefix("team ") else panic("{line} isn't its own")).join("; ")
-}
 
 test "a team hears its rank after its score, and nobody else does" {
   with_server(() => {
@@ -858,8 +786,6 @@ fn race(lines: [Text]) -> List<Text> {
   simulate(only: [], () => tasks.map_index(lines.size, i => send("judge-{i}", lines[i])))
 }
 
-fn standings_rows(connection: Str) -> Text { send(connection, "STANDINGS").cut('\n').1 else "" }
-
 test "when two judges disagree at once, one verdict stands, and the team hears that one" {
   with_server(() => {
     start_contest()
@@ -987,11 +913,6 @@ test "a submission that races the first reveal holds it back, or is refused" {
       "ERR still_judging 3",
     ) | ("ERR after_the_end", "OK", "OK 2 ann 1 A 1")
   })
-}
-
-fn reach_the_ceremony() {
-  start_contest()
-  publish("FREEZE; SUBMIT 1 ann A 250; SUBMIT 2 bo A 260; VERDICT 1 AC; VERDICT 2 WA; END")
 }
 
 test "when three judges ask for the same reveal, one result is released" {
