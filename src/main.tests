@@ -12,8 +12,8 @@ import ./scenes/clients {
   host, log_in_as_judge, own_feed, publish, receive, restart, send, standings_rows, token_of,
 }
 import ./scenes/openings {
-  end_with_four_hidden, put_ann_ahead_of_bo, put_two_medals_at_stake, reach_the_ceremony,
-  reach_the_last_minute, start_contest, start_with_three_teams,
+  end_with_four_hidden, put_ann_ahead_of_bo, end_with_two_hidden, reach_the_last_minute,
+  start_contest, start_with_three_teams,
 }
 
 with scenarios
@@ -566,8 +566,8 @@ test "no place is announced while a team that shares the rank has a result hidde
 
 test "a submission that's published just after END is hidden, waited for, and can win the gold" {
   with_server(() => {
-    put_two_medals_at_stake()
-    publish("FREEZE; END")
+    put_ann_ahead_of_bo()
+    publish("MEDALS 1 1 0; FREEZE; END")
     expect host("SUBMIT 3 bo B 299") == "OK\n16 SUBMISSION 3 bo B 299"
     expect host("SUBMIT 3 bo B 299") == "OK"
     for line in ["SUBMIT 4 bo B 300", "TEAM di"] { expect host(line) == "ERR after_the_end" }
@@ -585,9 +585,9 @@ test "a submission that's published just after END is hidden, waited for, and ca
 
 test "with no FREEZE too, it's the first reveal that closes the contest to submissions" {
   with_server(() => {
-    put_two_medals_at_stake()
-    publish("SUBMIT 3 cy A 200; SUBMIT 4 cy B 210; END; VERDICT 3 WA; VERDICT 4 WA")
-    publish("SUBMIT 5 bo B 299; VERDICT 5 WA; REVEAL 1")
+    put_ann_ahead_of_bo()
+    publish("MEDALS 1 1 0; SUBMIT 3 cy A 200; SUBMIT 4 cy B 210; END")
+    publish("VERDICT 3 WA; VERDICT 4 WA; SUBMIT 5 bo B 299; VERDICT 5 WA; REVEAL 1")
     expect host("SUBMIT 6 ann B 298") == "ERR after_the_end"
     expect host("SUBMIT 5 bo B 299") == "OK"
     expect host("NEXT") == "OK 2 cy 3 B 2"
@@ -597,8 +597,8 @@ test "with no FREEZE too, it's the first reveal that closes the contest to submi
 
 test "a run that's meant to stop before the medals doesn't reveal the leader's result" {
   with_server(() => {
-    put_two_medals_at_stake()
-    publish("FREEZE; SUBMIT 3 ann B 250; VERDICT 3 AC; END")
+    put_ann_ahead_of_bo()
+    publish("MEDALS 1 1 0; FREEZE; SUBMIT 3 ann B 250; VERDICT 3 AC; END")
     expect host("REVEAL 2 TO 2") == "ERR out_of_order"
     for line in ["REVEAL 1 TO 2", "REVEAL 1 TO 1"] { expect host(line) == "ERR rank_reached" }
     expect host("NEXT") == "OK 1 ann 1 B 1"
@@ -610,8 +610,8 @@ test "a run that's meant to stop before the medals doesn't reveal the leader's r
 
 test "a run ends the ceremony if nothing is hidden, whatever its rank" {
   with_server(() => {
-    put_two_medals_at_stake()
-    publish("END")
+    put_ann_ahead_of_bo()
+    publish("MEDALS 1 1 0; END")
     told = host("REVEAL 1 TO 2")
     expect told.starts_with("OK 1\n") and told.ends_with("\n18 PHASE final")
   })
@@ -619,8 +619,8 @@ test "a run ends the ceremony if nothing is hidden, whatever its rank" {
 
 test "a run is refused at its rank once everything is judged, and its repeat isn't" {
   with_server(() => {
-    put_two_medals_at_stake()
-    publish("FREEZE; SUBMIT 3 cy B 250; SUBMIT 4 bo B 260; VERDICT 3 WA; END")
+    put_ann_ahead_of_bo()
+    publish("MEDALS 1 1 0; FREEZE; SUBMIT 3 cy B 250; SUBMIT 4 bo B 260; VERDICT 3 WA; END")
     expect host("REVEAL 1 TO 3") == "ERR still_judging"
     publish("VERDICT 4 AC")
     expect host("REVEAL 1 TO 3") == "ERR rank_reached"
@@ -662,9 +662,10 @@ test "final standings that were saved without places announce them at the next c
 test "a team hears its rank after its score, and nobody else does" {
   with_server(() => {
     put_ann_ahead_of_bo()
+    publish("SUBMIT 3 bo B 160; VERDICT 3 WA")
     expect own_feed("ann", after: 0) == "1 VERDICT 1 ann A 100 AC; 2 SCORE ann 1 100; 3 RANK ann 1"
     expect own_feed("bo", after: 0)
-      == "1 VERDICT 2 bo A 120 WA; 2 VERDICT 3 bo A 130 AC; 3 SCORE bo 1 150; 4 RANK bo 2"
+      == "1 VERDICT 2 bo A 150 AC; 2 SCORE bo 1 150; 3 RANK bo 2; 4 VERDICT 3 bo B 160 WA"
     expect own_feed("cy", after: 0) == ""
 
     for client in ["fan", "judge"] {
@@ -680,7 +681,7 @@ test "equal teams share a rank, and a team that's overtaken keeps the one that i
     publish("SUBMIT 4 cy B 150; VERDICT 4 AC")
     expect own_feed("cy", after: 1) == "2 SCORE cy 1 150; 3 RANK cy 2"
     publish("SUBMIT 5 bo B 160; VERDICT 5 AC")
-    expect own_feed("bo", after: 5) == "6 SCORE bo 2 310; 7 RANK bo 1"
+    expect own_feed("bo", after: 4) == "5 SCORE bo 2 310; 6 RANK bo 1"
     expect own_feed("ann", after: 3) == "" and own_feed("cy", after: 3) == ""
 
     restart()
@@ -691,10 +692,12 @@ test "equal teams share a rank, and a team that's overtaken keeps the one that i
 test "a rejudgment that changes the score sends a rank, even if that's the same as before" {
   with_server(() => {
     put_ann_ahead_of_bo()
-    publish("REJUDGE 2 CE")
-    expect own_feed("bo", after: 4) == "5 REJUDGED 2 bo A 120 WA>CE; 6 SCORE bo 1 130; 7 RANK bo 2"
-    publish("REJUDGE 2 CE")
-    expect own_feed("bo", after: 7) == ""
+    publish("SUBMIT 3 bo A 120; VERDICT 3 WA")
+    expect own_feed("bo", after: 4) == "5 SCORE bo 1 170; 6 RANK bo 2"
+    publish("REJUDGE 3 CE")
+    expect own_feed("bo", after: 6) == "7 REJUDGED 3 bo A 120 WA>CE; 8 SCORE bo 1 150; 9 RANK bo 2"
+    publish("REJUDGE 3 CE")
+    expect own_feed("bo", after: 9) == ""
     publish("REJUDGE 1 WA")
     expect own_feed("ann", after: 3)
       == "4 REJUDGED 1 ann A 100 AC>WA; 5 SCORE ann 0 0; 6 RANK ann 2"
@@ -711,7 +714,7 @@ test "a hidden score is ranked at once, its reveal adds nothing, and an appeal r
 
     publish("END")
     expect send("judge", "REVEAL 1 TO 0") == "OK 2"
-    for (team, latest) in [("ann", 3), ("bo", 4), ("cy", 6)] {
+    for (team, latest) in [("ann", 3), ("bo", 3), ("cy", 6)] {
       expect own_feed(team, after: latest) == ""
     }
 
@@ -747,9 +750,11 @@ test "a team whose fall is hidden isn't ranked below its own public score" {
   })
 }
 
-// The server saved these files before it sent ranks. It was sent the commands in
-// `put_ann_ahead_of_bo`, and for the second folder these as well:
+// The server saved these files before it sent ranks. The first folder has the first two lines of
+// these commands, and the second has them all:
 //
+//     CONTEST 300 2; TEAM ann; TEAM bo; TEAM cy; SUBMIT 1 ann A 100; VERDICT 1 AC
+//     SUBMIT 2 bo A 120; VERDICT 2 WA; SUBMIT 3 bo A 130; VERDICT 3 AC
 //     FREEZE; SUBMIT 4 cy A 250; VERDICT 4 AC; SUBMIT 5 cy B 260; VERDICT 5 AC; END; REVEAL 1 TO 0
 const unranked_open_files = embed "../test/unranked/open/"
 const unranked_final_files = embed "../test/unranked/final/"
@@ -905,7 +910,7 @@ test "a submission that races END is accepted" {
 
 test "a submission that races the first reveal holds it back, or is refused" {
   with_server(() => {
-    reach_the_ceremony()
+    end_with_two_hidden()
     replies = race(["SUBMIT 3 bo B 299", "REVEAL 1"])
     expect (replies[0], replies[1], send("judge", "NEXT")) is (
       "OK",
@@ -917,7 +922,7 @@ test "a submission that races the first reveal holds it back, or is refused" {
 
 test "when three judges ask for the same reveal, one result is released" {
   with_server(() => {
-    reach_the_ceremony()
+    end_with_two_hidden()
     expect send("fan", "FOLLOW now all") == "OK 7"
     expect race(["REVEAL 1", "REVEAL 1", "REVEAL 1"]) == ["OK", "OK", "OK"]
     expect receive("fan") == "public 8 REVEAL 1 bo A\npublic 9 VERDICT 2 bo A 260 WA"
@@ -983,7 +988,7 @@ test "whatever fails, a rejudgment that's sent again is counted once" {
 
 test "whatever fails during a reveal, the ceremony can be finished" {
   with_server(() => {
-    reach_the_ceremony()
+    end_with_two_hidden()
     _ = simulate(() => send("judge", "REVEAL 1"))
 
     log_in_as_judge("host")
