@@ -1,5 +1,7 @@
+import random
 import ./access { Viewer }
 import ./playing { contest_of, news, play, reply_from, standings_of }
+import ./random_commands { random_command }
 
 test "verdicts and rejudgments move the standings" {
   var contest = contest_of(["ann", "bo", "cy"])
@@ -26,6 +28,22 @@ test "a command that's sent again changes nothing" {
   play(edit contest, "SUBMIT 1 ann A 10; VERDICT 1 WA")
   play(edit contest, "CONTEST 300 3; TEAM ann; SUBMIT 1 ann A 10; VERDICT 1 WA; REJUDGE 1 WA")
   expect standings_of(contest) == "1 ann 0 0 A:-/1/0"
+}
+
+test "after any commands, sending an accepted one again changes nothing" (seed: u64) {
+  set_time_limit(120s)
+  var rng = random.new(seed), contest = contest_of(["ann", "bo"]), accepted = List<Text>()
+  for turn in 0..48 {
+    line = random_command(edit rng, turn, contest.steps_revealed + 1)
+    if reply_from(edit contest, line).starts_with("OK") { accepted.push_unique(line) }
+
+    // The judges' feed tells of every change, except to the medals.
+    for earlier in accepted {
+      before = (contest.judges.feed.size(), contest.medals, contest.medal_changes)
+      _ = reply_from(edit contest, earlier)
+      expect (contest.judges.feed.size(), contest.medals, contest.medal_changes) == before
+    }
+  }
 }
 
 test "a command that doesn't fit the contest is refused" {

@@ -5,8 +5,8 @@ import server/scenarios {
 }
 import random
 import ./access { Viewer }
-import ./contest { Contest }
-import ./playing { contest_of, follower, hear, reply_from, reply_to_standings }
+import ./playing { contest_of, reply_from, reply_to_standings, whole_feed }
+import ./random_commands { random_command }
 import ./reader { Reader }
 import ./scenes/clients {
   host, log_in_as_judge, own_feed, publish, receive, restart, send, standings_rows, token_of,
@@ -1014,35 +1014,6 @@ test "whatever fails, a run is saved whole or not at all" {
   })
 }
 
-// Most commands come in about this order, so that many contests get to their last reveal.
-const likely_verbs = """
-  SUBMIT SUBMIT VERDICT SUBMIT REJUDGE SUBMIT VERDICT FREEZE
-  VERDICT REJUDGE END VERDICT REVEAL VERDICT REVEAL REJUDGE
-  """
-
-fn random_code(edit rng: random.Rng) -> Text { ["AC", "AC", "WA", "CE"][rng.below(4)] }
-
-fn random_command(edit rng: random.Rng, turn: Int, next_reveal: Int) -> Text {
-  verbs = likely_verbs.words().list()
-  if rng.below(12) == 0 {
-    return "MEDALS {rng.below(2)} {rng.below(2)} 0 {1 + rng.below(3)}"
-  }
-
-  verb = verbs[if rng.below(12) == 0 { rng.below(verbs.size) } else { turn / 4 + rng.below(5) }]
-  id = rng.below(4)
-  match verb {
-    "SUBMIT" =>
-      "SUBMIT {id} {["ann", "bo"][id % 2]} {["A", "B"][rng.below(2)]} {20 * rng.below(turn + 1)}"
-    "VERDICT" => "VERDICT {id} {random_code(edit rng)}"
-    "REJUDGE" => "REJUDGE {id} {random_code(edit rng)} {[1, 1, 2, 2, 3][rng.below(5)]}"
-    "REVEAL" => {
-      extent = ["", "", " CELL", " TO 0", " TO 1"][rng.below(5)]
-      "REVEAL {next_reveal + [0, 0, 0, 1][rng.below(4)]}{extent}"
-    }
-    else => verb
-  }
-}
-
 // A client that reconnects after each crash, and carries on from the last notice that it heard.
 data Listener { name: Text, viewer: Viewer, heard: List<Text> = [] }
 
@@ -1061,16 +1032,6 @@ fn Listener.connect(edit self) {
 
 fn Listener.listen(edit self) {
   for line in receive(@name).lines() { @heard.push(line) }
-}
-
-fn whole_feed(viewer: Viewer, contest: Contest) -> Text {
-  var reader = if viewer is :team(_) {
-    Reader(viewer)
-  } else {
-    follower(viewer, contest, "FOLLOW 0 all")
-  }
-
-  hear(edit reader, contest)
 }
 
 test "after any commands and crashes, everyone has heard what they would have without one" (
@@ -1102,27 +1063,11 @@ test "after any commands and crashes, everyone has heard what they would have wi
 
     for edit each in listeners {
       each.listen()
-      expect each.heard.join("\n") == whole_feed(each.viewer, uncrashed)
+      expect each.heard.join("\n") == whole_feed(uncrashed, each.viewer)
       expect send(each.name, "STANDINGS")
         == reply_to_standings(Reader(each.viewer), uncrashed).trim_end()
     }
   })
-}
-
-test "after any commands, sending an accepted one again changes nothing" (seed: u64) {
-  set_time_limit(120s)
-  var rng = random.new(seed), contest = contest_of(["ann", "bo"]), accepted = List<Text>()
-  for turn in 0..48 {
-    line = random_command(edit rng, turn, contest.steps_revealed + 1)
-    if reply_from(edit contest, line).starts_with("OK") { accepted.push_unique(line) }
-
-    // The judges' feed tells of every change, except to the medals.
-    for earlier in accepted {
-      before = (contest.judges.feed.size(), contest.medals, contest.medal_changes)
-      _ = reply_from(edit contest, earlier)
-      expect (contest.judges.feed.size(), contest.medals, contest.medal_changes) == before
-    }
-  }
 }
 
 test "a command that can't be saved isn't announced" {

@@ -3,7 +3,9 @@
 import random
 import ./access { Viewer }
 import ./contest { Contest }
-import ./playing { contest_of, follower, hear, play, reply_from, reply_to_standings, standings_of }
+import ./playing {
+  contest_of, follower, hear, play, reply_from, reply_to_standings, standings_of, whole_feed,
+}
 import ./reader { Reader }
 import ./terms { Refusal }
 
@@ -163,8 +165,7 @@ fn expect_board(contest: Contest, viewer: Viewer, runs: [Run]) {
   expect standings_of(contest, viewer)
     == rows.map(row => "{row.rank} {row.team} {row.solved} {row.penalty}{row.cells}").join("; ")
 
-  var reader = follower(viewer, contest, "FOLLOW 0 all")
-  picture = picture_from(hear(edit reader, contest))
+  picture = picture_from(whole_feed(contest, viewer))
   for run in runs {
     expect (picture.get("VERDICT {run.id}") else "") == run.verdict
   }
@@ -183,8 +184,7 @@ fn expect_every_view(contest: Contest, runs: [Run]) {
   expect_board(contest, :judge, runs)
   expect_board(contest, :spectator, as_shown(runs))
   for id, team in teams {
-    var reader = Reader(:team(id))
-    feed = hear(edit reader, contest)
+    feed = whole_feed(contest, :team(id))
     expect feed.count(" RANK ") == feed.count(" SCORE ")
     picture = picture_from(feed)
     for run in runs {
@@ -374,11 +374,6 @@ test "every view agrees with the model, from the first submission to the late ap
 
   expect_every_view(contest, runs)
   for viewer in [Viewer.spectator, :judge] { expect_topics(contest, viewer) }
-}
-
-fn whole_feed(contest: Contest, viewer: Viewer) -> Text {
-  var reader = follower(viewer, contest, "FOLLOW 0 all")
-  hear(edit reader, contest)
 }
 
 fn places_in(feed: Str) -> List<Text> {

@@ -62,6 +62,17 @@ pub fn hear(edit reader: Reader, contest: Contest) -> Text {
   lines.trim_end()
 }
 
+// A team's own feed, or else all of the one that the viewer may follow.
+pub fn whole_feed(contest: Contest, viewer: Viewer) -> Text {
+  var reader = if viewer is :team(_) {
+    Reader(viewer)
+  } else {
+    follower(viewer, contest, "FOLLOW 0 all")
+  }
+
+  hear(edit reader, contest)
+}
+
 // Plays the script, and returns what a spectator hears of it, without each line's feed and number.
 pub fn news(edit contest: Contest, topics: Str, script: Str) -> Text {
   var reader = follower(:spectator, contest, "FOLLOW now {topics}")
