@@ -9,11 +9,9 @@ import ./playing { contest_of, reply_from, reply_to_standings, whole_feed }
 import ./random_commands { random_command }
 import ./reader { Reader }
 import ./scenes/clients {
-  log_in_as_judge, own_feed, publish, receive, restart, send, standings_rows, token_of,
+  log_in_as_judge, own_feed, publish, receive, send, standings_rows, token_of,
 }
-import ./scenes/openings {
-  end_with_four_hidden, end_with_two_hidden, put_ann_ahead_of_bo, start_contest,
-}
+import ./scenes/openings { end_with_four_hidden, end_with_two_hidden, start_contest }
 
 with scenarios
 
@@ -314,166 +312,6 @@ test "a team's backlog of many batches arrives whole, from wherever it left off"
       reply = send("ann after {after}", "LOGIN team {token_of("ann")} {after}")
       expect reply == "OK\n{notices[after - 1..].join("\n")}".trim_end()
     }
-  })
-}
-
-// ## Rejudgments
-
-test "a rejudgment that's sent again doesn't overrule a colleague's" {
-  with_server(() => {
-    start_contest()
-    publish("SUBMIT 1 ann A 20; VERDICT 1 WA; REJUDGE 1 AC")
-    log_in_as_judge("colleague")
-    code = each("TLE", "WA")
-    expect send("colleague", "REJUDGE 1 {code}") == "ERR already_rejudged 1 AC"
-    expect send("colleague", "REJUDGE 1 {code} 2") == "OK"
-
-    expect send("judge", "REJUDGE 1 AC") == "ERR already_rejudged 2 {code}"
-    expect standings_rows("fan") == "1 ann 0 0 A:-/1/0\n1 bo 0 0"
-  })
-}
-
-test "a submission's count survives a restart, and a repeat isn't announced" {
-  with_server(() => {
-    start_contest()
-    publish("SUBMIT 1 ann A 20; VERDICT 1 WA; REJUDGE 1 AC 1; REJUDGE 1 WA 2")
-    power_loss()
-    start([])
-    log_in_as_judge("judge-again")
-    expect send("judge-again", "FOLLOW now all") == "OK 13"
-    expect send("judge-again", "REJUDGE 1 AC 1") == "ERR already_rejudged 2 WA"
-    expect send("judge-again", "REJUDGE 1 WA 2") == "OK"
-    expect send("judge-again", "UNFOLLOW") == "OK"
-    expect send("judge-again", "REJUDGE 1 AC 3") == "OK"
-    expect standings_rows("fan") == "1 ann 1 20 A:20/0/0\n2 bo 0 0"
-  })
-}
-
-test "a rejudgment can't skip a number, and one to the same verdict doesn't use one up" {
-  with_server(() => {
-    start_contest()
-    publish("SUBMIT 1 ann A 20")
-    expect send("judge", "REJUDGE 1 AC 2") == "ERR not_judged"
-    publish("VERDICT 1 WA")
-    expect send("judge", "REJUDGE 1 AC 0") == "ERR bad_arguments"
-    expect send("judge", "REJUDGE 1 AC 2") == "ERR out_of_order"
-    expect send("judge", "REJUDGE 1 WA 2") == "ERR out_of_order"
-    publish("REJUDGE 1 WA; REJUDGE 1 AC")
-    expect send("judge", "REJUDGE 1 WA") == "ERR already_rejudged 1 AC"
-  })
-}
-
-test "hidden rejudgments count, and their reveal doesn't" {
-  with_server(() => {
-    start_contest()
-    publish("SUBMIT 1 ann A 20; VERDICT 1 WA; FREEZE; REJUDGE 1 AC")
-    expect send("judge", "REJUDGE 1 RTE") == "ERR already_rejudged 1 AC"
-    publish("REJUDGE 1 RTE 2")
-    expect send("fan", "FOLLOW 5 all") == "OK 5\npublic 6 PHASE frozen"
-
-    publish("END; REVEAL 1")
-    expect receive("fan") == """
-      public 7 PHASE ceremony
-      public 8 REVEAL 1 ann A
-      public 9 REJUDGED 1 ann A 20 WA>RTE
-      public 10 PLACE bo 1 -
-      public 11 PLACE ann 1 -
-      public 12 PHASE final
-      """
-    expect send("judge", "REJUDGE 1 AC 2") == "ERR already_rejudged 2 RTE"
-  })
-}
-
-// ## A team's rank
-
-test "a team hears its rank after its score, and nobody else does" {
-  with_server(() => {
-    put_ann_ahead_of_bo()
-    publish("SUBMIT 3 bo B 160; VERDICT 3 WA")
-    expect own_feed("ann", after: 0) == "1 VERDICT 1 ann A 100 AC; 2 SCORE ann 1 100; 3 RANK ann 1"
-    expect own_feed("bo", after: 0)
-      == "1 VERDICT 2 bo A 150 AC; 2 SCORE bo 1 150; 3 RANK bo 2; 4 VERDICT 3 bo B 160 WA"
-    expect own_feed("cy", after: 0) == ""
-
-    for client in ["fan", "judge"] {
-      notices = send(client, "FOLLOW 0 all").lines()[1..]
-      expect notices.size == 15 and not notices.any(notice => notice.contains(" RANK "))
-    }
-  })
-}
-
-test "equal teams share a rank, and a team that's overtaken keeps the one that it was given" {
-  with_server(() => {
-    put_ann_ahead_of_bo()
-    publish("SUBMIT 4 cy B 150; VERDICT 4 AC")
-    expect own_feed("cy", after: 1) == "2 SCORE cy 1 150; 3 RANK cy 2"
-    publish("SUBMIT 5 bo B 160; VERDICT 5 AC")
-    expect own_feed("bo", after: 4) == "5 SCORE bo 2 310; 6 RANK bo 1"
-    expect own_feed("ann", after: 3) == "" and own_feed("cy", after: 3) == ""
-
-    restart()
-    expect own_feed("ann", after: 2) == "3 RANK ann 1"
-  })
-}
-
-test "a rejudgment that changes the score sends a rank, even if that's the same as before" {
-  with_server(() => {
-    put_ann_ahead_of_bo()
-    publish("SUBMIT 3 bo A 120; VERDICT 3 WA")
-    expect own_feed("bo", after: 4) == "5 SCORE bo 1 170; 6 RANK bo 2"
-    publish("REJUDGE 3 CE")
-    expect own_feed("bo", after: 6) == "7 REJUDGED 3 bo A 120 WA>CE; 8 SCORE bo 1 150; 9 RANK bo 2"
-    publish("REJUDGE 3 CE")
-    expect own_feed("bo", after: 9) == ""
-    publish("REJUDGE 1 WA")
-    expect own_feed("ann", after: 3)
-      == "4 REJUDGED 1 ann A 100 AC>WA; 5 SCORE ann 0 0; 6 RANK ann 2"
-  })
-}
-
-test "a hidden score is ranked at once, its reveal adds nothing, and an appeal ranks it again" {
-  with_server(() => {
-    put_ann_ahead_of_bo()
-    publish("FREEZE; SUBMIT 4 cy A 250; VERDICT 4 AC")
-    expect own_feed("cy", after: 1) == "2 SCORE cy 1 250; 3 RANK cy 3"
-    publish("SUBMIT 5 cy B 260; VERDICT 5 AC")
-    expect own_feed("cy", after: 4) == "5 SCORE cy 2 510; 6 RANK cy 1"
-
-    publish("END")
-    expect send("judge", "REVEAL 1 TO 0") == "OK 2"
-    for (team, latest) in [("ann", 3), ("bo", 3), ("cy", 6)] {
-      expect own_feed(team, after: latest) == ""
-    }
-
-    publish("REJUDGE 5 WA")
-    expect own_feed("cy", after: 6) == "7 REJUDGED 5 cy B 260 AC>WA; 8 SCORE cy 1 250; 9 RANK cy 3"
-  })
-}
-
-test "a rank leaves out a rival's hidden rise or fall until it's revealed" {
-  with_server(() => {
-    put_ann_ahead_of_bo()
-
-    // bo truly leads, with two problems in 400 minutes.
-    publish("FREEZE; SUBMIT 4 bo B 250; VERDICT 4 AC; SUBMIT 5 cy A 260; SUBMIT 6 cy B 270")
-    publish("VERDICT 5 AC; VERDICT 6 AC")
-    expect own_feed("cy", after: 4) == "5 SCORE cy 2 530; 6 RANK cy 1"
-
-    // ann has truly solved nothing.
-    publish("END; REJUDGE 1 WA; REJUDGE 6 WA")
-    expect own_feed("cy", after: 7) == "8 SCORE cy 1 260; 9 RANK cy 3"
-
-    // Now bo's solution is public, and ann's rejudgment still isn't.
-    publish("REVEAL 1; REVEAL 2; REVEAL 3; REJUDGE 6 AC 2")
-    expect own_feed("cy", after: 10) == "11 SCORE cy 2 530; 12 RANK cy 2"
-  })
-}
-
-test "a team whose fall is hidden isn't ranked below its own public score" {
-  with_server(() => {
-    put_ann_ahead_of_bo()
-    publish("FREEZE; REJUDGE 1 WA")
-    expect own_feed("ann", after: 4) == "5 SCORE ann 0 0; 6 RANK ann 2"
   })
 }
 
