@@ -1,8 +1,8 @@
 // Runs the real main on a simulated network, disk and clock. The scenes here are about starting,
 // stopping and who is let in, and the others are in scenes/.
 import server/scenarios { checkpoint, power_loss, send_sigterm, start, wait, write_bytes }
-import ./scenes/clients { log_in_as_judge, publish, send, token_of }
-import ./scenes/openings { start_contest }
+import ./scenes/clients { log_in_as_judge, publish, receive, send, token_of }
+import ./scenes/openings { let_ann_score_first, start_contest }
 
 with scenarios
 
@@ -40,6 +40,37 @@ test "a line that isn't a command closes the connection, and the lines after it 
     expect reply.bytes() == "ERR unknown_command\n"
     expect reply.is_closed()
     expect send("rambler", "x".repeat(5_000)) == "ERR line_too_long"
+  })
+}
+
+test "bad arguments close the connection if they're on its first line, and not otherwise" {
+  with_server(() => {
+    let_ann_score_first(rivals: ["bo"])
+    first = write_bytes("stranger", "FOLLOW now\nSTANDINGS\n", 1s)
+    expect first.bytes() == "ERR bad_arguments\n" and first.is_closed()
+
+    later = write_bytes("fan", "UNFOLLOW\nFOLLOW now\nSTANDINGS\n", 1s)
+    expect later.bytes() == "OK\nERR bad_arguments\nOK 2 open 8\n1 ann 1 100 A:100/0/0\n2 bo 0 0\n"
+    expect not later.is_closed()
+  })
+}
+
+test "a line may end with a carriage return, and a number may begin with zeros" {
+  with_server(() => {
+    let_ann_score_first(rivals: ["bo"])
+    expect send("fan", "FOLLOW now all") == "OK 8"
+    expect send("colleague", "LOGIN judge {token_of("jo")}\r") == "OK"
+    expect send("colleague", "SUBMIT 002 bo B 050\r") == "OK"
+    expect receive("fan") == "public 9 SUBMISSION 2 bo B 50"
+  })
+}
+
+test "a line may have 4,096 bytes, and one more closes the connection" {
+  with_server(() => {
+    let_ann_score_first(rivals: ["bo"])
+    expect send("fan", "UNFOLLOW".pad_end(4_096)) == "OK"
+    reply = write_bytes("fan", "{"UNFOLLOW".pad_end(4_097)}\n", 1s)
+    expect reply.bytes() == "ERR line_too_long\n" and reply.is_closed()
   })
 }
 

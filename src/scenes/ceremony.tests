@@ -3,7 +3,8 @@ import server/scenarios
 import ../main { with_server }
 import ./clients { host, own_feed, publish, restart, send, standings_rows, token_of }
 import ./openings {
-  end_with_four_hidden, put_ann_ahead_of_bo, reach_the_last_minute, start_with_three_teams,
+  end_with_four_hidden, let_ann_score_first, put_ann_ahead_of_bo, reach_the_last_minute,
+  start_with_teams,
 }
 
 with scenarios
@@ -52,6 +53,27 @@ test "a submission that's published just after END is hidden, waited for, and ca
     expect host("NEXT") == "OK 1 bo 2 B 1"
     expect host("REVEAL 1")
       .ends_with("\n22 PLACE cy 3 -\n23 PLACE ann 2 silver\n24 PLACE bo 1 gold\n25 PHASE final")
+  })
+}
+
+test "a submission that's published after END withdraws a first solve until it's revealed" {
+  with_server(() => {
+    let_ann_score_first(rivals: ["bo"])
+    publish("END")
+    expect host("SUBMIT 2 bo A 90") == "OK\n10 SUBMISSION 2 bo A 90\n11 FIRST A"
+    expect host("VERDICT 2 AC") == "OK"
+    expect host("NEXT") == "OK 1 bo 2 A 1"
+    expect host("REVEAL 1 CELL") == """
+      OK 1
+      12 REVEAL 1 bo A
+      13 VERDICT 2 bo A 90 AC
+      14 SCORE bo 1 90
+      15 RANKS bo:2>1 ann:1>2
+      16 FIRST A bo 2
+      17 PLACE ann 2 -
+      18 PLACE bo 1 -
+      19 PHASE final
+      """
   })
 }
 
@@ -132,7 +154,7 @@ test "no place is announced while a hidden rejudgment could change it" {
 
 test "if nothing is hidden, one reveal announces every place, and a tie shares a medal" {
   with_server(() => {
-    start_with_three_teams()
+    start_with_teams(["ann", "bo", "cy"])
     publish("SUBMIT 1 ann A 10; SUBMIT 2 bo A 10; SUBMIT 3 cy A 20")
     publish("VERDICT 1 AC; VERDICT 2 AC; VERDICT 3 AC; MEDALS 1 1 1; END")
     expect host("NEXT") == "OK 1"
@@ -143,7 +165,7 @@ test "if nothing is hidden, one reveal announces every place, and a tie shares a
 
 test "no place is announced while a team that shares the rank has a result hidden" {
   with_server(() => {
-    start_with_three_teams()
+    start_with_teams(["ann", "bo", "cy"])
     publish("FREEZE; SUBMIT 1 ann A 250; SUBMIT 2 bo A 251; VERDICT 1 WA; VERDICT 2 WA")
     publish("MEDALS 1 1 1; END")
     expect host("REVEAL 1") == "OK\n9 REVEAL 1 bo A\n10 VERDICT 2 bo A 251 WA"
@@ -155,6 +177,27 @@ test "no place is announced while a team that shares the rank has a result hidde
       14 PLACE bo 1 -
       15 PLACE ann 1 -
       16 PHASE final
+      """
+  })
+}
+
+test "a team that's added during the freeze is announced without a rank, and can win a medal" {
+  with_server(() => {
+    let_ann_score_first(rivals: ["bo"])
+    publish("MEDALS 1 1 1; FREEZE")
+    expect host("TEAM cy") == "OK\n10 TEAM cy"
+    publish("SUBMIT 2 cy B 250; VERDICT 2 AC; END")
+    expect host("REVEAL 1") == """
+      OK
+      13 REVEAL 1 cy B
+      14 VERDICT 2 cy B 250 AC
+      15 SCORE cy 1 250
+      16 RANKS bo:2>3
+      17 FIRST B cy 2
+      18 PLACE bo 3 -
+      19 PLACE cy 2 silver
+      20 PLACE ann 1 gold
+      21 PHASE final
       """
   })
 }

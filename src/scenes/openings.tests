@@ -11,15 +11,23 @@ pub fn end_with_two_hidden() {
   publish("FREEZE; SUBMIT 1 ann A 250; SUBMIT 2 bo A 260; VERDICT 1 AC; VERDICT 2 WA; END")
 }
 
-pub fn start_with_three_teams() {
+// The contest has problems A and B.
+pub fn start_with_teams(teams: [Str]) {
   log_in_as_judge("judge")
-  publish("CONTEST 300 2; TEAM ann; TEAM bo; TEAM cy")
+  publish("CONTEST 300 2")
+  for team in teams { publish("TEAM {team}") }
 }
 
-// ann has solved A at minute 100, bo has at 150, and cy has tried nothing.
+// ann has solved A at minute 100, and her rivals have tried nothing.
+pub fn let_ann_score_first(rivals: [Str]) {
+  start_with_teams(["ann"] + rivals)
+  publish("SUBMIT 1 ann A 100; VERDICT 1 AC")
+}
+
+// bo has solved it too, at minute 150, and cy has tried nothing.
 pub fn put_ann_ahead_of_bo() {
-  start_with_three_teams()
-  publish("SUBMIT 1 ann A 100; VERDICT 1 AC; SUBMIT 2 bo A 150; VERDICT 2 AC")
+  let_ann_score_first(rivals: ["bo", "cy"])
+  publish("SUBMIT 2 bo A 150; VERDICT 2 AC")
 }
 
 // Four submissions from the last hour are waiting for their verdicts.
