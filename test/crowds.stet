@@ -125,9 +125,7 @@ fn race_each_flood(port: net.Port) {
 fn do_a_long_job(port: net.Port) {
   judge_and_hear(port)
   var team = Client(port)
-  team.expect_ok("LOGIN team {team_token}")
-  var line = team.ask("UNFOLLOW")
-  while line != "OK" { line = team.read_line() }
+  _ = team.log_in_and_catch_up(team_token)
   for _ in 0..60 { _ = team.standings() }
 }
 
@@ -135,15 +133,8 @@ fn do_a_long_job(port: net.Port) {
 fn judge_and_hear(port: net.Port) {
   var judge = new_judge(port), team = Client(port)
   _ = judge.standings()
-  team.expect_ok("LOGIN team {team_token}")
-
-  // This is answered once the team has been sent its earlier verdicts.
-  var line = team.ask("UNFOLLOW"), rejudgments = 0
-  while line != "OK" {
-    if line.contains(" REJUDGED 0 ") { rejudgments += 1 }
-    line = team.read_line()
-  }
-
+  var rejudgments =
+    team.log_in_and_catch_up(team_token).count(line => line.contains(" REJUDGED 0 "))
   for _ in 0..10 {
     for code in ["MLE", "RTE"] {
       rejudgments += 1

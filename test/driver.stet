@@ -98,6 +98,19 @@ pub fn Client.expect_ok(edit self, line: Str) {
   check(reply.starts_with("OK"), "{line} got {reply}")
 }
 
+// Logs a team in, and returns the notices that were already in its own feed. Nothing marks their
+// end, but the server only answers a request once it has sent them, and UNFOLLOW changes nothing.
+pub fn Client.log_in_and_catch_up(edit self, token: Str) -> List<Text> {
+  @expect_ok("LOGIN team {token}")
+  var backlog = List<Text>(), line = @ask("UNFOLLOW")
+  while line != "OK" {
+    backlog.push(line)
+    line = @read_line()
+  }
+
+  backlog
+}
+
 pub fn Client.standings(edit self) -> List<Text> {
   @expect_ok("STANDINGS")
   List.filled_by(max_teams, _ => @read_line())

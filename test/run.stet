@@ -65,14 +65,8 @@ fn play_a_large_contest(port: net.Port) {
 
 // ann's latest score is hidden, so her rank sets it against the other teams' public scores.
 fn check_hidden_rank(port: net.Port) {
-  var ann = Client(port), notices = List<Text>()
-  ann.expect_ok("LOGIN team {team_token}")
-  var line = ann.ask("UNFOLLOW")
-  while line != "OK" {
-    notices.push(line)
-    line = ann.read_line()
-  }
-
+  var ann = Client(port)
+  notices = ann.log_in_and_catch_up(team_token)
   at = notices.find_last_where(each => each.contains(" SCORE ")) else panic("ann has no score")
   score = score_in(notices[at], at: 4)
   rows = ann.standings()
