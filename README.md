@@ -265,7 +265,7 @@ The numbers are those of the rules in NOTES.md. A *board* is the submissions, ve
 - *Only tested:* the reasons for refusals, that a later repeat gets `OK`, and that no command panics.
 
 **No crowd shuts out the teams or the judges.**
-- *Proved:* The shares of the connections add up: each team with a token has a place, spectators have some, and a sixteenth is left for the judges (src/places.stet).
+- *Proved:* The shares of the connections add up: each team with a token has a place, spectators have some, and a sixteenth is left for the judges (src/quotas.stet).
 - *Only tested,* on the built server: that it keeps to those shares. And that a judge and a team get in and are served promptly while other teams listen, flood it with requests or read nothing, or while clients that were turned away hang on.
 - *Not kept:* a crowd can shut out those who share its address, as Limits says.
 

@@ -1,4 +1,4 @@
-// The saved notices. A subscriber only keeps its place in a feed, so one that's slow or offline
+// The saved notices. A subscriber only keeps its position in a feed, so one that's slow or offline
 // misses nothing, and costs no memory.
 import server/store
 import ./notices { Notice }

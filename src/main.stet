@@ -14,7 +14,7 @@ import ./access { Tokens }
 import ./contest { database }
 import ./fairness
 import ./freeze
-import ./places { Places, share }
+import ./quotas { Quotas, share }
 import ./promises
 import ./repeats
 import ./reveals
@@ -31,7 +31,7 @@ data Options is cli.Cli {
   data: cli.File?,      // the folder that holds the contest (data by default)
 }
 
-fn share_connections(teams: Size) -> Places {
+fn share_connections(teams: Size) -> Quotas {
   connections = Size(talk.options.effective_max_connections())
   share(connections, teams) else fail config.exit_error(
     2,
@@ -39,13 +39,13 @@ fn share_connections(teams: Size) -> Places {
   )
 }
 
-fn serve(address: net.Address, tokens: Tokens, places: Places) {
+fn serve(address: net.Address, tokens: Tokens, quotas: Quotas) {
   has_listened = listener.serve(
     address.host,
     address.port,
     talk.options,
     port => Console.line("listening on {address.line_with_port(port)}"),
-    connection => talk.handle_connection(edit connection, tokens, places),
+    connection => talk.handle_connection(edit connection, tokens, quotas),
     talk.send_goodbye,
   )
   if not has_listened { tasks.quit(1) }
@@ -55,9 +55,9 @@ fn main() {
   system.private_file_modes()  // The saved contest holds the hidden verdicts.
   options = cli.read<Options>("contest-feed")
   tokens = access.tokens_from_env()
-  places = share_connections(tokens.team_count())
+  quotas = share_connections(tokens.team_count())
   folder: Path = options.data?.path() else "data"
   with saved_state.Store = database.open_in(folder, saved_state.Options {}) {
-    database.upkeep().run(() => serve(options.listen, tokens, places))
+    database.upkeep().run(() => serve(options.listen, tokens, quotas))
   }
 }

@@ -73,7 +73,7 @@ pub fn Reader.look_ahead(self, contest: Contest) -> Text {
 
 // Replaces the subscription with one that begins after the given notice, or else after the latest.
 pub fn Reader.follow(edit self, contest: Contest, after: Natural?, wanted: [Topic]) -> Text {
-  // A team keeps its place in its own feed.
+  // A team keeps its position in its own feed.
   claim identical(self, Reader { ..old self, subscription: @subscription })
   claim if succeeds and after is some(number) { @subscription?.position == Size.of(number) }
 

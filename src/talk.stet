@@ -9,7 +9,7 @@ import server/saved_state
 import server/slots
 import ./access { Tokens, Viewer }
 import ./contest { Contest, database }
-import ./places { Places }
+import ./quotas { Quotas }
 import ./protocol { Request }
 import ./reader { Reader }
 import ./standings { Standings }
@@ -33,7 +33,7 @@ pub const options: listener.Options = listener.Options {
 }
 
 // The first line decides who the client is, for as long as it's connected.
-pub fn handle_connection(edit connection: listener.Connection, tokens: Tokens, places: Places) {
+pub fn handle_connection(edit connection: listener.Connection, tokens: Tokens, quotas: Quotas) {
   // Nothing is published on a connection that hasn't logged in as a judge.
   claim before saved_state.Database.change(_, _, _) { Tokens.log_in returned :judge }
 
@@ -51,19 +51,19 @@ pub fn handle_connection(edit connection: listener.Connection, tokens: Tokens, p
 
   if logged_in is some(reader) {
     :team(team) = reader.viewer else return welcome(edit connection, reader)
-    team_places = slots.Limit { name: "team", max_per_key: places.per_team }
-    return slots.try_run(team_places, "{team}", () => welcome(edit connection, reader))
-      else in_spectators_place(places, () => welcome(edit connection, reader))
+    team_quota = slots.Limit { name: "team", max_per_key: quotas.per_team }
+    return slots.try_run(team_quota, "{team}", () => welcome(edit connection, reader))
+      else within_spectators_quota(quotas, () => welcome(edit connection, reader))
   }
 
-  in_spectators_place(places, () => {
+  within_spectators_quota(quotas, () => {
     var spectator = Reader(:spectator)
     if answer(edit connection, edit spectator, first_line) { converse(edit connection, spectator) }
   })
 }
 
-fn in_spectators_place(places: Places, serve: fn() fails listener.EndReason) {
-  slots.run_when_free("spectators", () => places.spectators, 0s, serve)
+fn within_spectators_quota(quotas: Quotas, serve: fn() fails listener.EndReason) {
+  slots.run_when_free("spectators", () => quotas.spectators, 0s, serve)
     else fail listener.EndReason.full
 }
 

@@ -12,7 +12,7 @@ import ./driver {
 }
 
 // Connects with this line until the server is full, and returns the clients that it let in.
-fn take_every_place(port: net.Port, first_line: Str) -> List<Client> {
+fn connect_until_full(port: net.Port, first_line: Str) -> List<Client> {
   var crowd = List<Client>()
   for _ in 0..300 {
     var client = Client(port)
@@ -25,13 +25,13 @@ fn take_every_place(port: net.Port, first_line: Str) -> List<Client> {
 
 // Each of the crowd begins with the given line.
 fn crowd_the_server(port: net.Port, first_line: Str) {
-  var crowd = take_every_place(port, first_line)
+  var crowd = connect_until_full(port, first_line)
   var team = Client(port)
   team.expect_ok("LOGIN team {team_token}")
   check(team.read_line().starts_with("team 1 VERDICT"), "the team didn't hear its verdict")
   new_judge(port).expect_ok("END")
 
-  // A spectator's place is free again once it leaves.
+  // There's room for another spectator once one leaves.
   crowd.truncate(crowd.size - 1)
   for _ in 0..100 {
     var fan = Client(port)
@@ -39,15 +39,16 @@ fn crowd_the_server(port: net.Port, first_line: Str) {
     _ = tasks.sleep(100ms)
   }
 
-  panic("a spectator's place was never freed")
+  panic("a spectator's connection was never freed")
 }
 
-// The spectators take every place that they can, then each team does, and the judges come last.
+// The spectators take every connection that they can, then each team does, and then the judges
+// come.
 fn arrive_in_the_worst_order(port: net.Port, teams: Size) {
   server = start_server(port, max_files: 200, teams: teams)
-  var crowd = take_every_place(port, "FOLLOW now all")
+  var crowd = connect_until_full(port, "FOLLOW now all")
   for team in 0..teams {
-    members = take_every_place(port, "LOGIN team {token_of(team)}")
+    members = connect_until_full(port, "LOGIN team {token_of(team)}")
     check(not members.is_empty(), "team {team} of {teams} was shut out")
     crowd.append(members)
   }
