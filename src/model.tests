@@ -13,8 +13,8 @@ const teams: List<Text> = ["ann", "bo", "cy", "di"]
 const problems: List<Text> = ["A", "B", "C"]
 const codes: List<Text> = ["AC", "AC", "AC", "WA", "TLE", "CE"]
 
-// An empty verdict means that the run is pending.
-data Run {
+// An empty verdict means that the submission is pending.
+data Submission {
   id: Int,
   team: Text,
   problem: Text,
@@ -26,24 +26,29 @@ data Run {
 
 // ## The model
 
-fn in_time_order(runs: [Run]) -> List<Run> { runs.sorted_by(run => (run.minute, run.id)) }
+fn in_time_order(submissions: [Submission]) -> List<Submission> {
+  submissions.sorted_by(each => (each.minute, each.id))
+}
 
-fn as_shown(runs: [Run]) -> List<Run> { runs.map(run => Run { ..run, verdict: run.shown }) }
+fn as_shown(submissions: [Submission]) -> List<Submission> {
+  submissions.map(each => Submission { ..each, verdict: each.shown })
+}
 
 data Row { team: Text, solved: Int = 0, penalty: Int = 0, cells: Text = "", rank: Int = 0 }
 
-fn row_of(runs: [Run], team: Text) -> Row {
+fn row_of(submissions: [Submission], team: Text) -> Row {
   var row = Row { team }
   for problem in problems {
     var wrong = 0, pending = 0, solved_at = "-"
-    for run in in_time_order(runs).filter(run => run.team == team and run.problem == problem) {
-      match run.verdict {
+    for submission in in_time_order(submissions)
+        .filter(each => each.team == team and each.problem == problem) {
+      match submission.verdict {
         "" => pending += 1
         "CE" => {}
         "AC" => {
           row.solved += 1
-          row.penalty += run.minute + 20 * wrong
-          solved_at = "{run.minute}"
+          row.penalty += submission.minute + 20 * wrong
+          solved_at = "{submission.minute}"
           break
         }
         else => wrong += 1
@@ -57,8 +62,9 @@ fn row_of(runs: [Run], team: Text) -> Row {
   row
 }
 
-fn table_of(runs: [Run]) -> List<Row> {
-  var rows = teams.map(team => row_of(runs, team)).sorted_by(row => (-row.solved, row.penalty))
+fn table_of(submissions: [Submission]) -> List<Row> {
+  var rows =
+    teams.map(team => row_of(submissions, team)).sorted_by(row => (-row.solved, row.penalty))
   for at in 0..rows.size {
     is_tied =
       at > 0 and (rows[at].solved, rows[at].penalty) == (rows[at - 1].solved, rows[at - 1].penalty)
@@ -68,44 +74,48 @@ fn table_of(runs: [Run]) -> List<Row> {
   rows
 }
 
-fn first_solver(runs: [Run], problem: Text) -> Text {
-  for run in in_time_order(runs).filter(run => run.problem == problem) {
-    if run.verdict == "" { break }
-    if run.verdict == "AC" { return "{run.team} {run.id}" }
+fn first_solver(submissions: [Submission], problem: Text) -> Text {
+  for submission in in_time_order(submissions).filter(each => each.problem == problem) {
+    if submission.verdict == "" { break }
+    if submission.verdict == "AC" { return "{submission.team} {submission.id}" }
   }
 
   ""
 }
 
-fn reply_to_rejudgment(run: Run, code: Text, n: Int) -> Text {
-  if n > run.rejudgments + 1 { return "ERR out_of_order" }
-  if code == run.verdict or n > run.rejudgments { return "OK" }
-  "ERR already_rejudged {run.rejudgments} {run.verdict}"
+fn reply_to_rejudgment(submission: Submission, code: Text, n: Int) -> Text {
+  if n > submission.rejudgments + 1 { return "ERR out_of_order" }
+  if code == submission.verdict or n > submission.rejudgments { return "OK" }
+  "ERR already_rejudged {submission.rejudgments} {submission.verdict}"
 }
 
 // What follows a verdict in its team's own feed. A team knows its own verdicts, and those of the
 // others that have been shown.
-fn score_and_rank(team: Text, before: [Run], after: [Run]) -> List<Text> {
-  known = after.filter(run => run.team == team) + as_shown(after.filter(run => run.team != team))
+fn score_and_rank(team: Text, before: [Submission], after: [Submission]) -> List<Text> {
+  known =
+    after.filter(each => each.team == team) + as_shown(after.filter(each => each.team != team))
   row = table_of(known).first_where(each => each.team == team) else panic("every team has a row")
   was = row_of(before, team)
   if (row.solved, row.penalty) == (was.solved, was.penalty) { return [] }
   ["SCORE {team} {row.solved} {row.penalty}", "RANK {team} {row.rank}"]
 }
 
-fn hidden_of(runs: [Run]) -> List<Run> { runs.filter(run => run.shown != run.verdict) }
-
-// Returns the run that's revealed next, and its team's public rank.
-fn next_hidden(runs: [Run]) -> (Run, Int)? {
-  hidden = hidden_of(runs)
-  lowest = try table_of(as_shown(runs)).last_where(row => hidden.any(run => run.team == row.team))
-  own = in_time_order(hidden).filter(run => run.team == lowest.team)
-  (own.sorted_by(run => run.problem)[0], lowest.rank)
+fn hidden_of(submissions: [Submission]) -> List<Submission> {
+  submissions.filter(each => each.shown != each.verdict)
 }
 
-fn reply_to_next(runs: [Run], step: Int) -> Text {
-  (run, rank) = next_hidden(runs) else return "OK {step}"
-  "OK {step} {run.team} {rank} {run.problem} {hidden_of(runs).size}"
+// Returns the submission that's revealed next, and its team's public rank.
+fn next_hidden(submissions: [Submission]) -> (Submission, Int)? {
+  hidden = hidden_of(submissions)
+  lowest =
+    try table_of(as_shown(submissions)).last_where(row => hidden.any(each => each.team == row.team))
+  own = in_time_order(hidden).filter(each => each.team == lowest.team)
+  (own.sorted_by(each => each.problem)[0], lowest.rank)
+}
+
+fn reply_to_next(submissions: [Submission], step: Int) -> Text {
+  (submission, rank) = next_hidden(submissions) else return "OK {step}"
+  "OK {step} {submission.team} {rank} {submission.problem} {hidden_of(submissions).size}"
 }
 
 // `medals` has a medal's name for each rank that gets one, from the top.
@@ -114,19 +124,23 @@ fn place_of(row: Row, medals: [Text]) -> Text {
   "PLACE {row.team} {row.rank} {medal}"
 }
 
-fn is_settled(row: Row, runs: [Run]) -> Bool {
-  table_of(as_shown(runs)).filter(other => other.rank >= row.rank).all(other => {
-    hidden_of(runs).all(run => run.team != other.team)
-      and table_of(runs).any(real => real.team == other.team and real.rank == other.rank)
+fn is_settled(row: Row, submissions: [Submission]) -> Bool {
+  table_of(as_shown(submissions)).filter(other => other.rank >= row.rank).all(other => {
+    hidden_of(submissions).all(each => each.team != other.team)
+      and table_of(submissions).any(real => real.team == other.team and real.rank == other.rank)
   })
 }
 
 // Returns the places that are due, and records them in `latest`, which has one for each team.
-fn new_places(runs: [Run], medals: [Text], edit latest: Map<Text, Text>) -> List<Text> {
+fn new_places(
+  submissions: [Submission],
+  medals: [Text],
+  edit latest: Map<Text, Text>,
+) -> List<Text> {
   var due = List<Text>()
-  for row in reverse table_of(as_shown(runs)) {
+  for row in reverse table_of(as_shown(submissions)) {
     place = place_of(row, medals)
-    if is_settled(row, runs) and latest.put(row.team, place) != place { due.push(place) }
+    if is_settled(row, submissions) and latest.put(row.team, place) != place { due.push(place) }
   }
 
   due
@@ -160,18 +174,18 @@ fn picture_from(lines: Str) -> Map<Text, Text> {
   picture
 }
 
-fn expect_board(contest: Contest, viewer: Viewer, runs: [Run]) {
-  rows = table_of(runs)
+fn expect_board(contest: Contest, viewer: Viewer, submissions: [Submission]) {
+  rows = table_of(submissions)
   expect standings_of(contest, viewer)
     == rows.map(row => "{row.rank} {row.team} {row.solved} {row.penalty}{row.cells}").join("; ")
 
   picture = picture_from(whole_feed(contest, viewer))
-  for run in runs {
-    expect (picture.get("VERDICT {run.id}") else "") == run.verdict
+  for submission in submissions {
+    expect (picture.get("VERDICT {submission.id}") else "") == submission.verdict
   }
 
   for problem in problems {
-    expect (picture.get("FIRST {problem}") else "") == first_solver(runs, problem)
+    expect (picture.get("FIRST {problem}") else "") == first_solver(submissions, problem)
   }
 
   for row in rows {
@@ -180,19 +194,19 @@ fn expect_board(contest: Contest, viewer: Viewer, runs: [Run]) {
   }
 }
 
-fn expect_every_view(contest: Contest, runs: [Run]) {
-  expect_board(contest, :judge, runs)
-  expect_board(contest, :spectator, as_shown(runs))
+fn expect_every_view(contest: Contest, submissions: [Submission]) {
+  expect_board(contest, :judge, submissions)
+  expect_board(contest, :spectator, as_shown(submissions))
   for id, team in teams {
     feed = whole_feed(contest, :team(id))
     expect feed.count(" RANK ") == feed.count(" SCORE ")
     picture = picture_from(feed)
-    for run in runs {
-      expect (picture.get("VERDICT {run.id}") else "")
-        == if run.team == team { run.verdict } else { "" }
+    for submission in submissions {
+      expect (picture.get("VERDICT {submission.id}") else "")
+        == if submission.team == team { submission.verdict } else { "" }
     }
 
-    row = row_of(runs, team)
+    row = row_of(submissions, team)
     expect (picture.get("SCORE {team}") else "0 0") == "{row.solved} {row.penalty}"
   }
 }
@@ -245,8 +259,8 @@ fn expect_topics(contest: Contest, viewer: Viewer) {
 fn pick(edit rng: random.Rng, choices: [Text]) -> Text { choices[rng.below(choices.size)] }
 
 // Minutes and ids are often out of order, and minutes often tie. The last hour begins at turn 20.
-fn random_run(edit rng: random.Rng, turn: Int) -> Run {
-  Run {
+fn random_submission(edit rng: random.Rng, turn: Int) -> Submission {
+  Submission {
     id: 100 * rng.below(3) + turn,
     team: pick(edit rng, teams),
     problem: pick(edit rng, problems),
@@ -255,112 +269,123 @@ fn random_run(edit rng: random.Rng, turn: Int) -> Run {
 }
 
 // The judges send FREEZE when their first submission from the last hour is refused.
-fn submit(edit contest: Contest, edit runs: List<Run>, take run: Run) {
-  line = "SUBMIT {run.id} {run.team} {run.problem} {run.minute}"
-  if run.minute >= 240 and runs.all(earlier => earlier.minute < 240) {
+fn submit(edit contest: Contest, edit submissions: List<Submission>, take submission: Submission) {
+  line = "SUBMIT {submission.id} {submission.team} {submission.problem} {submission.minute}"
+  if submission.minute >= 240 and submissions.all(earlier => earlier.minute < 240) {
     expect reply_from(edit contest, line) == "ERR not_frozen"
     play(edit contest, "FREEZE")
   }
 
   play(edit contest, line)
-  runs.push(run)
+  submissions.push(submission)
 }
 
-// Gives a run a verdict, and checks what its team hears after that verdict.
-fn judge(edit contest: Contest, edit runs: List<Run>, at: Int, code: Text, is_hidden: Bool) {
-  before = copy runs
-  team = teams.find(runs[at].team) else panic("every run has a team")
+// Gives a submission a verdict, and checks what its team hears after that verdict.
+fn judge(
+  edit contest: Contest,
+  edit submissions: List<Submission>,
+  at: Int,
+  code: Text,
+  is_hidden: Bool,
+) {
+  before = copy submissions
+  team = teams.find(submissions[at].team) else panic("every submission has a team")
   var reader = Reader.logged_in(contest, :team(team), contest.team_feeds.size(team))
-  publish_verdict(edit contest, edit runs[at], code, is_hidden)
+  publish_verdict(edit contest, edit submissions[at], code, is_hidden)
 
   heard = hear(edit reader, contest).lines().map(line => line.words().list()[2..].join(" "))
   if code == before[at].verdict {
     expect heard.is_empty()
   } else {
-    expect heard[1..] == score_and_rank(teams[team], before, runs)
+    expect heard[1..] == score_and_rank(teams[team], before, submissions)
   }
 }
 
-fn publish_verdict(edit contest: Contest, edit run: Run, code: Text, is_hidden: Bool) {
-  if run.verdict == "" {
-    play(edit contest, "VERDICT {run.id} {code}")
+fn publish_verdict(
+  edit contest: Contest,
+  edit submission: Submission,
+  code: Text,
+  is_hidden: Bool,
+) {
+  if submission.verdict == "" {
+    play(edit contest, "VERDICT {submission.id} {code}")
   } else {
     // This tries every number that has been used, the next one, and two beyond it.
-    for n in 1..=run.rejudgments + 3 {
-      reply = reply_to_rejudgment(run, code, n)
-      expect reply_from(edit contest, "REJUDGE {run.id} {code} {n}") == reply
-      if reply == "OK" and code != run.verdict {
-        run = Run { ..run, verdict: code, rejudgments: n }
+    for n in 1..=submission.rejudgments + 3 {
+      reply = reply_to_rejudgment(submission, code, n)
+      expect reply_from(edit contest, "REJUDGE {submission.id} {code} {n}") == reply
+      if reply == "OK" and code != submission.verdict {
+        submission = Submission { ..submission, verdict: code, rejudgments: n }
       }
     }
   }
 
-  run.verdict = code
-  if not is_hidden { run.shown = code }
+  submission.verdict = code
+  if not is_hidden { submission.shown = code }
 }
 
 // Plays up to the first reveal, and calls `check` now and then.
-fn reach_the_ceremony(
+fn play_to_the_ceremony(
   edit contest: Contest,
   edit rng: random.Rng,
-  check: fn(Contest, [Run]) fails Refusal,
-) -> List<Run> {
-  var runs = List<Run>()
+  check: fn(Contest, [Submission]) fails Refusal,
+) -> List<Submission> {
+  var submissions = List<Submission>()
   for turn in 0..40 {
-    if runs.is_empty() or rng.below(5) < 2 {
-      submit(edit contest, edit runs, random_run(edit rng, turn))
+    if submissions.is_empty() or rng.below(5) < 2 {
+      submit(edit contest, edit submissions, random_submission(edit rng, turn))
     } else {
-      is_frozen = runs.any(run => run.minute >= 240)
-      at = rng.below(runs.size)
-      judge(edit contest, edit runs, at, pick(edit rng, codes), is_frozen)
+      is_frozen = submissions.any(each => each.minute >= 240)
+      at = rng.below(submissions.size)
+      judge(edit contest, edit submissions, at, pick(edit rng, codes), is_frozen)
     }
 
-    if turn % 4 == 3 { check(contest, runs) }
+    if turn % 4 == 3 { check(contest, submissions) }
   }
 
   play(edit contest, "END")
   for turn in 40..40 + rng.below(3) {
-    late = Run { ..random_run(edit rng, turn), minute: 20 * rng.below(15) }
+    late = Submission { ..random_submission(edit rng, turn), minute: 20 * rng.below(15) }
     play(edit contest, "SUBMIT {late.id} {late.team} {late.problem} {late.minute}")
-    runs.push(late)
-    check(contest, runs)
+    submissions.push(late)
+    check(contest, submissions)
   }
 
-  for at in 0..runs.size {
-    if runs[at].verdict == "" {
-      judge(edit contest, edit runs, at, pick(edit rng, codes), is_hidden: true)
+  for at in 0..submissions.size {
+    if submissions[at].verdict == "" {
+      judge(edit contest, edit submissions, at, pick(edit rng, codes), is_hidden: true)
     }
   }
 
-  runs
+  submissions
 }
 
-fn show(edit runs: List<Run>, id: Int) {
-  for edit run in runs {
-    if run.id == id { run.shown = run.verdict }
+fn show(edit submissions: List<Submission>, id: Int) {
+  for edit submission in submissions {
+    if submission.id == id { submission.shown = submission.verdict }
   }
 }
 
 test "every view agrees with the model, from the first submission to the late appeals" (seed: u64) {
   set_time_limit(120s)
   var rng = random.new(seed), contest = contest_of(teams)
-  var runs = reach_the_ceremony(edit contest, edit rng, expect_every_view)
+  var submissions = play_to_the_ceremony(edit contest, edit rng, expect_every_view)
   var step = 0
   loop {
     step += 1
-    expect reply_from(edit contest, "NEXT") == reply_to_next(runs, step)
+    expect reply_from(edit contest, "NEXT") == reply_to_next(submissions, step)
     play(edit contest, "REVEAL {step}")
     expect reply_from(edit contest, "SUBMIT 999 ann A 10") == "ERR after_the_end"
-    hidden = hidden_of(runs)
-    if next_hidden(runs) is some((next, _)) { show(edit runs, next.id) }
+    hidden = hidden_of(submissions)
+    if next_hidden(submissions) is some((next, _)) { show(edit submissions, next.id) }
 
-    expect_every_view(contest, runs)
+    expect_every_view(contest, submissions)
     expect (contest.phase is :final) == (hidden.size <= 1)
     if hidden.size <= 1 { break }
     if rng.below(8) == 0 {
-      at = rng.below(runs.size)
-      if runs[at].shown == runs[at].verdict {
-        judge(edit contest, edit runs, at, pick(edit rng, codes), is_hidden: true)
+      at = rng.below(submissions.size)
+      if submissions[at].shown == submissions[at].verdict {
+        judge(edit contest, edit submissions, at, pick(edit rng, codes), is_hidden: true)
       }
     }
   }
@@ -368,11 +393,11 @@ test "every view agrees with the model, from the first submission to the late ap
   expect standings_of(contest, :spectator) == standings_of(contest, :judge)
 
   for _ in 0..3 {
-    at = rng.below(runs.size)
-    judge(edit contest, edit runs, at, pick(edit rng, codes), is_hidden: false)
+    at = rng.below(submissions.size)
+    judge(edit contest, edit submissions, at, pick(edit rng, codes), is_hidden: false)
   }
 
-  expect_every_view(contest, runs)
+  expect_every_view(contest, submissions)
   for viewer in [Viewer.spectator, :judge] { expect_topics(contest, viewer) }
 }
 
@@ -388,8 +413,8 @@ fn change_medals(edit contest: Contest, edit rng: random.Rng, edit medals: List<
 }
 
 // Is true if the command ends in TO, and the next result's team has that public rank or better.
-fn has_reached(runs: [Run], extent: Str) -> Bool {
-  (_, rank) = next_hidden(runs) else return false
+fn has_reached(submissions: [Submission], extent: Str) -> Bool {
+  (_, rank) = next_hidden(submissions) else return false
   extent.strip_prefix("TO ")?.to_int() is some(limit) and rank <= limit
 }
 
@@ -397,7 +422,7 @@ fn has_reached(runs: [Run], extent: Str) -> Bool {
 // itself. Returns the places that the model announces.
 fn reveal_singly(
   edit contest: Contest,
-  edit runs: List<Run>,
+  edit submissions: List<Submission>,
   extent: Str,
   medals: [Text],
   edit latest: Map<Text, Text>,
@@ -405,14 +430,14 @@ fn reveal_singly(
   var places = List<Text>()
   loop {
     play(edit contest, "REVEAL {contest.steps_revealed + 1}")
-    (last, _) = next_hidden(runs) else return new_places(runs, medals, edit latest)
-    show(edit runs, last.id)
-    places.append(new_places(runs, medals, edit latest))
+    (last, _) = next_hidden(submissions) else return new_places(submissions, medals, edit latest)
+    show(edit submissions, last.id)
+    places.append(new_places(submissions, medals, edit latest))
 
-    (next, _) = next_hidden(runs) else return places
+    (next, _) = next_hidden(submissions) else return places
     goes_on = match extent.words().list() {
       ["CELL"] => next.team == last.team and next.problem == last.problem
-      ["TO", _] => not has_reached(runs, extent)
+      ["TO", _] => not has_reached(submissions, extent)
       else => false
     }
 
@@ -424,7 +449,7 @@ test "runs and places agree with the model, whatever the jury changes" (seed: u6
   set_time_limit(120s)
   var rng = random.new(seed), contest = contest_of(teams), medals = List<Text>()
   change_medals(edit contest, edit rng, edit medals)
-  var runs = reach_the_ceremony(edit contest, edit rng, (_, _) => {})
+  var submissions = play_to_the_ceremony(edit contest, edit rng, (_, _) => {})
   var latest = Map<Text, Text>(), places = List<Text>(), appeals = 0
 
   // How many places had been announced when the jury last changed something.
@@ -433,23 +458,23 @@ test "runs and places agree with the model, whatever the jury changes" (seed: u6
     is_final = contest.phase is :final
     if is_final or rng.below(4) == 0 {
       outdated = places.size
-      at = rng.below(runs.size)
+      at = rng.below(submissions.size)
       if rng.below(2) == 0 {
         change_medals(edit contest, edit rng, edit medals)
       } else {
-        judge(edit contest, edit runs, at, pick(edit rng, codes), is_hidden: not is_final)
+        judge(edit contest, edit submissions, at, pick(edit rng, codes), is_hidden: not is_final)
       }
 
       if is_final {
-        places.append(new_places(runs, medals, edit latest))
+        places.append(new_places(submissions, medals, edit latest))
         appeals += 1
       }
     } else {
       extent =
         pick(edit rng, ["", "", "CELL", "CELL", "CELL", "TO 0", "TO 1", "TO 2", "TO 3", "TO 4"])
       var singly = copy contest, reply = "ERR rank_reached"
-      if not has_reached(runs, extent) {
-        places.append(reveal_singly(edit singly, edit runs, extent, medals, edit latest))
+      if not has_reached(submissions, extent) {
+        places.append(reveal_singly(edit singly, edit submissions, extent, medals, edit latest))
         reply = if extent == "" { "OK" } else { "OK {singly.steps_revealed}" }
       }
 
@@ -464,11 +489,11 @@ test "runs and places agree with the model, whatever the jury changes" (seed: u6
     }
 
     // Whatever "settled" means, no place since that change may differ from the true one.
-    true_places = table_of(runs).map(row => place_of(row, medals))
+    true_places = table_of(submissions).map(row => place_of(row, medals))
     expect places[outdated..].all(place => true_places.has(place))
   }
 
-  expect_every_view(contest, runs)
+  expect_every_view(contest, submissions)
   expect_topics(contest, :spectator)
 }
 
@@ -476,15 +501,15 @@ test "runs and places agree with the model, whatever the jury changes" (seed: u6
 // may know. The secret decides the other teams' hidden verdicts, and how many there are.
 fn transcript(viewer: Viewer, seed: u64, secret: u64) -> Text {
   var rng = random.new(seed), secret_rng = random.new(secret)
-  var contest = contest_of(teams), runs = List<Run>(), text = ""
+  var contest = contest_of(teams), submissions = List<Submission>(), text = ""
   var reader = follower(viewer, contest, "FOLLOW 0 all")
   for turn in 0..30 {
-    submit(edit contest, edit runs, random_run(edit rng, turn))
-    is_frozen = runs.any(run => run.minute >= 240)
-    for at in 0..runs.size {
-      edit source = if is_frozen and runs[at].team != "ann" { secret_rng } else { rng }
+    submit(edit contest, edit submissions, random_submission(edit rng, turn))
+    is_frozen = submissions.any(each => each.minute >= 240)
+    for at in 0..submissions.size {
+      edit source = if is_frozen and submissions[at].team != "ann" { secret_rng } else { rng }
       if source.below(8) == 0 {
-        judge(edit contest, edit runs, at, pick(edit source, codes), is_frozen)
+        judge(edit contest, edit submissions, at, pick(edit source, codes), is_frozen)
       }
     }
 
