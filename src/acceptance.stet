@@ -3,7 +3,7 @@
 // The other proofs would all hold of a server that refused everything.
 import ./board { Board }
 import ./ceremony { Extent }
-import ./contest { Command, Contest, Step }
+import ./contest { Command, Contest, Ordinal }
 import ./notices { Notice }
 import ./scoring { Submission }
 import ./terms { Format, Medals, Minute, Name, Problem, SubmissionId, TeamId, Verdict }
@@ -43,7 +43,7 @@ pub fn new_submission_is_accepted(
 ) -> ProofOnly<Bool> fails nothing {
   proved require contest.is_valid(), contest.owner_of(id) is none
   proved require contest.phase is :open | :frozen
-    or (contest.phase is :ceremony and contest.steps_revealed == 0)
+    or (contest.phase is :ceremony and contest.reveal_count == 0)
   proved require contest.format is some(format)
     and problem < format.problems
     and minute < format.minutes
@@ -158,16 +158,16 @@ pub fn rejudgments_are_counted(
 }
 
 // In any phase, the medals can be changed with the next number.
-pub fn new_medals_are_accepted(edit contest: Contest, medals: Medals, step: Step) -> Bool
+pub fn new_medals_are_accepted(edit contest: Contest, medals: Medals, ordinal: Ordinal) -> Bool
     fails nothing {
   proved require contest.format is not none,
     medals != contest.medals,
-    step == contest.medal_changes + 1
+    ordinal == contest.medal_changes + 1
   claim result
 
-  accepts(edit contest, :set_medals(medals, step))
+  accepts(edit contest, :set_medals(medals, ordinal))
     and contest.medals == medals
-    and contest.medal_changes == step
+    and contest.medal_changes == ordinal
 }
 
 // freeze.stet says which phase follows.
@@ -179,22 +179,22 @@ pub fn freeze_and_end_are_accepted(edit contest: Contest, command: Command) -> B
 }
 
 // reveals.stet says what it releases.
-pub fn next_reveal_is_accepted(edit contest: Contest, step: Step) -> Bool fails nothing {
-  proved require contest.phase is :ceremony, step == contest.steps_revealed + 1
+pub fn next_reveal_is_accepted(edit contest: Contest, ordinal: Ordinal) -> Bool fails nothing {
+  proved require contest.phase is :ceremony, ordinal == contest.reveal_count + 1
   proved require every team: TeamId {
     every each in submissions_on(contest.judges, team) { each.verdict is not none }
   }
 
   claim result
 
-  accepts(edit contest, :reveal_step(step)) and contest.steps_revealed == step
+  accepts(edit contest, :reveal_one(ordinal)) and contest.reveal_count == ordinal
 }
 
 // So is a run that begins with it, unless it has already reached its rank. runs.stet says what it
 // releases.
-pub fn next_run_is_accepted(edit contest: Contest, step: Step, extent: Extent) -> Bool
+pub fn next_run_is_accepted(edit contest: Contest, ordinal: Ordinal, extent: Extent) -> Bool
     fails nothing {
-  proved require contest.phase is :ceremony, step == contest.steps_revealed + 1
+  proved require contest.phase is :ceremony, ordinal == contest.reveal_count + 1
   proved require every team: TeamId {
     every each in submissions_on(contest.judges, team) { each.verdict is not none }
   }
@@ -202,7 +202,7 @@ pub fn next_run_is_accepted(edit contest: Contest, step: Step, extent: Extent) -
   proved require not contest.has_reached(extent)
   claim result
 
-  accepts(edit contest, :reveal_run(step, extent)) and contest.steps_revealed >= step
+  accepts(edit contest, :reveal_run(ordinal, extent)) and contest.reveal_count >= ordinal
 }
 
 // A judge who got no reply can send any command again. It's accepted, and changes nothing more.
@@ -214,7 +214,7 @@ pub fn repeat_changes_nothing(edit contest: Contest, command: Command) -> ProofO
   if not accepts(edit contest, command) { return proof_only(true) }
   once = copy contest
   is_accepted = accepts(edit contest, command)
-  prove if command is :reveal_step(_) | :reveal_run(_, _) {
+  prove if command is :reveal_one(_) | :reveal_run(_, _) {
     is_accepted and identical(contest, once)
   }
 

@@ -1,5 +1,5 @@
 // Chooses the result to reveal next. A result is hidden as long as the public's sheet and the
-// judges' differ on it, so there's no list of hidden results that could fall out of step.
+// judges' differ on it, so there's no list of hidden results that could fall out of ordinal.
 import ./ranking { beats, is_listed_above, rank_among }
 import ./scoring { Score, Submission }
 import ./sheet { Sheet }

@@ -23,7 +23,7 @@ const max_reveals_per_run = 1_000
 pub type Contest {
   pub readonly format: Format? = none,
   pub readonly phase: Phase = :open,
-  pub readonly steps_revealed: Size = 0,
+  pub readonly reveal_count: Size = 0,
   pub readonly medals: Medals = Medals {},
   pub readonly medal_changes: Size = 0,
   pub readonly roster: Roster = Roster(),
@@ -36,7 +36,7 @@ pub type Contest {
   placings: store.Table<TeamId, Placing> = store.Table(),
 }
 
-pub Contest is store.Tables
+pub Contest is store.Tables { reveal_count as "steps_revealed" }
 
 pub const database = saved_state.Database<Contest>.new()
 
@@ -75,9 +75,9 @@ pub spec fn Contest.looks_like(self, other: Contest) -> Bool {
   identical(self, Contest { ..other, judges: @judges, team_feeds: @team_feeds })
 }
 
-// Reveals are numbered from 1, and so are the changes of the medals and each submission's
-// rejudgments, so that one that's sent twice can't take effect twice.
-pub type Step = Int where it >= 1
+// The n of a command that asks for the nth reveal, the nth change of the medals or a submission's
+// nth rejudgment. With it, a command that's sent twice can't take effect twice.
+pub type Ordinal = Int where it >= 1
 
 // What a judge can publish. Repeating a command changes nothing, however late, so a judge who got
 // no reply can safely send it again.
@@ -86,12 +86,12 @@ pub type Command =
   | add_team(Name)
   | submit(team: Name, id: SubmissionId, problem: Problem, minute: Minute)
   | judge(SubmissionId, Verdict)
-  | rejudge(SubmissionId, Verdict, Step)
-  | set_medals(Medals, Step)
+  | rejudge(SubmissionId, Verdict, Ordinal)
+  | set_medals(Medals, Ordinal)
   | freeze
   | end
-  | reveal_step(Step)
-  | reveal_run(Step, Extent)
+  | reveal_one(Ordinal)
+  | reveal_run(Ordinal, Extent)
 
 // If this fails, discard the contest, as the store does, since it may be partly changed.
 pub fn Contest.apply(edit self, command: Command) {
@@ -140,18 +140,18 @@ pub fn Contest.apply(edit self, command: Command) {
     :add_team(name) => @add_team(name)
     :submit(team, id, problem, minute) => @submit(team, Submission { id, problem, minute })
     :judge(id, verdict) => @judge(id, verdict)
-    :rejudge(id, verdict, step) => @rejudge(id, verdict, step)
-    :set_medals(medals, step) => @set_medals(medals, step)
+    :rejudge(id, verdict, ordinal) => @rejudge(id, verdict, ordinal)
+    :set_medals(medals, ordinal) => @set_medals(medals, ordinal)
     :freeze => @freeze()
     :end => @end()
-    :reveal_step(step) => @reveal_step(step)
-    :reveal_run(step, extent) => @reveal_run(step, extent)
+    :reveal_one(ordinal) => @reveal_one(ordinal)
+    :reveal_run(ordinal, extent) => @reveal_run(ordinal, extent)
   }
 }
 
 // The reply to a command that has just been applied.
 pub fn Contest.reply_to(self, command: Command) -> Text {
-  if command is :reveal_run(_, _) { "OK {@steps_revealed}\n" } else { "OK\n" }
+  if command is :reveal_run(_, _) { "OK {@reveal_count}\n" } else { "OK\n" }
 }
 
 fn Contest.announce(edit self, notice: Notice) {
@@ -186,7 +186,7 @@ fn Contest.add_team(edit self, name: Name) {
 fn Contest.takes_submissions(self) -> Bool {
   match @phase {
     :open | :frozen => true
-    :ceremony => @steps_revealed == 0
+    :ceremony => @reveal_count == 0
     :final => false
   }
 }
@@ -221,13 +221,13 @@ fn Contest.judge(edit self, id: SubmissionId, verdict: Verdict) {
   @set_verdict(team, id, verdict)
 }
 
-fn Contest.rejudge(edit self, id: SubmissionId, verdict: Verdict, step: Step) {
+fn Contest.rejudge(edit self, id: SubmissionId, verdict: Verdict, ordinal: Ordinal) {
   team = @owners.get(id) else fail Refusal.no_such_submission
   present = @judges.sheet(team).submission(id).verdict else fail Refusal.not_judged
   count = @team_feeds.rejudgment_count(team, id)
-  if step > count + 1 { fail Refusal.out_of_order }
+  if ordinal > count + 1 { fail Refusal.out_of_order }
   if present == verdict { return }
-  if step <= count { fail Refusal.already_rejudged(count, present) }
+  if ordinal <= count { fail Refusal.already_rejudged(count, present) }
   @set_verdict(team, id, verdict)
 }
 
@@ -280,13 +280,13 @@ fn Contest.tell_score(edit self, team: TeamId, score: Score) {
   @team_feeds.add(team, :ranked(team, rank))
 }
 
-fn Contest.set_medals(edit self, medals: Medals, step: Step) {
+fn Contest.set_medals(edit self, medals: Medals, ordinal: Ordinal) {
   if @format is none { fail Refusal.not_started }
-  if step > @medal_changes + 1 { fail Refusal.out_of_order }
+  if ordinal > @medal_changes + 1 { fail Refusal.out_of_order }
   if medals == @medals { return }
-  if step <= @medal_changes { fail Refusal.already_set(@medal_changes, @medals) }
+  if ordinal <= @medal_changes { fail Refusal.already_set(@medal_changes, @medals) }
   @medals = medals
-  @medal_changes = step
+  @medal_changes = ordinal
   @update_final_places()
 }
 
@@ -308,28 +308,28 @@ pub fn Contest.check_in_ceremony(self) {
   }
 }
 
-fn Contest.check_reveal(self, step: Step) {
+fn Contest.check_reveal(self, ordinal: Ordinal) {
   @check_in_ceremony()
-  if step != @steps_revealed + 1 { fail Refusal.out_of_order }
+  if ordinal != @reveal_count + 1 { fail Refusal.out_of_order }
 
   // Otherwise the ceremony could pass over a team whose result isn't in yet.
   if @judges.all_sheets().any(sheet => sheet.has_pending()) { fail Refusal.still_judging }
 }
 
-fn Contest.reveal_step(edit self, step: Step) {
-  claim if (old self).may_reveal(step) { succeeds }
-  claim if step <= old @steps_revealed { succeeds and identical(self, old self) }
-  claim if succeeds and step > old @steps_revealed { @steps_revealed == step }
+fn Contest.reveal_one(edit self, ordinal: Ordinal) {
+  claim if (old self).may_reveal(ordinal) { succeeds }
+  claim if ordinal <= old @reveal_count { succeeds and identical(self, old self) }
+  claim if succeeds and ordinal > old @reveal_count { @reveal_count == ordinal }
   claim if succeeds { @has_placed_by(old self, @judges.score_list()) }
-  claim if succeeds and step > old @steps_revealed and (old self).next_to_reveal() is some(team) {
+  claim if succeeds and ordinal > old @reveal_count and (old self).next_to_reveal() is some(team) {
     @has_told_result_since(old self, team)
   }
 
-  claim if succeeds and step > old @steps_revealed { @has_only_revealed_since(old self) }
+  claim if succeeds and ordinal > old @reveal_count { @has_only_revealed_since(old self) }
 
-  if step <= @steps_revealed { return }
-  @check_reveal(step)
-  @steps_revealed = step
+  if ordinal <= @reveal_count { return }
+  @check_reveal(ordinal)
+  @reveal_count = ordinal
   if @next_to_reveal() is some(team) { @reveal_result_of(team) }
   @announce_places_below(@last_rank_in_doubt())
   if @next_to_reveal() is none { @enter(:final) }
@@ -341,33 +341,33 @@ fn Contest.reveal_step(edit self, step: Step) {
   prove if (old self).has_same_submissions() { @has_same_submissions() }
 }
 
-fn Contest.reveal_run(edit self, step: Step, extent: Extent) {
-  claim if (old self).may_reveal(step) { succeeds == not (old self).has_reached(extent) }
-  claim if step <= old @steps_revealed { succeeds and identical(self, old self) }
-  claim if succeeds and step > old @steps_revealed {
+fn Contest.reveal_run(edit self, ordinal: Ordinal, extent: Extent) {
+  claim if (old self).may_reveal(ordinal) { succeeds == not (old self).has_reached(extent) }
+  claim if ordinal <= old @reveal_count { succeeds and identical(self, old self) }
+  claim if succeeds and ordinal > old @reveal_count {
     @has_only_revealed_since(old self)
-      and step <= @steps_revealed <= old @steps_revealed + max_reveals_per_run
+      and ordinal <= @reveal_count <= old @reveal_count + max_reveals_per_run
   }
 
   claim if succeeds {
-    revealed_singly(old self, @steps_revealed) is some(singly) and identical(self, singly)
+    revealed_singly(old self, @reveal_count) is some(singly) and identical(self, singly)
   }
 
   // A run to a rank never releases a result of a team that then has that rank, or a better one.
-  claim before Contest.reveal_step(contest, _) { not contest.has_reached(extent) }
+  claim before Contest.reveal_one(contest, _) { not contest.has_reached(extent) }
 
-  if step <= @steps_revealed { return }
-  @check_reveal(step)
+  if ordinal <= @reveal_count { return }
+  @check_reveal(ordinal)
   first = @upcoming()
   if first is not none and not extent.reaches(first, first) { fail Refusal.rank_reached }
 
-  @reveal_step(step)
-  while @steps_revealed - step + 1 < max_reveals_per_run and extent.reaches(first, @upcoming()) {
+  @reveal_one(ordinal)
+  while @reveal_count - ordinal + 1 < max_reveals_per_run and extent.reaches(first, @upcoming()) {
     invariant @has_only_revealed_since(old self)
-    invariant step <= @steps_revealed <= old @steps_revealed + max_reveals_per_run
-    invariant revealed_singly(old self, @steps_revealed) is some(singly) and identical(self, singly)
+    invariant ordinal <= @reveal_count <= old @reveal_count + max_reveals_per_run
+    invariant revealed_singly(old self, @reveal_count) is some(singly) and identical(self, singly)
 
-    @reveal_step(@steps_revealed + 1)
+    @reveal_one(@reveal_count + 1)
   }
 }
 
@@ -399,7 +399,7 @@ fn Contest.reveal_result_of(edit self, team: TeamId) {
 
   submission = ceremony.next_result(@public.sheet(team), @judges.sheet(team))
   verdict = submission.verdict else panic("a verdict is never withdrawn")
-  @announce(:revealing(@steps_revealed, team, submission.problem))
+  @announce(:revealing(@reveal_count, team, submission.problem))
   @public.set_verdict(team, submission.id, verdict)
 }
 

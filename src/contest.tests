@@ -34,7 +34,7 @@ test "after any commands, sending an accepted one again changes nothing" (seed: 
   set_time_limit(120s)
   var rng = random.new(seed), contest = contest_of(["ann", "bo"]), accepted = List<Text>()
   for turn in 0..48 {
-    line = random_command(edit rng, turn, contest.steps_revealed + 1)
+    line = random_command(edit rng, turn, contest.reveal_count + 1)
     if reply_from(edit contest, line).starts_with("OK") { accepted.push_unique(line) }
 
     // The judges' feed tells of every change, except to the medals.

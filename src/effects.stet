@@ -7,7 +7,7 @@ spec fn Contest.has_only_revealed_since(self, before: Contest) -> Bool {
   changed = Contest {
     ..before,
     phase: @phase,
-    steps_revealed: @steps_revealed,
+    reveal_count: @reveal_count,
     judges: @judges,
     public: @public,
     placings: @placings,
@@ -40,8 +40,8 @@ spec fn Contest.has_told_result_since(self, before: Contest, team: TeamId) -> Bo
   first = before.public.feed.size() + 1
   shown.submissions.find_where(each => each.id == next.id) is some(at)
     and next.verdict is some(verdict)
-    and @public.feed.get(first) is some(:revealing(step, told, problem))
-    and (step, told, problem) == (@steps_revealed, team, next.problem)
+    and @public.feed.get(first) is some(:revealing(ordinal, told, problem))
+    and (ordinal, told, problem) == (@reveal_count, team, next.problem)
     and @public.feed.get(first + 1) == Notice.judged(team, shown.submissions[at], verdict)
     and @public.feed.extends(before.public.feed, verdict_at: first + 1)
 }
@@ -113,8 +113,8 @@ spec fn Contest.is_settled_below(self, last: Int) -> Bool {
   }
 }
 
-spec fn Contest.may_reveal(self, step: Int) -> Bool {
-  @phase is :ceremony and step == @steps_revealed + 1 and every team: TeamId {
+spec fn Contest.may_reveal(self, ordinal: Int) -> Bool {
+  @phase is :ceremony and ordinal == @reveal_count + 1 and every team: TeamId {
     if @judges.sheet_if_any(team) is some(sheet) {
       every each in sheet.submissions { each.verdict is not none }
     }

@@ -52,7 +52,7 @@ pub fn reveals_go_bottom_up(
 ) -> Bool fails nothing {
   claim result
 
-  if command is not :reveal_step(_) { return true }
+  if command is not :reveal_one(_) { return true }
   if team == other or other >= contest.public.all_sheets().size { return true }
   before = copy contest
   contest.apply(command) catch _ { return true }

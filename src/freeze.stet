@@ -13,7 +13,7 @@ pub fn phases_follow_in_order(edit contest: Contest, command: Command) -> Bool f
   match (before, command) {
     (:open, :freeze) => contest.phase is :frozen
     (:open | :frozen, :end) => contest.phase is :ceremony
-    (:ceremony, :reveal_step(_) | :reveal_run(_, _)) => contest.phase is :ceremony | :final
+    (:ceremony, :reveal_one(_) | :reveal_run(_, _)) => contest.phase is :ceremony | :final
     else => contest.phase == before
   }
 }

@@ -113,9 +113,9 @@ fn next_hidden(submissions: [Submission]) -> (Submission, Int)? {
   (own.sorted_by(each => each.problem)[0], lowest.rank)
 }
 
-fn reply_to_next(submissions: [Submission], step: Int) -> Text {
-  (submission, rank) = next_hidden(submissions) else return "OK {step}"
-  "OK {step} {submission.team} {rank} {submission.problem} {hidden_of(submissions).size}"
+fn reply_to_next(submissions: [Submission], ordinal: Int) -> Text {
+  (submission, rank) = next_hidden(submissions) else return "OK {ordinal}"
+  "OK {ordinal} {submission.team} {rank} {submission.problem} {hidden_of(submissions).size}"
 }
 
 // `medals` has a medal's name for each rank that gets one, from the top.
@@ -370,11 +370,11 @@ test "every view agrees with the model, from the first submission to the late ap
   set_time_limit(120s)
   var rng = random.new(seed), contest = contest_of(teams)
   var submissions = play_to_the_ceremony(edit contest, edit rng, expect_every_view)
-  var step = 0
+  var ordinal = 0
   loop {
-    step += 1
-    expect reply_from(edit contest, "NEXT") == reply_to_next(submissions, step)
-    play(edit contest, "REVEAL {step}")
+    ordinal += 1
+    expect reply_from(edit contest, "NEXT") == reply_to_next(submissions, ordinal)
+    play(edit contest, "REVEAL {ordinal}")
     expect reply_from(edit contest, "SUBMIT 999 ann A 10") == "ERR after_the_end"
     hidden = hidden_of(submissions)
     if next_hidden(submissions) is some((next, _)) { show(edit submissions, next.id) }
@@ -429,7 +429,7 @@ fn reveal_singly(
 ) -> List<Text> {
   var places = List<Text>()
   loop {
-    play(edit contest, "REVEAL {contest.steps_revealed + 1}")
+    play(edit contest, "REVEAL {contest.reveal_count + 1}")
     (last, _) = next_hidden(submissions) else return new_places(submissions, medals, edit latest)
     show(edit submissions, last.id)
     places.append(new_places(submissions, medals, edit latest))
@@ -475,10 +475,10 @@ test "runs and places agree with the model, whatever the jury changes" (seed: u6
       var singly = copy contest, reply = "ERR rank_reached"
       if not has_reached(submissions, extent) {
         places.append(reveal_singly(edit singly, edit submissions, extent, medals, edit latest))
-        reply = if extent == "" { "OK" } else { "OK {singly.steps_revealed}" }
+        reply = if extent == "" { "OK" } else { "OK {singly.reveal_count}" }
       }
 
-      expect reply_from(edit contest, "REVEAL {contest.steps_revealed + 1} {extent}") == reply
+      expect reply_from(edit contest, "REVEAL {contest.reveal_count + 1} {extent}") == reply
       for viewer in [Viewer.spectator, :judge] {
         expect whole_feed(contest, viewer) == whole_feed(singly, viewer)
       }

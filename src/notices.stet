@@ -16,7 +16,7 @@ pub type Notice =
   | scored(TeamId, Score)
   | moved(List<Move>)
   | first_solver_changed(problem: Problem, from: Solver?, to: Solver?)
-  | revealing(step: Int, team: TeamId, problem: Problem)
+  | revealing(ordinal: Int, team: TeamId, problem: Problem)
   | placed(TeamId, Placing)
   | ranked(TeamId, Rank)
 
@@ -74,8 +74,8 @@ pub fn Notice.line(self, roster: Roster) -> Text {
       words = moves.map(move => "{roster.name_of(move.team)}:{move.from}>{move.to}")
       "RANKS {words.join(" ")}"
     }
-    :revealing(step, team, problem) =>
-      "REVEAL {step} {roster.name_of(team)} {problem_letter(problem)}"
+    :revealing(ordinal, team, problem) =>
+      "REVEAL {ordinal} {roster.name_of(team)} {problem_letter(problem)}"
     :placed(team, placing) =>
       "PLACE {roster.name_of(team)} {placing.rank} {placing.medal?.name else "-"}"
     :first_solver_changed(problem, _, to) => match to {

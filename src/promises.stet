@@ -6,7 +6,7 @@ import ./awards { is_place_of }
 import ./contest { Command, Contest }
 
 spec fn has_had_a_reveal(contest: Contest) -> Bool {
-  contest.phase is :final or (contest.phase is :ceremony and contest.steps_revealed > 0)
+  contest.phase is :final or (contest.phase is :ceremony and contest.reveal_count > 0)
 }
 
 // runs.stet shows that a run only does what single reveals would.

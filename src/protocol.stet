@@ -1,6 +1,6 @@
 // Parses the lines that clients send. README.md describes them.
 import ./access { Role }
-import ./contest { Command, Step }
+import ./contest { Command, Ordinal }
 import ./terms {
   Format, Length, Medals, Minute, Name, Problem, ProblemCount, RankCount, Refusal, Verdict,
 }
@@ -59,18 +59,20 @@ fn parse_arguments(verb: Str, arguments: [Str]) -> Request? {
       :publish(:judge(try number(id), try parse_verdict(code)))
     }
     "REJUDGE" => {
-      (id, code, step) = match arguments {
+      (id, code, ordinal) = match arguments {
         [id, code] => (id, code, "1")
-        [id, code, step] => (id, code, step)
+        [id, code, ordinal] => (id, code, ordinal)
         else => return none
       }
 
-      :publish(:rejudge(try number(id), try parse_verdict(code), try Step.of(try number(step))))
+      :publish(
+        :rejudge(try number(id), try parse_verdict(code), try Ordinal.of(try number(ordinal)))
+      )
     }
     "MEDALS" => {
-      (gold, silver, bronze, step) = match arguments {
+      (gold, silver, bronze, ordinal) = match arguments {
         [gold, silver, bronze] => (gold, silver, bronze, "1")
-        [gold, silver, bronze, step] => (gold, silver, bronze, step)
+        [gold, silver, bronze, ordinal] => (gold, silver, bronze, ordinal)
         else => return none
       }
 
@@ -80,16 +82,16 @@ fn parse_arguments(verb: Str, arguments: [Str]) -> Request? {
         bronze: try rank_count(bronze),
       }
 
-      :publish(:set_medals(medals, try Step.of(try number(step))))
+      :publish(:set_medals(medals, try Ordinal.of(try number(ordinal))))
     }
     "FREEZE" => if arguments.is_empty() { :publish(:freeze) } else { none }
     "END" => if arguments.is_empty() { :publish(:end) } else { none }
     "REVEAL" => {
-      step = try Step.of(try number(try arguments.first()))
+      ordinal = try Ordinal.of(try number(try arguments.first()))
       match arguments[1..] {
-        [] => :publish(:reveal_step(step))
-        ["CELL"] => :publish(:reveal_run(step, :cell))
-        ["TO", rank] => :publish(:reveal_run(step, :to_rank(try rank_count(rank))))
+        [] => :publish(:reveal_one(ordinal))
+        ["CELL"] => :publish(:reveal_run(ordinal, :cell))
+        ["TO", rank] => :publish(:reveal_run(ordinal, :to_rank(try rank_count(rank))))
         else => none
       }
     }

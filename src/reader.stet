@@ -64,11 +64,11 @@ pub fn Reader.look_ahead(self, contest: Contest) -> Text {
     fail Refusal.still_judging_these(pending.first_items(max_ids_in_refusal))
   }
 
-  step = contest.steps_revealed + 1
-  next = contest.upcoming() else return "OK {step}\n"
+  ordinal = contest.reveal_count + 1
+  next = contest.upcoming() else return "OK {ordinal}\n"
   name = contest.roster.name_of(next.team)
   left = ceremony.hidden_count(contest.public.all_sheets(), contest.judges.all_sheets())
-  "OK {step} {name} {next.rank} {problem_letter(next.problem)} {left}\n"
+  "OK {ordinal} {name} {next.rank} {problem_letter(next.problem)} {left}\n"
 }
 
 // Replaces the subscription with one that begins after the given notice, or else after the latest.

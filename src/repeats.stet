@@ -35,16 +35,16 @@ spec fn is_spent(contest: Contest, command: Command) -> Bool {
       and contest.judges.sheet_if_any(team) is some(sheet)
       and every each in sheet.submissions { each.id != id or each.verdict is not none }
     // One that found its verdict already there wasn't counted, but the next change will be.
-    :rejudge(id, verdict, step) => contest.owner_of(id) is some(team)
+    :rejudge(id, verdict, ordinal) => contest.owner_of(id) is some(team)
       and contest.judges.sheet_if_any(team) is some(sheet)
-      and (step <= contest.team_feeds.rejudgments_of(team, id)
-        or (step == contest.team_feeds.rejudgments_of(team, id) + 1
+      and (ordinal <= contest.team_feeds.rejudgments_of(team, id)
+        or (ordinal == contest.team_feeds.rejudgments_of(team, id) + 1
           and every each in sheet.submissions { each.id != id or each.verdict == verdict }))
-    :set_medals(medals, step) => step <= contest.medal_changes
-      or (step == contest.medal_changes + 1 and medals == contest.medals)
+    :set_medals(medals, ordinal) => ordinal <= contest.medal_changes
+      or (ordinal == contest.medal_changes + 1 and medals == contest.medals)
     :freeze => contest.phase is not :open
     :end => contest.phase is :ceremony | :final
-    :reveal_step(step) | :reveal_run(step, _) => step <= contest.steps_revealed
+    :reveal_one(ordinal) | :reveal_run(ordinal, _) => ordinal <= contest.reveal_count
   }
 }
 

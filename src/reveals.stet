@@ -1,7 +1,7 @@
 // The proofs of what each reveal releases. Nothing here runs.
 import ./board { Board }
 import ./ceremony
-import ./contest { Contest, Step }
+import ./contest { Contest, Ordinal }
 import ./notices { Notice }
 import ./ranking { is_listed_above }
 import ./scoring { Submission }
@@ -72,16 +72,16 @@ fn next_due(contest: Contest) -> (TeamId, Size)? {
 // A new reveal puts that result on the public board, and leaves every other as it was.
 pub fn reveal_releases_one_result(
   edit contest: Contest,
-  step: Step,
+  ordinal: Ordinal,
   team: TeamId,
   at: Size,
 ) -> ProofOnly<Bool> fails nothing {
-  proved require contest.is_valid(), step > contest.steps_revealed
+  proved require contest.is_valid(), ordinal > contest.reveal_count
   claim result
 
   due = next_due(contest)
   before = copy contest
-  contest.apply(:reveal_step(step)) catch _ { return proof_only(true) }
+  contest.apply(:reveal_one(ordinal)) catch _ { return proof_only(true) }
   spec source = if due == (team, at) { before.judges } else { before.public }
   proof_only(
     result_on(contest.public, team, at) == result_on(source, team, at)
@@ -92,15 +92,15 @@ pub fn reveal_releases_one_result(
 // The public feed announces the reveal, then tells that result's verdict, and tells no other.
 pub fn reveal_announces_one_result(
   edit contest: Contest,
-  step: Step,
+  ordinal: Ordinal,
   number: Int,
 ) -> ProofOnly<Bool> fails nothing {
-  proved require contest.is_valid(), step > contest.steps_revealed
+  proved require contest.is_valid(), ordinal > contest.reveal_count
   claim result
 
   (team, at) = next_due(contest) else return proof_only(true)
   before = copy contest
-  contest.apply(:reveal_step(step)) catch _ { return proof_only(true) }
+  contest.apply(:reveal_one(ordinal)) catch _ { return proof_only(true) }
   spec feed = contest.public.feed
   spec first = before.public.feed.size() + 1
   prove feed.get(first) is some(:revealing(_, _, _))
@@ -110,29 +110,29 @@ pub fn reveal_announces_one_result(
   proof_only(
     result_on(before.public, team, at) is some(shown)
       and result_on(before.judges, team, at)?.verdict is some(verdict)
-      and feed.get(first) == Notice.revealing(step, team, shown.problem)
+      and feed.get(first) == Notice.revealing(ordinal, team, shown.problem)
       and feed.get(first + 1) == Notice.judged(team, shown, verdict)
       and (number == first + 1 or not is_new_verdict)
   )
 }
 
 // The ceremony ends with the last hidden result, no sooner and no later.
-pub fn last_reveal_ends_ceremony(edit contest: Contest, step: Step) -> ProofOnly<Bool>
+pub fn last_reveal_ends_ceremony(edit contest: Contest, ordinal: Ordinal) -> ProofOnly<Bool>
     fails nothing {
-  proved require contest.is_valid(), step > contest.steps_revealed
+  proved require contest.is_valid(), ordinal > contest.reveal_count
   claim result
 
-  contest.apply(:reveal_step(step)) catch _ { return proof_only(true) }
+  contest.apply(:reveal_one(ordinal)) catch _ { return proof_only(true) }
   proof_only((contest.phase is :final) == hides_nothing(contest))
 }
 
 // A reveal that's sent again releases nothing more.
-pub fn repeated_reveal_changes_nothing(edit contest: Contest, step: Step) -> ProofOnly<Bool>
+pub fn repeated_reveal_changes_nothing(edit contest: Contest, ordinal: Ordinal) -> ProofOnly<Bool>
     fails nothing {
   claim result
 
-  contest.apply(:reveal_step(step)) catch _ { return proof_only(true) }
+  contest.apply(:reveal_one(ordinal)) catch _ { return proof_only(true) }
   once = copy contest
-  contest.apply(:reveal_step(step)) catch _ { return proof_only(false) }
+  contest.apply(:reveal_one(ordinal)) catch _ { return proof_only(false) }
   proof_only(identical(contest, once))
 }

@@ -2,16 +2,16 @@
 part of contest
 
 // Returns none if the reveal is refused.
-fn after_reveal(contest: Contest, step: Step) -> Contest? {
+fn after_reveal(contest: Contest, ordinal: Ordinal) -> Contest? {
   var after = copy contest
-  after.reveal_step(step) catch _ { return none }
+  after.reveal_one(ordinal) catch _ { return none }
   after
 }
 
 // The contest after a plain REVEAL of each number up to `last`.
 spec fn revealed_singly(contest: Contest, last: Int) -> Contest? {
-  if last <= contest.steps_revealed { return contest }
-  after_reveal(try revealed_singly(contest, last - 1), try Step.of(last))
+  if last <= contest.reveal_count { return contest }
+  after_reveal(try revealed_singly(contest, last - 1), try Ordinal.of(last))
 }
 
 // The next result is from a team whose public rank is the run's, or better.
@@ -24,15 +24,18 @@ pub spec fn Contest.has_reached(self, extent: Extent) -> Bool {
 }
 
 // A run is that many single reveals, in its notices and in everything else.
-pub fn runs_are_single_reveals(edit contest: Contest, step: Step, extent: Extent) -> ProofOnly<Bool>
-    fails nothing {
+pub fn runs_are_single_reveals(
+  edit contest: Contest,
+  ordinal: Ordinal,
+  extent: Extent,
+) -> ProofOnly<Bool> fails nothing {
   claim result
 
   before = copy contest
-  contest.apply(:reveal_run(step, extent)) catch _ { return proof_only(true) }
+  contest.apply(:reveal_run(ordinal, extent)) catch _ { return proof_only(true) }
   proof_only(
-    step <= contest.steps_revealed <= before.steps_revealed + 1_000
-      and revealed_singly(before, contest.steps_revealed) is some(singly)
+    ordinal <= contest.reveal_count <= before.reveal_count + 1_000
+      and revealed_singly(before, contest.reveal_count) is some(singly)
       and identical(contest, singly)
   )
 }

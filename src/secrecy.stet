@@ -37,7 +37,7 @@ pub fn commands_ignore_hidden_verdicts(
   proved require one.looks_like(other)
   claim result
 
-  if command is :judge(_, _) | :rejudge(_, _, _) | :reveal_step(_) | :reveal_run(_, _) {
+  if command is :judge(_, _) | :rejudge(_, _, _) | :reveal_one(_) | :reveal_run(_, _) {
     return proof_only(true)
   }
 

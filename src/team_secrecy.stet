@@ -72,7 +72,7 @@ pub fn commands_tell_nothing_of_rivals(
   proved require look_alike_to(team, one, other)
   proved require command is not :judge(_, _)
     | :rejudge(_, _, _)
-    | :reveal_step(_)
+    | :reveal_one(_)
     | :reveal_run(_, _)
   claim result
 

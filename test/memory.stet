@@ -6,8 +6,8 @@ import ./driver { Client, check, new_judge, publish, start_server, stop_server, 
 
 // Each rejudgment moves every team. Returns the first that can't be saved.
 fn rejudge_until_full(edit judge: Client) -> Text {
-  for step in 1..10_000 {
-    line = "REJUDGE 0 {["WA", "AC"][step % 2]} {step}"
+  for ordinal in 1..10_000 {
+    line = "REJUDGE 0 {["WA", "AC"][ordinal % 2]} {ordinal}"
     reply = judge.ask(line)
     if reply == "ERR not_saved" { return line }
     check(reply == "OK", "{line} got {reply}")

@@ -42,7 +42,7 @@ fn play_a_large_contest(port: net.Port) {
 
   judge.expect_ok("END")
   judge.expect_ok("MEDALS 100 200 300")
-  for step in 1..=single_reveals { judge.expect_ok("REVEAL {step}") }
+  for ordinal in 1..=single_reveals { judge.expect_ok("REVEAL {ordinal}") }
   check(judge.ask("NEXT").ends_with(" {longest_run}"), "NEXT miscounted the hidden results")
   reply = judge.ask("REVEAL {single_reveals + 1} TO 0")
   check(reply == "OK {hidden_submissions}", "the run got {reply}")

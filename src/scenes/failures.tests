@@ -149,7 +149,7 @@ test "after any commands and crashes, everyone has heard what they would have wi
     for edit each in listeners { each.connect() }
 
     for turn in 0..48 {
-      line = random_command(edit rng, turn, uncrashed.steps_revealed + 1)
+      line = random_command(edit rng, turn, uncrashed.reveal_count + 1)
       expect send("judge", line) == reply_from(edit uncrashed, line)
       if rng.below(4) == 0 { listeners[rng.below(3)].listen() }
       if rng.below(12) == 0 {
