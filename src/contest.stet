@@ -79,6 +79,21 @@ pub spec fn Contest.looks_like(self, other: Contest) -> Bool {
 // nth rejudgment. With it, a command that's sent twice can't take effect twice.
 pub type Ordinal = Int where it >= 1
 
+// Decides a rejudgment or a change of the medals, where `count` such changes have been made. One
+// that asks for what's already there is accepted, but isn't new, so it doesn't use up its ordinal.
+// Fails with `conflict` if a different change has had that ordinal.
+fn is_new_change(
+  ordinal: Ordinal,
+  count: Int,
+  is_already_so: Bool,
+  take conflict: Refusal,
+) -> Bool {
+  if ordinal > count + 1 { fail Refusal.out_of_order }
+  if is_already_so { return false }
+  if ordinal <= count { fail conflict }
+  true
+}
+
 // What a judge can publish. Repeating a command changes nothing, however late, so a judge who got
 // no reply can safely send it again.
 pub type Command =
@@ -225,10 +240,8 @@ fn Contest.rejudge(edit self, id: SubmissionId, verdict: Verdict, ordinal: Ordin
   team = @owners.get(id) else fail Refusal.no_such_submission
   present = @judges.sheet(team).submission(id).verdict else fail Refusal.not_judged
   count = @team_feeds.rejudgment_count(team, id)
-  if ordinal > count + 1 { fail Refusal.out_of_order }
-  if present == verdict { return }
-  if ordinal <= count { fail Refusal.already_rejudged(count, present) }
-  @set_verdict(team, id, verdict)
+  conflict = Refusal.already_rejudged(count, present)
+  if is_new_change(ordinal, count, present == verdict, conflict) { @set_verdict(team, id, verdict) }
 }
 
 fn Contest.set_verdict(edit self, team: TeamId, id: SubmissionId, verdict: Verdict) {
@@ -282,9 +295,8 @@ fn Contest.tell_score(edit self, team: TeamId, score: Score) {
 
 fn Contest.set_medals(edit self, medals: Medals, ordinal: Ordinal) {
   if @format is none { fail Refusal.not_started }
-  if ordinal > @medal_changes + 1 { fail Refusal.out_of_order }
-  if medals == @medals { return }
-  if ordinal <= @medal_changes { fail Refusal.already_set(@medal_changes, @medals) }
+  conflict = Refusal.already_set(@medal_changes, @medals)
+  if not is_new_change(ordinal, @medal_changes, medals == @medals, conflict) { return }
   @medals = medals
   @medal_changes = ordinal
   @update_final_places()
