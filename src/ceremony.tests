@@ -90,7 +90,7 @@ test "nothing is revealed until the contest has ended and everything is judged" 
   play(edit contest, "FREEZE; SUBMIT 1 ann A 250; SUBMIT 2 ann A 260; VERDICT 1 WA")
   expect play(edit contest, "REVEAL 1") fails :not_ended
   play(edit contest, "END; TEAM ann; SUBMIT 2 ann A 260")
-  expect play(edit contest, "REVEAL 1") fails :still_judging
+  expect play(edit contest, "REVEAL 1") fails :still_judging([])
   expect play(edit contest, "TEAM bo") fails :after_the_end
 }
 

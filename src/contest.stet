@@ -312,20 +312,18 @@ fn Contest.end(edit self) {
   if not @phase.has_ended { @enter(:ceremony) }
 }
 
-pub fn Contest.check_in_ceremony(self) {
+// Fails unless that reveal can be made now.
+pub fn Contest.check_reveal(self, ordinal: Ordinal) {
   match @phase {
     :open | :frozen => fail Refusal.not_ended
     :final => fail Refusal.all_revealed
     :ceremony => {}
   }
-}
 
-fn Contest.check_reveal(self, ordinal: Ordinal) {
-  @check_in_ceremony()
   if ordinal != @reveal_count + 1 { fail Refusal.out_of_order }
 
   // Otherwise the ceremony could pass over a team whose result isn't in yet.
-  if @judges.all_sheets().any(sheet => sheet.has_pending()) { fail Refusal.still_judging }
+  if @judges.all_sheets().any(sheet => sheet.has_pending()) { fail Refusal.still_judging([]) }
 }
 
 fn Contest.reveal_one(edit self, ordinal: Ordinal) {

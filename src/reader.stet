@@ -55,16 +55,16 @@ pub fn Reader.standings(self, contest: Contest) -> Standings {
   Standings(heading, board, contest.roster)
 }
 
-// Tells a judge what the next reveal would release.
+// Tells a judge what the next reveal would release, or why it would be refused.
 pub fn Reader.look_ahead(self, contest: Contest) -> Text {
   if @viewer is not :judge { fail Refusal.judges_only }
-  contest.check_in_ceremony()
-  pending = contest.judges.pending_ids().sorted()
-  if not pending.is_empty() {
-    fail Refusal.still_judging_these(pending.first_items(max_ids_in_refusal))
+  ordinal = contest.reveal_count + 1
+  contest.check_reveal(ordinal) catch :still_judging(_) {
+    fail Refusal.still_judging(
+      contest.judges.pending_ids().sorted().first_items(max_ids_in_refusal)
+    )
   }
 
-  ordinal = contest.reveal_count + 1
   next = contest.upcoming() else return "OK {ordinal}\n"
   name = contest.roster.name_of(next.team)
   left = ceremony.hidden_count(contest.public.all_sheets(), contest.judges.all_sheets())

@@ -72,7 +72,6 @@ pub type Refusal =
   | already_judged   // Only REJUDGE can change a verdict.
   | not_judged       // There's no verdict to change.
   | not_ended        // No judge has sent END yet.
-  | still_judging    // Some submission has no verdict.
   | out_of_order     // An earlier reveal, rejudgment or change of the medals hasn't been made.
   | rank_reached     // The next result is from a team that the run was meant to stop before.
   | all_revealed
@@ -80,7 +79,7 @@ pub type Refusal =
   | too_many_submissions
   | already_rejudged(count: Int, present: Verdict)  // Another rejudgment has this number.
   | already_set(count: Int, present: Medals)        // Another change of the medals has this number.
-  | still_judging_these(List<SubmissionId>)         // NEXT says which submissions have no verdict.
+  | still_judging(ids: List<SubmissionId>)          // Verdicts are missing. Only NEXT gives ids.
 
 // What follows "ERR" in the reply.
 pub fn Refusal.words(self) -> Text {
@@ -88,7 +87,7 @@ pub fn Refusal.words(self) -> Text {
     :already_rejudged(count, present) => "already_rejudged {count} {present.code}"
     :already_set(count, present) =>
       "already_set {count} {present.gold} {present.silver} {present.bronze}"
-    :still_judging_these(ids) => "still_judging {ids.map(id => "{id}").join(" ")}"
+    :still_judging(ids) => "still_judging{ids.map(id => " {id}").join("")}"
     else => "{self}"
   }
 }
