@@ -104,11 +104,16 @@ pub fn upcoming(public: [Frozen<Sheet>], judges: [Frozen<Sheet>]) -> Upcoming? {
 // How far a run of reveals goes.
 pub type Extent = cell | to_rank(RankCount)
 
-pub fn Extent.reaches(self, first: Upcoming?, upcoming: Upcoming?) -> Bool {
-  next = upcoming else return false
+// A run to a rank mustn't release this result, even as its first.
+pub fn Extent.stops_before(self, next: Upcoming) -> Bool {
+  self is :to_rank(rank) and next.rank <= rank
+}
+
+// Is true if a run that began with `first` goes on to `next`.
+pub fn Extent.goes_on(self, first: Upcoming, next: Upcoming) -> Bool {
   match self {
-    :cell => first?.team == next.team and first?.problem == next.problem
-    :to_rank(rank) => next.rank > rank
+    :cell => next.team == first.team and next.problem == first.problem
+    :to_rank(_) => not @stops_before(next)
   }
 }
 

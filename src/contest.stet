@@ -368,15 +368,20 @@ fn Contest.reveal_run(edit self, ordinal: Ordinal, extent: Extent) {
 
   if ordinal <= @reveal_count { return }
   @check_reveal(ordinal)
-  first = @upcoming()
-  if first is not none and not extent.reaches(first, first) { fail Refusal.rank_reached }
+
+  // If nothing is hidden, the run is the one reveal that makes the standings final.
+  first = @upcoming() else return @reveal_one(ordinal)
+
+  // A host who is hurrying up to the medals mustn't give one away by sending one run too many.
+  if extent.stops_before(first) { fail Refusal.rank_reached }
 
   @reveal_one(ordinal)
-  while @reveal_count - ordinal + 1 < max_reveals_per_run and extent.reaches(first, @upcoming()) {
+  while @reveal_count - ordinal + 1 < max_reveals_per_run {
     invariant @has_only_revealed_since(old self)
     invariant ordinal <= @reveal_count <= old @reveal_count + max_reveals_per_run
     invariant revealed_singly(old self, @reveal_count) is some(singly) and identical(self, singly)
 
+    if @upcoming() is not some(next) or not extent.goes_on(first, next) { break }
     @reveal_one(@reveal_count + 1)
   }
 }
