@@ -45,7 +45,7 @@ pub spec fn Board.has_sheets_for(self, team_count: Int) -> Bool {
     and every team: TeamId { (@sheets.row(team) is not none) == (team < team_count) }
 }
 
-spec fn Board.has_other_sheets_of(self, before: Board, team: TeamId) -> Bool {
+pub spec fn Board.has_other_sheets_of(self, before: Board, team: TeamId) -> Bool {
   every other: Int {
     other == team or @sheet_if_any(other) == before.sheet_if_any(other)
   }

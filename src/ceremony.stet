@@ -3,7 +3,7 @@
 import ./ranking { beats, is_listed_above, rank_among }
 import ./scoring { Score, Submission }
 import ./sheet { Sheet }
-import ./terms { Problem, RankCount, TeamId }
+import ./terms { Rank, RankCount, TeamId }
 
 // Returns the team that's listed lowest in the public standings, of those with a hidden result.
 pub fn next_team(public: [Frozen<Sheet>], judges: [Frozen<Sheet>]) -> Size? {
@@ -88,16 +88,16 @@ pub fn last_rank_in_doubt(public: [Frozen<Sheet>], judges: [Frozen<Sheet>]) -> I
   last
 }
 
-// Whose result is next, where that team is in the public standings, and which problem it's for.
-pub data Upcoming { team: TeamId, rank: Int, problem: Problem }
+// Whose result is next, that team's public rank, and the submission as the judges know it.
+pub data Upcoming { team: TeamId, rank: Rank, submission: Submission }
 
 // Returns none if nothing is hidden.
 pub fn upcoming(public: [Frozen<Sheet>], judges: [Frozen<Sheet>]) -> Upcoming? {
   team = try next_team(public, judges)
   Upcoming {
     team,
-    rank: ranks_on(public)[team],
-    problem: next_result(public[team], judges[team]).problem,
+    rank: 1 + public.count(other => beats(other.score, public[team].score)),
+    submission: next_result(public[team], judges[team]),
   }
 }
 
@@ -112,7 +112,7 @@ pub fn Extent.stops_before(self, next: Upcoming) -> Bool {
 // Is true if a run that began with `first` goes on to `next`.
 pub fn Extent.goes_on(self, first: Upcoming, next: Upcoming) -> Bool {
   match self {
-    :cell => next.team == first.team and next.problem == first.problem
+    :cell => next.team == first.team and next.submission.problem == first.submission.problem
     :to_rank(_) => not @stops_before(next)
   }
 }

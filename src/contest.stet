@@ -331,8 +331,12 @@ fn Contest.reveal_one(edit self, ordinal: Ordinal) {
   claim if ordinal <= old @reveal_count { succeeds and identical(self, old self) }
   claim if succeeds and ordinal > old @reveal_count { @reveal_count == ordinal }
   claim if succeeds { @has_placed_by(old self, @judges.score_list()) }
-  claim if succeeds and ordinal > old @reveal_count and (old self).next_to_reveal() is some(team) {
-    @has_told_result_since(old self, team)
+  claim if succeeds and ordinal > old @reveal_count and (old self).upcoming() is some(next) {
+    @has_told_result_since(old self, next.team)
+  }
+
+  claim if succeeds and ordinal > old @reveal_count and (old self).upcoming() is none {
+    @public.differs_only_in_feed(old @public)
   }
 
   claim if succeeds and ordinal > old @reveal_count { @has_only_revealed_since(old self) }
@@ -340,9 +344,9 @@ fn Contest.reveal_one(edit self, ordinal: Ordinal) {
   if ordinal <= @reveal_count { return }
   @check_reveal(ordinal)
   @reveal_count = ordinal
-  if @next_to_reveal() is some(team) { @reveal_result_of(team) }
+  if @upcoming() is some(next) { @release(next) }
   @announce_places_below(@last_rank_in_doubt())
-  if @next_to_reveal() is none { @enter(:final) }
+  if @upcoming() is none { @enter(:final) }
   prove @phase is :ceremony or (@phase is :final and @public.has_equal_sheets(@judges))
   prove @judges.differs_only_in_feed(old @judges)
   prove @judges.feed.has_kept(old @judges.feed)
@@ -386,14 +390,11 @@ fn Contest.reveal_run(edit self, ordinal: Ordinal, extent: Extent) {
   }
 }
 
+// What the next reveal would release. Returns none if nothing is hidden.
 pub fn Contest.upcoming(self) -> Upcoming? {
-  ceremony.upcoming(@public.all_sheets(), @judges.all_sheets())
-}
-
-fn Contest.next_to_reveal(self) -> TeamId? {
   claim (result is none) == @public.has_equal_sheets(@judges)
 
-  TeamId(try ceremony.next_team(@public.all_sheets(), @judges.all_sheets()))
+  ceremony.upcoming(@public.all_sheets(), @judges.all_sheets())
 }
 
 fn Contest.last_rank_in_doubt(self) -> Int {
@@ -405,17 +406,17 @@ fn Contest.last_rank_in_doubt(self) -> Int {
   ceremony.last_rank_in_doubt(public, judges)
 }
 
-fn Contest.reveal_result_of(edit self, team: TeamId) {
+fn Contest.release(edit self, next: Upcoming) {
+  proved require @is_teams_next(next)
   claim @public.feed.has_no_new_place(old @public.feed)
-  claim @has_told_result_since(old self, team)
+  claim @has_told_result_since(old self, next.team)
   claim @public.feed.has_kept(old @public.feed) and @judges.feed.has_kept(old @judges.feed)
   claim if (old self).has_a_sheet_per_team() { @has_a_sheet_per_team() }
   claim if (old self).has_same_submissions() { @has_same_submissions() }
 
-  submission = ceremony.next_result(@public.sheet(team), @judges.sheet(team))
-  verdict = submission.verdict else panic("a verdict is never withdrawn")
-  @announce(:revealing(@reveal_count, team, submission.problem))
-  @public.set_verdict(team, submission.id, verdict)
+  verdict = next.submission.verdict else panic("a verdict is never withdrawn")
+  @announce(:revealing(@reveal_count, next.team, next.submission.problem))
+  @public.set_verdict(next.team, next.submission.id, verdict)
 }
 
 // Once the standings are final, every team is settled.

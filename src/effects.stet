@@ -31,7 +31,16 @@ spec fn Contest.has_only_placed_since(self, before: Contest) -> Bool {
     and @public.feed.extends(before.public.feed, verdict_at: none)
 }
 
-// The public feed has announced the team's next result and then told it, and has told no other.
+// `next` has the result that its team is due to have revealed.
+spec fn Contest.is_teams_next(self, next: Upcoming) -> Bool {
+  shown = @public.sheet_if_any(next.team) else return false
+  real = @judges.sheet_if_any(next.team) else return false
+  shown.submissions.size == real.submissions.size
+    and next.submission == ceremony.next_result(shown, real)
+}
+
+// The team's next result is on the public board, where no other has changed. The public feed has
+// announced that result and then told it, and has told no other.
 spec fn Contest.has_told_result_since(self, before: Contest, team: TeamId) -> Bool {
   shown = before.public.sheet_if_any(team) else return false
   real = before.judges.sheet_if_any(team) else return false
@@ -40,6 +49,9 @@ spec fn Contest.has_told_result_since(self, before: Contest, team: TeamId) -> Bo
   first = before.public.feed.size() + 1
   shown.submissions.find_where(each => each.id == next.id) is some(at)
     and next.verdict is some(verdict)
+    and @public.sheet_if_any(team)?.submissions
+      == shown.submissions.with_item_at(at, Submission { ..shown.submissions[at], verdict })
+    and @public.has_other_sheets_of(before.public, team)
     and @public.feed.get(first) is some(:revealing(ordinal, told, problem))
     and (ordinal, told, problem) == (@reveal_count, team, next.problem)
     and @public.feed.get(first + 1) == Notice.judged(team, shown.submissions[at], verdict)

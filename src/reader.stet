@@ -68,7 +68,7 @@ pub fn Reader.look_ahead(self, contest: Contest) -> Text {
   next = contest.upcoming() else return "OK {ordinal}\n"
   name = contest.roster.name_of(next.team)
   left = ceremony.hidden_count(contest.public.all_sheets(), contest.judges.all_sheets())
-  "OK {ordinal} {name} {next.rank} {problem_letter(next.problem)} {left}\n"
+  "OK {ordinal} {name} {next.rank} {problem_letter(next.submission.problem)} {left}\n"
 }
 
 // Replaces the subscription with one that begins after the given notice, or else after the latest.

@@ -82,6 +82,15 @@ pub fn reveal_releases_one_result(
   due = next_due(contest)
   before = copy contest
   contest.apply(:reveal_one(ordinal)) catch _ { return proof_only(true) }
+  prove (due is some((owner, _)) and owner == team)
+    or contest.public.sheet_if_any(team) == before.public.sheet_if_any(team)
+  prove if due is some((owner, next)) and owner == team {
+    before.public.sheet_if_any(team) is some(shown)
+      and result_on(before.judges, team, next) is some(real)
+      and contest.public.sheet_if_any(team)?.submissions
+        == shown.submissions.with_item_at(next, real)
+  }
+
   spec source = if due == (team, at) { before.judges } else { before.public }
   proof_only(
     result_on(contest.public, team, at) == result_on(source, team, at)
