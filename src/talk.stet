@@ -14,6 +14,7 @@ import ./protocol { Request }
 import ./reader { Reader }
 import ./standings { Standings }
 import ./terms { Refusal }
+import ./turns { Work, wait_for_turn }
 
 const max_line_size = 4_096
 
@@ -26,7 +27,7 @@ pub const options: listener.Options = listener.Options {
   shutdown_timeout: 4s,
   // A client that has been turned away holds a connection for as long as this lets it keep sending.
   close_wait: 5ms,
-  // The listener's queue would put a judge behind every busy spectator. See `wait_for_turn`.
+  // The listener's queue would put a judge behind every busy spectator. See turns.stet.
   queues_new_callers: false,
   files_per_connection: 0,
   memory_per_connection: 128 << 10,  // a batch of notices, and the output that's waiting
@@ -274,10 +275,10 @@ fn respond(edit connection: listener.Connection, edit reader: Reader, request: R
 // crowd that doesn't read could keep any number of old boards in memory.
 fn write_whole(edit connection: listener.Connection, reader: Reader) -> Text {
   // Memory is reserved once the writer is free, so that a long queue doesn't hold it all. The wait
-  // for it is outside both queues, where it would hold up spectators from other addresses.
-  one_at_a_time("spectators' standings", () => one_at_a_time("writer", () => {}))
+  // for it is outside the queues, where it would hold up spectators from other addresses.
+  turns.wait_until_writer_is_free()
   connection.reserve_memory(database.state().roster.size() * standings_memory_per_team)
-  one_at_a_time("writer", () => join_batches(reader.standings(database.state())))
+  turns.with_writer(() => join_batches(reader.standings(database.state())))
 }
 
 spec fn batches_of(standings: Standings) -> [Text] {
@@ -295,36 +296,6 @@ fn join_batches(standings: Standings) -> Text {
   }
 
   batches.join("")
-}
-
-// Each kind of work has its own queues, so that it doesn't wait behind a slower kind.
-type Work =
-  | own_news  // A team has been woken by its own verdict.
-  | news      // A client has been woken by anything else.
-  | standings
-  | other  // any other request, or the next batch of a backlog
-
-// Spectators wait in one queue and teams in another. A queue lets one client through, and then
-// gives every other task a chance to run. So however many are asking or listening, a judge, a login
-// or anyone in another queue only waits for a few of them.
-fn wait_for_turn(edit connection: listener.Connection, viewer: Viewer, work: Work) {
-  has_turn = match viewer {
-    :judge => tasks.yield_now()
-    :team(_) => wait_in("teams' {work}", edit connection)
-    :spectator => wait_in("spectators' {work}", edit connection)
-  }
-
-  if not has_turn { fail listener.EndReason.draining }
-}
-
-// Returns false if the task is canceled.
-fn wait_in(queue: Str, edit connection: listener.Connection) -> Bool {
-  connection.flush()
-  one_at_a_time(queue, () => tasks.sleep(0s)) is :woke
-}
-
-fn one_at_a_time<R>(queue: Str, work: fn() -> R fails listener.EndReason) -> R {
-  slots.run_when_free(queue, () => 1, forever, work) else fail listener.EndReason.draining
 }
 
 pub fn send_goodbye(socket: net.Conn, reason: listener.EndReason) {
