@@ -2,24 +2,20 @@
 // shown what's on disk.
 import error
 import net
-import tasks
 import server/listener
 import server/rules
 import server/saved_state
 import server/slots
 import ./access { Tokens, Viewer }
-import ./contest { Contest, database }
+import ./contest { Command, Contest, database }
 import ./quotas { Quotas }
 import ./protocol { Request }
 import ./reader { Reader }
-import ./standings { Standings }
+import ./standings_reply { is_from_standings, send_standings }
 import ./terms { Refusal }
 import ./turns { Work, wait_for_turn }
 
 const max_line_size = 4_096
-
-// A row of the standings takes up to 530 bytes, and is copied once as the reply is built.
-const standings_memory_per_team = 2 * 530
 
 pub const options: listener.Options = listener.Options {
   read_timeout: 30s,
@@ -47,7 +43,7 @@ pub fn handle_connection(edit connection: listener.Connection, tokens: Tokens, q
   connection.mark_idle()
   first_line = connection.read_line(max_line_size)
   logged_in = log_in(first_line, connection.socket, tokens) catch reason {
-    return connection.send("ERR {reason.words()}\n")
+    return send_error(edit connection, reason.words())
   }
 
   if logged_in is some(reader) {
@@ -113,66 +109,86 @@ fn converse(edit connection: listener.Connection, take reader: Reader) {
   }
 }
 
-type Reply = whole(Text) | in_batches(Standings)
-
 // Returns false if the connection should close.
 fn answer(edit connection: listener.Connection, edit reader: Reader, line: [u8]) -> Bool {
-  // The client is sent what `respond` returned, or else an error.
-  claim before listener.Connection.send(_, bytes) {
-    bytes.starts_with("ERR ")
-      or (last respond returned :whole(text) and bytes == text.bytes)
-      or (last Standings.batch returned lines and bytes == lines.bytes)
-  }
-
-  claim before send_in_batches(_, _, sent) {
-    last respond returned :in_batches(given) and identical(sent, given)
-  }
+  // The client is sent the request's reply, or else an error.
+  claim never uses listener.Connection.send except [respond, send_error]
 
   wait_for_turn(edit connection, reader.viewer, :other)
-  reply = respond(edit connection, edit reader, protocol.parse(line)) catch e {
+  respond(edit connection, edit reader, protocol.parse(line)) catch e {
     match e {
-      // The client may be speaking another protocol, so its later lines mustn't be run.
-      Refusal(:unknown_command) => {
-        connection.send("ERR unknown_command\n")
-        return false
+      Refusal(reason) => {
+        send_error(edit connection, reason.words())
+
+        // The client may be speaking another protocol, so its later lines mustn't be run.
+        if reason is :unknown_command { return false }
       }
-      Refusal(reason) => Reply.whole("ERR {reason.words()}\n")
       listener.EndReason(reason) => fail reason
       error.Error(failure) => {
         Log.line("can't save a command: {failure}")
-        :whole(if failure.had_no_effect() { "ERR not_saved\n" } else { "ERR maybe_saved\n" })
+        send_error(
+          edit connection,
+          if failure.had_no_effect() { "not_saved" } else { "maybe_saved" },
+        )
       }
     }
-  }
-
-  match reply {
-    :whole(text) => connection.send(text)
-    :in_batches(standings) => send_in_batches(edit connection, reader.viewer, standings)
   }
 
   true
 }
 
-// Only one batch is in memory at a time, so there's no need to reserve any.
-fn send_in_batches(edit connection: listener.Connection, viewer: Viewer, standings: Standings) {
-  // Every batch is sent, once and in order.
-  claim before Standings.batch(written, number) {
-    identical(written, standings) and number == listener.Connection.send.calls.size
-  }
+fn send_error(edit connection: listener.Connection, words: Str) {
+  claim before listener.Connection.send(_, bytes) { bytes.starts_with("ERR ") }
 
+  connection.send("ERR {words}\n")
+}
+
+fn respond(edit connection: listener.Connection, edit reader: Reader, request: Request) {
+  // Each reply is passed on as it is.
   claim before listener.Connection.send(_, bytes) {
-    last Standings.batch returned lines and bytes == lines.bytes
+    match request {
+      :log_in(_, _, _) => false
+      :publish(_) => last publish returned text and bytes == text.bytes
+      :standings => is_from_standings(bytes)
+      :look_ahead => last Reader.look_ahead returned text and bytes == text.bytes
+      :follow(_, _) => last Reader.follow returned text and bytes == text.bytes
+      :unfollow => bytes == "OK\n".bytes
+    }
   }
 
+  // A command is always tried, and the standings are always sent.
+  claim if request is :publish(command) { publish(old reader.viewer, command) called }
+  claim before publish(_, command) { request == Request.publish(command) }
+  claim if request is :standings and succeeds { send_standings returned _ }
+
+  reply = match request {
+    :log_in(_, _, _) => fail Refusal.too_late_to_log_in
+    :publish(command) => publish(reader.viewer, command)
+    :standings => return send_standings(edit connection, reader)
+    :look_ahead => reader.look_ahead(database.state())
+    :follow(after, topics) => reader.follow(database.state(), after, topics)
+    :unfollow => {
+      reader.unfollow()
+      "OK\n"
+    }
+  }
+
+  connection.send(reply)
+}
+
+fn publish(viewer: Viewer, command: Command) -> Text {
+  // A judge's command is always tried, and only gets OK once it has been applied and saved.
+  claim if viewer is :judge { saved_state.Database.change called }
+  claim if succeeds { saved_state.Database.change returned _ }
   claim if succeeds {
-    listener.Connection.send.calls.size == standings.batch_count()
+    any Contest.apply(_, applied) returned _ { applied == command }
   }
 
-  for number in 0..standings.batch_count() {
-    if number > 0 { wait_for_turn(edit connection, viewer, :standings) }
-    lines = standings.batch(number)
-    connection.send(lines)
-  }
+  if viewer is not :judge { fail Refusal.judges_only }
+  database.change(rules.no_caller(), (contest, _) => {
+    contest.apply(command)
+    contest.reply_to(command)
+  })
 }
 
 fn send_notices(edit connection: listener.Connection, edit reader: Reader) {
@@ -218,84 +234,6 @@ fn read_line_or_news(edit connection: listener.Connection, reader: Reader) -> Li
   may_be_silent = reader.is_following() or reader.viewer is not :spectator
   connection.idle_timeout = if may_be_silent { forever } else { options.idle_timeout }
   connection.read_line_or(max_line_size, news.key, () => news.is_due())
-}
-
-fn respond(edit connection: listener.Connection, edit reader: Reader, request: Request) -> Reply {
-  // A judge's command is always tried, and only gets OK once the store has saved it.
-  claim if request is :publish(_) and old reader.viewer is :judge {
-    saved_state.Database.change called
-  }
-
-  claim if request is :publish(_) and succeeds { saved_state.Database.change returned _ }
-
-  claim if request is :publish(command) and succeeds {
-    any Contest.apply(_, applied) returned _ { applied == command }
-  }
-
-  // The reader's replies are passed on as they are.
-  claim if request is :standings and succeeds {
-    last Reader.standings returned standings and match result {
-      :in_batches(given) => identical(given, standings)
-      :whole(text) => text == batches_of(standings).join("")
-    }
-  }
-
-  claim if request is :look_ahead and succeeds {
-    last Reader.look_ahead returned text and result == Reply.whole(text)
-  }
-
-  claim if request is :follow(_, _) and succeeds {
-    last Reader.follow returned text and result == Reply.whole(text)
-  }
-
-  match request {
-    :log_in(_, _, _) => fail Refusal.too_late_to_log_in
-    :publish(command) => {
-      if reader.viewer is not :judge { fail Refusal.judges_only }
-      :whole(database.change(rules.no_caller(), (contest, _) => {
-        contest.apply(command)
-        contest.reply_to(command)
-      }))
-    }
-    :standings if reader.viewer is :spectator => :whole(write_whole(edit connection, reader))
-    :standings => {
-      wait_for_turn(edit connection, reader.viewer, :standings)
-      :in_batches(reader.standings(database.state()))
-    }
-    :look_ahead => :whole(reader.look_ahead(database.state()))
-    :follow(after, topics) => :whole(reader.follow(database.state(), after, topics))
-    :unfollow => {
-      reader.unfollow()
-      :whole("OK\n")
-    }
-  }
-}
-
-// A spectator's standings are written whole, in reserved memory. If they were sent in batches, a
-// crowd that doesn't read could keep any number of old boards in memory.
-fn write_whole(edit connection: listener.Connection, reader: Reader) -> Text {
-  // Memory is reserved once the writer is free, so that a long queue doesn't hold it all. The wait
-  // for it is outside the queues, where it would hold up spectators from other addresses.
-  turns.wait_until_writer_is_free()
-  connection.reserve_memory(database.state().roster.size() * standings_memory_per_team)
-  turns.with_writer(() => join_batches(reader.standings(database.state())))
-}
-
-spec fn batches_of(standings: Standings) -> [Text] {
-  range_list(0, standings.batch_count()).map(number => standings.batch(number))
-}
-
-// Every other task gets a chance to run before each batch.
-fn join_batches(standings: Standings) -> Text {
-  claim if succeeds { result == batches_of(standings).join("") }
-
-  var batches = List<Text>()
-  for number in 0..standings.batch_count() {
-    if tasks.sleep(0s) is not :woke { fail listener.EndReason.draining }
-    batches.push(standings.batch(number))
-  }
-
-  batches.join("")
 }
 
 pub fn send_goodbye(socket: net.Conn, reason: listener.EndReason) {
