@@ -11,6 +11,7 @@ import server/listener
 import server/saved_state
 import ./acceptance
 import ./access { Tokens }
+import ./admission
 import ./contest { database }
 import ./fairness
 import ./freeze
@@ -19,12 +20,11 @@ import ./promises
 import ./repeats
 import ./reveals
 import ./secrecy
-import ./talk
 import ./team_ranks
 import ./team_secrecy
 
 // The contest is only changed by a connection, whose claims say who may do that.
-claim never uses saved_state.Database.change except [talk.handle_connection]
+claim never uses saved_state.Database.change except [admission.handle_connection]
 
 data Options is cli.Cli {
   listen: net.Address,  // where clients connect
@@ -32,7 +32,7 @@ data Options is cli.Cli {
 }
 
 fn share_connections(teams: Size) -> Quotas {
-  connections = Size(talk.options.effective_max_connections())
+  connections = Size(admission.options.effective_max_connections())
   share(connections, teams) else fail config.exit_error(
     2,
     "{connections} connections are too few for {teams} teams: allow more open files or memory",
@@ -43,10 +43,10 @@ fn serve(address: net.Address, tokens: Tokens, quotas: Quotas) {
   has_listened = listener.serve(
     address.host,
     address.port,
-    talk.options,
+    admission.options,
     port => Console.line("listening on {address.line_with_port(port)}"),
-    connection => talk.handle_connection(edit connection, tokens, quotas),
-    talk.send_goodbye,
+    connection => admission.handle_connection(edit connection, tokens, quotas),
+    admission.send_goodbye,
   )
   if not has_listened { tasks.quit(1) }
 }
