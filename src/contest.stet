@@ -1,5 +1,5 @@
 // The saved contest, and what judges can do to it. Nothing here waits or knows about connections.
-part effects, invariants, runs
+part contest/saving, contest/setup, contest/verdicts, effects, invariants, runs
 
 import server/saved_state
 import server/store
@@ -15,7 +15,6 @@ import ./terms {
   Format, Medals, Minute, Name, Phase, Problem, Refusal, SubmissionId, TeamId, Verdict,
 }
 
-const frozen_minutes = 60
 const max_reveals_per_run = 1_000
 
 // Both boards have every submission. The only difference is that the public one isn't told a hidden
@@ -37,36 +36,6 @@ pub type Contest {
 }
 
 pub Contest is store.Tables { reveal_count as "steps_revealed" }
-
-pub const database = saved_state.Database<Contest>.new()
-
-pub Contest is saved_state.Stored {
-  // This runs after every change, and nothing is saved if a rule is broken.
-  fn rules(before: Contest, after: Contest, edit tx: saved_state.Tx) {
-    // These never run. The first five are steps toward the sixth, which is too much to prove at
-    // once.
-    if not tx.skips_proof {
-      proved require if before.is_valid() { after.has_a_sheet_per_team() }
-      proved require if before.is_valid() { after.has_same_submissions() }
-      proved require if before.is_valid() { after.knows_owners() }
-      proved require if before.is_valid() { after.hides_last_hour() }
-      proved require if before.is_valid() { after.hides_nothing_outside_freeze() }
-      proved require if before.is_valid() { after.is_valid() }
-      proved require if before.has_no_gaps_in_feeds() { after.has_no_gaps_in_feeds() }
-    }
-
-    feeds_only_grew = after.judges.feed.only_grew_since(before.judges.feed)
-      and after.public.feed.only_grew_since(before.public.feed)
-      and after.team_feeds.only_grew_since(before.team_feeds)
-    kept_notices = tx.keeps_rule("a notice is never changed or removed", feeds_only_grew)
-    proved require kept_notices
-
-    stayed_frozen = after.phase is not :frozen or after.public.has_same_verdicts_as(before.public)
-    kept_frozen =
-      tx.keeps_rule("no verdict reaches the public board during the freeze", stayed_frozen)
-    proved require kept_frozen
-  }
-}
 
 pub fn Contest.new() -> Contest { Contest {} }
 
@@ -181,118 +150,6 @@ fn Contest.enter(edit self, phase: Phase) {
   @announce(:entered(phase))
 }
 
-fn Contest.start(edit self, format: Format) {
-  if @format == format { return }
-  if @format is not none { fail Refusal.already_started }
-  @format = format
-  @announce(:started(format))
-}
-
-fn Contest.add_team(edit self, name: Name) {
-  if @roster.find(name) is not none { return }
-  if @phase.has_ended { fail Refusal.after_the_end }
-  team = @roster.add(name)
-  @judges.add_team(team)
-  @public.add_team(team)
-}
-
-// One judge may send END while another is still publishing, so it's the first reveal that closes
-// the contest.
-fn Contest.takes_submissions(self) -> Bool {
-  match @phase {
-    :open | :frozen => true
-    :ceremony => @reveal_count == 0
-    :final => false
-  }
-}
-
-fn Contest.submit(edit self, name: Name, submission: Submission) {
-  format = @format else fail Refusal.not_started
-  team = @roster.find(name) else fail Refusal.no_such_team
-  if submission.problem >= format.problems { fail Refusal.no_such_problem }
-  if submission.minute >= format.minutes { fail Refusal.after_the_end }
-
-  if @owners.get(submission.id) is some(owner) {
-    earlier = @public.sheet(owner).submission(submission.id)
-    if owner == team and Submission { ..earlier, verdict: none } == submission { return }
-    fail Refusal.id_taken
-  }
-
-  if not @takes_submissions() { fail Refusal.after_the_end }
-  if @public.sheet(team).is_full() { fail Refusal.too_many_submissions }
-  is_in_last_hour = submission.minute >= format.minutes - frozen_minutes
-  if is_in_last_hour and @phase is :open { fail Refusal.not_frozen }
-
-  @owners.insert(submission.id, team)
-  @public.add_submission(team, submission)
-  @judges.add_submission(team, submission)
-}
-
-fn Contest.judge(edit self, id: SubmissionId, verdict: Verdict) {
-  team = @owners.get(id) else fail Refusal.no_such_submission
-  present = @judges.sheet(team).submission(id).verdict
-  if present == verdict { return }
-  if present is not none { fail Refusal.already_judged }
-  @set_verdict(team, id, verdict)
-}
-
-fn Contest.rejudge(edit self, id: SubmissionId, verdict: Verdict, ordinal: Ordinal) {
-  team = @owners.get(id) else fail Refusal.no_such_submission
-  present = @judges.sheet(team).submission(id).verdict else fail Refusal.not_judged
-  count = @team_feeds.rejudgment_count(team, id)
-  conflict = Refusal.already_rejudged(count, present)
-  if is_new_change(ordinal, count, present == verdict, conflict) { @set_verdict(team, id, verdict) }
-}
-
-fn Contest.set_verdict(edit self, team: TeamId, id: SubmissionId, verdict: Verdict) {
-  claim @has_given_verdict(old self, team, id, verdict)
-  claim @has_told_team_since(old self, team, id)
-  claim @team_feeds.has_kept(old @team_feeds)
-  claim if (old self).has_a_sheet_per_team() { @has_a_sheet_per_team() }
-  claim if (old self).knows_owners() { @knows_owners() }
-  claim if (old self).hides_nothing_outside_freeze() { @hides_nothing_outside_freeze() }
-  claim if @phase is :final {
-    @has_placed_by(old self, @public.score_list())
-  } else {
-    @public.feed.has_no_new_place(old @public.feed)
-  }
-
-  before = @judges.sheet(team)
-  submission = before.submission(id)
-  @judges.set_verdict(team, id, verdict)
-  if not @phase.hides_verdicts { @public.set_verdict(team, id, verdict) }
-  @update_final_places()
-
-  @team_feeds.add(team, :judged(team, submission, verdict))
-  score = @judges.sheet(team).score
-  if score != before.score { @tell_score(team, score) }
-}
-
-fn Contest.tell_score(edit self, team: TeamId, score: Score) {
-  claim identical(self, Contest { ..old self, team_feeds: @team_feeds })
-  claim @team_feeds.has_kept(old @team_feeds)
-  claim if (old @team_feeds).has_no_gaps() { @team_feeds.has_no_gaps() }
-  claim @team_feeds.count(team) == (old @team_feeds).count(team) + 2
-  claim @ends_with_score_and_rank(team, score)
-  claim every number: Int {
-    (old @team_feeds).count(team) < number <= @team_feeds.count(team)
-      or @team_feeds.get(team, number) == (old @team_feeds).get(team, number)
-  }
-
-  claim every id: SubmissionId {
-    @team_feeds.rejudgments_of(team, id) == (old @team_feeds).rejudgments_of(team, id)
-  }
-
-  claim every other: TeamId {
-    other == team or @team_feeds.agree_on(other, old @team_feeds)
-  }
-
-  // Its rivals count by their public scores, or its rank would give away their hidden verdicts.
-  rank = ranking.rank_with(@public.scores(), team, score)
-  @team_feeds.add(team, :scored(team, score))
-  @team_feeds.add(team, :ranked(team, rank))
-}
-
 fn Contest.set_medals(edit self, medals: Medals, ordinal: Ordinal) {
   if @format is none { fail Refusal.not_started }
   conflict = Refusal.already_set(@medal_changes, @medals)
@@ -300,16 +157,6 @@ fn Contest.set_medals(edit self, medals: Medals, ordinal: Ordinal) {
   @medals = medals
   @medal_changes = ordinal
   @update_final_places()
-}
-
-fn Contest.freeze(edit self) {
-  if @format is none { fail Refusal.not_started }
-  if @phase is :open { @enter(:frozen) }
-}
-
-fn Contest.end(edit self) {
-  if @format is none { fail Refusal.not_started }
-  if not @phase.has_ended { @enter(:ceremony) }
 }
 
 // Fails unless that reveal can be made now.
