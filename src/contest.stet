@@ -5,9 +5,9 @@ part contest/reveals
 part contest/saving
 part contest/setup
 part contest/verdicts
-part effects
-part invariants
-part runs
+part proofs/effects
+part proofs/invariants
+part proofs/runs
 
 import server/saved_state
 import server/store

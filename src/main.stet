@@ -9,19 +9,19 @@ import tasks
 import server/config
 import server/listener
 import server/saved_state
-import ./acceptance
+import ./proofs/acceptance
 import ./access { Tokens }
 import ./admission
 import ./contest { database }
-import ./fairness
-import ./freeze
+import ./proofs/fairness
+import ./proofs/phases
 import ./quotas { Quotas, share }
-import ./promises
-import ./repeats
-import ./reveals
-import ./secrecy
-import ./team_ranks
-import ./team_secrecy
+import ./proofs/places
+import ./proofs/repeats
+import ./proofs/reveals
+import ./proofs/secrecy
+import ./proofs/team_ranks
+import ./proofs/team_secrecy
 
 // The contest is only changed by a connection, whose claims say who may do that.
 claim never uses saved_state.Database.change except [admission.handle_connection]

@@ -1,5 +1,5 @@
 // All that one client is shown of the contest comes from its Reader.
-part delivery
+part proofs/delivery
 
 import ./access { Viewer }
 import ./board { Board }

@@ -2,12 +2,12 @@
 //
 // It goes as in secrecy.stet, for two contests that differ only in what's hidden from one team. Its
 // standings and its replies to FOLLOW are proved there.
-import ./access { Viewer }
-import ./contest { Command, Contest }
-import ./protocol { Natural }
-import ./reader { Reader, own_lines_agree }
+import ../access { Viewer }
+import ../contest { Command, Contest }
+import ../protocol { Natural }
+import ../reader { Reader, own_lines_agree }
 import ./secrecy { outcome }
-import ./terms { TeamId }
+import ../terms { TeamId }
 
 spec fn look_alike_to(team: TeamId, one: Contest, other: Contest) -> Bool {
   one.looks_like(other)

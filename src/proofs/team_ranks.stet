@@ -2,10 +2,10 @@
 //
 // `Feed.add` keeps it out of the other feeds, and team_secrecy.stet shows that it gives nothing
 // away.
-import ./contest { Command, Contest }
-import ./notices { Notice }
-import ./ranking { rank_among }
-import ./terms { TeamId }
+import ../contest { Command, Contest }
+import ../notices { Notice }
+import ../ranking { rank_among }
+import ../terms { TeamId }
 
 // Only a verdict or a rejudgment adds to a team's feed, as `Contest.apply` claims. The feed gains
 // that verdict at most, unless the team's score changes. Then the new score and one rank follow it.

@@ -2,10 +2,10 @@
 //
 // Take two contests that differ only in what's hidden. They still do after any command that doesn't
 // release a verdict, and a spectator is sent the same bytes from both.
-import ./contest { Command, Contest }
-import ./protocol { Natural, Topic }
-import ./reader { Reader }
-import ./terms { Refusal }
+import ../contest { Command, Contest }
+import ../protocol { Natural, Topic }
+import ../reader { Reader }
+import ../terms { Refusal }
 
 pub type Outcome<T> = done(T) | refused(Refusal)
 

@@ -2,7 +2,7 @@
 //
 // A command that has been accepted is spent. It stays so after any other command, and a spent
 // command changes nothing.
-import ./contest { Command, Contest }
+import ../contest { Command, Contest }
 
 // A refused command isn't saved, so `meanwhile` only has to cover those that are accepted.
 pub fn late_repeat_changes_nothing(

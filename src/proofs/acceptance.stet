@@ -1,12 +1,12 @@
 // The proofs that a valid command isn't refused, and has its effect. Nothing here runs.
 //
 // The other proofs would all hold of a server that refused everything.
-import ./board { Board }
-import ./ceremony { Extent }
-import ./contest { Command, Contest, Ordinal }
-import ./notices { Notice }
-import ./scoring { Submission }
-import ./terms { Format, Medals, Minute, Name, Problem, SubmissionId, TeamId, Verdict }
+import ../board { Board }
+import ../ceremony { Extent }
+import ../contest { Command, Contest, Ordinal }
+import ../notices { Notice }
+import ../scoring { Submission }
+import ../terms { Format, Medals, Minute, Name, Problem, SubmissionId, TeamId, Verdict }
 
 fn accepts(edit contest: Contest, command: Command) -> Bool {
   contest.apply(command) catch _ { return false }
@@ -170,7 +170,7 @@ pub fn new_medals_are_accepted(edit contest: Contest, medals: Medals, ordinal: O
     and contest.medal_changes == ordinal
 }
 
-// freeze.stet says which phase follows.
+// phases.stet says which phase follows.
 pub fn freeze_and_end_are_accepted(edit contest: Contest, command: Command) -> Bool fails nothing {
   proved require contest.format is not none, command is :freeze | :end
   claim result

@@ -1,9 +1,9 @@
 // The proofs about the ceremony, and about what a team is told. Nothing here runs.
-import ./contest { Command, Contest }
-import ./ranking { beats }
-import ./reader { Reader }
-import ./standings { Standings }
-import ./terms { SubmissionId, TeamId, Verdict }
+import ../contest { Command, Contest }
+import ../ranking { beats }
+import ../reader { Reader }
+import ../standings { Standings }
+import ../terms { SubmissionId, TeamId, Verdict }
 
 fn agree_on_batch(one: Standings, other: Standings, number: Size) -> Bool {
   one.batch_count() == other.batch_count()

@@ -1,7 +1,7 @@
 // The proofs of when the freeze begins and ends. Nothing here runs.
 //
 // They name the phases themselves, so a slip in `has_ended` can't change them too.
-import ./contest { Command, Contest }
+import ../contest { Command, Contest }
 
 // FREEZE freezes an open contest, and nothing else does. Only END leaves the freeze, only a reveal
 // ends the ceremony, and no phase comes back. So no submission ever changes the phase.

@@ -1,11 +1,11 @@
 // The proofs of what each reveal releases. Nothing here runs.
-import ./board { Board }
-import ./ceremony
-import ./contest { Contest, Ordinal }
-import ./notices { Notice }
-import ./ranking { is_listed_above }
-import ./scoring { Submission }
-import ./terms { TeamId }
+import ../board { Board }
+import ../ceremony
+import ../contest { Contest, Ordinal }
+import ../notices { Notice }
+import ../ranking { is_listed_above }
+import ../scoring { Submission }
+import ../terms { TeamId }
 
 // A result is named by its team, and by its position on that team's sheet.
 spec fn result_on(board: Board, team: TeamId, at: Int) -> Submission? {

@@ -2,8 +2,8 @@
 //
 // A place is the team's true one, on the judges' board. Only a verdict or the medals can change
 // that, and fairness.stet shows that the final standings are the judges'.
-import ./awards { is_place_of }
-import ./contest { Command, Contest }
+import ../awards { is_place_of }
+import ../contest { Command, Contest }
 
 spec fn has_had_a_reveal(contest: Contest) -> Bool {
   contest.phase is :final or (contest.phase is :ceremony and contest.reveal_count > 0)
