@@ -9,13 +9,16 @@ import tasks
 import server/config
 import server/listener
 import server/saved_state
-import ./proofs/acceptance
 import ./access { Tokens }
 import ./admission
 import ./contest { database }
-import ./proofs/fairness
-import ./proofs/phases
 import ./quotas { Quotas, share }
+
+// Nothing calls these, but importing them has a release prove them.
+import ./proofs/acceptance
+import ./proofs/final_standings
+import ./proofs/own_verdicts
+import ./proofs/phases
 import ./proofs/places
 import ./proofs/repeats
 import ./proofs/reveals

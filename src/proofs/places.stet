@@ -1,7 +1,7 @@
 // The proofs that a team finishes with the place that it's given. Nothing here runs.
 //
 // A place is the team's true one, on the judges' board. Only a verdict or the medals can change
-// that, and fairness.stet shows that the final standings are the judges'.
+// that, and final_standings.stet shows that the final standings are the judges'.
 import ../awards { is_place_of }
 import ../contest { Command, Contest }
 

@@ -1,9 +1,9 @@
 // The proofs of what each reveal releases. Nothing here runs.
 import ../board { Board }
 import ../ceremony
-import ../contest { Contest, Ordinal }
+import ../contest { Command, Contest, Ordinal }
 import ../notices { Notice }
-import ../ranking { is_listed_above }
+import ../ranking { beats, is_listed_above }
 import ../scoring { Submission }
 import ../terms { TeamId }
 
@@ -96,6 +96,27 @@ pub fn reveal_releases_one_result(
     result_on(contest.public, team, at) == result_on(source, team, at)
       and result_on(contest.judges, team, at) == result_on(before.judges, team, at)
   )
+}
+
+// If a reveal changes a team's public sheet, every other team's is left alone, and no team that was
+// ranked lower had anything hidden.
+pub fn reveals_go_bottom_up(
+  edit contest: Contest,
+  command: Command,
+  team: TeamId,
+  other: TeamId,
+) -> Bool fails nothing {
+  claim result
+
+  if command is not :reveal_one(_) { return true }
+  if team == other or other >= contest.public.all_sheets().size { return true }
+  before = copy contest
+  contest.apply(command) catch _ { return true }
+  if contest.public.sheet(team) == before.public.sheet(team) { return true }
+
+  was_lower = beats(before.public.sheet(team).score, before.public.sheet(other).score)
+  had_hidden = before.public.sheet(other) != before.judges.sheet(other)
+  contest.public.sheet(other) == before.public.sheet(other) and not (was_lower and had_hidden)
 }
 
 // The public feed announces the reveal, then tells that result's verdict, and tells no other.
