@@ -8,12 +8,12 @@ import ../notices { Notice }
 import ../scoring { Submission }
 import ../terms { Format, Medals, Minute, Name, Problem, SubmissionId, TeamId, Verdict }
 
-fn accepts(edit contest: Contest, command: Command) -> Bool {
+pub fn accepts(edit contest: Contest, command: Command) -> Bool {
   contest.apply(command) catch _ { return false }
   true
 }
 
-spec fn submissions_on(board: Board, team: TeamId) -> [Submission] {
+pub spec fn submissions_on(board: Board, team: TeamId) -> [Submission] {
   sheet = board.sheet_if_any(team) else return []
   sheet.submissions
 }
@@ -108,55 +108,6 @@ pub fn new_verdict_is_accepted(
   )
 }
 
-// A submission's count goes up by one when its verdict is replaced, and at no other time.
-pub fn rejudgments_are_counted(
-  edit contest: Contest,
-  command: Command,
-  team: TeamId,
-  at: Size,
-) -> ProofOnly<Bool> fails nothing {
-  proved require contest.is_valid(), at < submissions_on(contest.judges, team).size
-  claim result
-
-  spec before = contest
-  was = copy contest.judges.sheet(team).submissions[at]
-  count = contest.team_feeds.rejudgment_count(team, was.id)
-  if not accepts(edit contest, command) { return proof_only(true) }
-  now = contest.judges.sheet(team).submissions[at]
-  is_replaced = was.verdict is not none and now.verdict != was.verdict
-  prove before.owner_of(was.id) == team
-  prove submissions_on(before.judges, team).find_where(each => each.id == was.id) == at
-  prove before.judges.verdict_on(team, was.id) == was.verdict
-  prove if command is not :judge(_, _) | :rejudge(_, _, _) { now.verdict == was.verdict } by {
-    cases command
-  }
-
-  prove if command is :judge(id, _) | :rejudge(id, _, _) and id != was.id {
-    now.verdict == was.verdict
-  } by {
-    cases command
-  }
-
-  prove if command is :judge(id, _) | :rejudge(id, _, _) and id != was.id {
-    contest.team_feeds.rejudgments_of(team, was.id) == count
-  } by {
-    cases command
-  }
-
-  prove if command is :judge(id, verdict) | :rejudge(id, verdict, _) and id == was.id {
-    now.verdict == verdict
-  }
-
-  prove contest.team_feeds.rejudgments_of(team, was.id)
-      == if is_replaced { count + 1 } else { count } by {
-    cases command
-  }
-
-  proof_only(
-    contest.team_feeds.rejudgments_of(team, was.id) == if is_replaced { count + 1 } else { count }
-  )
-}
-
 // In any phase, the medals can be changed with the next number.
 pub fn new_medals_are_accepted(edit contest: Contest, medals: Medals, ordinal: Ordinal) -> Bool
     fails nothing {
@@ -203,28 +154,4 @@ pub fn next_run_is_accepted(edit contest: Contest, ordinal: Ordinal, extent: Ext
   claim result
 
   accepts(edit contest, :reveal_run(ordinal, extent)) and contest.reveal_count >= ordinal
-}
-
-// A judge who got no reply can send any command again. It's accepted, and changes nothing more.
-pub fn repeat_changes_nothing(edit contest: Contest, command: Command) -> ProofOnly<Bool>
-    fails nothing {
-  proved require contest.is_valid()
-  claim result
-
-  if not accepts(edit contest, command) { return proof_only(true) }
-  once = copy contest
-  is_accepted = accepts(edit contest, command)
-  prove if command is :reveal_one(_) | :reveal_run(_, _) {
-    is_accepted and identical(contest, once)
-  }
-
-  prove if command is :set_medals(_, _) { is_accepted and identical(contest, once) }
-  prove if command is :start(_) | :add_team(_) | :freeze | :end {
-    is_accepted and identical(contest, once)
-  }
-
-  prove if command is :submit(_, _, _, _) { is_accepted and identical(contest, once) }
-  prove if command is :judge(_, _) { is_accepted and identical(contest, once) }
-  prove if command is :rejudge(_, _, _) { is_accepted and identical(contest, once) }
-  proof_only(is_accepted and identical(contest, once))
 }

@@ -1,9 +1,39 @@
-// The proof that a command is safe to send again, however late. Nothing here runs.
-//
+// The proofs that a command is safe to send again. Nothing here runs.
+import ../contest { Command, Contest }
+import ../terms { TeamId }
+import ./acceptance { accepts, submissions_on }
+
+// ## At once
+
+// A judge who got no reply can send any command again. It's accepted, and changes nothing more.
+pub fn repeat_changes_nothing(edit contest: Contest, command: Command) -> ProofOnly<Bool>
+    fails nothing {
+  proved require contest.is_valid()
+  claim result
+
+  if not accepts(edit contest, command) { return proof_only(true) }
+  once = copy contest
+  is_accepted = accepts(edit contest, command)
+  prove if command is :reveal_one(_) | :reveal_run(_, _) {
+    is_accepted and identical(contest, once)
+  }
+
+  prove if command is :set_medals(_, _) { is_accepted and identical(contest, once) }
+  prove if command is :start(_) | :add_team(_) | :freeze | :end {
+    is_accepted and identical(contest, once)
+  }
+
+  prove if command is :submit(_, _, _, _) { is_accepted and identical(contest, once) }
+  prove if command is :judge(_, _) { is_accepted and identical(contest, once) }
+  prove if command is :rejudge(_, _, _) { is_accepted and identical(contest, once) }
+  proof_only(is_accepted and identical(contest, once))
+}
+
+// ## However late
+
 // A command that has been accepted is spent. It stays so after any other command, and a spent
 // command changes nothing.
-import ../contest { Command, Contest }
-
+//
 // A refused command isn't saved, so `meanwhile` only has to cover those that are accepted.
 pub fn late_repeat_changes_nothing(
   edit contest: Contest,
@@ -65,4 +95,55 @@ fn repeat(edit contest: Contest, command: Command) {
   claim if succeeds and is_spent(old contest, command) { identical(contest, old contest) }
 
   contest.apply(command)
+}
+
+// ## The count that a rejudgment's ordinal is compared with
+
+// A submission's count goes up by one when its verdict is replaced, and at no other time.
+pub fn rejudgments_are_counted(
+  edit contest: Contest,
+  command: Command,
+  team: TeamId,
+  at: Size,
+) -> ProofOnly<Bool> fails nothing {
+  proved require contest.is_valid(), at < submissions_on(contest.judges, team).size
+  claim result
+
+  spec before = contest
+  was = copy contest.judges.sheet(team).submissions[at]
+  count = contest.team_feeds.rejudgment_count(team, was.id)
+  if not accepts(edit contest, command) { return proof_only(true) }
+  now = contest.judges.sheet(team).submissions[at]
+  is_replaced = was.verdict is not none and now.verdict != was.verdict
+  prove before.owner_of(was.id) == team
+  prove submissions_on(before.judges, team).find_where(each => each.id == was.id) == at
+  prove before.judges.verdict_on(team, was.id) == was.verdict
+  prove if command is not :judge(_, _) | :rejudge(_, _, _) { now.verdict == was.verdict } by {
+    cases command
+  }
+
+  prove if command is :judge(id, _) | :rejudge(id, _, _) and id != was.id {
+    now.verdict == was.verdict
+  } by {
+    cases command
+  }
+
+  prove if command is :judge(id, _) | :rejudge(id, _, _) and id != was.id {
+    contest.team_feeds.rejudgments_of(team, was.id) == count
+  } by {
+    cases command
+  }
+
+  prove if command is :judge(id, verdict) | :rejudge(id, verdict, _) and id == was.id {
+    now.verdict == verdict
+  }
+
+  prove contest.team_feeds.rejudgments_of(team, was.id)
+      == if is_replaced { count + 1 } else { count } by {
+    cases command
+  }
+
+  proof_only(
+    contest.team_feeds.rejudgments_of(team, was.id) == if is_replaced { count + 1 } else { count }
+  )
 }

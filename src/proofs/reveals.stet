@@ -155,14 +155,3 @@ pub fn last_reveal_ends_ceremony(edit contest: Contest, ordinal: Ordinal) -> Pro
   contest.apply(:reveal_one(ordinal)) catch _ { return proof_only(true) }
   proof_only((contest.phase is :final) == hides_nothing(contest))
 }
-
-// A reveal that's sent again releases nothing more.
-pub fn repeated_reveal_changes_nothing(edit contest: Contest, ordinal: Ordinal) -> ProofOnly<Bool>
-    fails nothing {
-  claim result
-
-  contest.apply(:reveal_one(ordinal)) catch _ { return proof_only(true) }
-  once = copy contest
-  contest.apply(:reveal_one(ordinal)) catch _ { return proof_only(false) }
-  proof_only(identical(contest, once))
-}
