@@ -85,45 +85,11 @@ pub type Command =
 
 // If this fails, discard the contest, as the store does, since it may be partly changed.
 pub fn Contest.apply(edit self, command: Command) {
-  // Only a verdict or a rejudgment goes into a team's own feed.
-  claim command is :judge(_, _) | :rejudge(_, _, _) or identical(@team_feeds, old @team_feeds)
+  // The proofs about secrecy, repeats and the teams' feeds start from this.
+  claim @has_judged_as_told(old self, command, succeeds) by { cases command }
 
-  // A verdict or a rejudgment takes effect unless it's refused, or the submission already has it.
-  claim if command is :judge(id, verdict) | :rejudge(id, verdict, _) {
-    if succeeds
-        and (old self).owner_of(id) is some(team)
-        and (old @judges).verdict_on(team, id) != verdict {
-      @has_given_verdict(old self, team, id, verdict) and @has_told_team_since(old self, team, id)
-    } else {
-      identical(self, old self)
-    }
-  } by {
-    cases command
-  }
-
-  // `rules` asks for these, and they're far quicker to prove a command at a time.
-  claim if succeeds and (old self).is_valid() { @has_a_sheet_per_team() } by { cases command }
-  claim if succeeds and (old self).is_valid() { @has_same_submissions() } by { cases command }
-  claim if succeeds and (old self).is_valid() { @knows_owners() } by { cases command }
-  claim if succeeds {
-    @judges.feed.has_kept(old @judges.feed) and @public.feed.has_kept(old @public.feed)
-  } by {
-    cases command
-  }
-
-  claim if succeeds and @phase is :frozen { @public.keeps_verdicts_of(old @public) } by {
-    cases command
-  }
-
-  claim if succeeds { @team_feeds.has_kept(old @team_feeds) } by { cases command }
-  claim if succeeds and (old self).is_valid() { @hides_last_hour() } by { cases command }
-  claim if succeeds and (old self).is_valid() { @hides_nothing_outside_freeze() } by {
-    cases command
-  }
-
-  claim if succeeds and (old self).has_no_gaps_in_feeds() { @has_no_gaps_in_feeds() } by {
-    cases command
-  }
+  // `rules` asks for this, and it's far quicker to prove a command at a time.
+  claim if succeeds { @has_kept_the_rules_since(old self) } by { cases command }
 
   match command {
     :start(format) => @start(format)

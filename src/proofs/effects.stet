@@ -58,6 +58,25 @@ spec fn Contest.has_told_result_since(self, before: Contest, team: TeamId) -> Bo
     and @public.feed.extends(before.public.feed, verdict_at: first + 1)
 }
 
+// A verdict or a rejudgment has taken effect, unless it was refused or the submission already had
+// it, and then nothing has changed. Any other command has left the teams' own feeds alone.
+spec fn Contest.has_judged_as_told(
+  self,
+  before: Contest,
+  command: Command,
+  is_accepted: Bool,
+) -> Bool {
+  (:judge(id, verdict) | :rejudge(id, verdict, _)) =
+    command else return identical(@team_feeds, before.team_feeds)
+  if is_accepted
+      and before.owner_of(id) is some(team)
+      and before.judges.verdict_on(team, id) != verdict {
+    @has_given_verdict(before, team, id, verdict) and @has_told_team_since(before, team, id)
+  } else {
+    identical(self, before)
+  }
+}
+
 spec fn Contest.has_given_verdict(
   self,
   before: Contest,

@@ -14,6 +14,21 @@ pub proof fn new_contest_is_valid() {
   claim Contest().is_valid() and Contest().has_no_gaps_in_feeds()
 }
 
+// All that `Contest.rules` needs to know of a change. The parts of `is_valid` are listed one by
+// one, since together they're too much to prove at once.
+spec fn Contest.has_kept_the_rules_since(self, before: Contest) -> Bool {
+  (@has_a_sheet_per_team() or not before.is_valid())
+    and (@has_same_submissions() or not before.is_valid())
+    and (@knows_owners() or not before.is_valid())
+    and @judges.feed.has_kept(before.judges.feed)
+    and @public.feed.has_kept(before.public.feed)
+    and (@phase is not :frozen or @public.keeps_verdicts_of(before.public))
+    and @team_feeds.has_kept(before.team_feeds)
+    and (@hides_last_hour() or not before.is_valid())
+    and (@hides_nothing_outside_freeze() or not before.is_valid())
+    and (@has_no_gaps_in_feeds() or not before.has_no_gaps_in_feeds())
+}
+
 pub spec fn Contest.owner_of(self, id: SubmissionId) -> TeamId? { @owners.row(id) }
 
 // Until the contest has a length, any minute may turn out to be in its last hour.
