@@ -45,11 +45,6 @@ pub Contest is store.Tables { reveal_count as "steps_revealed" }
 
 pub fn Contest.new() -> Contest { Contest {} }
 
-// The contests are the same in all but the judges' board and the teams' private feeds.
-pub spec fn Contest.looks_like(self, other: Contest) -> Bool {
-  identical(self, Contest { ..other, judges: @judges, team_feeds: @team_feeds })
-}
-
 // The n of a command that asks for the nth reveal, the nth change of the medals or a submission's
 // nth rejudgment. With it, a command that's sent twice can't take effect twice.
 pub type Ordinal = Int where it >= 1

@@ -12,6 +12,7 @@ fn Contest.set_medals(edit self, medals: Medals, ordinal: Ordinal) {
 
 // Once the standings are final, every team is settled.
 fn Contest.update_final_places(edit self) {
+  // It only announces places, by the public scores, and does nothing in any other phase.
   claim @has_only_placed_since(old self) and @has_placed_by(old self, @public.score_list())
   claim @phase is :final or identical(self, old self)
 
@@ -28,6 +29,7 @@ fn Contest.last_rank_in_doubt(self) -> Int {
 }
 
 fn Contest.announce_places_below(edit self, last_rank_in_doubt: Int) {
+  // The places go by the public scores, and are the true ones if those teams are settled.
   claim @has_only_placed_since(old self) and @has_placed_by(old self, @public.score_list())
   claim if (old self).is_settled_below(last_rank_in_doubt) {
     @has_placed_by(old self, @judges.score_list())

@@ -1,4 +1,5 @@
-// The commands that reveal hidden results, one at a time or in a run.
+// The commands that reveal hidden results, one at a time or in a run. The proofs that the comments
+// name are in ../proofs, where effects.stet explains the claims' terms.
 part of contest
 
 const max_reveals_per_run = 1_000
@@ -25,19 +26,27 @@ pub fn Contest.check_reveal(self, ordinal: Ordinal) {
 }
 
 fn Contest.reveal_one(edit self, ordinal: Ordinal) {
+  spec is_new = ordinal > old @reveal_count
+
+  // A valid reveal is made, for acceptance.stet, and a repeat changes nothing, for repeats.stet.
   claim if (old self).may_reveal(ordinal) { succeeds }
-  claim if ordinal <= old @reveal_count { succeeds and identical(self, old self) }
-  claim if succeeds and ordinal > old @reveal_count { @reveal_count == ordinal }
+  claim if not is_new { succeeds and identical(self, old self) }
+
+  // It releases the next result if there is one, and no other, for reveals.stet.
+  claim if succeeds and is_new {
+    match (old self).upcoming() {
+      some(next) => @has_released_since(old self, next)
+      none => @public.differs_only_in_feed(old @public)
+    }
+  }
+
+  // Each place that it announces is the team's true one, for places.stet.
   claim if succeeds { @has_placed_by(old self, @judges.score_list()) }
-  claim if succeeds and ordinal > old @reveal_count and (old self).upcoming() is some(next) {
-    @has_told_result_since(old self, next.team)
-  }
 
-  claim if succeeds and ordinal > old @reveal_count and (old self).upcoming() is none {
-    @public.differs_only_in_feed(old @public)
+  // It does nothing else, which every proof about `apply` needs.
+  claim if succeeds and is_new {
+    @reveal_count == ordinal and @has_only_revealed_since(old self)
   }
-
-  claim if succeeds and ordinal > old @reveal_count { @has_only_revealed_since(old self) }
 
   if ordinal <= @reveal_count { return }
   @check_reveal(ordinal)
@@ -45,18 +54,11 @@ fn Contest.reveal_one(edit self, ordinal: Ordinal) {
   if @upcoming() is some(next) { @release(next) }
   @announce_places_below(@last_rank_in_doubt())
   if @upcoming() is none { @enter(:final) }
-  prove @phase is :ceremony or (@phase is :final and @public.has_equal_sheets(@judges))
-  prove @judges.differs_only_in_feed(old @judges)
-  prove @judges.feed.has_kept(old @judges.feed)
-  prove @public.feed.has_kept(old @public.feed)
-  prove if (old self).has_a_sheet_per_team() { @has_a_sheet_per_team() }
-  prove if (old self).has_same_submissions() { @has_same_submissions() }
 }
 
 fn Contest.release(edit self, next: Upcoming) {
-  proved require @is_teams_next(next)
-  claim @public.feed.has_no_new_place(old @public.feed)
-  claim @has_told_result_since(old self, next.team)
+  // These are its share of what `reveal_one` claims.
+  claim @has_released_since(old self, next) and @public.feed.has_no_new_place(old @public.feed)
   claim @public.feed.has_kept(old @public.feed) and @judges.feed.has_kept(old @judges.feed)
   claim if (old self).has_a_sheet_per_team() { @has_a_sheet_per_team() }
   claim if (old self).has_same_submissions() { @has_same_submissions() }
@@ -67,8 +69,11 @@ fn Contest.release(edit self, next: Upcoming) {
 }
 
 fn Contest.reveal_run(edit self, ordinal: Ordinal, extent: Extent) {
+  // A valid run is made unless it has reached its rank, and a repeat changes nothing.
   claim if (old self).may_reveal(ordinal) { succeeds == not (old self).has_reached(extent) }
   claim if ordinal <= old @reveal_count { succeeds and identical(self, old self) }
+
+  // It does just what that many single reveals would, for runs.stet.
   claim if succeeds and ordinal > old @reveal_count {
     @has_only_revealed_since(old self)
       and ordinal <= @reveal_count <= old @reveal_count + max_reveals_per_run

@@ -1,4 +1,5 @@
-// The commands that give a verdict or change one.
+// The commands that give a verdict or change one. The proofs that the comments name are in
+// ../proofs, where effects.stet explains the claims' terms.
 part of contest
 
 fn Contest.judge(edit self, id: SubmissionId, verdict: Verdict) {
@@ -17,18 +18,24 @@ fn Contest.rejudge(edit self, id: SubmissionId, verdict: Verdict, ordinal: Ordin
   if is_new_change(ordinal, count, present == verdict, conflict) { @set_verdict(team, id, verdict) }
 }
 
+// The judges and the team always hear of it, and the public does unless it's hidden.
 fn Contest.set_verdict(edit self, team: TeamId, id: SubmissionId, verdict: Verdict) {
+  // It reaches the boards that it should and its own team's feed, which `apply` claims in turn.
   claim @has_given_verdict(old self, team, id, verdict)
   claim @has_told_team_since(old self, team, id)
-  claim @team_feeds.has_kept(old @team_feeds)
-  claim if (old self).has_a_sheet_per_team() { @has_a_sheet_per_team() }
-  claim if (old self).knows_owners() { @knows_owners() }
-  claim if (old self).hides_nothing_outside_freeze() { @hides_nothing_outside_freeze() }
+
+  // It only announces places once the standings are final, for places.stet.
   claim if @phase is :final {
     @has_placed_by(old self, @public.score_list())
   } else {
     @public.feed.has_no_new_place(old @public.feed)
   }
+
+  // It keeps the rules in invariants.stet.
+  claim @team_feeds.has_kept(old @team_feeds)
+  claim if (old self).has_a_sheet_per_team() { @has_a_sheet_per_team() }
+  claim if (old self).knows_owners() { @knows_owners() }
+  claim if (old self).hides_nothing_outside_freeze() { @hides_nothing_outside_freeze() }
 
   before = @judges.sheet(team)
   submission = before.submission(id)
@@ -42,23 +49,12 @@ fn Contest.set_verdict(edit self, team: TeamId, id: SubmissionId, verdict: Verdi
 }
 
 fn Contest.tell_score(edit self, team: TeamId, score: Score) {
-  claim identical(self, Contest { ..old self, team_feeds: @team_feeds })
+  // It adds the score and the rank, and nothing else, for team_ranks.stet and team_secrecy.stet.
+  claim @has_told_score_since(old self, team, score)
+
+  // It keeps the rules in invariants.stet.
   claim @team_feeds.has_kept(old @team_feeds)
   claim if (old @team_feeds).has_no_gaps() { @team_feeds.has_no_gaps() }
-  claim @team_feeds.count(team) == (old @team_feeds).count(team) + 2
-  claim @ends_with_score_and_rank(team, score)
-  claim every number: Int {
-    (old @team_feeds).count(team) < number <= @team_feeds.count(team)
-      or @team_feeds.get(team, number) == (old @team_feeds).get(team, number)
-  }
-
-  claim every id: SubmissionId {
-    @team_feeds.rejudgments_of(team, id) == (old @team_feeds).rejudgments_of(team, id)
-  }
-
-  claim every other: TeamId {
-    other == team or @team_feeds.agree_on(other, old @team_feeds)
-  }
 
   // Its rivals count by their public scores, or its rank would give away their hidden verdicts.
   rank = ranking.rank_with(@public.scores(), team, score)

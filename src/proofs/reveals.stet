@@ -1,6 +1,5 @@
 // The proofs of what each reveal releases. Nothing here runs.
 import ../board { Board }
-import ../ceremony
 import ../contest { Command, Contest, Ordinal }
 import ../notices { Notice }
 import ../ranking { beats, is_listed_above }
@@ -64,9 +63,8 @@ fn next_due(contest: Contest) -> (TeamId, Size)? {
       and sheet.submissions.find_where(each => each.id == sheet.submissions[at].id) == at
   }
 
-  team = TeamId(try ceremony.next_team(contest.public.all_sheets(), contest.judges.all_sheets()))
-  sheet = contest.judges.sheet(team)
-  (team, try sheet.submissions.find(ceremony.next_result(contest.public.sheet(team), sheet)))
+  next = try contest.upcoming()
+  (next.team, try contest.judges.sheet(next.team).submissions.find(next.submission))
 }
 
 // A new reveal puts that result on the public board, and leaves every other as it was.
