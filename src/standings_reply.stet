@@ -17,6 +17,11 @@ import ./turns { wait_for_turn }
 const memory_per_team = 2 * 530
 
 pub fn send_standings(edit connection: listener.Connection, reader: Reader) {
+  // The reader's standings are worked out once, and sent in one of the two ways.
+  claim never uses listener.Connection.send except [send_whole, send_in_batches]
+  claim if succeeds { Reader.standings.calls.size == 1 }
+  claim before Reader.standings(asked, _) { asked.viewer == reader.viewer }
+
   if reader.viewer is :spectator {
     send_whole(edit connection, reader)
   } else {
