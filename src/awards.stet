@@ -71,6 +71,7 @@ pub fn update_places(
       ranks[listing[at]] <= last_rank_in_doubt or has_place(latest, listing[at], scores, medals)
     }
 
+    // Each change so far has its notice.
     invariant tells_changes(notices, old latest, latest)
 
     if ranks[team] <= last_rank_in_doubt { continue }

@@ -82,12 +82,6 @@ pub fn reveal_releases_one_result(
   contest.apply(:reveal_one(ordinal)) catch _ { return proof_only(true) }
   prove (due is some((owner, _)) and owner == team)
     or contest.public.sheet_if_any(team) == before.public.sheet_if_any(team)
-  prove if due is some((owner, next)) and owner == team {
-    before.public.sheet_if_any(team) is some(shown)
-      and result_on(before.judges, team, next) is some(real)
-      and contest.public.sheet_if_any(team)?.submissions
-        == shown.submissions.with_item_at(next, real)
-  }
 
   spec source = if due == (team, at) { before.judges } else { before.public }
   proof_only(
@@ -131,8 +125,6 @@ pub fn reveal_announces_one_result(
   contest.apply(:reveal_one(ordinal)) catch _ { return proof_only(true) }
   spec feed = contest.public.feed
   spec first = before.public.feed.size() + 1
-  prove feed.get(first) is some(:revealing(_, _, _))
-  prove feed.get(first + 1) is some(:judged(_, _, _))
   spec is_new_verdict = feed.get(number) is some(:judged(_, _, _))
     and feed.get(number) != before.public.feed.get(number)
   proof_only(
