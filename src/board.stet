@@ -105,11 +105,6 @@ pub spec fn Board.rank_given(self, team: TeamId, score: Score) -> Int {
   ranking.rank_among(@score_list().with_item_at(team, score), score)
 }
 
-pub fn Board.pending_ids(self) -> List<SubmissionId> {
-  @all_sheets()
-    .flat_map(sheet => sheet.submissions.filter(each => each.verdict is none).map(each => each.id))
-}
-
 // Nobody is first while an earlier submission is pending, since that may yet be accepted.
 fn Board.first_solver(self, problem: Problem) -> Solver? {
   var contenders = @sheets.all_by(it => it.contenders).under(problem)

@@ -3,7 +3,7 @@
 import ./ranking { beats, is_listed_above, rank_among }
 import ./scoring { Score, Submission }
 import ./sheet { Sheet }
-import ./terms { Rank, RankCount, TeamId }
+import ./terms { Rank, RankCount, SubmissionId, TeamId }
 
 // Returns the team that's listed lowest in the public standings, of those with a hidden result.
 pub fn next_team(public: [Frozen<Sheet>], judges: [Frozen<Sheet>]) -> Size? {
@@ -115,6 +115,14 @@ pub fn Extent.goes_on(self, first: Upcoming, next: Upcoming) -> Bool {
     :cell => next.team == first.team and next.submission.problem == first.submission.problem
     :to_rank(_) => not @stops_before(next)
   }
+}
+
+pub fn lowest_pending_ids(sheets: [Frozen<Sheet>], count: Size) -> List<SubmissionId> {
+  if count == 0 { return [] }
+  ids = sheets.flat_map(
+    sheet => sheet.submissions.filter(each => each.verdict is none).map(each => each.id)
+  )
+  ids.sorted().first_items(count)
 }
 
 pub fn hidden_count(public: [Frozen<Sheet>], judges: [Frozen<Sheet>]) -> Int {

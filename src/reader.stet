@@ -59,12 +59,7 @@ pub fn Reader.standings(self, contest: Contest) -> Standings {
 pub fn Reader.look_ahead(self, contest: Contest) -> Text {
   if @viewer is not :judge { fail Refusal.judges_only }
   ordinal = contest.reveal_count + 1
-  contest.check_reveal(ordinal) catch :still_judging(_) {
-    fail Refusal.still_judging(
-      contest.judges.pending_ids().sorted().first_items(max_ids_in_refusal)
-    )
-  }
-
+  contest.check_reveal(ordinal, max_ids_in_refusal)
   next = contest.upcoming() else return "OK {ordinal}\n"
   name = contest.roster.name_of(next.team)
   left = ceremony.hidden_count(contest.public.all_sheets(), contest.judges.all_sheets())

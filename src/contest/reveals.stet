@@ -11,8 +11,9 @@ pub fn Contest.upcoming(self) -> Upcoming? {
   ceremony.upcoming(@public.all_sheets(), @judges.all_sheets())
 }
 
-// Fails unless that reveal can be made now.
-pub fn Contest.check_reveal(self, ordinal: Ordinal) {
+// Fails unless that reveal can be made now. If verdicts are missing, the refusal names up to
+// `max_ids` of those submissions.
+pub fn Contest.check_reveal(self, ordinal: Ordinal, max_ids: Size = 0) {
   match @phase {
     :open | :frozen => fail Refusal.not_ended
     :final => fail Refusal.all_revealed
@@ -22,7 +23,10 @@ pub fn Contest.check_reveal(self, ordinal: Ordinal) {
   if ordinal != @reveal_count + 1 { fail Refusal.out_of_order }
 
   // Otherwise the ceremony could pass over a team whose result isn't in yet.
-  if @judges.all_sheets().any(sheet => sheet.has_pending()) { fail Refusal.still_judging([]) }
+  sheets = @judges.all_sheets()
+  if sheets.find_where(sheet => sheet.has_pending()) is some(first) {
+    fail Refusal.still_judging(ceremony.lowest_pending_ids(sheets[first..], max_ids))
+  }
 }
 
 fn Contest.reveal_one(edit self, ordinal: Ordinal) {
