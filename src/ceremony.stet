@@ -79,6 +79,8 @@ pub fn last_rank_in_doubt(public: [Frozen<Sheet>], judges: [Frozen<Sheet>]) -> I
     is_in_doubt(public, judges, team) and rank_on(public, team) == result
   }
 
+  claim (result == 0) == (public == judges)
+
   true_ranks = ranks_on(judges)
   var last = 0
   for team, rank in ranks_on(public) {

@@ -19,8 +19,10 @@ fn Contest.update_final_places(edit self) {
   if @phase is :final { @announce_places_below(0) }
 }
 
+// The teams below this public rank are settled. It's 0 once nothing is hidden.
 fn Contest.last_rank_in_doubt(self) -> Int {
   claim @is_settled_below(result)
+  claim (result == 0) == @public.has_equal_sheets(@judges)
 
   (public, judges) = (@public.all_sheets(), @judges.all_sheets())
   prove ceremony.scores_on(public) == @public.score_list()

@@ -56,8 +56,9 @@ fn Contest.reveal_one(edit self, ordinal: Ordinal) {
   @check_reveal(ordinal)
   @reveal_count = ordinal
   if @upcoming() is some(next) { @release(next) }
-  @announce_places_below(@last_rank_in_doubt())
-  if @upcoming() is none { @enter(:final) }
+  last_in_doubt = @last_rank_in_doubt()
+  @announce_places_below(last_in_doubt)
+  if last_in_doubt == 0 { @enter(:final) }
 }
 
 fn Contest.release(edit self, next: Upcoming) {
