@@ -49,7 +49,7 @@ spec fn is_teams_next(contest: Contest, team: TeamId, at: Int) -> Bool {
     }
 }
 
-// Finds the result that those rules say is next.
+// The result that the contest chooses is the one that those rules say is next.
 fn next_due(contest: Contest) -> (TeamId, Size)? {
   proved require contest.is_valid()
   claim (result is none) == hides_nothing(contest)
