@@ -154,7 +154,7 @@ A contest can have 1,000 teams, 1,000 submissions from each, 26 problems and 31 
 
 ### Delays and crowds
 
-**Other commands wait for a run.** With 1,000 teams, 1,000 reveals took about 2 seconds if each team had 30 submissions, and 26 if each had 1,000. Spectators are served meanwhile, and nobody hears of a run until all of it is saved.
+**Other commands wait for a run.** With 1,000 teams, 1,000 reveals took about 2 seconds if each team had 30 submissions, and about 20 if each had 1,000. Spectators are served meanwhile, and nobody hears of a run until all of it is saved.
 
 **A crowd gets the time that's left over.** With 1,000 listeners following `ranks`, a judge's 1,000 solutions took 3 to 5 seconds, and the listeners took 90 to catch up. With 1,800 spectators at their address reading nothing, a judge and a team got the standings within a quarter of a second. Other spectators at that address may wait a minute, and get `ERR server_full`.
 
